@@ -1,0 +1,23 @@
+// The figures that a pilot types, and the exact sums that are made of them. The rules use no
+// floating point, so a rounding error can't carry a point across a limit.
+
+// A weight can't be zero, or a zero could stand in for a weight that isn't known yet.
+pub type Pounds = Decimal(1) where 0 < it < 100_000, "Enter a weight from 0.1 to 99,999.9 lb."
+
+// An arm is measured aft of the aircraft's datum, so it's negative ahead of it.
+pub type Inches = Decimal(2) where -1000 < it < 1000, "Enter an arm from -999.99 to 999.99 in."
+
+pub type Gallons = Decimal(1) where 0 <= it < 10_000, "Enter from 0 to 9,999.9 gal."
+pub type PoundsPerGallon = Decimal(2) where 5 <= it <= 8, "Fuel weighs from 5 to 8 lb a gallon."
+pub type Seats = Int where 0 <= it < 100, "Enter from 0 to 99 seats."
+
+// `weight` is in tenths of a pound, and `moment` is those times hundredths of an inch. The balance
+// point is the moment divided by the weight.
+pub data Mass { weight: Int, moment: Int } where weight > 0
+
+// The balance point to the nearest hundredth of an inch. It's for showing, and decides nothing.
+pub fn Mass.balance(self) -> Int { (2 * @moment + @weight).floor_div(2 * @weight) }
+
+expect Mass { weight: 3, moment: 100 }.balance() == 33
+expect Mass { weight: 3, moment: 200 }.balance() == 67
+expect Mass { weight: 3, moment: -200 }.balance() == -67
