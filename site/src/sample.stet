@@ -1,5 +1,7 @@
 // What the page opens with. The aircraft doesn't exist, and all of its figures are made up.
+import ./day { Day, Kind, Load, LoadId, Stop, StopId }
 import ./papers { Compartment, CompartmentId, LimitRow, Papers }
+import ./units { Pounds }
 
 pub const front = CompartmentId(1)
 pub const pod = CompartmentId(2)
@@ -29,4 +31,52 @@ pub const jackalope = Papers {
     LimitRow { id: 2, weight: 3200, forward: 38, aft: 49 },
     LimitRow { id: 3, weight: 3600, forward: 42, aft: 49 },
   ],
+}
+
+pub const bethel = StopId(1)
+pub const akiachak = StopId(2)
+pub const tuluksak = StopId(3)
+pub const kalskag = StopId(4)
+pub const home = StopId(5)
+
+// The third leg takes off within limits, and drifts past the aft limit as its fuel burns.
+pub fn mail_run() -> Day {
+  var run = Day {
+    stops: [
+      Stop { id: bethel, name: "Bethel", fuel: 66 },
+      Stop { id: akiachak, name: "Akiachak" },
+      Stop { id: tuluksak, name: "Tuluksak" },
+      Stop { id: kalskag, name: "Kalskag" },
+      Stop { id: home, name: "Bethel" },
+    ],
+    loads: [
+      load(1, :pilot, "Pilot", 150, front, bethel, home),
+      load(2, :passenger, "Health aide", 165, front, bethel, tuluksak),
+      load(3, :freight, "Mail sacks", 190, pod, bethel, akiachak),
+      load(4, :freight, "Groceries", 240, middle, bethel, tuluksak),
+      load(5, :freight, "Outboard", 120, tail, bethel, kalskag),
+      load(6, :freight, "Generator", 145, rear, bethel, kalskag),
+      load(7, :freight, "Dry fish", 110, pod, akiachak, home),
+      load(8, :passenger, "Teacher", 180, rear, tuluksak, home),
+    ],
+    reserve: 12,
+  }
+
+  run.burns[(bethel, akiachak)] = 7
+  run.burns[(akiachak, tuluksak)] = 9
+  run.burns[(tuluksak, kalskag)] = 14
+  run.burns[(kalskag, home)] = 16
+  run
+}
+
+fn load(
+  id: Int,
+  kind: Kind,
+  name: Str,
+  weight: Pounds,
+  compartment: CompartmentId,
+  pickup: StopId,
+  drop_off: StopId,
+) -> Load {
+  Load { id: LoadId(id), kind, name, weight, compartment, pickup, drop_off }
 }
