@@ -1,0 +1,108 @@
+// Decides whether a leg passes.
+import ./aircraft { Aircraft, Station }
+import ./day { Day, Load }
+import ./envelope { Place }
+import ./papers { CompartmentId }
+import ./units { Gallons }
+import ./weighing { Phase, Weighed, is_filled_in, known_weight, weigh }
+
+pub table Verdict | label: Str {
+  passing         | "Passes"
+  failing         | "Fails"
+  incomplete      | "Incomplete"
+}
+
+// A limit that's broken.
+pub type Breach =
+  | weight(Phase)
+  | balance(Phase, Place)
+  | compartment(CompartmentId)
+  | seats(CompartmentId)
+  | tanks
+  | reserve
+
+pub data Checked { weighed: Weighed, breaches: List<Breach> }
+
+// Returns none if the leg can't be weighed yet.
+pub fn check_leg(aircraft: Aircraft, day: Day, leg: Size) -> Checked? {
+  weighed = try weigh(aircraft, day, leg)
+  Checked { breaches: breaches(aircraft, weighed, day.reserve), weighed }
+}
+
+pub fn verdict_of(checked: Checked?) -> Verdict {
+  found = checked else return :incomplete
+  if found.breaches.is_empty() { :passing } else { :failing }
+}
+
+pub fn passes(aircraft: Aircraft, day: Day, leg: Size) -> Bool {
+  claim result
+    == (weigh(aircraft, day, leg) is some(weighed)
+      and is_within_limits(aircraft, weighed, day.reserve))
+
+  // Nobody takes off on a pass with something aboard that hasn't been weighed.
+  claim if result { is_filled_in(aircraft, day, leg) }
+  claim every load in day.loads {
+    if day.is_between_stops(load, leg) and load.weight is none { not result }
+  }
+
+  verdict_of(check_leg(aircraft, day, leg)) == :passing
+}
+
+fn breaches(aircraft: Aircraft, weighed: Weighed, reserve: Gallons) -> List<Breach> {
+  claim result.is_empty() == is_within_limits(aircraft, weighed, reserve)
+
+  var found = breaches_at(aircraft, weighed, :takeoff) + breaches_at(aircraft, weighed, :landing)
+  found += aircraft.stations.flat_map(station => breaches_in(station, weighed.aboard))
+  if weighed.fuel.takeoff > aircraft.fuel_capacity { found.push(:tanks) }
+  if weighed.fuel.landing() == 0 or weighed.fuel.landing() < reserve { found.push(:reserve) }
+  found
+}
+
+fn breaches_at(aircraft: Aircraft, weighed: Weighed, phase: Phase) -> List<Breach> {
+  var found = List<Breach>()
+  mass = weighed.mass(phase)
+  if mass.weight > max_weight(aircraft, phase) { found.push(:weight(phase)) }
+  place = aircraft.envelope.place(mass)
+  if place != :inside { found.push(:balance(phase, place)) }
+  found
+}
+
+fn breaches_in(station: Station, aboard: [Load]) -> List<Breach> {
+  var found = List<Breach>()
+  if station.max_weight is some(limit) and weight_in(station.id, aboard) > limit.units {
+    found.push(:compartment(station.id))
+  }
+
+  if people_in(station.id, aboard) > station.seats { found.push(:seats(station.id)) }
+  found
+}
+
+pub fn max_weight(aircraft: Aircraft, phase: Phase) -> Int {
+  match phase {
+    :takeoff => aircraft.max_takeoff.units
+    :landing => aircraft.max_landing.units
+  }
+}
+
+pub fn weight_in(compartment: CompartmentId, aboard: [Load]) -> Int {
+  aboard.filter(load => load.compartment == compartment).sum(known_weight)
+}
+
+pub fn people_in(compartment: CompartmentId, aboard: [Load]) -> Int {
+  aboard.count(load => load.compartment == compartment and load.kind != :freight)
+}
+
+pub spec fn is_within_limits(aircraft: Aircraft, weighed: Weighed, reserve: Gallons) -> Bool {
+  weighed.takeoff.weight <= aircraft.max_takeoff.units
+    and weighed.landing.weight <= aircraft.max_landing.units
+    and aircraft.envelope.holds(weighed.takeoff)
+    and aircraft.envelope.holds(weighed.landing)
+    and weighed.fuel.burn < weighed.fuel.takeoff <= aircraft.fuel_capacity
+    and weighed.fuel.burn.units + reserve.units <= weighed.fuel.takeoff.units
+    and every station in aircraft.stations {
+      people_in(station.id, weighed.aboard) <= station.seats
+        and if station.max_weight is some(limit) {
+          weight_in(station.id, weighed.aboard) <= limit.units
+        }
+    }
+}
