@@ -35,6 +35,8 @@ pub data Day {
 
 pub fn Day.leg_count(self) -> Size { @stops.size - 1 }
 
+pub fn Day.legs(self) -> List<Size> { List.filled_by(@leg_count(), leg => leg) }
+
 pub fn Day.position(self, stop: StopId?) -> Size? { @stops.find_where(it => stop == it.id) }
 
 // The positions of the stops where a load gets on and off.

@@ -2,8 +2,7 @@ import ./sample { akiachak, bethel, home, kalskag, mail_run }
 
 fn legs_ridden(pickup: StopId?, drop_off: StopId?) -> List<Size> {
   load = Load { id: LoadId(99), kind: :freight, pickup, drop_off }
-  legs: List<Size> = [0, 1, 2, 3]
-  legs.filter(leg => mail_run().carries(load, leg))
+  mail_run().legs().filter(leg => mail_run().carries(load, leg))
 }
 
 test "a load rides from its pickup to its drop-off, and no further" {

@@ -2,8 +2,7 @@ import ./helpers { jackalope }
 import ./sample { mail_run }
 
 fn weighed_legs(run: Day) -> List<Size> {
-  legs: List<Size> = [0, 1, 2, 3]
-  legs.filter(leg => weigh(jackalope(), run, leg) is not none)
+  run.legs().filter(leg => weigh(jackalope(), run, leg) is not none)
 }
 
 test "the sample's totals match those worked out by hand" {

@@ -1,0 +1,80 @@
+// Finds the ways to mend a failing leg by moving one load to another compartment. A load has one
+// compartment for its whole ride, so a move also changes the other legs that it rides.
+import ./aircraft { Aircraft, Station }
+import ./day { Day, Load }
+import ./verdict { Checked, check_leg, passes, people_in, verdict_of }
+
+pub data Move { load: Load, to: Station }
+
+pub fn after(day: Day, move: Move) -> Day {
+  Day { ..day, loads: day.loads.map(load => move.applied_to(load)) }
+}
+
+fn Move.applied_to(self, load: Load) -> Load {
+  if load.id == @load.id { Load { ..load, compartment: @to.id } } else { load }
+}
+
+pub fn mending(aircraft: Aircraft, day: Day, leg: Size) -> List<Move> {
+  claim every move in result { passes(aircraft, after(day, move), leg) }
+
+  // No leg that passes now is broken.
+  claim every move in result {
+    every other in 0..day.leg_count() {
+      if passes(aircraft, day, other) { passes(aircraft, after(day, move), other) }
+    }
+  }
+
+  claim every move in result { works(aircraft, day, leg, move) }
+
+  // None that works is left out.
+  claim every load in day.aboard(leg) {
+    every to in aircraft.stations {
+      if works(aircraft, day, leg, Move { load, to }) { result.has(Move { load, to }) }
+    }
+  }
+
+  candidates = day.aboard(leg).flat_map(load => aircraft.stations.map(to => Move { load, to }))
+  candidates.filter(move => works(aircraft, day, leg, move))
+}
+
+pub fn works(aircraft: Aircraft, day: Day, leg: Size, move: Move) -> Bool {
+  claim if result { passes(aircraft, after(day, move), leg) }
+  claim every other in 0..day.leg_count() {
+    if result { breaks_nothing(aircraft, day, after(day, move), other) }
+  }
+
+  if move.load.kind == :pilot or move.load.compartment == move.to.id { return false }
+  moved = after(day, move)
+  if not passes(aircraft, moved, leg) { return false }
+  for other in 0..day.leg_count() {
+    if day.carries(move.load, other) and not can_take(aircraft, day, other, move.to) {
+      return false
+    }
+
+    if not breaks_nothing(aircraft, day, moved, other) { return false }
+  }
+
+  true
+}
+
+// There's no telling what a move would do to a leg that can't be weighed yet. And a row whose seats
+// are all taken has no room for freight, whatever weight it could bear.
+fn can_take(aircraft: Aircraft, day: Day, leg: Size, station: Station) -> Bool {
+  checked = check_leg(aircraft, day, leg) else return false
+  station.seats == 0 or people_in(station.id, checked.weighed.aboard) < station.seats
+}
+
+// Even a leg that already fails mustn't break a limit that it keeps now.
+fn breaks_nothing(aircraft: Aircraft, day: Day, moved: Day, leg: Size) -> Bool {
+  claim if result and passes(aircraft, day, leg) { passes(aircraft, moved, leg) }
+
+  has_no_new_breach(check_leg(aircraft, day, leg), check_leg(aircraft, moved, leg))
+}
+
+fn has_no_new_breach(before: Checked?, now: Checked?) -> Bool {
+  claim if result and verdict_of(before) == :passing { verdict_of(now) == :passing }
+
+  earlier = before else return true
+  later = now else return false
+  later.breaches.all(breach => earlier.breaches.has(breach))
+}
