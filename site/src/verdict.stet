@@ -23,6 +23,14 @@ pub type Breach =
 
 pub data Checked { weighed: Weighed, breaches: List<Breach> }
 
+pub fn Checked.is_too_heavy(self, phase: Phase) -> Bool {
+  @breaches.has(:weight(phase)) or @breaches.has(:balance(phase, :above))
+}
+
+pub fn Checked.is_out_of_balance(self, phase: Phase) -> Bool {
+  @breaches.has(:balance(phase, :forward)) or @breaches.has(:balance(phase, :aft))
+}
+
 // Returns none if the leg can't be weighed yet.
 pub fn check_leg(aircraft: Aircraft, day: Day, leg: Size) -> Checked? {
   weighed = try weigh(aircraft, day, leg)

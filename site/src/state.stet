@@ -1,0 +1,18 @@
+// The sheet that's open, and all that's worked out from it.
+import ./aircraft { Aircraft }
+import ./day { Day }
+import ./sample
+import ./sheet { Sheet }
+import ./verdict { Checked, check_leg }
+
+pub var current = Sheet { papers: sample.jackalope, day: sample.mail_run() }
+
+pub live typed = @current.papers
+pub live today = @current.day
+pub live plane = Aircraft.from_papers(@typed)
+live checks = @today.legs().map(leg => check_leg(try @plane, @today, leg))
+
+// Returns none if the leg can't be weighed yet.
+pub fn checked(leg: Size) -> Checked? { try @checks.get(leg) }
+
+pub fn change_day(make_change: fn(edit Day)) { make_change(edit @current.day) }

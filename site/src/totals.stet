@@ -1,0 +1,65 @@
+// The rows at the foot of the grid, which add up each takeoff and landing.
+import ./marks { VerdictMark }
+import ./state
+import ./verdict { Checked, verdict_of }
+import ./weighing { Phase }
+import ./words
+
+pub view Totals() {
+  <tr class="empty-weight">
+    <RowHead title="Empty aircraft">"lb"</RowHead>
+    for _ in state.today.legs() {
+      <td class="leg" colspan="2">
+        if state.typed.empty_weight is some(weight) { {words.tenths(weight.units)} } else { "?" }
+      </td>
+    }
+  </tr>
+  <tr class="total-weight">
+    <RowHead title="Total weight">
+      "lb"
+      if state.plane is some(plane) {
+        ", at most {words.tenths(plane.max_takeoff.units)} at takeoff"
+        " and {words.tenths(plane.max_landing.units)} at landing"
+      }
+    </RowHead>
+    <PhaseCells>
+      view figure(checked, phase) {
+        <span class.out={checked.is_too_heavy(phase)}>
+          {words.tenths(checked.weighed.mass(phase).weight)}
+        </span>
+      }
+    </PhaseCells>
+  </tr>
+  <tr class="balance-point">
+    <RowHead title="Balance point">"inches aft of the datum"</RowHead>
+    <PhaseCells>
+      view figure(checked, phase) {
+        <span class.out={checked.is_out_of_balance(phase)}>
+          {words.hundredths(checked.weighed.mass(phase).balance())}
+        </span>
+      }
+    </PhaseCells>
+  </tr>
+  <tr class="results">
+    <RowHead title="Result">"Takeoff and landing both have to be within limits."</RowHead>
+    for leg in state.today.legs() {
+      <td class="leg" colspan="2"><VerdictMark verdict={verdict_of(state.checked(leg))}/></td>
+    }
+  </tr>
+}
+
+// A row's title, and a note that spans the rest of the loads' columns.
+pub view RowHead(title: Str, children: view()) {
+  <th scope="row">{title}</th>
+  <td class="note" colspan="4">children()</td>
+}
+
+view PhaseCells(figure: view(Checked, Phase)) {
+  for leg in state.today.legs() {
+    for phase in Phase.all {
+      <td class="phase {phase.name}">
+        if state.checked(leg) is some(checked) { figure(checked, phase) } else { "?" }
+      </td>
+    }
+  }
+}

@@ -1,0 +1,43 @@
+// How figures and names are written on the page.
+import ./day { Day, Load }
+import ./papers { CompartmentId, Papers }
+
+// A weight or an amount of fuel, with its tenths only if it has some.
+pub fn tenths(amount: Int) -> Text {
+  require amount >= 0
+
+  whole = (amount / 10).with_commas()
+  if amount % 10 == 0 { whole } else { "{whole}.{amount % 10}" }
+}
+
+pub fn hundredths(amount: Int) -> Text {
+  sign = if amount < 0 { "−" } else { "" }
+  "{sign}{amount.abs() / 100}.{(amount.abs() % 100).zero_pad(2)}"
+}
+
+pub fn pounds(amount: Int) -> Text { "{tenths(amount)} lb" }
+pub fn gallons(amount: Int) -> Text { "{tenths(amount)} gal" }
+pub fn inches(amount: Int) -> Text { "{hundredths(amount)} in" }
+
+expect pounds(34_560) == "3,456 lb"
+expect gallons(5) == "0.5 gal"
+expect inches(-5) == "−0.05 in"
+
+pub fn load_name(load: Load) -> Text { name_or(load.name, "Unnamed {load.kind.name}") }
+
+pub fn stop_name(day: Day, at: Size) -> Text {
+  name_or(day.stops.get(at)?.name else "", "Stop {at + 1}")
+}
+
+pub fn leg_name(day: Day, leg: Size) -> Text { "{stop_name(day, leg)} → {stop_name(day, leg + 1)}" }
+
+pub fn compartment_name(papers: Papers, id: CompartmentId?) -> Text {
+  at = papers.compartments.find_where(it => id == it.id) else return "No compartment"
+  name_or(papers.compartments[at].name, "Compartment {at + 1}")
+}
+
+pub fn aircraft_name(papers: Papers) -> Text { name_or(papers.name, "Your aircraft") }
+
+fn name_or(name: Str, fallback: Str) -> Text {
+  if name.is_blank() { fallback } else { name.trim() }
+}

@@ -1,0 +1,42 @@
+html, body { background: var(--snow) }
+
+.app { --gutter: max(clamp(0.6rem, 2vw, 1.5rem), 50vw - 48rem) }
+
+.app > main {
+  display: grid;
+  grid-template-columns: minmax(0, 1fr);
+  gap: 1rem;
+  padding: 1rem var(--gutter);
+}
+
+.masthead {
+  display: flex;
+  flex-wrap: wrap;
+  align-items: center;
+  gap: 0.6rem 2rem;
+  padding: 0.8rem var(--gutter);
+  border-bottom: 3px solid #f08a24;
+  background: var(--night);
+  color: #fff;
+}
+
+.masthead hgroup { margin: 0 auto 0 0 }
+.masthead h1 { font-size: 1.4rem; letter-spacing: 0.01em }
+
+.masthead p {
+  display: flex;
+  flex-wrap: wrap;
+  align-items: center;
+  gap: 0.2rem 0.6rem;
+  color: #c3d6e0;
+}
+
+.fictional {
+  padding: 0.1rem 0.5rem;
+  border-radius: 3px;
+  background: #ffd257;
+  color: #332400;
+  font-size: 0.7rem;
+  letter-spacing: 0.04em;
+  text-transform: uppercase;
+}

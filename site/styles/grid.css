@@ -1,0 +1,58 @@
+.load-grid {
+  margin: 0;
+  padding: 0;
+  background: var(--paper);
+  font-size: 0.85rem;
+  font-variant-numeric: tabular-nums;
+}
+
+.load-grid tr { --row-background: var(--tint) }
+.load-grid .load { --row-background: var(--paper) }
+
+.load-grid :is(th, td) {
+  height: 2.1rem;
+  padding: 0.1rem 0.4rem;
+  background: var(--row-background);
+  font-size: 0.85rem;
+}
+
+.load-grid tr > :first-child { position: sticky; left: 0; z-index: 1; padding-left: 0.8rem }
+.load-grid tbody th { color: var(--foreground); font-weight: 600 }
+.load-grid .note { color: var(--muted-foreground); white-space: normal }
+
+.load-grid :is(.phase, .leg) { text-align: center }
+.load-grid :is(.takeoff, .leg) { border-left: 1px solid var(--border) }
+.load-grid .phase { min-width: 4.4rem; padding-inline: 0.2rem }
+.load-grid th.phase { padding-block: 0.4rem; color: var(--foreground) }
+
+.load-grid th.phase small {
+  display: block;
+  max-width: 5.5rem;
+  margin-inline: auto;
+  overflow: hidden;
+  color: var(--muted-foreground);
+  font-weight: 400;
+  text-overflow: ellipsis;
+}
+
+.load-grid .ride { padding: 0 }
+
+/* The negative margin carries a bar across the line between two legs. */
+.ride .bar {
+  position: relative;
+  display: block;
+  margin-left: -1px;
+  background: color-mix(in srgb, var(--stowed, gray) 26%, var(--paper));
+  line-height: 1.4rem;
+}
+
+.ride .boards { margin-left: 0.5rem; border-start-start-radius: 1rem; border-end-start-radius: 1rem }
+.ride .leaves { margin-right: 0.5rem; border-start-end-radius: 1rem; border-end-end-radius: 1rem }
+
+.ride .unweighed {
+  background: repeating-linear-gradient(135deg, #f2c14e66 0 6px, #f2c14e22 6px 12px);
+  font-weight: 700;
+}
+
+.load-grid :is(.total-weight, .balance-point) .phase { font-size: 0.95rem; font-weight: 600 }
+.load-grid .out { text-decoration: underline wavy; text-underline-offset: 0.25em }
