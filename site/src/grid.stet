@@ -1,8 +1,10 @@
 // The load sheet itself: a row for each load, and a column for each takeoff and landing.
 import fields
+import icons { Icon }
 import extra/data_table { Column }
-import ./day { Day, Load }
-import ./marks { KindIcon, hue_of }
+import ./day { Day, Kind, Load }
+import ./edits
+import ./load_row { LoadRow }
 import ./state
 import ./totals { Totals }
 import ./units { Inches }
@@ -48,7 +50,23 @@ fn phase_of(field: Str) -> (Phase, Size)? {
   (try Phase.from_name(name), try Size.of(try (try leg).to_int()))
 }
 
+fn add_load(kind: Kind) {
+  state.change_day(day => edits.add_load(edit day, kind))
+  if state.today.loads.last() is some(added) { Window.focus("load-{Int(added.id)}") }
+}
+
 pub view Grid() {
+  <section class="panel" tabindex="-1">
+    <header>
+      <h2>"Loads and fuel"</h2>
+      <button on.click={add_load(:passenger)}><Icon name={icons.user_plus}/>"Add passenger"</button>
+      <button on.click={add_load(:freight)}><Icon name={icons.package_plus}/>"Add freight"</button>
+    </header>
+    <LoadTable/>
+  </section>
+}
+
+view LoadTable() {
   live lines = state.today.loads.map(load => line_of(load))
   live columns = columns_for(state.today)
   live loads = data_table.table(@lines, line => "{Int(line.load.id)}", @columns)
@@ -73,36 +91,4 @@ pub view Grid() {
       <Totals/>
     }
   </data_table.Table>
-}
-
-view LoadRow(load: Load) {
-  <tr class="load" data-hue={hue_of(load.compartment)}>
-    <td><KindIcon kind={load.kind}/>{words.load_name(load)}</td>
-    <td>
-      if load.weight is some(weight) { {words.tenths(weight.units)} }
-    </td>
-    <td>{words.compartment_name(state.typed, load.compartment)}</td>
-    for at, stop in [load.pickup, load.drop_off] key at {
-      <td>
-        if state.today.position(stop) is some(position) { {words.stop_name(state.today, position)} }
-      </td>
-    }
-    for leg in state.today.legs() { <RideCell load={load} leg={leg}/> }
-  </tr>
-}
-
-// One leg's piece of the bar that runs from a load's pickup to its drop-off.
-view RideCell(load: Load, leg: Size) {
-  <td class="leg ride" colspan="2">
-    if state.today.carries(load, leg) and state.today.ride(load) is some(ride) {
-      <span
-        class="bar"
-        class.boards={ride.from == leg}
-        class.leaves={ride.to == leg + 1}
-        class.unweighed={load.weight is none}
-      >
-        if load.weight is some(weight) { {words.tenths(weight.units)} } else { "?" }
-      </span>
-    }
-  </td>
 }

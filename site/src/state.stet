@@ -1,6 +1,6 @@
 // The sheet that's open, and all that's worked out from it.
 import ./aircraft { Aircraft }
-import ./day { Day }
+import ./day { Day, Load, LoadId }
 import ./sample
 import ./sheet { Sheet }
 import ./verdict { Checked, check_leg }
@@ -16,3 +16,11 @@ live checks = @today.legs().map(leg => check_leg(try @plane, @today, leg))
 pub fn checked(leg: Size) -> Checked? { try @checks.get(leg) }
 
 pub fn change_day(make_change: fn(edit Day)) { make_change(edit @current.day) }
+
+pub fn change_load(id: LoadId, make_change: fn(edit Load)) {
+  change_day(day => {
+    if edit day.loads.first_where(load => load.id == id) is some(load) { make_change(edit load) }
+  })
+}
+
+pub fn remove_load(id: LoadId) { change_day(day => day.loads.retain(load => load.id != id)) }

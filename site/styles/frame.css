@@ -40,3 +40,24 @@ html, body { background: var(--snow) }
   letter-spacing: 0.04em;
   text-transform: uppercase;
 }
+
+.panel {
+  overflow: clip;
+  border: 1px solid var(--border);
+  border-radius: 10px;
+  outline: none;
+  background: var(--paper);
+}
+
+.panel > header { display: flex; flex-wrap: wrap; align-items: center; gap: 0.5rem; padding: 0.6rem 0.8rem }
+.panel > header > :first-child { margin: 0 auto 0 0 }
+.panel h2 { font-size: 1.1rem }
+
+input.figure { width: 4.6rem; font-variant-numeric: tabular-nums; text-align: right }
+
+.app :is(input, select).missing {
+  border-color: var(--incomplete);
+  background-color: color-mix(in srgb, #f2c14e 22%, var(--paper));
+}
+
+.app input:invalid { outline: 2px solid var(--failing) }

@@ -35,6 +35,26 @@
   text-overflow: ellipsis;
 }
 
+.load-grid :is(input:not([type="checkbox"]), select) {
+  height: 1.75rem;
+  min-height: 0;
+  padding-block: 0;
+  padding-left: 0.4rem;
+  border-color: var(--border);
+  border-radius: 5px;
+  box-shadow: none;
+  font-size: inherit;
+}
+
+.load-grid input.figure { width: 4rem; padding-right: 0.4rem }
+.load-grid select { width: 100%; min-width: 7.2rem; max-width: 11rem }
+.load-grid select.stowage { min-width: 7.8rem; border-left: 4px solid var(--stowed, var(--incomplete)) }
+
+.load-name { display: flex; align-items: center; gap: 0.3rem; color: var(--muted-foreground) }
+.load-name > * { flex: none }
+.load-name input { flex: 1 0 auto; width: 6.5rem; color: var(--foreground); font-weight: 600 }
+
+.load-grid .unrouted { color: var(--incomplete); text-align: left }
 .load-grid .ride { padding: 0 }
 
 /* The negative margin carries a bar across the line between two legs. */

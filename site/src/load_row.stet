@@ -1,0 +1,119 @@
+// One load's row in the grid: its fields, and a bar across the legs that it rides.
+import icons { Icon }
+import ./day { Load, StopId }
+import ./marks { KindIcon, hue_of }
+import ./state
+import ./words
+
+pub view LoadRow(load: Load) {
+  name = words.load_name(load)
+
+  <tr class="load" data-hue={hue_of(load.compartment)}>
+    <td>
+      <div class="load-name">
+        <KindIcon kind={load.kind}/>
+        <input
+          id="load-{Int(load.id)}"
+          aria-label="Name of {name}"
+          placeholder="Name"
+          autocomplete="off"
+          value={load.name}
+          on.change={state.change_load(load.id, it => it.name = copy value)}
+        />
+        if load.kind != :pilot {
+          <button
+            class="ghost icon small"
+            aria-label="Remove {name}"
+            on.click={state.remove_load(load.id)}
+          >
+            <Icon name={icons.x}/>
+          </button>
+        }
+      </div>
+    </td>
+    <td>
+      <input
+        class="figure"
+        class.missing={load.weight is none}
+        inputmode="decimal"
+        aria-label="Weight of {name}"
+        placeholder="?"
+        value={load.weight}
+        on.change={state.change_load(load.id, it => it.weight = value)}
+      />
+    </td>
+    <td><CompartmentSelect load={load}/></td>
+    <td>
+      <StopSelect
+        label="Pickup of {name}"
+        load={load}
+        chosen={load.pickup}
+        on.choose={state.change_load(load.id, it => it.pickup = value)}
+      />
+    </td>
+    <td>
+      <StopSelect
+        label="Drop-off of {name}"
+        load={load}
+        chosen={load.drop_off}
+        on.choose={state.change_load(load.id, it => it.drop_off = value)}
+      />
+    </td>
+    if state.today.ride(load) is none {
+      <td class="leg unrouted" colspan={2 * state.today.leg_count()}>
+        "Choose a pickup, and a drop-off that comes after it."
+      </td>
+    } else {
+      for leg in state.today.legs() { <RideCell load={load} leg={leg}/> }
+    }
+  </tr>
+}
+
+view CompartmentSelect(load: Load) {
+  <select
+    class="stowage"
+    class.missing={load.compartment is none}
+    aria-label="Compartment of {words.load_name(load)}"
+    value={load.compartment}
+    on.change={state.change_load(load.id, it => it.compartment = value)}
+  >
+    if load.compartment is none { <option value="">"Choose…"</option> }
+    for compartment in state.typed.compartments {
+      <option value={Int(compartment.id)}>
+        {words.compartment_name(state.typed, compartment.id)}
+      </option>
+    }
+  </select>
+}
+
+// The stops are numbered, since a day may visit one village twice.
+view StopSelect(label: Str, load: Load, chosen: StopId?, on.choose: StopId?) {
+  <select
+    class.missing={state.today.ride(load) is none}
+    aria-label={label}
+    disabled={load.kind == :pilot}
+    value={chosen}
+    on.change={on.choose(value)}
+  >
+    if chosen is none { <option value="">"Choose…"</option> }
+    for at, stop in state.today.stops {
+      <option value={Int(stop.id)}>"{at + 1} {words.stop_name(state.today, at)}"</option>
+    }
+  </select>
+}
+
+// One leg's piece of the bar that runs from a load's pickup to its drop-off.
+view RideCell(load: Load, leg: Size) {
+  <td class="leg ride" colspan="2">
+    if state.today.carries(load, leg) and state.today.ride(load) is some(ride) {
+      <span
+        class="bar"
+        class.boards={ride.from == leg}
+        class.leaves={ride.to == leg + 1}
+        class.unweighed={load.weight is none}
+      >
+        if load.weight is some(weight) { {words.tenths(weight.units)} } else { "?" }
+      </span>
+    }
+  </td>
+}

@@ -1,0 +1,58 @@
+import test_tabs { css, open_tab }
+import ./page_helpers { enter, read_all, results }
+
+with test_tabs
+
+test "a new load holds up its legs until it's weighed and stowed, and then counts on them" {
+  tab = open_tab("/")
+  tab.click("Add freight")
+  expect tab.is_focused("Name of Unnamed freight")
+  expect results(tab) == "Incomplete | Incomplete | Incomplete | Incomplete"
+  enter(tab, "Name of Unnamed freight", "Dog food")
+  tab.type("Pickup of Dog food", "2 Akiachak")
+  tab.type("Drop-off of Dog food", "3 Tuluksak")
+  expect results(tab) == "Passes | Incomplete | Fails | Passes"
+  enter(tab, "Weight of Dog food", "40.5")
+  expect results(tab) == "Passes | Incomplete | Fails | Passes"
+  tab.type("Compartment of Dog food", "Belly pod")
+  expect results(tab) == "Passes | Passes | Fails | Passes"
+  expect read_all(tab, ".total-weight .phase")
+    == "3,456 | 3,414 | 3,374.5 | 3,320.5 | 3,055 | 2,971 | 2,706 | 2,610"
+}
+
+test "clearing a weight takes away its legs' passes and totals" {
+  tab = open_tab("/")
+  enter(tab, "Weight of Groceries", "")
+  expect results(tab) == "Incomplete | Incomplete | Fails | Passes"
+  expect read_all(tab, ".total-weight .takeoff") == "? | ? | 3,055 | 2,706"
+}
+
+test "what isn't a weight is turned down, and the field goes back to the weight that counts" {
+  tab = open_tab("/")
+  tab.type("Weight of Groceries", each("-5", "0", "heavy", "100000"))
+  tab.press("tab")
+  expect tab.value("Weight of Groceries") == "240.0"
+  expect read_all(tab, ".total-weight .takeoff") == "3,456 | 3,334 | 3,055 | 2,706"
+}
+
+test "a drop-off before the pickup is pointed out, and nothing passes meanwhile" {
+  tab = open_tab("/")
+  tab.type("Drop-off of Teacher", "1 Bethel")
+  expect tab.is_visible("Choose a pickup, and a drop-off that comes after it.")
+  expect results(tab) == "Incomplete | Incomplete | Incomplete | Incomplete"
+}
+
+test "a load can be removed, but the pilot stays aboard" {
+  tab = open_tab("/")
+  tab.click("Remove Outboard")
+  expect read_all(tab, ".total-weight .takeoff") == "3,336 | 3,214 | 2,935 | 2,706"
+  expect not tab.is_visible("Remove Pilot") and tab.is_disabled("Drop-off of Pilot")
+}
+
+test "an edit in a sorted grid changes the right load" {
+  tab = open_tab("/")
+  tab.click("Pounds")
+  expect tab.texts(css(".load:nth-child(1) .ride")) == ["", "110", "110", "110"]
+  enter(tab, "Weight of Dry fish", "100")
+  expect read_all(tab, ".total-weight .takeoff") == "3,456 | 3,324 | 3,045 | 2,696"
+}

@@ -1,0 +1,12 @@
+import test_tabs { BrowserTab, css }
+
+// Types in a field, and presses Enter.
+pub fn enter(tab: BrowserTab, field: Str, text: Str) {
+  tab.type(field, text)
+  tab.press("enter")
+}
+
+// The texts of all that match a selector, on one line.
+pub fn read_all(tab: BrowserTab, selector: Str) -> Text { tab.texts(css(selector)).join(" | ") }
+
+pub fn results(tab: BrowserTab) -> Text { read_all(tab, ".results .verdict") }
