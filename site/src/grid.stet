@@ -4,6 +4,7 @@ import icons { Icon }
 import extra/data_table { Column }
 import ./day { Day, Kind, Load }
 import ./edits
+import ./fuel_rows { FuelRows }
 import ./load_row { LoadRow }
 import ./state
 import ./totals { Totals }
@@ -88,6 +89,7 @@ view LoadTable() {
     // Every load is drawn, with no pages, since the totals below are of all of them.
     view body() {
       for line in @loads.matching_rows() key line.load.id { <LoadRow load={line.load}/> }
+      <FuelRows/>
       <Totals/>
     }
   </data_table.Table>

@@ -112,7 +112,7 @@ view RideCell(load: Load, leg: Size) {
         class.leaves={ride.to == leg + 1}
         class.unweighed={load.weight is none}
       >
-        if load.weight is some(weight) { {words.tenths(weight.units)} } else { "?" }
+        {words.tenths_or_unknown(load.weight?.units)}
       </span>
     }
   </td>

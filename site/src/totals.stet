@@ -9,9 +9,7 @@ pub view Totals() {
   <tr class="empty-weight">
     <RowHead title="Empty aircraft">"lb"</RowHead>
     for _ in state.today.legs() {
-      <td class="leg" colspan="2">
-        if state.typed.empty_weight is some(weight) { {words.tenths(weight.units)} } else { "?" }
-      </td>
+      <td class="leg" colspan="2">{words.tenths_or_unknown(state.typed.empty_weight?.units)}</td>
     }
   </tr>
   <tr class="total-weight">

@@ -10,6 +10,8 @@ pub fn tenths(amount: Int) -> Text {
   if amount % 10 == 0 { whole } else { "{whole}.{amount % 10}" }
 }
 
+pub fn tenths_or_unknown(amount: Int?) -> Text { tenths(amount else return "?") }
+
 pub fn hundredths(amount: Int) -> Text {
   sign = if amount < 0 { "−" } else { "" }
   "{sign}{amount.abs() / 100}.{(amount.abs() % 100).zero_pad(2)}"

@@ -50,6 +50,17 @@
 .load-grid select { width: 100%; min-width: 7.2rem; max-width: 11rem }
 .load-grid select.stowage { min-width: 7.8rem; border-left: 4px solid var(--stowed, var(--incomplete)) }
 
+.load-grid label {
+  display: inline-flex;
+  align-items: center;
+  gap: 0.4rem;
+  color: inherit;
+  font: inherit;
+  vertical-align: middle;
+}
+
+.load-grid :is(.refueling, .total-weight) > * { border-top: 2px solid var(--input) }
+
 .load-name { display: flex; align-items: center; gap: 0.3rem; color: var(--muted-foreground) }
 .load-name > * { flex: none }
 .load-name input { flex: 1 0 auto; width: 6.5rem; color: var(--foreground); font-weight: 600 }

@@ -1,0 +1,37 @@
+import test_tabs { open_tab }
+import ./page_helpers { enter, read_all, results }
+
+with test_tabs
+
+test "the fuel runs down through the day" {
+  tab = open_tab("/")
+  expect read_all(tab, ".fuel-aboard .landing") == "59 | 50 | 36 | 20"
+  expect read_all(tab, ".fuel-weight .phase") == "396 | 354 | 354 | 300 | 300 | 216 | 216 | 120"
+}
+
+test "refueling asks for a figure, and says how much to add or drain" {
+  tab = open_tab("/")
+  tab.click("Refuel before leg 3")
+  expect results(tab) == "Passes | Passes | Incomplete | Incomplete"
+  enter(tab, "Fuel at takeoff on leg 3", "70")
+  expect tab.is_visible("Add 20 gal")
+  expect read_all(tab, ".total-weight .landing") == "3,414 | 3,280 | 3,091 | 2,730"
+  expect results(tab) == "Passes | Passes | Passes | Passes"
+  enter(tab, "Fuel at takeoff on leg 3", "45.5")
+  expect tab.is_visible("Drain 4.5 gal")
+  tab.click("Refuel before leg 3")
+  expect read_all(tab, ".fuel-aboard .landing") == "59 | 50 | 36 | 20"
+}
+
+test "a blank burn holds up its leg, and those that its fuel carries over to" {
+  tab = open_tab("/")
+  enter(tab, "Fuel burned on leg 2", "")
+  expect results(tab) == "Passes | Incomplete | Incomplete | Incomplete"
+}
+
+test "landing with less than the reserve fails" {
+  tab = open_tab("/")
+  enter(tab, "Reserve", "25")
+  expect results(tab) == "Passes | Passes | Fails | Fails"
+  expect read_all(tab, ".fuel-aboard .out") == "20"
+}
