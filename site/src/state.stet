@@ -11,6 +11,7 @@ pub live typed = @current.papers
 pub live today = @current.day
 pub live plane = Aircraft.from_papers(@typed)
 live checks = @today.legs().map(leg => check_leg(try @plane, @today, leg))
+pub live masses = @checks.filter_map(it => it?.weighed).flat_map(it => [it.takeoff, it.landing])
 
 // Returns none if the leg can't be weighed yet.
 pub fn checked(leg: Size) -> Checked? { try @checks.get(leg) }

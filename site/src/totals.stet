@@ -1,4 +1,5 @@
 // The rows at the foot of the grid, which add up each takeoff and landing.
+import ./charts { ColumnPlot }
 import ./marks { VerdictMark }
 import ./state
 import ./verdict { Checked, verdict_of }
@@ -37,6 +38,14 @@ pub view Totals() {
         </span>
       }
     </PhaseCells>
+  </tr>
+  <tr class="plots">
+    <RowHead title="Envelope">"Heavier is higher, and aft is to the right."</RowHead>
+    for leg in state.today.legs() {
+      for phase in Phase.all {
+        <td class="phase {phase.name}"><ColumnPlot leg={leg} phase={phase}/></td>
+      }
+    }
   </tr>
   <tr class="results">
     <RowHead title="Result">"Takeoff and landing both have to be within limits."</RowHead>

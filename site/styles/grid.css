@@ -17,6 +17,8 @@
 }
 
 .load-grid tr > :first-child { position: sticky; left: 0; z-index: 1; padding-left: 0.8rem }
+.load-grid thead th:not(.phase) { text-align: left }
+.load-grid thead button { flex-direction: row; justify-content: start; margin-inline: 0; padding-inline: 0.2rem }
 .load-grid tbody th { color: var(--foreground); font-weight: 600 }
 .load-grid .note { color: var(--muted-foreground); white-space: normal }
 
@@ -50,7 +52,7 @@
 .load-grid select { width: 100%; min-width: 7.2rem; max-width: 11rem }
 .load-grid select.stowage { min-width: 7.8rem; border-left: 4px solid var(--stowed, var(--incomplete)) }
 
-.load-grid label {
+.load-grid td label {
   display: inline-flex;
   align-items: center;
   gap: 0.4rem;
