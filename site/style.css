@@ -1,6 +1,7 @@
 @import "stet/look";
 @import "./styles/frame.css";
 @import "./styles/grid.css";
+@import "./styles/briefing.css";
 @import "./styles/charts.css";
 
 @palette { color: #17607d }

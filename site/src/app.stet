@@ -1,3 +1,4 @@
+import ./briefing { Briefing }
 import ./grid { Grid }
 import ./state
 import ./words
@@ -15,6 +16,6 @@ view Page() {
         </p>
       </hgroup>
     </header>
-    <main><Grid/></main>
+    <main><Briefing/><Grid/></main>
   </div>
 }

@@ -3,7 +3,11 @@ import ./aircraft { Aircraft }
 import ./plot { Plot }
 import ./state
 import ./verdict { Checked, Verdict, max_weight }
-import ./weighing { Phase }
+import ./weighing { Phase, Weighed }
+import ./words
+
+pub const chart_width = 300.0
+pub const chart_height = 240.0
 
 // All the day's masses set the scale, so that every column's plot has the same one.
 fn plot_for(plane: Aircraft, width: F64, height: F64) -> Plot {
@@ -26,6 +30,79 @@ pub view ColumnPlot(leg: Size, phase: Phase) {
       <Marker plot={plot} checked={checked} phase={phase} size={0.7}/>
     }
   </svg>
+}
+
+// The large chart of one leg, with the day's other legs faintly behind it.
+pub view LegChart(leg: Size) {
+  plane = state.plane else return
+  plot = plot_for(plane, chart_width, chart_height)
+
+  <figure class="leg-chart">
+    <Chart plot={plot} label="Weight and balance on leg {leg + 1}">
+      <WeightLimits plot={plot} plane={plane}/>
+      for other in state.today.legs() {
+        checked = state.checked(other) else continue
+        <g class.other-leg={other != leg}><Track plot={plot} weighed={checked.weighed}/></g>
+      }
+      if state.checked(leg) is some(checked) {
+        for phase in Phase.all {
+          <Marker plot={plot} checked={checked} phase={phase} size={1.0}/>
+        }
+      }
+    </Chart>
+    if state.checked(leg) is some(checked) { <Legend checked={checked}/> }
+  </figure>
+}
+
+view Legend(checked: Checked) {
+  <dl class="legend">
+    for phase in Phase.all {
+      mass = checked.weighed.mass(phase)
+      <div data-verdict={verdict_at(checked, phase)}>
+        <dt class={phase.name}>{phase.label}</dt>
+        <dd>"{words.pounds(mass.weight)} at {words.inches(mass.balance())}"</dd>
+      </div>
+    }
+  </dl>
+}
+
+// An envelope on labeled axes. The plot has to be `chart_width` by `chart_height`.
+pub view Chart(plot: Plot, label: Str, children: view()) {
+  <svg
+    class="chart"
+    viewBox="-52 -4 {chart_width + 66.0} {chart_height + 24.0}"
+    role="img"
+    aria-label={label}
+  >
+    for inches in plot.across.ticks() {
+      x = plot.across.pixel(F64(inches))
+      <line class="rule" x1={x} x2={x} y1="0" y2={chart_height}/>
+      <text x={x} y={chart_height + 14.0} text-anchor="middle">"{inches} in"</text>
+    }
+    for pounds in plot.up.ticks() {
+      y = plot.up.pixel(F64(pounds))
+      <line class="rule" x1="0" x2={chart_width} y1={y} y2={y}/>
+      <text x="-5" y={y + 4.0} text-anchor="end">"{pounds.with_commas()} lb"</text>
+    }
+    <polygon class="envelope" points={plot.outline()}/>
+    children()
+  </svg>
+}
+
+// The way that the point moves as a leg's fuel burns.
+view Track(plot: Plot, weighed: Weighed) {
+  (from, to) = (weighed.takeoff, weighed.landing)
+
+  <line class="track" x1={plot.x(from)} y1={plot.y(from)} x2={plot.x(to)} y2={plot.y(to)}/>
+  <circle class="track" cx={plot.x(from)} cy={plot.y(from)} r="1.5"/>
+  <circle class="track" cx={plot.x(to)} cy={plot.y(to)} r="1.5"/>
+}
+
+// One label goes above its line and the other below, since the two limits are often the same.
+view WeightLimits(plot: Plot, plane: Aircraft) {
+  for phase in Phase.all { <WeightLimit plot={plot} plane={plane} phase={phase}/> }
+  <text x="2" y={plot.up.pixel(F64(plane.max_takeoff)) - 4.0}>"max takeoff"</text>
+  <text x="2" y={plot.up.pixel(F64(plane.max_landing)) + 12.0}>"max landing"</text>
 }
 
 view WeightLimit(plot: Plot, plane: Aircraft, phase: Phase) {

@@ -10,3 +10,7 @@ pub fn enter(tab: BrowserTab, field: Str, text: Str) {
 pub fn read_all(tab: BrowserTab, selector: Str) -> Text { tab.texts(css(selector)).join(" | ") }
 
 pub fn results(tab: BrowserTab) -> Text { read_all(tab, ".results .verdict") }
+
+pub fn choose_leg(tab: BrowserTab, number: Int) {
+  tab.click(css(".leg-tabs [role=tab]:nth-child({number})"))
+}

@@ -3,7 +3,7 @@ import ./aircraft { Aircraft }
 import ./day { Day, Load, LoadId }
 import ./sample
 import ./sheet { Sheet }
-import ./verdict { Checked, check_leg }
+import ./verdict { Checked, check_leg, verdict_of }
 
 pub var current = Sheet { papers: sample.jackalope, day: sample.mail_run() }
 
@@ -15,6 +15,14 @@ pub live masses = @checks.filter_map(it => it?.weighed).flat_map(it => [it.takeo
 
 // Returns none if the leg can't be weighed yet.
 pub fn checked(leg: Size) -> Checked? { try @checks.get(leg) }
+
+live first_to_mend = @checks.find_where(it => verdict_of(it) != :passing) else 0
+var wanted_leg = @first_to_mend
+
+// The leg that was chosen may have gone with its stop.
+pub live chosen_leg: Size = min(@wanted_leg, @today.leg_count() - 1)
+
+pub fn choose_leg(leg: Size) { @wanted_leg = leg }
 
 pub fn change_day(make_change: fn(edit Day)) { make_change(edit @current.day) }
 

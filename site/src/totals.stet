@@ -50,7 +50,7 @@ pub view Totals() {
   <tr class="results">
     <RowHead title="Result">"Takeoff and landing both have to be within limits."</RowHead>
     for leg in state.today.legs() {
-      <td class="leg" colspan="2"><VerdictMark verdict={verdict_of(state.checked(leg))}/></td>
+      <td class="leg" colspan="2"><ResultButton leg={leg}/></td>
     }
   </tr>
 }
@@ -69,4 +69,18 @@ view PhaseCells(figure: view(Checked, Phase)) {
       </td>
     }
   }
+}
+
+view ResultButton(leg: Size) {
+  outcome = verdict_of(state.checked(leg))
+
+  <button class="ghost small" aria-label="Leg {leg + 1}: {outcome.label}" on.click={show_leg(leg)}>
+    <span class="muted">"Leg {leg + 1}"</span>
+    <VerdictMark verdict={outcome}/>
+  </button>
+}
+
+fn show_leg(leg: Size) {
+  state.choose_leg(leg)
+  Window.focus("report")
 }

@@ -42,6 +42,11 @@ pub fn Weighed.mass(self, phase: Phase) -> Mass {
   }
 }
 
+// The smaller of the takeoff's and the landing's margins, in hundredths of an inch.
+pub fn Weighed.balance_margin(self, aircraft: Aircraft) -> Int? {
+  min(try aircraft.envelope.margin(@takeoff), try aircraft.envelope.margin(@landing))
+}
+
 // Returns none if the leg has a gap.
 pub fn weigh(aircraft: Aircraft, day: Day, leg: Size) -> Weighed? {
   claim (result is not none) == is_filled_in(aircraft, day, leg)

@@ -1,0 +1,70 @@
+// A tab for each leg, and a close look at the one that's chosen.
+import widgets/tabs
+import ./charts { LegChart }
+import ./findings
+import ./marks { VerdictMark }
+import ./state
+import ./verdict { verdict_of }
+import ./weighing { Weighed }
+import ./words
+
+pub view Briefing() {
+  <section class="panel briefing" aria-label="Legs">
+    <tabs.Tabs
+      id="legs"
+      class="leg-tabs"
+      aria-label="Legs"
+      items={state.today.legs()}
+      selected={state.chosen_leg}
+      on.select={state.choose_leg(value)}
+    >
+      view label(leg) {
+        <span class="leg-number">"Leg {leg + 1} "</span>
+        <VerdictMark verdict={verdict_of(state.checked(leg))}/>
+        <span class="leg-name">" {words.leg_name(state.today, leg)}"</span>
+      }
+    </tabs.Tabs>
+    <tabs.Panel id="legs" class="leg-panel">
+      <Report leg={state.chosen_leg}/>
+      <LegChart leg={state.chosen_leg}/>
+    </tabs.Panel>
+  </section>
+}
+
+view Report(leg: Size) {
+  outcome = verdict_of(state.checked(leg))
+
+  <div class="report" id="report" tabindex="-1">
+    <div class="findings" data-verdict={outcome} role="status">
+      <h2>
+        match outcome {
+          :passing => "Leg {leg + 1} is within limits"
+          :failing => "Leg {leg + 1} is out of limits"
+          :incomplete => "Leg {leg + 1} can't be checked yet"
+        }
+      </h2>
+      for at, finding in findings.of_leg(state.current, leg) key at { <p>{finding}</p> }
+      if outcome == :passing { <p>"Both its takeoff and its landing pass."</p> }
+    </div>
+    if outcome == :passing and state.checked(leg) is some(checked) {
+      <Margins weighed={checked.weighed}/>
+    }
+  </div>
+}
+
+view Margins(weighed: Weighed) {
+  plane = state.plane else return
+
+  <dl class="margins">
+    <dt>"Under the takeoff limit by"</dt>
+    <dd>{words.pounds(plane.max_takeoff.units - weighed.takeoff.weight)}</dd>
+    <dt>"Under the landing limit by"</dt>
+    <dd>{words.pounds(plane.max_landing.units - weighed.landing.weight)}</dd>
+    if weighed.balance_margin(plane) is some(margin) {
+      <dt>"Inside the balance limits by"</dt>
+      <dd>{words.inches(margin)}</dd>
+    }
+    <dt>"Fuel at landing"</dt>
+    <dd>{words.gallons(weighed.fuel.landing().units)}</dd>
+  </dl>
+}

@@ -1,0 +1,31 @@
+import test_tabs { css, open_tab }
+import ./page_helpers { choose_leg, enter, read_all }
+
+with test_tabs
+
+test "the page opens at the leg that fails, and says why" {
+  tab = open_tab("/")
+  expect read_all(tab, ".leg-tabs .verdict") == "Passes | Passes | Fails | Passes"
+  expect read_all(tab, ".findings > *")
+    == "Leg 3 is out of limits | Landing balances 0.15 in behind the aft limit."
+  expect read_all(tab, ".legend dd") == "3,055 lb at 48.62 in | 2,971 lb at 49.15 in"
+  expect tab.attribute(css(".chart .marker.landing"), "transform")
+    == "translate(275 101.2) scale(1)"
+}
+
+test "a leg that passes shows what it has to spare" {
+  tab = open_tab("/")
+  choose_leg(tab, 1)
+  expect read_all(tab, ".margins dd") == "144 lb | 86 lb | 2.17 in | 59 gal"
+  enter(tab, "Weight of Mail sacks", "400")
+  expect tab.is_visible("Leg 1 is out of limits") and tab.count(css(".margins")) == 0
+}
+
+test "a result in the grid leads to its leg" {
+  tab = open_tab("/")
+  enter(tab, "Weight of Mail sacks", "")
+  tab.click("Leg 1: Incomplete")
+  expect read_all(tab, ".findings > *")
+    == "Leg 1 can't be checked yet | Mail sacks: enter a weight."
+  expect tab.count(css(".chart .marker")) == 0
+}

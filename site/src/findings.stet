@@ -1,0 +1,73 @@
+// Says in sentences why a leg doesn't pass.
+import ./aircraft { Aircraft, Station }
+import ./day { Day }
+import ./envelope { Place }
+import ./fuel { Fuel }
+import ./papers { CompartmentId }
+import ./sheet { Sheet }
+import ./units { Mass }
+import ./verdict { Breach, check_leg, max_weight, people_in, weight_in }
+import ./weighing { Gap, Weighed, gaps }
+import ./words { compartment_name, gallons, inches, load_name, pounds }
+
+pub fn of_leg(sheet: Sheet, leg: Size) -> List<Text> {
+  plane = Aircraft.from_papers(sheet.papers) else return ["The aircraft's figures aren't complete."]
+  match check_leg(plane, sheet.day, leg) {
+    some(checked) =>
+      checked.breaches.map(breach => of_breach(breach, sheet, plane, checked.weighed))
+    none => gaps(plane, sheet.day, leg).map(gap => of_gap(gap, sheet.day, leg))
+  }
+}
+
+fn of_gap(gap: Gap, day: Day, leg: Size) -> Text {
+  match gap {
+    :route(load) => "{load_name(load)}: choose a pickup, and a drop-off after it."
+    :weight(load) => "{load_name(load)}: enter a weight."
+    :compartment(load) => "{load_name(load)}: choose a compartment."
+    :pilot => "No pilot is aboard."
+    :takeoff_fuel if leg == 0 or day.stops[leg].refuels => "Enter the fuel aboard at takeoff."
+    :takeoff_fuel => "Fill in the fuel for the earlier legs, since it carries over."
+    :burn => "Enter the fuel burned on this leg."
+  }
+}
+
+fn of_breach(breach: Breach, sheet: Sheet, plane: Aircraft, weighed: Weighed) -> Text {
+  match breach {
+    :weight(phase) =>
+      "{phase.label} is {over(weighed.mass(phase).weight, max_weight(plane, phase))}."
+    :balance(phase, place) => "{phase.label} {imbalance(plane, weighed.mass(phase), place)}."
+    :compartment(id) => {
+      limit = station(plane, id).max_weight else panic("only a limit can be broken")
+      "{compartment_name(sheet.papers, id)}: {over(weight_in(id, weighed.aboard), limit.units)}."
+    }
+    :seats(id) => {
+      people = people_in(id, weighed.aboard).with_noun("person", "people")
+      seats = station(plane, id).seats.with_noun("seat", "seats")
+      "{compartment_name(sheet.papers, id)}: {people} and {seats}."
+    }
+    :tanks => "The tanks hold {gallons(plane.fuel_capacity.units)}, not {gallons(weighed.fuel.takeoff.units)}."
+    :reserve => shortage(weighed.fuel, sheet.day)
+  }
+}
+
+fn station(plane: Aircraft, id: CompartmentId) -> Station {
+  plane.stations.first_where(it => it.id == id) else panic("a breach names a real compartment")
+}
+
+fn over(weight: Int, limit: Int) -> Text {
+  "{pounds(weight - limit)} over the limit of {pounds(limit)}"
+}
+
+fn imbalance(plane: Aircraft, mass: Mass, place: Place) -> Text {
+  margin = plane.envelope.margin(mass) else return "is heavier than the top of the envelope"
+  side = if place == :aft { "behind the aft" } else { "ahead of the forward" }
+  "balances {inches(-margin)} {side} limit"
+}
+
+fn shortage(tanks: Fuel, day: Day) -> Text {
+  if tanks.landing() == 0 {
+    return "The tanks run dry, with {gallons(tanks.takeoff.units)} aboard and {gallons(tanks.burn.units)} to burn."
+  }
+
+  "Lands with {gallons(tanks.landing().units)}, under your reserve of {gallons(day.reserve.units)}."
+}

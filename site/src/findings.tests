@@ -1,0 +1,45 @@
+import ./sample
+
+fn example() -> Sheet { Sheet { papers: sample.jackalope, day: sample.mail_run() } }
+
+test "a leg that passes has no findings" { expect of_leg(example(), 0) == [] }
+
+test "too much weight is given in pounds" {
+  var heavy = example()
+  heavy.day.loads[2].weight = 340.5
+  expect of_leg(heavy, 0) == [
+    "Takeoff is 6.5 lb over the limit of 3,600 lb.",
+    "Takeoff is heavier than the top of the envelope.",
+    "Landing is 64.5 lb over the limit of 3,500 lb.",
+    "Belly pod: 90.5 lb over the limit of 250 lb.",
+  ]
+}
+
+// At 2,706 lb the limit is 36.1475 in, and the balance point is 97,470 / 2,706 = 36.02 in.
+test "a takeoff can be out of balance when its landing isn't" {
+  var nose_heavy = example()
+  nose_heavy.papers.empty_arm = 30
+  expect of_leg(nose_heavy, 3) == ["Takeoff balances 0.13 in ahead of the forward limit."]
+}
+
+test "fuel and seats are explained" {
+  var odd = example()
+  odd.day.stops[0].fuel = 90
+  odd.day.loads[1].compartment = sample.pod
+  odd.day.loads[2].weight = 10
+  expect of_leg(odd, 0)
+    == ["Belly pod: 1 person and 0 seats.", "The tanks hold 80 gal, not 90 gal."]
+  odd.day.stops[0].fuel = 50
+  expect of_leg(odd, 3) == ["Lands with 4 gal, under your reserve of 12 gal."]
+  odd.day.stops[0].fuel = 40
+  expect of_leg(odd, 3) == ["The tanks run dry, with 10 gal aboard and 16 gal to burn."]
+}
+
+test "what's missing is asked for" {
+  var unfinished = example()
+  unfinished.day.stops[0].fuel = none
+  unfinished.day.loads[2].weight = none
+  expect of_leg(unfinished, 0)
+    == ["Mail sacks: enter a weight.", "Enter the fuel aboard at takeoff."]
+  expect of_leg(unfinished, 1) == ["Fill in the fuel for the earlier legs, since it carries over."]
+}

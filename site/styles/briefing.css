@@ -1,0 +1,52 @@
+.leg-tabs { display: flex; gap: 0; margin: 0; padding: 0; overflow-x: auto; border: 0; box-shadow: none }
+
+.leg-tabs [role="tab"] {
+  display: grid;
+  flex: 1 0 11.5rem;
+  grid-template-columns: auto 1fr;
+  gap: 0.1rem 0.6rem;
+  height: auto;
+  margin: 0;
+  padding: 0.6rem 1rem;
+  border: solid var(--border);
+  border-width: 0 1px 1px 0;
+  border-radius: 0;
+  outline-offset: -3px;
+  background: var(--tint);
+  box-shadow: none;
+  text-align: left;
+}
+
+.leg-tabs [role="tab"]:last-child { border-right: 0 }
+
+.leg-tabs [role="tab"][aria-selected="true"] {
+  border-bottom-color: transparent;
+  background: var(--paper);
+  box-shadow: inset 0 3px var(--primary-text);
+}
+
+.leg-number { color: var(--muted-foreground) }
+.leg-name { grid-column: 1 / -1; overflow: hidden; color: var(--foreground); font-weight: 600; text-overflow: ellipsis }
+
+.leg-panel { display: grid; grid-template-columns: minmax(0, 1fr); gap: 1.2rem; margin: 0; padding: 1rem }
+
+.report { display: flex; flex-direction: column; gap: 0.6rem; outline: none }
+
+.findings {
+  padding: 0.6rem 0.8rem;
+  border-radius: var(--radius);
+  background: color-mix(in srgb, var(--verdict) 10%, var(--paper));
+}
+
+.findings h2 { color: var(--verdict) }
+.findings p { margin-top: 0.2rem; font-size: 0.9rem }
+
+.margins { display: grid; grid-template-columns: 1fr auto; gap: 0; padding-inline: 0.8rem }
+.margins > * { margin: 0; padding-block: 0.65rem; border-bottom: 1px solid var(--border) }
+.margins dd { font-weight: 700; text-align: right }
+
+/* The height is fixed, so that the grid below doesn't jump while she's typing in it. */
+@media screen and (min-width: 48rem) {
+  .leg-panel { grid-template: 20.5rem / minmax(0, 1fr) minmax(0, 1fr) }
+  .report { overflow-y: auto }
+}
