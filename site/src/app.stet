@@ -1,3 +1,4 @@
+import widgets/toasts
 import ./briefing { Briefing }
 import ./grid { Grid }
 import ./state
@@ -17,5 +18,6 @@ view Page() {
       </hgroup>
     </header>
     <main><Briefing/><Grid/></main>
+    <toasts.ToastList/>
   </div>
 }

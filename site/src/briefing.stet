@@ -3,6 +3,7 @@ import widgets/tabs
 import ./charts { LegChart }
 import ./findings
 import ./marks { VerdictMark }
+import ./move_list { MoveList }
 import ./state
 import ./verdict { verdict_of }
 import ./weighing { Weighed }
@@ -26,7 +27,7 @@ pub view Briefing() {
     </tabs.Tabs>
     <tabs.Panel id="legs" class="leg-panel">
       <Report leg={state.chosen_leg}/>
-      <LegChart leg={state.chosen_leg}/>
+      <LegChart leg={state.chosen_leg} preview={move_list.preview}/>
     </tabs.Panel>
   </section>
 }
@@ -46,6 +47,7 @@ view Report(leg: Size) {
       for at, finding in findings.of_leg(state.current, leg) key at { <p>{finding}</p> }
       if outcome == :passing { <p>"Both its takeoff and its landing pass."</p> }
     </div>
+    if outcome == :failing { <MoveList/> }
     if outcome == :passing and state.checked(leg) is some(checked) {
       <Margins weighed={checked.weighed}/>
     }

@@ -33,7 +33,7 @@ pub view ColumnPlot(leg: Size, phase: Phase) {
 }
 
 // The large chart of one leg, with the day's other legs faintly behind it.
-pub view LegChart(leg: Size) {
+pub view LegChart(leg: Size, preview: Weighed?) {
   plane = state.plane else return
   plot = plot_for(plane, chart_width, chart_height)
 
@@ -48,6 +48,14 @@ pub view LegChart(leg: Size) {
         for phase in Phase.all {
           <Marker plot={plot} checked={checked} phase={phase} size={1.0}/>
         }
+      }
+      if preview is some(weighed) {
+        <g class="preview">
+          <Track plot={plot} weighed={weighed}/>
+          <text x={plot.x(weighed.landing)} y={plot.y(weighed.landing) + 16.0} text-anchor="middle">
+            "after the move"
+          </text>
+        </g>
       }
     </Chart>
     if state.checked(leg) is some(checked) { <Legend checked={checked}/> }

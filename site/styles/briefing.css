@@ -41,6 +41,26 @@
 .findings h2 { color: var(--verdict) }
 .findings p { margin-top: 0.2rem; font-size: 0.9rem }
 
+.report h3 { font-size: 0.95rem }
+.report h3 small { color: var(--muted-foreground); font-weight: 400 }
+
+.moves { margin: 0; padding: 0; list-style: none }
+
+.moves li {
+  display: flex;
+  align-items: center;
+  gap: 0.6rem;
+  margin: 0;
+  padding: 0.35rem 0.4rem;
+  border-top: 1px solid var(--border);
+  font-size: 0.9rem;
+  line-height: 1.3;
+}
+
+.moves li:hover { background: var(--tint) }
+.moves li > div { flex: 1 }
+.moves small { display: block; color: var(--muted-foreground); font-size: 0.8rem }
+
 .margins { display: grid; grid-template-columns: 1fr auto; gap: 0; padding-inline: 0.8rem }
 .margins > * { margin: 0; padding-block: 0.65rem; border-bottom: 1px solid var(--border) }
 .margins dd { font-weight: 700; text-align: right }

@@ -19,6 +19,9 @@
 .track { fill: currentColor; stroke: currentColor; stroke-width: 1.5 }
 .other-leg { color: var(--muted-foreground); opacity: 0.6 }
 
+.preview .track { color: var(--passing); stroke-width: 4 }
+.chart .preview text { fill: var(--passing); font-weight: 700 }
+
 .legend { display: flex; justify-content: center; gap: 1.5rem; font-size: 0.85rem }
 .legend > div { display: block }
 .legend dt { color: var(--verdict); font-weight: 700 }

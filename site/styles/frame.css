@@ -61,3 +61,5 @@ input.figure { width: 4.6rem; font-variant-numeric: tabular-nums; text-align: ri
 }
 
 .app input:invalid { outline: 2px solid var(--failing) }
+
+.hint { color: var(--muted-foreground); font-size: 0.85rem }

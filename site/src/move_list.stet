@@ -1,0 +1,90 @@
+// The moves that would mend a failing leg.
+import icons { Icon }
+import widgets/toasts
+import ./marks { KindIcon }
+import ./moves { Move }
+import ./state
+import ./suggestions { Suggestion }
+import ./weighing { Phase }
+import ./words
+
+live offered =
+  state.plane.map(plane => suggestions.for_leg(plane, state.today, state.chosen_leg)) else []
+
+var pointed_at: Move? = none
+
+// The chosen leg as it would be after the move that has the pointer or the focus.
+pub live preview = @offered.first_where(it => @pointed_at == it.move)?.weighed
+
+fn make(move: Move) {
+  state.change_day(day => day = moves.after(day, move))
+  @pointed_at = none
+  toasts.show("Moved {what_goes_where(move)}.", kind: :success)
+  Window.focus("report")
+}
+
+fn what_goes_where(move: Move) -> Text {
+  "{words.load_name(move.load)} to {words.compartment_name(state.typed, move.to.id)}"
+}
+
+pub view MoveList() {
+  if @offered.is_empty() {
+    <h3>"No single move works"</h3>
+    <p class="hint advice">{advice()}</p>
+  } else {
+    <h3>
+      "{@offered.size.with_noun("move that works", "moves that work")} "
+      <small>"and no other leg breaks"</small>
+    </h3>
+    <ul class="moves">
+      for suggestion in @offered key (suggestion.move.load.id, suggestion.move.to.id) {
+        <MoveRow suggestion={suggestion}/>
+      }
+    </ul>
+  }
+
+  if state.today.legs().any(leg => state.checked(leg) is none) {
+    <p class="hint">"Loads that also ride an incomplete leg weren't tried."</p>
+  }
+}
+
+fn advice() -> Str {
+  checked = state.checked(state.chosen_leg) else return ""
+  if Phase.all.any(phase => checked.is_too_heavy(phase)) {
+    "Moving things can't make the aircraft lighter. Leave a load behind, or carry less fuel."
+  } else if checked.breaches.any(breach => breach is :tanks | :reserve) {
+    "Moving things can't mend the fuel. Change what you carry, or refuel on the way."
+  } else {
+    "It would take more than one move, or would break another leg. Try swapping two loads, or leave one behind."
+  }
+}
+
+view MoveRow(suggestion: Suggestion) {
+  move = suggestion.move
+
+  <li on.pointerenter={@pointed_at = move} on.pointerleave={@pointed_at = none}>
+    <KindIcon kind={move.load.kind}/>
+    <div>
+      <strong>{what_goes_where(move)}</strong>
+      <small>
+        "From {words.compartment_name(state.typed, move.load.compartment)}"
+        " · {words.inches(suggestion.margin)} to spare"
+        for leg in suggestion.also_mends {
+          <span class="success">" · also mends leg {leg + 1}"</span>
+        }
+        for leg in suggestion.leaves_failing {
+          <span class="danger">" · leg {leg + 1} still fails"</span>
+        }
+      </small>
+    </div>
+    <button
+      class="small"
+      aria-label="Move {what_goes_where(move)}"
+      on.focus={@pointed_at = move}
+      on.blur={@pointed_at = none}
+      on.click={make(move)}
+    >
+      "Move" <Icon name={icons.arrow_right}/>
+    </button>
+  </li>
+}

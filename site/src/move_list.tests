@@ -1,0 +1,69 @@
+import test_tabs { css, open_tab }
+import ./page_helpers { choose_leg, enter, read_all, results }
+
+with test_tabs
+
+test "the moves that work are listed, with the widest margin first" {
+  tab = open_tab("/")
+  expect tab.texts(css(".moves strong")) == [
+    "Teacher to Front seats",
+    "Outboard to Middle row",
+    "Teacher to Middle row",
+    "Generator to Middle row",
+  ]
+  expect tab.texts(css(".moves small")) == [
+    "From Rear row · 3.66 in to spare",
+    "From Tail locker · 2.19 in to spare",
+    "From Rear row · 1.54 in to spare",
+    "From Rear row · 1.21 in to spare",
+  ]
+}
+
+test "each of them makes the whole day pass" {
+  (name, compartment) = each(
+    ("Teacher", "Front seats"),
+    ("Outboard", "Middle row"),
+    ("Teacher", "Middle row"),
+    ("Generator", "Middle row"),
+  )
+  tab = open_tab("/")
+  tab.click("Move {name} to {compartment}")
+  expect results(tab) == "Passes | Passes | Passes | Passes"
+  expect tab.is_visible("Leg 3 is within limits") and tab.count(css(".moves")) == 0
+}
+
+test "pointing at a move shows it on the chart, and changes nothing" {
+  tab = open_tab("/")
+  tab.hover("Move Teacher to Front seats")
+  expect tab.attribute(css(".preview line"), "x2") == "207.6"
+  expect results(tab) == "Passes | Passes | Fails | Passes"
+  tab.hover("Add freight")
+  expect tab.count(css(".preview")) == 0
+}
+
+test "a move says what it does for the other legs that fail" {
+  tab = open_tab("/")
+  enter(tab, "Weight of Outboard", "181")
+  enter(tab, "Weight of Groceries", "200")
+  enter(tab, "Reserve", "25")
+  expect read_all(tab, ".moves strong") == "Outboard to Middle row"
+  expect tab.has_text(
+    css(".moves small"),
+    "also mends leg 1 · also mends leg 2 · leg 4 still fails",
+  )
+}
+
+test "a leg that's too heavy gets advice instead" {
+  tab = open_tab("/")
+  enter(tab, "Weight of Groceries", "400")
+  choose_leg(tab, 1)
+  expect tab.is_visible("No single move works")
+  expect tab.has_text(css(".advice"), "can't make the aircraft lighter")
+}
+
+test "the list says when loads weren't tried" {
+  tab = open_tab("/")
+  enter(tab, "Weight of Mail sacks", "")
+  expect read_all(tab, ".moves strong") == "Teacher to Front seats | Teacher to Middle row"
+  expect tab.is_visible("Loads that also ride an incomplete leg weren't tried.")
+}
