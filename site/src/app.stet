@@ -2,6 +2,7 @@ import widgets/toasts
 import ./briefing { Briefing }
 import ./grid { Grid }
 import ./state
+import ./stops { Stops }
 import ./words
 
 view Page() {
@@ -17,7 +18,7 @@ view Page() {
         </p>
       </hgroup>
     </header>
-    <main><Briefing/><Grid/></main>
+    <main><Briefing/><Grid/><Stops/></main>
     <toasts.ToastList/>
   </div>
 }

@@ -1,5 +1,5 @@
 // The changes to a day that take more than setting one field.
-import ./day { Day, Kind, Load, LoadId }
+import ./day { Day, Kind, Load, LoadId, Route, Stop, StopId }
 import ./units { Gallons }
 
 pub fn unused_id(used: [Int]) -> Int {
@@ -18,4 +18,27 @@ pub fn add_load(edit day: Day, kind: Kind) {
 pub fn set_burn(edit day: Day, leg: Size, burn: Gallons?) {
   ends = (day.stops[leg].id, day.stops[leg + 1].id)
   if burn is some(gallons) { day.burns[ends] = gallons } else { _ = day.burns.swap_remove(ends) }
+}
+
+pub fn add_stop(edit day: Day) {
+  id = StopId(unused_id(day.stops.map(stop => Int(stop.id))))
+  set_route(edit day, day.stops + [Stop { id }])
+}
+
+// A day keeps at least two stops.
+pub fn remove_stop(edit day: Day, id: StopId) {
+  if Route.of(day.stops.filter(stop => stop.id != id)) is some(rest) { set_route(edit day, rest) }
+}
+
+// The pilot flies all of the new route. A load whose stop has gone isn't sent to a neighboring one,
+// since only she knows where it should go now.
+pub fn set_route(edit day: Day, route: Route) {
+  ids = route.map(stop => stop.id)
+  day.stops = route
+  day.burns.retain((ends, _) => ids.has(ends.0) and ids.has(ends.1))
+  for edit load in day.loads {
+    if load.kind == :pilot { (load.pickup, load.drop_off) = (ids.first(), ids.last()) }
+    if load.pickup is some(id) and not ids.has(id) { load.pickup = none }
+    if load.drop_off is some(id) and not ids.has(id) { load.drop_off = none }
+  }
 }

@@ -54,10 +54,10 @@ view Refueling(leg: Size) {
       checked={state.today.stops[leg].refuels}
       on.change={state.change_day(day => day.stops[leg].refuels = checked)}
     />
-    match fuel.added_before(state.today, leg) {
-      some(added) if added > 0 => "Add {words.gallons(added)}"
-      some(added) if added < 0 => <strong class="warning">"Drain {words.gallons(-added)}"</strong>
-      else => <span class="muted">"Refuel"</span>
+    if fuel.added_before(state.today, leg) is some(added) and added != 0 {
+      <strong class.warning={added < 0}>{words.fuel_change(added)}</strong>
+    } else {
+      <span class="muted">"Refuel"</span>
     }
   </label>
 }

@@ -21,6 +21,10 @@ pub fn pounds(amount: Int) -> Text { "{tenths(amount)} lb" }
 pub fn gallons(amount: Int) -> Text { "{tenths(amount)} gal" }
 pub fn inches(amount: Int) -> Text { "{hundredths(amount)} in" }
 
+pub fn fuel_change(added: Int) -> Text {
+  if added < 0 { "Drain {gallons(-added)}" } else { "Add {gallons(added)}" }
+}
+
 expect pounds(34_560) == "3,456 lb"
 expect gallons(5) == "0.5 gal"
 expect inches(-5) == "−0.05 in"
@@ -40,6 +44,6 @@ pub fn compartment_name(papers: Papers, id: CompartmentId?) -> Text {
 
 pub fn aircraft_name(papers: Papers) -> Text { name_or(papers.name, "Your aircraft") }
 
-fn name_or(name: Str, fallback: Str) -> Text {
+pub fn name_or(name: Str, fallback: Str) -> Text {
   if name.is_blank() { fallback } else { name.trim() }
 }

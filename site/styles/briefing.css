@@ -41,7 +41,7 @@
 .findings h2 { color: var(--verdict) }
 .findings p { margin-top: 0.2rem; font-size: 0.9rem }
 
-.report h3 { font-size: 0.95rem }
+.report h3 { margin: 0.3rem 0 0; font-size: 0.95rem }
 .report h3 small { color: var(--muted-foreground); font-weight: 400 }
 
 .moves { margin: 0; padding: 0; list-style: none }

@@ -24,6 +24,7 @@
 
 .legend { display: flex; justify-content: center; gap: 1.5rem; font-size: 0.85rem }
 .legend > div { display: block }
+.legend dd { margin: 0 }
 .legend dt { color: var(--verdict); font-weight: 700 }
 .legend .takeoff::before { content: "▲ " / "" }
 .legend .landing::before { content: "▼ " / "" }

@@ -1,0 +1,93 @@
+// The day's stops, in order, with what has to be done on the ground at each.
+import icons { Icon }
+import extra/sortable { Sortable }
+import ./day { Load, Stop, StopId }
+import ./edits
+import ./fuel
+import ./marks { hue_of }
+import ./state
+import ./words
+
+pub fn focus_stop(at: Size) { Window.focus("stop-{Int(state.today.stops[at].id)}") }
+
+fn add_stop() {
+  state.change_day(day => edits.add_stop(edit day))
+  focus_stop(state.today.leg_count())
+}
+
+fn reorder(move: sortable.Move<StopId>) {
+  var stops: List<Stop> = copy state.today.stops
+  move.apply(edit stops, stop => stop.id)
+  state.change_day(day => edits.set_route(edit day, stops))
+}
+
+pub view Stops() {
+  <section class="panel" tabindex="-1">
+    <header>
+      <hgroup>
+        <h2>"Stops"</h2>
+        <p class="hint screen-only">"Drag a stop by its handle to change the order."</p>
+      </hgroup>
+      <button on.click={add_stop()}><Icon name={icons.map_pin_plus}/>"Add stop"</button>
+    </header>
+    <Sortable
+      class="stops"
+      label="Stops"
+      items={state.today.stops}
+      id={stop => stop.id}
+      name={stop => words.name_or(stop.name, "Unnamed stop")}
+      flow={:across}
+      by_handle_only={true}
+      on.move={reorder(value)}
+    >
+      view row(stop) { <StopCard stop={stop}/> }
+    </Sortable>
+  </section>
+}
+
+view StopCard(stop: Stop) {
+  at = state.today.position(stop.id) else return
+  routed = state.today.loads.filter(load => state.today.ride(load) is not none)
+
+  <div class="stop">
+    <header>
+      <span class="stop-number">{at + 1}</span>
+      <input
+        id="stop-{Int(stop.id)}"
+        aria-label="Name of stop {at + 1}"
+        placeholder="Village"
+        autocomplete="off"
+        value={stop.name}
+        on.change={state.change_day(day => day.stops[at].name = copy value)}
+      />
+      <button
+        class="ghost icon small"
+        aria-label="Remove stop {at + 1}"
+        disabled={state.today.leg_count() == 1}
+        on.click={state.change_day(day => edits.remove_stop(edit day, stop.id))}
+      >
+        <Icon name={icons.x}/>
+      </button>
+    </header>
+    <dl>
+      <GroundWork title="Off" loads={routed.filter(load => load.drop_off == stop.id)}/>
+      <GroundWork title="On" loads={routed.filter(load => load.pickup == stop.id)}/>
+      if at < state.today.leg_count()
+          and fuel.added_before(state.today, at) is some(added)
+          and added != 0 {
+        <dt>"Fuel"</dt>
+        <dd>{words.fuel_change(added)}</dd>
+      }
+    </dl>
+  </div>
+}
+
+view GroundWork(title: Str, loads: [Load]) {
+  if not loads.is_empty() { <dt>{title}</dt> }
+  for load in loads {
+    <dd data-hue={hue_of(load.compartment)}>
+      "{words.load_name(load)} "
+      <small>{words.compartment_name(state.typed, load.compartment)}</small>
+    </dd>
+  }
+}
