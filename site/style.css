@@ -1,6 +1,7 @@
 @import "stet/look";
 @import "./styles/frame.css";
 @import "./styles/grid.css";
+@import "./styles/papers.css";
 @import "./styles/stops.css";
 @import "./styles/briefing.css";
 @import "./styles/charts.css";

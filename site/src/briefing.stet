@@ -9,7 +9,7 @@ import ./verdict { verdict_of }
 import ./weighing { Weighed }
 import ./words
 
-pub view Briefing() {
+pub view Briefing(on.finish_aircraft) {
   <section class="panel briefing" aria-label="Legs">
     <tabs.Tabs
       id="legs"
@@ -26,13 +26,17 @@ pub view Briefing() {
       }
     </tabs.Tabs>
     <tabs.Panel id="legs" class="leg-panel">
-      <Report leg={state.chosen_leg}/>
+      <Report leg={state.chosen_leg}>
+        if state.plane is none {
+          <button class="primary" on.click={on.finish_aircraft()}>"Finish the aircraft"</button>
+        }
+      </Report>
       <LegChart leg={state.chosen_leg} preview={move_list.preview}/>
     </tabs.Panel>
   </section>
 }
 
-view Report(leg: Size) {
+view Report(leg: Size, children: view()) {
   outcome = verdict_of(state.checked(leg))
 
   <div class="report" id="report" tabindex="-1">
@@ -47,6 +51,7 @@ view Report(leg: Size) {
       for at, finding in findings.of_leg(state.current, leg) key at { <p>{finding}</p> }
       if outcome == :passing { <p>"Both its takeoff and its landing pass."</p> }
     </div>
+    children()
     if outcome == :failing { <MoveList/> }
     if outcome == :passing and state.checked(leg) is some(checked) {
       <Margins weighed={checked.weighed}/>

@@ -1,12 +1,7 @@
 // The changes to a day that take more than setting one field.
 import ./day { Day, Kind, Load, LoadId, Route, Stop, StopId }
+import ./ids { unused_id }
 import ./units { Gallons }
-
-pub fn unused_id(used: [Int]) -> Int {
-  claim not used.has(result)
-
-  (used.max() else 0) + 1
-}
 
 // A new load rides all day with no weight, so no leg passes until she has said more about it.
 pub fn add_load(edit day: Day, kind: Kind) {

@@ -1,7 +1,7 @@
 // One load's row in the grid: its fields, and a bar across the legs that it rides.
-import icons { Icon }
 import ./day { Load, StopId }
-import ./marks { KindIcon, hue_of }
+import ./figure_fields { WeightField }
+import ./marks { KindIcon, RemoveButton, hue_of }
 import ./state
 import ./words
 
@@ -21,25 +21,17 @@ pub view LoadRow(load: Load) {
           on.change={state.change_load(load.id, it => it.name = copy value)}
         />
         if load.kind != :pilot {
-          <button
-            class="ghost icon small"
-            aria-label="Remove {name}"
-            on.click={state.remove_load(load.id)}
-          >
-            <Icon name={icons.x}/>
-          </button>
+          <RemoveButton what={name} on.click={state.remove_load(load.id)}/>
         }
       </div>
     </td>
     <td>
-      <input
+      <WeightField
         class="figure"
-        class.missing={load.weight is none}
-        inputmode="decimal"
         aria-label="Weight of {name}"
         placeholder="?"
-        value={load.weight}
-        on.change={state.change_load(load.id, it => it.weight = value)}
+        weight={load.weight}
+        on.enter={state.change_load(load.id, it => it.weight = value)}
       />
     </td>
     <td><CompartmentSelect load={load}/></td>

@@ -28,3 +28,7 @@ pub view VerdictMark(verdict: Verdict) {
     {verdict.label}
   </span>
 }
+
+pub view RemoveButton(what: Str, ...button) {
+  <button class="ghost icon small" aria-label="Remove {what}" ...><Icon name={icons.x}/></button>
+}

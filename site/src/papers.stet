@@ -1,4 +1,6 @@
 // What the pilot has copied from her aircraft's papers so far. Any figure may still be blank.
+import fields
+import ./ids { unused_id }
 import ./units { Gallons, Inches, Pounds, PoundsPerGallon, Seats }
 
 pub type CompartmentId = distinct Int
@@ -18,6 +20,9 @@ pub data LimitRow {
   aft: Inches? = none,
 }
 
+pub Compartment is fields.Fields
+pub LimitRow is fields.Fields
+
 pub data Papers {
   name: Text = "",
   is_fictional: Bool = false,
@@ -30,4 +35,23 @@ pub data Papers {
   fuel_density: PoundsPerGallon? = none,
   compartments: List<Compartment> = [],
   limit_rows: List<LimitRow> = [],
+}
+
+// Papers with no figures, so that none of the sample's can be mistaken for hers. The compartments
+// keep their names, and so the loads keep their places.
+pub fn Papers.blanked(self) -> Papers {
+  Papers {
+    compartments: @compartments.map(it => Compartment { id: it.id, name: it.name }),
+    limit_rows: [LimitRow { id: 1 }, LimitRow { id: 2 }],
+  }
+}
+
+pub fn Papers.add_compartment(edit self) {
+  id = CompartmentId(unused_id(@compartments.map(it => Int(it.id))))
+  @compartments.push(Compartment { id })
+}
+
+pub fn Papers.add_limit_row(edit self) {
+  id = unused_id(@limit_rows.map(row => row.id))
+  @limit_rows.push(LimitRow { id })
 }

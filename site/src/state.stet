@@ -1,6 +1,7 @@
 // The sheet that's open, and all that's worked out from it.
 import ./aircraft { Aircraft }
 import ./day { Day, Load, LoadId }
+import ./papers { Papers }
 import ./sample
 import ./sheet { Sheet }
 import ./verdict { Checked, check_leg, verdict_of }
@@ -24,7 +25,10 @@ pub live chosen_leg: Size = min(@wanted_leg, @today.leg_count() - 1)
 
 pub fn choose_leg(leg: Size) { @wanted_leg = leg }
 
-pub fn change_day(make_change: fn(edit Day)) { make_change(edit @current.day) }
+pub fn change(make_change: fn(edit Sheet)) { make_change(edit @current) }
+
+pub fn change_papers(make_change: fn(edit Papers)) { change(it => make_change(edit it.papers)) }
+pub fn change_day(make_change: fn(edit Day)) { change(it => make_change(edit it.day)) }
 
 pub fn change_load(id: LoadId, make_change: fn(edit Load)) {
   change_day(day => {

@@ -4,7 +4,7 @@ import extra/sortable { Sortable }
 import ./day { Load, Stop, StopId }
 import ./edits
 import ./fuel
-import ./marks { hue_of }
+import ./marks { RemoveButton, hue_of }
 import ./state
 import ./words
 
@@ -60,14 +60,11 @@ view StopCard(stop: Stop) {
         value={stop.name}
         on.change={state.change_day(day => day.stops[at].name = copy value)}
       />
-      <button
-        class="ghost icon small"
-        aria-label="Remove stop {at + 1}"
+      <RemoveButton
+        what="stop {at + 1}"
         disabled={state.today.leg_count() == 1}
         on.click={state.change_day(day => edits.remove_stop(edit day, stop.id))}
-      >
-        <Icon name={icons.x}/>
-      </button>
+      />
     </header>
     <dl>
       <GroundWork title="Off" loads={routed.filter(load => load.drop_off == stop.id)}/>

@@ -2,8 +2,9 @@ html, body { background: var(--snow) }
 
 .app { --gutter: max(clamp(0.6rem, 2vw, 1.5rem), 50vw - 48rem) }
 
-.app > main {
+.screen {
   display: grid;
+  margin: 0;
   grid-template-columns: minmax(0, 1fr);
   gap: 1rem;
   padding: 1rem var(--gutter);
@@ -30,6 +31,9 @@ html, body { background: var(--snow) }
   gap: 0.2rem 0.6rem;
   color: #c3d6e0;
 }
+
+.screens { margin: 0; border: 0; box-shadow: none }
+.screens [role="tab"] { font-size: 1rem; font-weight: 600 }
 
 .fictional {
   padding: 0.1rem 0.5rem;
