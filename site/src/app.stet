@@ -1,10 +1,12 @@
 import widgets/tabs
 import widgets/toasts
+import widgets/tooltips
 import ./briefing { Briefing }
 import ./grid { Grid }
 import ./papers_form { PapersForm }
 import ./state
 import ./stops { Stops }
+import ./toolbar { Toolbar }
 import ./words
 
 table Screen | label: Str {
@@ -15,7 +17,7 @@ table Screen | label: Str {
 var screen = Screen.day
 
 view Page() {
-  <div class="app">
+  <div class="app" on.keydown={toolbar.hear_key(event)}>
     <header class="masthead dark">
       <hgroup>
         <h1>"Bush Flight Load Sheet"</h1>
@@ -36,9 +38,15 @@ view Page() {
       >
         view label(choice) { {choice.label} }
       </tabs.Tabs>
+      <Toolbar/>
     </header>
     <main>
       <tabs.Panel id="screens" class="screen">
+        if state.is_unreadable {
+          <p class="alert danger" role="alert">
+            "Your saved sheet couldn't be read, so this is the sample."
+          </p>
+        }
         match @screen {
           :day => {
             <Briefing on.finish_aircraft={@screen = :aircraft}/>
@@ -50,5 +58,6 @@ view Page() {
       </tabs.Panel>
     </main>
     <toasts.ToastList/>
+    <tooltips.Tooltips/>
   </div>
 }

@@ -1,11 +1,9 @@
-import ./sample
+import ./sample { first_sheet }
 
-fn example() -> Sheet { Sheet { papers: sample.jackalope, day: sample.mail_run() } }
-
-test "a leg that passes has no findings" { expect of_leg(example(), 0) == [] }
+test "a leg that passes has no findings" { expect of_leg(first_sheet(), 0) == [] }
 
 test "too much weight is given in pounds" {
-  var heavy = example()
+  var heavy = first_sheet()
   heavy.day.loads[2].weight = 340.5
   expect of_leg(heavy, 0) == [
     "Takeoff is 6.5 lb over the limit of 3,600 lb.",
@@ -17,13 +15,13 @@ test "too much weight is given in pounds" {
 
 // At 2,706 lb the limit is 36.1475 in, and the balance point is 97,470 / 2,706 = 36.02 in.
 test "a takeoff can be out of balance when its landing isn't" {
-  var nose_heavy = example()
+  var nose_heavy = first_sheet()
   nose_heavy.papers.empty_arm = 30
   expect of_leg(nose_heavy, 3) == ["Takeoff balances 0.13 in ahead of the forward limit."]
 }
 
 test "fuel and seats are explained" {
-  var odd = example()
+  var odd = first_sheet()
   odd.day.stops[0].fuel = 90
   odd.day.loads[1].compartment = sample.pod
   odd.day.loads[2].weight = 10
@@ -36,7 +34,7 @@ test "fuel and seats are explained" {
 }
 
 test "what's missing is asked for" {
-  var unfinished = example()
+  var unfinished = first_sheet()
   unfinished.day.stops[0].fuel = none
   unfinished.day.loads[2].weight = none
   expect of_leg(unfinished, 0)

@@ -1,5 +1,9 @@
+// Stops, loads and compartments are known by number, since their names may be blank or the same.
+
 pub fn unused_id(used: [Int]) -> Int {
   claim not used.has(result)
 
   (used.max() else 0) + 1
 }
+
+pub fn are_distinct(ids: [Int]) -> Bool { Set.of(ids).size == ids.size }

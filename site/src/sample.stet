@@ -1,7 +1,10 @@
 // What the page opens with. The aircraft doesn't exist, and all of its figures are made up.
 import ./day { Day, Kind, Load, LoadId, Stop, StopId }
 import ./papers { Compartment, CompartmentId, LimitRow, Papers }
+import ./sheet { Sheet }
 import ./units { Pounds }
+
+pub fn first_sheet() -> Sheet { Sheet { papers: jackalope, day: mail_run() } }
 
 pub const front = CompartmentId(1)
 pub const pod = CompartmentId(2)

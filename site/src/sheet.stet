@@ -1,8 +1,32 @@
 // Everything that the pilot has entered: one aircraft, and one day of flying it.
-import ./day { Day }
+import json { Json }
+import ./day { Day, Load }
+import ./ids { are_distinct }
 import ./papers { CompartmentId, Papers }
 
+// The `where` also turns away a saved sheet that the page couldn't show or mend.
 pub data Sheet { papers: Papers, day: Day }
+  where has_distinct_ids(papers, day)
+    and has_pilot(day)
+    and day.loads.all(load => is_in_known_places(load, papers, day))
+
+pub Sheet is Json
+
+fn has_distinct_ids(papers: Papers, day: Day) -> Bool {
+  are_distinct(papers.compartments.map(it => Int(it.id)))
+    and are_distinct(papers.limit_rows.map(it => it.id))
+    and are_distinct(day.loads.map(it => Int(it.id)))
+}
+
+fn has_pilot(day: Day) -> Bool {
+  day.loads.filter(load => load.kind == :pilot) is [pilot]
+    and day.legs().all(leg => day.carries(pilot, leg))
+}
+
+fn is_in_known_places(load: Load, papers: Papers, day: Day) -> Bool {
+  [load.pickup, load.drop_off].all(stop => stop is none or day.position(stop) is not none)
+    and (load.compartment is none or papers.compartments.any(it => load.compartment == it.id))
+}
 
 pub fn Sheet.remove_compartment(edit self, id: CompartmentId) {
   for edit load in @day.loads {

@@ -1,4 +1,6 @@
 // The sheet that's open, and all that's worked out from it.
+import storage
+import extra/undo
 import ./aircraft { Aircraft }
 import ./day { Day, Load, LoadId }
 import ./papers { Papers }
@@ -6,8 +8,14 @@ import ./sample
 import ./sheet { Sheet }
 import ./verdict { Checked, check_leg, verdict_of }
 
-pub var current = Sheet { papers: sample.jackalope, day: sample.mail_run() }
+var history = undo.History<Sheet>.new()
+live store = storage.slot("load-sheet", sample.first_sheet(), on.outside_change: @history.clear())
 
+pub live is_unreadable = @store.is_unreadable
+pub live can_undo = @history.can_undo()
+pub live can_redo = @history.can_redo()
+
+pub live current = @store.value
 pub live typed = @current.papers
 pub live today = @current.day
 pub live plane = Aircraft.from_papers(@typed)
@@ -25,7 +33,22 @@ pub live chosen_leg: Size = min(@wanted_leg, @today.leg_count() - 1)
 
 pub fn choose_leg(leg: Size) { @wanted_leg = leg }
 
-pub fn change(make_change: fn(edit Sheet)) { make_change(edit @current) }
+// Every change to the sheet comes through here, as one step that can be undone.
+pub fn change(make_change: fn(edit Sheet)) {
+  var next = copy @current
+  @history.change(edit next, make_change)
+  @store.set(next)
+}
+
+pub fn undo_change() {
+  var next = copy @current
+  if @history.undo(edit next) { @store.set(next) }
+}
+
+pub fn redo_change() {
+  var next = copy @current
+  if @history.redo(edit next) { @store.set(next) }
+}
 
 pub fn change_papers(make_change: fn(edit Papers)) { change(it => make_change(edit it.papers)) }
 pub fn change_day(make_change: fn(edit Day)) { change(it => make_change(edit it.day)) }

@@ -35,6 +35,8 @@ html, body { background: var(--snow) }
 .screens { margin: 0; border: 0; box-shadow: none }
 .screens [role="tab"] { font-size: 1rem; font-weight: 600 }
 
+.toolbar { display: flex; gap: 0.2rem }
+
 .fictional {
   padding: 0.1rem 0.5rem;
   border-radius: 3px;

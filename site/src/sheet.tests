@@ -1,0 +1,21 @@
+import ./sample
+
+fn saved() -> Text { json.encode(sample.first_sheet()) }
+
+test "a sheet reads back as it was written" {
+  expect json.try_decode<Sheet>(saved()) == sample.first_sheet()
+}
+
+test "a sheet that the page couldn't have made isn't read" {
+  (good, bad) = each(
+    (`"weight":190.0`, `"weight":-190.0`),
+    (`"id":2,"kind"`, `"id":3,"kind"`),
+    (`"id":2,"name":"Akiachak"`, `"id":1,"name":"Akiachak"`),
+    (`"id":2,"weight"`, `"id":1,"weight"`),
+    (`"compartment":5`, `"compartment":6`),
+    (`"drop_off":2`, `"drop_off":6`),
+    (`"kind":"pilot"`, `"kind":"freight"`),
+  )
+  expect saved().contains(good)
+  expect json.try_decode<Sheet>(saved().replace(good, bad)) is none
+}

@@ -1,0 +1,56 @@
+import test_tabs { open_tab }
+import ./page_helpers { enter, read_all, results }
+
+with test_tabs
+
+test "the sheet is the same after a reload, blanks and all" {
+  tab = open_tab("/")
+  enter(tab, "Weight of Mail sacks", "")
+  enter(tab, "Fuel burned on leg 4", "30")
+  tab.reload()
+  expect results(tab) == "Incomplete | Passes | Fails | Fails"
+  expect tab.is_visible("Leg 1 can't be checked yet")
+}
+
+test "a move can be undone and redone, by button or by key" {
+  tab = open_tab("/")
+  expect tab.is_disabled("Undo")
+  tab.click("Move Teacher to Front seats")
+  tab.press("ctrl+z")
+  expect results(tab) == "Passes | Passes | Fails | Passes"
+  tab.click("Redo")
+  expect results(tab) == "Passes | Passes | Passes | Passes"
+}
+
+test "undo brings back a stop, with its loads and its burns" {
+  tab = open_tab("/")
+  tab.click("Remove stop 3")
+  tab.click("Undo")
+  expect results(tab) == "Passes | Passes | Fails | Passes"
+}
+
+test "two tabs that edit at once keep each other's work, and can't undo it" {
+  (first, second) = (open_tab("/"), open_tab("/"))
+  first.type("Weight of Outboard", "100")
+  enter(second, "Weight of Generator", "140")
+  first.press("enter")
+  for tab in [first, second] {
+    expect read_all(tab, ".total-weight .takeoff") == "3,431 | 3,309 | 3,030 | 2,706"
+  }
+
+  expect second.is_disabled("Undo")
+}
+
+test "a change still counts when it can't be saved" {
+  tab = open_tab("/")
+  tab.set_storage_full(true)
+  enter(tab, "Weight of Mail sacks", "400")
+  expect results(tab) == "Fails | Passes | Fails | Passes"
+}
+
+test "she's told if what was saved can't be read" {
+  tab = open_tab("/")
+  tab.store(:local, "load-sheet", "not a sheet")
+  tab.reload()
+  expect tab.is_visible("Your saved sheet couldn't be read, so this is the sample.")
+}
