@@ -1,9 +1,11 @@
+import widgets/dialog
 import widgets/tabs
 import widgets/toasts
 import widgets/tooltips
-import ./briefing { Briefing }
+import ./briefing { Briefing, PrintedBriefing }
 import ./grid { Grid }
 import ./papers_form { PapersForm }
+import ./sample
 import ./state
 import ./stops { Stops }
 import ./toolbar { Toolbar }
@@ -16,30 +18,14 @@ table Screen | label: Str {
 
 var screen = Screen.day
 
+fn show_new_day() {
+  @screen = :day
+  stops.focus_stop(1)
+}
+
 view Page() {
   <div class="app" on.keydown={toolbar.hear_key(event)}>
-    <header class="masthead dark">
-      <hgroup>
-        <h1>"Bush Flight Load Sheet"</h1>
-        <p>
-          {words.aircraft_name(state.typed)}
-          if state.typed.is_fictional {
-            <strong class="fictional">"Fictional aircraft · not for flight"</strong>
-          }
-        </p>
-      </hgroup>
-      <tabs.Tabs
-        id="screens"
-        class="screens"
-        aria-label="Screens"
-        items={Screen.all}
-        selected={@screen}
-        on.select={@screen = value}
-      >
-        view label(choice) { {choice.label} }
-      </tabs.Tabs>
-      <Toolbar/>
-    </header>
+    <Masthead/>
     <main>
       <tabs.Panel id="screens" class="screen">
         if state.is_unreadable {
@@ -50,6 +36,7 @@ view Page() {
         match @screen {
           :day => {
             <Briefing on.finish_aircraft={@screen = :aircraft}/>
+            <PrintedBriefing/>
             <Grid/>
             <Stops/>
           }
@@ -57,7 +44,49 @@ view Page() {
         }
       </tabs.Panel>
     </main>
+    <Footer/>
+    <dialog.ConfirmDialog/>
     <toasts.ToastList/>
     <tooltips.Tooltips/>
   </div>
+}
+
+view Masthead() {
+  <header class="masthead dark">
+    <hgroup>
+      <h1>"Bush Flight Load Sheet"</h1>
+      <p>
+        {words.aircraft_name(state.typed)}
+        if state.typed.is_fictional {
+          <strong class="fictional">"Fictional aircraft · not for flight"</strong>
+        }
+      </p>
+    </hgroup>
+    <tabs.Tabs
+      id="screens"
+      class="screens"
+      aria-label="Screens"
+      items={Screen.all}
+      selected={@screen}
+      on.select={@screen = value}
+    >
+      view label(choice) { {choice.label} }
+    </tabs.Tabs>
+    <Toolbar on.new_day={show_new_day()}/>
+  </header>
+}
+
+view Footer() {
+  <footer class="hint">
+    <p>
+      "This is a planning aid, and your aircraft's approved papers have the last word. "
+      "It doesn't check bulk, tie-downs, runway length or weather. Your sheet stays in this browser."
+    </p>
+    <button
+      class="link screen-only"
+      on.click={toolbar.offer_sheet(sample.first_sheet(), "the sample")}
+    >
+      "Bring back the sample"
+    </button>
+  </footer>
 }

@@ -6,7 +6,7 @@ import ./marks { VerdictMark }
 import ./move_list { MoveList }
 import ./state
 import ./verdict { verdict_of }
-import ./weighing { Weighed }
+import ./weighing { Phase, Weighed }
 import ./words
 
 pub view Briefing(on.finish_aircraft) {
@@ -74,4 +74,23 @@ view Margins(weighed: Weighed) {
     <dt>"Fuel at landing"</dt>
     <dd>{words.gallons(weighed.fuel.landing().units)}</dd>
   </dl>
+}
+
+// Paper has no tabs, so it gets a line for every leg.
+pub view PrintedBriefing() {
+  <ul class="print-only">
+    for leg in state.today.legs() {
+      <li>
+        <strong>
+          "Leg {leg + 1}, {words.leg_name(state.today, leg)}: {verdict_of(state.checked(leg)).label}."
+        </strong>
+        if state.checked(leg) is some(checked) {
+          for phase in Phase.all {
+            " {phase.label} {words.weight_and_balance(checked.weighed.mass(phase))}."
+          }
+        }
+        for at, finding in findings.of_leg(state.current, leg) key at { " {finding}" }
+      </li>
+    }
+  </ul>
 }

@@ -68,7 +68,7 @@ view Legend(checked: Checked) {
       mass = checked.weighed.mass(phase)
       <div data-verdict={verdict_at(checked, phase)}>
         <dt class={phase.name}>{phase.label}</dt>
-        <dd>"{words.pounds(mass.weight)} at {words.inches(mass.balance())}"</dd>
+        <dd>{words.weight_and_balance(mass)}</dd>
       </div>
     }
   </dl>

@@ -27,7 +27,7 @@ pub fn remove_stop(edit day: Day, id: StopId) {
 
 // The pilot flies all of the new route. A load whose stop has gone isn't sent to a neighboring one,
 // since only she knows where it should go now.
-pub fn set_route(edit day: Day, route: Route) {
+pub fn set_route(edit day: Day, take route: Route) {
   ids = route.map(stop => stop.id)
   day.stops = route
   day.burns.retain((ends, _) => ids.has(ends.0) and ids.has(ends.1))
@@ -36,4 +36,20 @@ pub fn set_route(edit day: Day, route: Route) {
     if load.pickup is some(id) and not ids.has(id) { load.pickup = none }
     if load.drop_off is some(id) and not ids.has(id) { load.drop_off = none }
   }
+}
+
+// A day of one blank leg, which starts where this one ends. It has the same pilot and reserve.
+pub fn next_day(day: Day) -> Day {
+  stops: Route = [
+    Stop { id: StopId(1), name: day.stops[day.leg_count()].name },
+    Stop { id: StopId(2) },
+  ]
+  var next = Day {
+    stops,
+    loads: day.loads.filter(load => load.kind == :pilot),
+    reserve: day.reserve,
+  }
+
+  set_route(edit next, stops)
+  next
 }

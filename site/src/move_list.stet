@@ -17,7 +17,7 @@ var pointed_at: Move? = none
 pub live preview = @offered.first_where(it => @pointed_at == it.move)?.weighed
 
 fn make(move: Move) {
-  state.change_day(day => day = moves.after(day, move))
+  state.change_load(move.load.id, load => load.compartment = move.to.id)
   @pointed_at = none
   toasts.show("Moved {what_goes_where(move)}.", kind: :success)
   Window.focus("report")

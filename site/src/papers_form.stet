@@ -17,7 +17,7 @@ pub view PapersForm() {
 }
 
 fn start_own_aircraft() {
-  state.change_papers(it => it = it.blanked())
+  state.change(it => it.start_own_aircraft())
   Window.focus("aircraft-name")
 }
 

@@ -44,7 +44,9 @@ test "her own figures are the ones that count" {
   for name in ["Belly pod", "Rear row", "Tail locker"] { tab.click("Remove {name}") }
   for (field, figure) in own_figures { enter(tab, field, figure) }
   expect tab.has_text(css(".standing"), "Every figure is in.")
-  expect results_now(tab) == "Fails | Passes | Passes | Passes"
+  expect results_now(tab) == "Incomplete | Incomplete | Incomplete | Incomplete"
+  enter(tab, "Weight of Pilot", "150")
+  expect results(tab) == "Fails | Passes | Passes | Passes"
   expect read_all(tab, ".total-weight .takeoff") == "2,797.2 | 2,750.3 | 2,285 | 2,191.2"
   expect tab.texts(css(".balance-point .takeoff")).first() == "12.47"
 }

@@ -35,3 +35,11 @@ pub fn Sheet.remove_compartment(edit self, id: CompartmentId) {
 
   @papers.compartments.retain(compartment => compartment.id != id)
 }
+
+// The sample's pilot is as fictional as its aircraft, so her weight goes too.
+pub fn Sheet.start_own_aircraft(edit self) {
+  @papers = @papers.blanked()
+  for edit load in @day.loads {
+    if load.kind == :pilot { load.weight = none }
+  }
+}

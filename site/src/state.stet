@@ -40,6 +40,11 @@ pub fn change(make_change: fn(edit Sheet)) {
   @store.set(next)
 }
 
+pub fn open_sheet(other: Sheet) {
+  change(it => it = copy other)
+  choose_leg(@first_to_mend)
+}
+
 pub fn undo_change() {
   var next = copy @current
   if @history.undo(edit next) { @store.set(next) }

@@ -16,9 +16,11 @@ fn add_stop() {
 }
 
 fn reorder(move: sortable.Move<StopId>) {
-  var stops: List<Stop> = copy state.today.stops
-  move.apply(edit stops, stop => stop.id)
-  state.change_day(day => edits.set_route(edit day, stops))
+  state.change_day(day => {
+    var stops: List<Stop> = copy day.stops
+    move.apply(edit stops, stop => stop.id)
+    edits.set_route(edit day, stops)
+  })
 }
 
 pub view Stops() {

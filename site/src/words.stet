@@ -1,6 +1,7 @@
 // How figures and names are written on the page.
 import ./day { Day, Load }
 import ./papers { CompartmentId, Papers }
+import ./units { Mass }
 
 // A weight or an amount of fuel, with its tenths only if it has some.
 pub fn tenths(amount: Int) -> Text {
@@ -20,6 +21,10 @@ pub fn hundredths(amount: Int) -> Text {
 pub fn pounds(amount: Int) -> Text { "{tenths(amount)} lb" }
 pub fn gallons(amount: Int) -> Text { "{tenths(amount)} gal" }
 pub fn inches(amount: Int) -> Text { "{hundredths(amount)} in" }
+
+pub fn weight_and_balance(mass: Mass) -> Text {
+  "{pounds(mass.weight)} at {inches(mass.balance())}"
+}
 
 pub fn fuel_change(added: Int) -> Text {
   if added < 0 { "Drain {gallons(-added)}" } else { "Add {gallons(added)}" }

@@ -69,3 +69,5 @@ input.figure { width: 4.6rem; font-variant-numeric: tabular-nums; text-align: ri
 .app input:invalid { outline: 2px solid var(--failing) }
 
 .hint { color: var(--muted-foreground); font-size: 0.85rem }
+
+.app > footer { display: flex; flex-wrap: wrap; align-items: baseline; justify-content: space-between; gap: 0 2rem; padding: 0 var(--gutter) 2rem }

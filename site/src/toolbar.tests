@@ -1,0 +1,67 @@
+import test_tabs { BrowserTab, css, open_tab }
+import ./page_helpers { enter, read_all, results }
+
+with test_tabs
+
+fn choose_file(tab: BrowserTab, contents: [u8]) {
+  tab.add_file("sheet.json", "application/json", contents)
+  tab.type(css("input[type=file]"), "sheet.json")
+}
+
+test "a new day keeps the aircraft and the pilot, and can be planned from nothing" {
+  tab = open_tab("/")
+  tab.click("New day")
+  tab.click("Clear the day")
+  expect results(tab) == "Incomplete" and tab.count(css(".load")) == 1
+  expect tab.is_focused("Name of stop 2")
+  enter(tab, "Name of stop 2", "Eek")
+  enter(tab, "Fuel at takeoff on leg 1", "40")
+  enter(tab, "Fuel burned on leg 1", "10")
+  expect read_all(tab, ".leg-name") == "Bethel → Eek"
+  expect read_all(tab, ".total-weight .phase") == "2,440 | 2,380"
+  expect results(tab) == "Passes"
+}
+
+test "nothing is cleared unless she agrees" {
+  tab = open_tab("/")
+  tab.click("New day")
+  tab.press("escape")
+  expect tab.count(css(".load")) == 8
+}
+
+test "a downloaded sheet opens on another device" {
+  desk = open_tab("/")
+  desk.click("Move Teacher to Front seats")
+  desk.click("Download this sheet")
+  phone = open_tab("/", browser: "phone")
+  choose_file(phone, desk.downloads()[0].body)
+  phone.click("Replace")
+  expect results(phone) == "Passes | Passes | Passes | Passes"
+  expect phone.is_visible("Fictional aircraft · not for flight")
+}
+
+test "a file that isn't a sheet changes nothing" {
+  tab = open_tab("/")
+  choose_file(tab, "[1, 2]")
+  expect tab.is_visible("That file isn't a load sheet, so nothing has changed.")
+  expect results(tab) == "Passes | Passes | Fails | Passes"
+}
+
+test "the sample can be brought back" {
+  tab = open_tab("/")
+  tab.click("Remove stop 2")
+  tab.click("Bring back the sample")
+  tab.click("Replace")
+  expect tab.is_visible("Leg 3 is out of limits")
+}
+
+test "a printout says why each leg doesn't pass, and that the aircraft is fictional" {
+  tab = open_tab("/")
+  enter(tab, "Weight of Mail sacks", "")
+  tab.set_printing(true)
+  expect tab.is_visible("Leg 1, Bethel → Akiachak: Incomplete. Mail sacks: enter a weight.")
+  expect tab.is_visible(
+    "Leg 3, Tuluksak → Kalskag: Fails. Takeoff 3,055 lb at 48.62 in. Landing 2,971 lb at 49.15 in. Landing balances 0.15 in behind the aft limit."
+  )
+  expect tab.is_visible("Fictional aircraft · not for flight")
+}
