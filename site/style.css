@@ -5,6 +5,7 @@
 @import "./styles/stops.css";
 @import "./styles/briefing.css";
 @import "./styles/charts.css";
+@import "./styles/cabin.css";
 @import "./styles/print.css";
 
 @palette { color: #17607d }

@@ -1,5 +1,6 @@
 // A tab for each leg, and a close look at the one that's chosen.
 import widgets/tabs
+import ./cabin { Cabin }
 import ./charts { LegChart }
 import ./findings
 import ./marks { VerdictMark }
@@ -32,6 +33,7 @@ pub view Briefing(on.finish_aircraft) {
         }
       </Report>
       <LegChart leg={state.chosen_leg} preview={move_list.preview}/>
+      <Cabin leg={state.chosen_leg}/>
     </tabs.Panel>
   </section>
 }

@@ -67,6 +67,12 @@
 
 /* The height is fixed, so that the grid below doesn't jump while she's typing in it. */
 @media screen and (min-width: 48rem) {
-  .leg-panel { grid-template: 20.5rem / minmax(0, 1fr) minmax(0, 1fr) }
+  .leg-panel { grid-template: 21rem / minmax(0, 1fr) minmax(0, 1fr) minmax(0, 1.3fr) }
   .report { overflow-y: auto }
+}
+
+@media screen and (48rem <= width < 72rem) {
+  .leg-panel { grid-template: 21rem 10rem / minmax(0, 1fr) minmax(0, 1fr) }
+  .cabin { grid-column: 1 / -1 }
+  .side-view { display: none }
 }

@@ -1,0 +1,30 @@
+import test_tabs { css, open_tab }
+import ./page_helpers { choose_leg, enter, read_all, results }
+
+with test_tabs
+
+test "the cabin shows what's in each compartment on the chosen leg" {
+  tab = open_tab("/")
+  expect read_all(tab, ".compartment > p")
+    == "150 lb | 110 of 250 lb | 0 of 400 lb | 325 of 400 lb | 120 of 180 lb"
+  expect tab.attribute(css(".disc[data-hue='3']"), "r") == "14"
+  expect tab.count(css(".tail-heavy")) == 1
+  choose_leg(tab, 1)
+  expect tab.count(css(".tail-heavy")) == 0
+  enter(tab, "Weight of Mail sacks", "251")
+  expect read_all(tab, ".compartment > .out") == "251 of 250 lb"
+  enter(tab, "Weight of Health aide", "")
+  expect tab.texts(css(".compartment > p")).first() == "? lb"
+}
+
+test "compartments are in order of their arms, and a load goes in the one that it's dragged to" {
+  tab = open_tab("/")
+  tab.resize(1366, 850)
+  tab.click("Aircraft")
+  enter(tab, "Arm of Belly pod", "73")
+  tab.click("The day")
+  expect read_all(tab, ".compartment h3")
+    == "Front seats | Middle row | Belly pod | Rear row | Tail locker"
+  tab.drag(css(".compartment span", text: "Outboard"), css(".compartment:nth-child(3) ul"))
+  expect results(tab) == "Fails | Passes | Passes | Passes"
+}
