@@ -27,18 +27,18 @@ pub view Briefing(on.finish_aircraft) {
       }
     </tabs.Tabs>
     <tabs.Panel id="legs" class="leg-panel">
-      <Report leg={state.chosen_leg}>
-        if state.plane is none {
-          <button class="primary" on.click={on.finish_aircraft()}>"Finish the aircraft"</button>
-        }
-      </Report>
-      <LegChart leg={state.chosen_leg} preview={move_list.preview}/>
-      <Cabin leg={state.chosen_leg}/>
+      <Report leg={state.chosen_leg}/>
+      if state.plane is none {
+        <button class="primary" on.click={on.finish_aircraft()}>"Finish the aircraft"</button>
+      } else {
+        <LegChart leg={state.chosen_leg} preview={move_list.preview}/>
+        <Cabin leg={state.chosen_leg}/>
+      }
     </tabs.Panel>
   </section>
 }
 
-view Report(leg: Size, children: view()) {
+view Report(leg: Size) {
   outcome = verdict_of(state.checked(leg))
 
   <div class="report" id="report" tabindex="-1">
@@ -53,7 +53,6 @@ view Report(leg: Size, children: view()) {
       for at, finding in findings.of_leg(state.current, leg) key at { <p>{finding}</p> }
       if outcome == :passing { <p>"Both its takeoff and its landing pass."</p> }
     </div>
-    children()
     if outcome == :failing { <MoveList/> }
     if outcome == :passing and state.checked(leg) is some(checked) {
       <Margins weighed={checked.weighed}/>

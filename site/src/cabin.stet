@@ -38,9 +38,7 @@ pub view Cabin(leg: Size) {
         </div>
       }
     </div>
-    if not @stations.is_empty() {
-      <p class="hint">"Drag a load to move it. It moves for its whole ride."</p>
-    }
+    <p class="hint">"Drag a load to move it. It moves for its whole ride."</p>
   </div>
 }
 

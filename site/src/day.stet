@@ -1,4 +1,5 @@
 // A day's stops and loads, and which legs each load rides. Leg 0 is from stop 0 to stop 1.
+import fields
 import ./papers { CompartmentId }
 import ./units { Gallons, Pounds }
 
@@ -24,6 +25,8 @@ pub data Load {
   pickup: StopId? = none,
   drop_off: StopId? = none,
 }
+
+pub Load is fields.Fields
 
 pub data Day {
   stops: Route,

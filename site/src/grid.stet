@@ -1,5 +1,4 @@
 // The load sheet itself: a row for each load, and a column for each takeoff and landing.
-import fields
 import icons { Icon }
 import extra/data_table { Column }
 import ./day { Day, Kind, Load }
@@ -8,30 +7,17 @@ import ./fuel_rows { FuelRows }
 import ./load_row { LoadRow }
 import ./state
 import ./totals { Totals }
-import ./units { Inches }
 import ./weighing { Phase }
 import ./words
 
-// A load, with what its columns sort by.
-data Line { load: Load, arm: Inches?, pickup: Int?, drop_off: Int? }
-pub Line is fields.Fields
-
-fn line_of(load: Load) -> Line {
-  Line {
-    load,
-    arm: state.typed.compartments.first_where(it => load.compartment == it.id)?.arm,
-    pickup: state.today.position(load.pickup),
-    drop_off: state.today.position(load.drop_off),
-  }
-}
-
+// No column sorts, since a row would jump away as it's edited, and put another under her click.
 fn columns_for(day: Day) -> List<Column> {
   var columns: List<Column> = [
-    data_table.column("load.name", "Load"),
-    data_table.column("load.weight", "Pounds"),
-    data_table.column("arm", "Compartment"),
-    data_table.column("pickup", "Pickup"),
-    data_table.column("drop_off", "Drop-off"),
+    data_table.column("name", "Load", sortable: false),
+    data_table.column("weight", "Pounds", sortable: false),
+    data_table.column("compartment", "Compartment", sortable: false),
+    data_table.column("pickup", "Pickup", sortable: false),
+    data_table.column("drop_off", "Drop-off", sortable: false),
   ]
 
   for leg in day.legs() {
@@ -68,11 +54,16 @@ pub view Grid() {
 }
 
 view LoadTable() {
-  live lines = state.today.loads.map(load => line_of(load))
   live columns = columns_for(state.today)
-  live loads = data_table.table(@lines, line => "{Int(line.load.id)}", @columns)
+  live loads = data_table.table(state.today.loads, load => "{Int(load.id)}", @columns)
 
-  <data_table.Table table={@loads} label="Load sheet" cards={false} class="load-grid pin-first">
+  <data_table.Table
+    table={@loads}
+    label="Load sheet"
+    cards={false}
+    class="load-grid pin-first"
+    style.--legs={state.today.leg_count()}
+  >
     view header(index, column) {
       if phase_of(column.field) is some((phase, leg)) {
         <th scope="col" class="phase {phase.name}">
@@ -88,7 +79,7 @@ view LoadTable() {
 
     // Every load is drawn, with no pages, since the totals below are of all of them.
     view body() {
-      for line in @loads.matching_rows() key line.load.id { <LoadRow load={line.load}/> }
+      for load in state.today.loads { <LoadRow load={load}/> }
       <FuelRows/>
       <Totals/>
     }

@@ -49,10 +49,9 @@ test "a load can be removed, but the pilot stays aboard" {
   expect not tab.is_visible("Remove Pilot") and tab.is_disabled("Drop-off of Pilot")
 }
 
-test "an edit in a sorted grid changes the right load" {
+test "a row stays where it is while it's edited" {
   tab = open_tab("/")
-  tab.click("Pounds")
-  expect tab.texts(css(".load:nth-child(1) .ride")) == ["", "110", "110", "110"]
-  enter(tab, "Weight of Dry fish", "100")
-  expect read_all(tab, ".total-weight .takeoff") == "3,456 | 3,324 | 3,045 | 2,696"
+  tab.click(css("th", text: "Pounds"))
+  enter(tab, "Weight of Mail sacks", "1")
+  expect tab.texts(css(".load:nth-child(3) .ride")) == ["1", "", "", ""]
 }

@@ -43,7 +43,7 @@ pub fn stop_name(day: Day, at: Size) -> Text {
 pub fn leg_name(day: Day, leg: Size) -> Text { "{stop_name(day, leg)} → {stop_name(day, leg + 1)}" }
 
 pub fn compartment_name(papers: Papers, id: CompartmentId?) -> Text {
-  at = papers.compartments.find_where(it => id == it.id) else return "No compartment"
+  at = papers.compartments.find_where(it => id == it.id) else return "Not stowed"
   name_or(papers.compartments[at].name, "Compartment {at + 1}")
 }
 

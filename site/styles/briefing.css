@@ -1,13 +1,15 @@
-.leg-tabs { display: flex; gap: 0; margin: 0; padding: 0; overflow-x: auto; border: 0; box-shadow: none }
+/* The tabs wrap rather than scroll, so that a failing leg is never out of sight. */
+.leg-tabs { display: flex; flex-wrap: wrap; gap: 0; margin: 0 -1px 0 0; padding: 0; border: 0; box-shadow: none }
 
 .leg-tabs [role="tab"] {
   display: grid;
-  flex: 1 0 11.5rem;
+  flex: 1 0 10.5rem;
+  min-width: 0;
   grid-template-columns: auto 1fr;
   gap: 0.1rem 0.6rem;
   height: auto;
   margin: 0;
-  padding: 0.6rem 1rem;
+  padding: 0.6rem 0.2rem 0.6rem 0.8rem;
   border: solid var(--border);
   border-width: 0 1px 1px 0;
   border-radius: 0;
@@ -16,8 +18,6 @@
   box-shadow: none;
   text-align: left;
 }
-
-.leg-tabs [role="tab"]:last-child { border-right: 0 }
 
 .leg-tabs [role="tab"][aria-selected="true"] {
   border-bottom-color: transparent;
@@ -29,6 +29,9 @@
 .leg-name { grid-column: 1 / -1; overflow: hidden; color: var(--foreground); font-weight: 600; text-overflow: ellipsis }
 
 .leg-panel { display: grid; grid-template-columns: minmax(0, 1fr); gap: 1.2rem; margin: 0; padding: 1rem }
+
+/* Until the aircraft is complete, there's only a message and a button. */
+.leg-panel:has(> button) { grid-template: none / minmax(0, 26rem); gap: 0.6rem }
 
 .report { display: flex; flex-direction: column; gap: 0.6rem; outline: none }
 

@@ -3,9 +3,13 @@
 
 .compartments { display: flex; flex: 1; gap: 0.3rem; min-height: 0; overflow-x: auto }
 
+@media (width < 48rem) {
+  .compartments { flex-wrap: wrap }
+}
+
 .compartment {
   display: flex;
-  flex: 1 0 5.6rem;
+  flex: 1 0 5.3rem;
   flex-direction: column;
   min-width: 0;
   padding: 0.25rem;

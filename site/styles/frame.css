@@ -36,6 +36,8 @@ html, body { background: var(--snow) }
 .screens [role="tab"] { font-size: 1rem; font-weight: 600 }
 
 .toolbar { display: flex; gap: 0.2rem }
+.toolbar button { color: #dce9ef }
+.toolbar button:is(:hover, :not(.ghost)) { background: #ffffff22 }
 
 .fictional {
   padding: 0.1rem 0.5rem;
@@ -71,3 +73,7 @@ input.figure { width: 4.6rem; font-variant-numeric: tabular-nums; text-align: ri
 .hint { color: var(--muted-foreground); font-size: 0.85rem }
 
 .app > footer { display: flex; flex-wrap: wrap; align-items: baseline; justify-content: space-between; gap: 0 2rem; padding: 0 var(--gutter) 2rem }
+
+@media (width < 30rem) {
+  .panel > header > :first-child { width: 100% }
+}

@@ -11,25 +11,25 @@
 
 .load-grid :is(th, td) {
   height: 2.1rem;
-  padding: 0.1rem 0.4rem;
+  padding: 0.1rem 0.25rem;
   background: var(--row-background);
   font-size: 0.85rem;
 }
 
 .load-grid tr > :first-child { position: sticky; left: 0; z-index: 1; padding-left: 0.8rem }
 .load-grid thead th:not(.phase) { text-align: left }
-.load-grid thead button { flex-direction: row; justify-content: start; margin-inline: 0; padding-inline: 0.2rem }
+.load-grid thead tr > :first-child { z-index: 3 }
 .load-grid tbody th { color: var(--foreground); font-weight: 600 }
 .load-grid .note { color: var(--muted-foreground); white-space: normal }
 
 .load-grid :is(.phase, .leg) { text-align: center }
 .load-grid :is(.takeoff, .leg) { border-left: 1px solid var(--border) }
-.load-grid .phase { min-width: 4.4rem; padding-inline: 0.2rem }
+.load-grid .phase { min-width: 4.85rem; padding-inline: 0.2rem }
 .load-grid th.phase { padding-block: 0.4rem; color: var(--foreground) }
 
 .load-grid th.phase small {
   display: block;
-  max-width: 5.5rem;
+  max-width: 4.4rem;
   margin-inline: auto;
   overflow: hidden;
   color: var(--muted-foreground);
@@ -49,8 +49,8 @@
 }
 
 .load-grid input.figure { width: 4rem; padding-right: 0.4rem }
-.load-grid select { width: 100%; min-width: 7.2rem; max-width: 11rem }
-.load-grid select.stowage { min-width: 7.8rem; border-left: 4px solid var(--stowed, var(--incomplete)) }
+.load-grid select { width: 6.6rem; min-width: 100%; padding-right: 1.3rem; background-position: right 0.2rem center; text-overflow: ellipsis }
+.load-grid select.stowage { width: 7rem; border-left: 4px solid var(--stowed, var(--incomplete)) }
 
 .load-grid td label {
   display: inline-flex;
@@ -88,4 +88,13 @@
 }
 
 .load-grid :is(.total-weight, .balance-point) .phase { font-size: 0.95rem; font-weight: 600 }
+.load-grid .results button { gap: 0.3rem; padding-inline: 0.2rem; font-size: 0.8rem }
 .load-grid .out { text-decoration: underline wavy; text-underline-offset: 0.25em }
+
+/* On a phone, the pinned column has to leave room for a whole leg beside it. */
+@media (width < 30rem) {
+  .load-grid tr > :first-child { padding-inline: 0.3rem 0 }
+  .load-name { gap: 0 }
+  .load-name > svg { display: none }
+  .load-name input { width: 6rem }
+}

@@ -6,9 +6,12 @@
 
 @media print {
   html, body { background: none }
-  .app { --gutter: 0; zoom: 0.72; print-color-adjust: exact }
+  .app { --gutter: 0.6rem; zoom: 0.72; print-color-adjust: exact }
   .screen { display: block }
   .panel { margin-top: 1rem; overflow: visible }
+
+  /* The sheet is as wide as eight and a half legs, and the loads' own columns take up four. */
+  .load-grid { zoom: min(1, 8.5 / (4 + var(--legs))) }
   .stops > li, .load-grid tr { break-inside: avoid }
 
   .screen-only, .briefing, .screens, .toolbar { display: none }

@@ -44,7 +44,7 @@
   margin: 0;
   padding-left: 0.4rem;
   border-left: 3px solid var(--stowed, transparent);
-  overflow-wrap: anywhere;
+  overflow: hidden;
 }
 
 .stop small { color: var(--muted-foreground); font-size: 0.8rem; text-align: right }
