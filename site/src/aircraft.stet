@@ -32,6 +32,12 @@ pub fn Aircraft.from_papers(papers: Papers) -> Aircraft? {
       and papers.fuel_density == aircraft.fuel_density
   }
 
+  claim if result is some(aircraft) {
+    envelope_of(papers) == aircraft.envelope
+      and aircraft.stations == papers.compartments.filter_map(station_of)
+      and aircraft.stations.size == papers.compartments.size
+  }
+
   stations = papers.compartments.filter_map(station_of)
   if stations.is_empty() or stations.size < papers.compartments.size { return none }
 

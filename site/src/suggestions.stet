@@ -15,12 +15,19 @@ pub data Suggestion {
 
 // Those that mend the most legs come first, and then those that leave the widest margin.
 pub fn for_leg(aircraft: Aircraft, day: Day, leg: Size) -> List<Suggestion> {
-  failing = day.legs().filter(it => verdict_of(check_leg(aircraft, day, it)) == :failing)
-  if not failing.has(leg) { return [] }
+  claim every suggestion in result { moves.mending(aircraft, day, leg).has(suggestion.move) }
+  claim if is_failing(aircraft, day, leg) {
+    every move in moves.mending(aircraft, day, leg) { result.any(it => it.move == move) }
+  }
 
-  others = failing.filter(it => it != leg)
+  if not is_failing(aircraft, day, leg) { return [] }
+  others = day.legs().filter(other => other != leg and is_failing(aircraft, day, other))
   found = moves.mending(aircraft, day, leg).map(move => describe(aircraft, day, leg, move, others))
   found.sorted_by(it => (it.leaves_failing.size, -it.margin))
+}
+
+fn is_failing(aircraft: Aircraft, day: Day, leg: Size) -> Bool {
+  verdict_of(check_leg(aircraft, day, leg)) == :failing
 }
 
 fn describe(
@@ -30,6 +37,8 @@ fn describe(
   move: Move,
   others_failing: [Size],
 ) -> Suggestion {
+  claim result.move == move
+
   moved = moves.after(day, move)
   weighed = weigh(aircraft, moved, leg) else panic("a leg that passes has been weighed")
   Suggestion {
