@@ -49,7 +49,16 @@
 }
 
 .load-grid input.figure { width: 4rem; padding-right: 0.4rem }
-.load-grid select { width: 6.6rem; min-width: 100%; padding-right: 1.3rem; background-position: right 0.2rem center; text-overflow: ellipsis }
+/* The browser's own arrow is narrower than the look's, which lets four legs fit a laptop. */
+.load-grid select {
+  width: 6.6rem;
+  min-width: 100%;
+  padding-right: 0;
+  background-image: none;
+  text-overflow: ellipsis;
+  appearance: auto;
+}
+
 .load-grid select.stowage { width: 7rem; border-left: 4px solid var(--stowed, var(--incomplete)) }
 
 .load-grid td label {

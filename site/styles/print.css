@@ -23,5 +23,6 @@
     border-color: transparent;
     background: none;
     opacity: 1;
+    appearance: none;
   }
 }
