@@ -1,4 +1,4 @@
-import test_tabs { css, open_tab }
+import test_tabs { css, open_tab, wait }
 import ./page_helpers { enter, read_all, results }
 
 with test_tabs
@@ -54,4 +54,17 @@ test "a row stays where it is while it's edited" {
   tab.click(css("th", text: "Pounds"))
   enter(tab, "Weight of Mail sacks", "1")
   expect tab.texts(css(".load:nth-child(3) .ride")) == ["1", "", "", ""]
+}
+
+test "a double click removes only one load" {
+  tab = open_tab("/")
+  tab.resize(1366, 850)
+  tab.point_at("Remove Mail sacks", 9.0, 9.0)
+  for _ in 0..2 {
+    tab.pointer_down()
+    tab.pointer_up()
+    wait(100ms)
+  }
+
+  expect tab.count(css(".load")) == 7
 }

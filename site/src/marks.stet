@@ -29,6 +29,21 @@ pub view VerdictMark(verdict: Verdict) {
   </span>
 }
 
-pub view RemoveButton(what: Str, ...button) {
-  <button class="ghost icon small" aria-label="Remove {what}" ...><Icon name={icons.x}/></button>
+action let_rows_settle() {
+  skip if running
+
+  await sleep(400ms)
+}
+
+// The second half of a double click lands on the row that has moved up, so it's ignored.
+pub view RemoveButton(what: Str, on.click, ...button) {
+  fn press() {
+    if let_rows_settle.running { return }
+    let_rows_settle()
+    on.click()
+  }
+
+  <button class="ghost icon small" aria-label="Remove {what}" on.click={press()} ...>
+    <Icon name={icons.x}/>
+  </button>
 }

@@ -1,4 +1,4 @@
-import test_tabs { BrowserTab, css }
+import test_tabs { BrowserTab, css, wait }
 
 // Types in a field, and presses Enter.
 pub fn enter(tab: BrowserTab, field: Str, text: Str) {
@@ -13,4 +13,12 @@ pub fn results(tab: BrowserTab) -> Text { read_all(tab, ".results .verdict") }
 
 pub fn choose_leg(tab: BrowserTab, number: Int) {
   tab.click(css(".leg-tabs [role=tab]:nth-child({number})"))
+}
+
+// Removes rows slowly enough that it isn't taken for a double click.
+pub fn remove_each(tab: BrowserTab, names: [Str]) {
+  for name in names {
+    tab.click("Remove {name}")
+    wait(500ms)
+  }
 }

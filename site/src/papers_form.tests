@@ -1,5 +1,5 @@
 import test_tabs { BrowserTab, css, open_tab }
-import ./page_helpers { enter, read_all, results }
+import ./page_helpers { enter, read_all, remove_each, results }
 
 with test_tabs
 
@@ -35,13 +35,11 @@ test "her own aircraft starts with none of the sample's figures" {
 // At the first takeoff, 1,800 × 10 + 442.2 × 20 + 315 × -5 + 240 × 40 = 34,869, over 2,797.2 lb.
 test "her own figures are the ones that count" {
   tab = open_tab("/")
-  for name in ["Mail sacks", "Outboard", "Generator", "Dry fish", "Teacher"] {
-    tab.click("Remove {name}")
-  }
+  remove_each(tab, ["Mail sacks", "Outboard", "Generator", "Dry fish", "Teacher"])
 
   tab.click("Aircraft")
   tab.click("Enter my own aircraft")
-  for name in ["Belly pod", "Rear row", "Tail locker"] { tab.click("Remove {name}") }
+  remove_each(tab, ["Belly pod", "Rear row", "Tail locker"])
   for (field, figure) in own_figures { enter(tab, field, figure) }
   expect tab.has_text(css(".standing"), "Every figure is in.")
   expect results_now(tab) == "Incomplete | Incomplete | Incomplete | Incomplete"

@@ -1,5 +1,5 @@
 import test_tabs { BrowserTab, css, open_tab }
-import ./page_helpers { choose_leg, enter, read_all, results }
+import ./page_helpers { choose_leg, enter, read_all, remove_each, results }
 
 with test_tabs
 
@@ -61,6 +61,6 @@ test "a drag that's given up changes nothing" {
 
 test "the last two stops can't be removed" {
   tab = open_tab("/")
-  for _ in 0..3 { tab.click("Remove stop 1") }
+  remove_each(tab, ["stop 1", "stop 1", "stop 1"])
   expect tab.is_disabled("Remove stop 1") and tab.is_disabled("Remove stop 2")
 }
