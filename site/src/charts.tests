@@ -22,3 +22,11 @@ test "a leg with a missing weight has no points" {
   enter(tab, "Weight of Mail sacks", "")
   expect tab.count(css(".column-plot .marker")) == 6
 }
+
+test "the large chart's rules are at the figures that label them" {
+  tab = open_tab("/")
+  labels = tab.texts(css(".chart text"))
+  expect labels[2] == "45 in" and labels[6] == "3,000 lb"
+  expect tab.attribute(css(".chart > line:nth-of-type(3)"), "x1") == "201.7"
+  expect tab.attribute(css(".chart > line:nth-of-type(7)"), "y1") == "97.4"
+}

@@ -20,3 +20,9 @@ test "every takeoff and landing has its place, its weight and its balance point"
   expect tab.texts(css(".phase span.out")) == ["49.15"]
   expect tab.texts(css(".results .verdict")) == ["Passes", "Passes", "Fails", "Passes"]
 }
+
+test "the aircraft's own weight and its limits are beside the totals" {
+  tab = open_tab("/")
+  expect tab.texts(css(".empty-weight .leg")) == ["2,050", "2,050", "2,050", "2,050"]
+  expect tab.is_visible("lb, at most 3,600 at takeoff and 3,500 at landing")
+}

@@ -67,3 +67,11 @@ test "the list says when loads weren't tried" {
   expect read_all(tab, ".moves strong") == "Teacher to Front seats | Teacher to Middle row"
   expect tab.is_visible("Loads that also ride an incomplete leg weren't tried.")
 }
+
+test "a move that mends more legs comes before one with a wider margin" {
+  tab = open_tab("/")
+  enter(tab, "Weight of Mail sacks", "70")
+  tab.type("Compartment of Mail sacks", "Tail locker")
+  expect tab.texts(css(".moves strong"))[..3]
+    == ["Outboard to Belly pod", "Outboard to Middle row", "Teacher to Front seats"]
+}
