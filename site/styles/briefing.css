@@ -1,5 +1,13 @@
 /* The tabs wrap rather than scroll, so that a failing leg is never out of sight. */
-.leg-tabs { display: flex; flex-wrap: wrap; gap: 0; margin: 0 -1px 0 0; padding: 0; border: 0; box-shadow: none }
+.leg-tabs {
+  display: flex;
+  flex-wrap: wrap;
+  gap: 0;
+  margin: 0 -1px 0 0;
+  padding: 0;
+  border: 0;
+  box-shadow: none;
+}
 
 .leg-tabs [role="tab"] {
   display: grid;
@@ -26,9 +34,22 @@
 }
 
 .leg-number { color: var(--muted-foreground) }
-.leg-name { grid-column: 1 / -1; overflow: hidden; color: var(--foreground); font-weight: 600; text-overflow: ellipsis }
 
-.leg-panel { display: grid; grid-template-columns: minmax(0, 1fr); gap: 1.2rem; margin: 0; padding: 1rem }
+.leg-name {
+  grid-column: 1 / -1;
+  overflow: hidden;
+  color: var(--foreground);
+  font-weight: 600;
+  text-overflow: ellipsis;
+}
+
+.leg-panel {
+  display: grid;
+  grid-template-columns: minmax(0, 1fr);
+  gap: 1.2rem;
+  margin: 0;
+  padding: 1rem;
+}
 
 /* Until the aircraft is complete, there's only a message and a button. */
 .leg-panel:has(> button) { grid-template: none / minmax(0, 26rem); gap: 0.6rem }

@@ -18,9 +18,24 @@
   background: color-mix(in srgb, var(--stowed) 11%, var(--paper));
 }
 
-.compartment :is(h3, p) { flex: none; margin: 0; font-size: 0.78rem; line-height: 1.3; text-align: center }
+.compartment :is(h3, p) {
+  flex: none;
+  margin: 0;
+  font-size: 0.78rem;
+  line-height: 1.3;
+  text-align: center;
+}
+
 .compartment :is(h3, span) { overflow: hidden; text-overflow: ellipsis; white-space: nowrap }
-.compartment ul { flex: 1; align-content: start; gap: 0.2rem; min-height: 2.5rem; margin-top: 0.25rem; overflow-y: auto }
+
+.compartment ul {
+  flex: 1;
+  align-content: start;
+  gap: 0.2rem;
+  min-height: 2.5rem;
+  margin-top: 0.25rem;
+  overflow-y: auto;
+}
 
 .compartment li {
   position: relative;
@@ -38,7 +53,15 @@
 
 .compartment li span { display: block; font-weight: 600 }
 .compartment li small { display: flex; align-items: center; gap: 0.2rem; font-size: inherit }
-.compartment li > button { position: absolute; right: 0; bottom: 0; width: 1.3rem; height: 1.3rem; min-height: 0 }
+
+.compartment li > button {
+  position: absolute;
+  right: 0;
+  bottom: 0;
+  width: 1.3rem;
+  height: 1.3rem;
+  min-height: 0;
+}
 
 .side-view {
   flex: none;

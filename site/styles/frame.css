@@ -57,7 +57,14 @@ html, body { background: var(--snow) }
   background: var(--paper);
 }
 
-.panel > header { display: flex; flex-wrap: wrap; align-items: center; gap: 0.5rem; padding: 0.6rem 0.8rem }
+.panel > header {
+  display: flex;
+  flex-wrap: wrap;
+  align-items: center;
+  gap: 0.5rem;
+  padding: 0.6rem 0.8rem;
+}
+
 .panel > header > :first-child { margin: 0 auto 0 0 }
 .panel h2 { font-size: 1.1rem }
 
@@ -72,7 +79,14 @@ input.figure { width: 4.6rem; font-variant-numeric: tabular-nums; text-align: ri
 
 .hint { color: var(--muted-foreground); font-size: 0.85rem }
 
-.app > footer { display: flex; flex-wrap: wrap; align-items: baseline; justify-content: space-between; gap: 0 2rem; padding: 0 var(--gutter) 2rem }
+.app > footer {
+  display: flex;
+  flex-wrap: wrap;
+  align-items: baseline;
+  justify-content: space-between;
+  gap: 0 2rem;
+  padding: 0 var(--gutter) 2rem;
+}
 
 @media (width < 30rem) {
   .panel > header > :first-child { width: 100% }

@@ -49,6 +49,7 @@
 }
 
 .load-grid input.figure { width: 4rem; padding-right: 0.4rem }
+
 /* The browser's own arrow is narrower than the look's, which lets four legs fit a laptop. */
 .load-grid select {
   width: 6.6rem;
@@ -88,7 +89,12 @@
   line-height: 1.4rem;
 }
 
-.ride .boards { margin-left: 0.5rem; border-start-start-radius: 1rem; border-end-start-radius: 1rem }
+.ride .boards {
+  margin-left: 0.5rem;
+  border-start-start-radius: 1rem;
+  border-end-start-radius: 1rem;
+}
+
 .ride .leaves { margin-right: 0.5rem; border-start-end-radius: 1rem; border-end-end-radius: 1rem }
 
 .ride .unweighed {

@@ -23,7 +23,14 @@
 
 .standing p { margin: 0 }
 
-.figures { display: grid; grid-template-columns: repeat(2, minmax(0, 1fr)); align-items: end; gap: 0.9rem; padding: 0 0.8rem 0.8rem }
+.figures {
+  display: grid;
+  grid-template-columns: repeat(2, minmax(0, 1fr));
+  align-items: end;
+  gap: 0.9rem;
+  padding: 0 0.8rem 0.8rem;
+}
+
 .figures label { margin: 0 }
 
 .papers-table { margin: 0; padding: 0 0.5rem 0.5rem }

@@ -33,7 +33,14 @@
   text-align: center;
 }
 
-.stop dl { display: grid; grid-template-columns: 2rem minmax(0, 1fr); gap: 0.2rem; margin: 0.5rem 0.3rem 0; font-size: 0.85rem }
+.stop dl {
+  display: grid;
+  grid-template-columns: 2rem minmax(0, 1fr);
+  gap: 0.2rem;
+  margin: 0.5rem 0.3rem 0;
+  font-size: 0.85rem;
+}
+
 .stop dt { grid-column: 1; font-size: inherit; font-weight: 700 }
 
 .stop dd {
