@@ -48,6 +48,7 @@
   font-size: inherit;
 }
 
+.load-grid :is(input, select):focus-visible:valid { outline: 2px solid var(--primary-text) }
 .load-grid input.figure { width: 4rem; padding-right: 0.4rem }
 
 /* The browser's own arrow is narrower than the look's, which lets four legs fit a laptop. */
