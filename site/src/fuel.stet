@@ -7,25 +7,42 @@ pub data Fuel { takeoff: Gallons, burn: Gallons }
 
 // A leg that burns more than it carries is weighed with empty tanks, and fails for that.
 pub fn Fuel.landing(self) -> Gallons {
+  claim result.units == max(@takeoff.units - @burn.units, 0)
+
   if @burn < @takeoff { @takeoff - @burn } else { 0 }
 }
 
 // Returns none if a figure is missing, on this leg or on one whose fuel carries over to it.
 pub fn on_leg(day: Day, leg: Size) -> Fuel? {
+  claim (result is none) == (tenths_aboard(day, leg) is none or tenths_burned(day, leg) is none)
+  claim if result is some(tanks) {
+    tenths_aboard(day, leg) == tanks.takeoff.units and tenths_burned(day, leg) == tanks.burn.units
+  }
+
   Fuel { takeoff: try at_takeoff(day, leg), burn: try burn(day, leg) }
 }
 
 pub fn at_takeoff(day: Day, leg: Size) -> Gallons? {
+  claim result?.units == tenths_aboard(day, leg)
+
   if leg == 0 or day.stops[leg].refuels { return day.stops[leg].fuel }
   (try on_leg(day, leg - 1)).landing()
 }
 
 pub fn burn(day: Day, leg: Size) -> Gallons? {
+  claim result?.units == tenths_burned(day, leg)
+
   day.burns.get((day.stops[leg].id, day.stops[leg + 1].id))
 }
 
 // The tenths of a gallon to add before a leg. It's negative if some would have to be drained.
 pub fn added_before(day: Day, leg: Size) -> Int? {
+  claim if result is some(added) {
+    tenths_aboard(day, leg - 1) is some(before)
+      and tenths_burned(day, leg - 1) is some(burned)
+      and tenths_aboard(day, leg) == max(before - burned, 0) + added
+  }
+
   if leg == 0 { return none }
   (try at_takeoff(day, leg)).units - (try on_leg(day, leg - 1)).landing().units
 }
@@ -35,4 +52,24 @@ pub fn weight(gallons: Gallons, density: PoundsPerGallon) -> Int {
   claim 0 <= result * 100 - gallons.units * density.units < 100
 
   (gallons.units * density.units).ceil_div(100)
+}
+
+// The tenths of a gallon that a leg takes off with, going by her figures alone.
+spec fn tenths_aboard(day: Day, leg: Int) -> Int? {
+  // It's never more than she said was in the tanks, here or at a stop before.
+  claim if result is some(tenths) {
+    any at in 0..=leg {
+      day.stops.get(at)?.fuel is some(entered) and tenths <= entered.units
+    }
+  }
+
+  stop = try day.stops.get(leg)
+  if leg == 0 or stop.refuels { return stop.fuel?.units }
+  (before, burned) = (try tenths_aboard(day, leg - 1), try tenths_burned(day, leg - 1))
+  max(before - burned, 0)
+}
+
+spec fn tenths_burned(day: Day, leg: Int) -> Int? {
+  (from, to) = (try day.stops.get(leg), try day.stops.get(leg + 1))
+  day.burns.get((from.id, to.id))?.units
 }
