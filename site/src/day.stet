@@ -36,9 +36,17 @@ pub data Day {
   reserve: Gallons = 0,
 }
 
-pub fn Day.leg_count(self) -> Size { @stops.size - 1 }
+pub fn Day.leg_count(self) -> Size {
+  claim result + 1 == @stops.size
 
-pub fn Day.legs(self) -> List<Size> { List.filled_by(@leg_count(), leg => leg) }
+  @stops.size - 1
+}
+
+pub fn Day.legs(self) -> List<Size> {
+  claim result.size == @leg_count() and every at, leg in result { leg == at }
+
+  List.filled_by(@leg_count(), leg => leg)
+}
 
 pub fn Day.position(self, stop: StopId?) -> Size? { @stops.find_where(it => stop == it.id) }
 

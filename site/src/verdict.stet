@@ -86,6 +86,9 @@ fn breaches_in(station: Station, aboard: [Load]) -> List<Breach> {
 }
 
 pub fn max_weight(aircraft: Aircraft, phase: Phase) -> Int {
+  claim result
+    == (if phase == :takeoff { aircraft.max_takeoff } else { aircraft.max_landing }).units
+
   match phase {
     :takeoff => aircraft.max_takeoff.units
     :landing => aircraft.max_landing.units
@@ -93,10 +96,14 @@ pub fn max_weight(aircraft: Aircraft, phase: Phase) -> Int {
 }
 
 pub fn weight_in(compartment: CompartmentId, aboard: [Load]) -> Int {
+  claim result == tenths_stowed(compartment, aboard)
+
   aboard.filter(load => load.compartment == compartment).sum(known_weight)
 }
 
 pub fn people_in(compartment: CompartmentId, aboard: [Load]) -> Int {
+  claim result == seats_needed(compartment, aboard)
+
   aboard.count(load => load.compartment == compartment and load.kind != :freight)
 }
 
@@ -108,9 +115,22 @@ pub spec fn is_within_limits(aircraft: Aircraft, weighed: Weighed, reserve: Gall
     and weighed.fuel.burn < weighed.fuel.takeoff <= aircraft.fuel_capacity
     and weighed.fuel.burn.units + reserve.units <= weighed.fuel.takeoff.units
     and every station in aircraft.stations {
-      people_in(station.id, weighed.aboard) <= station.seats
+      seats_needed(station.id, weighed.aboard) <= station.seats
         and if station.max_weight is some(limit) {
-          weight_in(station.id, weighed.aboard) <= limit.units
+          tenths_stowed(station.id, weighed.aboard) <= limit.units
         }
     }
+}
+
+// People count toward a compartment's weight limit, as freight does.
+pub spec fn tenths_stowed(compartment: CompartmentId, aboard: [Load]) -> Int {
+  aboard.sum(load => if load.compartment == compartment and load.weight is some(weight) {
+    weight.units
+  } else {
+    0
+  })
+}
+
+pub spec fn seats_needed(compartment: CompartmentId, aboard: [Load]) -> Int {
+  aboard.count(load => load.kind is :pilot | :passenger and load.compartment == compartment)
 }

@@ -30,12 +30,19 @@ fn gap_in(aircraft: Aircraft, day: Day, leg: Size, load: Load) -> Gap? {
 }
 
 pub fn station_for(aircraft: Aircraft, load: Load) -> Station? {
+  claim match result {
+    some(station) => aircraft.stations.has(station) and load.compartment == station.id
+    none => every station in aircraft.stations { load.compartment != station.id }
+  }
+
   aircraft.stations.first_where(station => load.compartment == station.id)
 }
 
 pub data Weighed { aboard: List<Load>, fuel: Fuel, takeoff: Mass, landing: Mass }
 
 pub fn Weighed.mass(self, phase: Phase) -> Mass {
+  claim result == if phase == :takeoff { @takeoff } else { @landing }
+
   match phase {
     :takeoff => @takeoff
     :landing => @landing
@@ -79,9 +86,17 @@ fn total(aircraft: Aircraft, aboard: [Load], gallons: Gallons) -> Mass {
 }
 
 // A blank adds nothing here, which is why `weigh` looks for gaps before it adds anything up.
-pub fn known_weight(load: Load) -> Int { load.weight?.units else 0 }
+pub fn known_weight(load: Load) -> Int {
+  claim if load.weight is some(weight) { result == weight.units } else { result == 0 }
+
+  load.weight?.units else 0
+}
 
 fn known_moment(aircraft: Aircraft, load: Load) -> Int {
+  claim if load.weight is some(weight) and station_for(aircraft, load) is some(station) {
+    result == weight.units * station.arm.units
+  }
+
   known_weight(load) * (station_for(aircraft, load)?.arm.units else 0)
 }
 
