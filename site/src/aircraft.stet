@@ -38,6 +38,15 @@ pub fn Aircraft.from_papers(papers: Papers) -> Aircraft? {
       and aircraft.stations.size == papers.compartments.size
   }
 
+  // So is every figure of every compartment.
+  claim if result is some(aircraft) {
+    every at, compartment in papers.compartments {
+      aircraft.stations.get(at) is some(station) and station.is_copy_of(compartment)
+    }
+  }
+
+  claim (result is not none) == (has_every_figure(papers) and envelope_of(papers) is not none)
+
   stations = papers.compartments.filter_map(station_of)
   if stations.is_empty() or stations.size < papers.compartments.size { return none }
 
@@ -55,6 +64,9 @@ pub fn Aircraft.from_papers(papers: Papers) -> Aircraft? {
 }
 
 pub fn station_of(compartment: Compartment) -> Station? {
+  claim (result is not none) == is_complete(compartment)
+  claim if result is some(station) { station.is_copy_of(compartment) }
+
   (arm, seats) = (try compartment.arm, try compartment.seats)
   if seats == 0 and compartment.max_weight is none { return none }
   Station { id: compartment.id, arm, seats, max_weight: compartment.max_weight }
@@ -62,11 +74,71 @@ pub fn station_of(compartment: Compartment) -> Station? {
 
 // A half-filled row isn't skipped, since the envelope might be narrower with it.
 pub fn envelope_of(papers: Papers) -> Envelope? {
+  claim (result is not none) == are_usable(papers.limit_rows)
+
+  // It has all the rows that she entered, and no others.
+  claim if result is some(envelope) {
+    envelope.rows.size == papers.limit_rows.size
+      and (every entered in papers.limit_rows {
+        any row in envelope.rows { is_same_row(row, entered) }
+      })
+      and every row in envelope.rows {
+        any entered in papers.limit_rows { is_same_row(row, entered) }
+      }
+  }
+
   rows = papers.limit_rows.filter_map(row_of)
   if rows.size < papers.limit_rows.size { return none }
   Envelope.from_rows(rows)
 }
 
 pub fn row_of(row: LimitRow) -> Row? {
+  claim (result is none) == (row.weight is none or row.forward is none or row.aft is none)
+  claim if result is some(copied) { is_same_row(copied, row) }
+
   Row { weight: try row.weight, forward: try row.forward, aft: try row.aft }
+}
+
+spec fn Station.is_copy_of(self, entered: Compartment) -> Bool {
+  entered.id == @id
+    and entered.arm == @arm
+    and entered.seats == @seats
+    and entered.max_weight == @max_weight
+}
+
+spec fn is_same_row(row: Row, entered: LimitRow) -> Bool {
+  entered.weight == row.weight and entered.forward == row.forward and entered.aft == row.aft
+}
+
+spec fn has_every_figure(papers: Papers) -> Bool {
+  papers.empty_weight is not none
+    and papers.empty_arm is not none
+    and papers.max_takeoff is not none
+    and papers.max_landing is not none
+    and papers.fuel_capacity is not none
+    and papers.fuel_arm is not none
+    and papers.fuel_density is not none
+    and papers.compartments.size > 0
+    and every compartment in papers.compartments { is_complete(compartment) }
+}
+
+spec fn is_complete(compartment: Compartment) -> Bool {
+  compartment.arm is not none
+    and compartment.seats is some(seats)
+    and (seats > 0 or compartment.max_weight is not none)
+}
+
+// There's a row, and each has a weight of its own and a forward limit that isn't behind its aft
+// one.
+spec fn are_usable(rows: [LimitRow]) -> Bool {
+  rows.size > 0
+    and (every row in rows {
+      row.weight is not none
+        and row.forward is some(forward)
+        and row.aft is some(aft)
+        and forward <= aft
+    })
+    and every later in 0..rows.size {
+      every earlier in 0..later { rows[earlier].weight != rows[later].weight }
+    }
 }

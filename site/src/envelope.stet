@@ -14,6 +14,12 @@ pub type Envelope { pub readonly rows: List<Row> }
 // or if a row's limits are the wrong way round.
 pub fn Envelope.from_rows(rows: [Row]) -> Envelope? {
   claim if result is some(envelope) { is_permutation(envelope.rows, rows) }
+  claim (result is not none)
+    == (rows.size > 0
+      and (every row in rows { row.forward <= row.aft })
+      and every later in 0..rows.size {
+        every earlier in 0..later { rows[earlier].weight != rows[later].weight }
+      })
 
   sorted = rows.sorted_by(row => row.weight.units)
   if sorted.is_empty() or sorted.any(row => row.forward > row.aft) { return none }
