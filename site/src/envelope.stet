@@ -6,6 +6,7 @@ pub data Row { weight: Pounds, forward: Inches, aft: Inches }
 
 pub type Envelope { pub readonly rows: List<Row> }
   claim @rows.size > 0
+  claim every row in @rows { row.forward <= row.aft }
   claim every upper in 0..@rows.size {
     every lower in 0..upper { @rows[lower].weight < @rows[upper].weight }
   }
@@ -55,6 +56,8 @@ pub type Place = inside | forward | aft | above
 // A point that's exactly on a limit is inside.
 pub fn Envelope.place(self, mass: Mass) -> Place {
   claim (result == :inside) == @holds(mass)
+  claim (result == :forward) == @is_nose_heavy(mass)
+  claim (result == :above) == every row in @rows { mass.weight > row.weight.units }
 
   // However the lines are drawn, nothing is allowed that's beyond every figure in the papers.
   claim if result == :inside {
@@ -83,6 +86,20 @@ pub fn Envelope.margin(self, mass: Mass) -> Int? {
 // What it means to be inside the envelope.
 pub spec fn Envelope.holds(self, mass: Mass) -> Bool {
   is_under(@rows[0], mass) or any at in 1..@rows.size { is_between(@rows[at - 1], @rows[at], mass) }
+}
+
+// What it means to be ahead of the forward limit.
+spec fn Envelope.is_nose_heavy(self, mass: Mass) -> Bool {
+  (mass.weight <= @rows[0].weight.units and mass.moment < @rows[0].forward.units * mass.weight)
+    or any at in 1..@rows.size { is_ahead_of_line(@rows[at - 1], @rows[at], mass) }
+}
+
+spec fn is_ahead_of_line(lower: Row, upper: Row, mass: Mass) -> Bool {
+  height = upper.weight.units - lower.weight.units
+  rise = mass.weight - lower.weight.units
+  0 < rise <= height
+    and (mass.moment - lower.forward.units * mass.weight) * height
+      < (upper.forward.units - lower.forward.units) * rise * mass.weight
 }
 
 spec fn is_under(row: Row, mass: Mass) -> Bool {

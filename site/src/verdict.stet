@@ -21,7 +21,8 @@ pub type Breach =
   | tanks
   | reserve
 
-pub data Checked { weighed: Weighed, breaches: List<Breach> }
+// Only `check_leg` makes one of these, and no other file can add a breach to it or drop one.
+pub type Checked { pub readonly weighed: Weighed, pub readonly breaches: List<Breach> }
 
 pub fn Checked.is_too_heavy(self, phase: Phase) -> Bool {
   @breaches.has(:weight(phase)) or @breaches.has(:balance(phase, :above))
@@ -33,11 +34,22 @@ pub fn Checked.is_out_of_balance(self, phase: Phase) -> Bool {
 
 // Returns none if the leg can't be weighed yet.
 pub fn check_leg(aircraft: Aircraft, day: Day, leg: Size) -> Checked? {
+  claim result?.weighed == weigh(aircraft, day, leg)
+  claim if result is some(checked) {
+    checked.breaches.is_empty() == is_within_limits(aircraft, checked.weighed, day.reserve)
+      and every breach: Breach {
+        checked.breaches.has(breach) == is_broken(breach, aircraft, checked.weighed, day.reserve)
+      }
+  }
+
   weighed = try weigh(aircraft, day, leg)
   Checked { breaches: breaches(aircraft, weighed, day.reserve), weighed }
 }
 
 pub fn verdict_of(checked: Checked?) -> Verdict {
+  claim (result == :incomplete) == (checked is none)
+  claim (result == :passing) == (checked is some(it) and it.breaches.is_empty())
+
   found = checked else return :incomplete
   if found.breaches.is_empty() { :passing } else { :failing }
 }
@@ -58,6 +70,9 @@ pub fn passes(aircraft: Aircraft, day: Day, leg: Size) -> Bool {
 
 fn breaches(aircraft: Aircraft, weighed: Weighed, reserve: Gallons) -> List<Breach> {
   claim result.is_empty() == is_within_limits(aircraft, weighed, reserve)
+  claim every breach: Breach {
+    result.has(breach) == is_broken(breach, aircraft, weighed, reserve)
+  }
 
   var found = breaches_at(aircraft, weighed, :takeoff) + breaches_at(aircraft, weighed, :landing)
   found += aircraft.stations.flat_map(station => breaches_in(station, weighed.aboard))
@@ -67,6 +82,15 @@ fn breaches(aircraft: Aircraft, weighed: Weighed, reserve: Gallons) -> List<Brea
 }
 
 fn breaches_at(aircraft: Aircraft, weighed: Weighed, phase: Phase) -> List<Breach> {
+  claim every breach: Breach {
+    result.has(breach) == match breach {
+      :weight(when) => when == phase and weighed.mass(phase).weight > max_weight(aircraft, phase)
+      :balance(when, side) =>
+        when == phase and side != :inside and aircraft.envelope.place(weighed.mass(phase)) == side
+      else => false
+    }
+  }
+
   var found = List<Breach>()
   mass = weighed.mass(phase)
   if mass.weight > max_weight(aircraft, phase) { found.push(:weight(phase)) }
@@ -76,6 +100,14 @@ fn breaches_at(aircraft: Aircraft, weighed: Weighed, phase: Phase) -> List<Breac
 }
 
 fn breaches_in(station: Station, aboard: [Load]) -> List<Breach> {
+  claim every breach in result {
+    breach == :compartment(station.id) or breach == :seats(station.id)
+  }
+
+  claim result.has(:seats(station.id)) == (seats_needed(station.id, aboard) > station.seats)
+  claim result.has(:compartment(station.id))
+    == (station.max_weight is some(most) and tenths_stowed(station.id, aboard) > most.units)
+
   var found = List<Breach>()
   if station.max_weight is some(limit) and weight_in(station.id, aboard) > limit.units {
     found.push(:compartment(station.id))
@@ -120,6 +152,30 @@ pub spec fn is_within_limits(aircraft: Aircraft, weighed: Weighed, reserve: Gall
           tenths_stowed(station.id, weighed.aboard) <= limit.units
         }
     }
+}
+
+pub spec fn is_broken(
+  breach: Breach,
+  aircraft: Aircraft,
+  weighed: Weighed,
+  reserve: Gallons,
+) -> Bool {
+  match breach {
+    :weight(:takeoff) => weighed.takeoff.weight > aircraft.max_takeoff.units
+    :weight(:landing) => weighed.landing.weight > aircraft.max_landing.units
+    :balance(phase, place) =>
+      place != :inside and aircraft.envelope.place(weighed.mass(phase)) == place
+    :compartment(id) => any station in aircraft.stations {
+      station.id == id
+        and station.max_weight is some(limit)
+        and tenths_stowed(id, weighed.aboard) > limit.units
+    }
+    :seats(id) => any station in aircraft.stations {
+      station.id == id and seats_needed(id, weighed.aboard) > station.seats
+    }
+    :tanks => weighed.fuel.takeoff > aircraft.fuel_capacity
+    :reserve => weighed.fuel.takeoff.units - weighed.fuel.burn.units < max(reserve.units, 1)
+  }
 }
 
 // People count toward a compartment's weight limit, as freight does.
