@@ -6,7 +6,6 @@ import ./findings
 import ./marks { VerdictMark }
 import ./move_list { MoveList }
 import ./state
-import ./verdict { verdict_of }
 import ./weighing { Phase, Weighed }
 import ./words
 
@@ -22,7 +21,7 @@ pub view Briefing(on.finish_aircraft) {
     >
       view label(leg) {
         <span class="leg-number">"Leg {leg + 1} "</span>
-        <VerdictMark verdict={verdict_of(state.checked(leg))}/>
+        <VerdictMark verdict={state.checks.verdict(leg)}/>
         <span class="leg-name">" {words.leg_name(state.today, leg)}"</span>
       }
     </tabs.Tabs>
@@ -39,7 +38,7 @@ pub view Briefing(on.finish_aircraft) {
 }
 
 view Report(leg: Size) {
-  outcome = verdict_of(state.checked(leg))
+  outcome = state.checks.verdict(leg)
 
   <div class="report" id="report" tabindex="-1">
     <div class="findings" data-verdict={outcome} role="status">
@@ -54,7 +53,7 @@ view Report(leg: Size) {
       if outcome == :passing { <p>"Both its takeoff and its landing pass."</p> }
     </div>
     if outcome == :failing { <MoveList/> }
-    if outcome == :passing and state.checked(leg) is some(checked) {
+    if outcome == :passing and state.checks.of_leg(leg) is some(checked) {
       <Margins weighed={checked.weighed}/>
     }
   </div>
@@ -83,9 +82,9 @@ pub view PrintedBriefing() {
     for leg in state.today.legs() {
       <li>
         <strong>
-          "Leg {leg + 1}, {words.leg_name(state.today, leg)}: {verdict_of(state.checked(leg)).label}."
+          "Leg {leg + 1}, {words.leg_name(state.today, leg)}: {state.checks.verdict(leg).label}."
         </strong>
-        if state.checked(leg) is some(checked) {
+        if state.checks.of_leg(leg) is some(checked) {
           for phase in Phase.all {
             " {phase.label} {words.weight_and_balance(checked.weighed.mass(phase))}."
           }

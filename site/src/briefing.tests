@@ -29,3 +29,27 @@ test "a result in the grid leads to its leg" {
     == "Leg 1 can't be checked yet | Mail sacks: enter a weight."
   expect tab.count(css(".chart .marker")) == 0
 }
+
+test "a nose-heavy leg fails wherever its result is shown" {
+  tab = open_tab("/")
+  tab.click("Aircraft")
+  enter(tab, "Empty arm, in", "30")
+  tab.click("The day")
+  tab.click("Leg 4: Fails")
+  expect read_all(tab, ".leg-tabs .verdict") == "Passes | Passes | Passes | Fails"
+  expect read_all(tab, ".findings > *")
+    == "Leg 4 is out of limits | Takeoff balances 0.13 in ahead of the forward limit."
+  expect read_all(tab, ".phase span.out") == "36.02"
+  expect tab.count(css(".nose-heavy")) == 1
+}
+
+test "so does a leg with more people in a row than it has seats" {
+  tab = open_tab("/")
+  tab.type("Compartment of Teacher", "Front seats")
+  tab.type("Pickup of Teacher", "2 Akiachak")
+  tab.click("Leg 2: Fails")
+  expect read_all(tab, ".leg-tabs .verdict") == "Passes | Fails | Passes | Passes"
+  expect read_all(tab, ".findings > *")
+    == "Leg 2 is out of limits | Front seats: 3 people and 2 seats."
+  expect read_all(tab, ".compartment > .out") == "495 lb"
+}

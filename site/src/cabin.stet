@@ -20,7 +20,7 @@ pub view Cabin(leg: Size) {
   }
 
   <div class="cabin">
-    <SideView stations={@stations} aboard={@aboard} checked={state.checked(leg)}/>
+    <SideView stations={@stations} aboard={@aboard} checked={state.checks.of_leg(leg)}/>
     <div class="compartments">
       for at, station in @stations key station.id {
         name = words.compartment_name(state.typed, station.id)
@@ -43,7 +43,7 @@ pub view Cabin(leg: Size) {
 }
 
 fn is_overfull(leg: Size, station: Station) -> Bool {
-  checked = state.checked(leg) else return false
+  checked = state.checks.of_leg(leg) else return false
   checked.breaches.has(:compartment(station.id)) or checked.breaches.has(:seats(station.id))
 }
 

@@ -26,7 +26,7 @@ pub view ColumnPlot(leg: Size, phase: Phase) {
   <svg class="column-plot" viewBox="0 0 64 64" aria-hidden="true">
     <polygon class="envelope" points={plot.outline()}/>
     <WeightLimit plot={plot} plane={plane} phase={phase}/>
-    if state.checked(leg) is some(checked) {
+    if state.checks.of_leg(leg) is some(checked) {
       <Marker plot={plot} checked={checked} phase={phase} size={0.7}/>
     }
   </svg>
@@ -41,10 +41,10 @@ pub view LegChart(leg: Size, preview: Weighed?) {
     <Chart plot={plot} label="Weight and balance on leg {leg + 1}">
       <WeightLimits plot={plot} plane={plane}/>
       for other in state.today.legs() {
-        checked = state.checked(other) else continue
+        checked = state.checks.of_leg(other) else continue
         <g class.other-leg={other != leg}><Track plot={plot} weighed={checked.weighed}/></g>
       }
-      if state.checked(leg) is some(checked) {
+      if state.checks.of_leg(leg) is some(checked) {
         for phase in Phase.all {
           <Marker plot={plot} checked={checked} phase={phase} size={1.0}/>
         }
@@ -58,7 +58,7 @@ pub view LegChart(leg: Size, preview: Weighed?) {
         </g>
       }
     </Chart>
-    if state.checked(leg) is some(checked) { <Legend checked={checked}/> }
+    if state.checks.of_leg(leg) is some(checked) { <Legend checked={checked}/> }
   </figure>
 }
 

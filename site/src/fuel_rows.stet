@@ -79,7 +79,7 @@ view BurnField(leg: Size) {
 view TankCells(leg: Size) {
   at_takeoff = fuel.at_takeoff(state.today, leg)
 
-  <td class="phase takeoff" class.out={state.checked(leg)?.breaches.has(:tanks) else false}>
+  <td class="phase takeoff" class.out={state.checks.of_leg(leg)?.breaches.has(:tanks) else false}>
     if leg == 0 or state.today.stops[leg].refuels {
       <input
         class="figure"
@@ -94,7 +94,7 @@ view TankCells(leg: Size) {
       {words.tenths_or_unknown(at_takeoff?.units)}
     }
   </td>
-  <td class="phase landing" class.out={state.checked(leg)?.breaches.has(:reserve) else false}>
+  <td class="phase landing" class.out={state.checks.of_leg(leg)?.breaches.has(:reserve) else false}>
     {words.tenths_or_unknown(fuel.on_leg(state.today, leg)?.landing().units)}
   </td>
 }

@@ -43,13 +43,13 @@ pub view MoveList() {
     </ul>
   }
 
-  if state.today.legs().any(leg => state.checked(leg) is none) {
+  if state.today.legs().any(leg => state.checks.of_leg(leg) is none) {
     <p class="hint">"Loads that also ride an incomplete leg weren't tried."</p>
   }
 }
 
 fn advice() -> Str {
-  checked = state.checked(state.chosen_leg) else return ""
+  checked = state.checks.of_leg(state.chosen_leg) else return ""
   if Phase.all.any(phase => checked.is_too_heavy(phase)) {
     "Moving things can't make the aircraft lighter. Leave a load behind, or carry less fuel."
   } else if checked.breaches.any(breach => breach is :tanks | :reserve) {

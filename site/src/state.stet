@@ -1,12 +1,11 @@
 // The sheet that's open, and all that's worked out from it.
 import storage
 import extra/undo
-import ./aircraft { Aircraft }
+import ./checking { Checks }
 import ./day { Day, Load, LoadId }
 import ./papers { Papers }
 import ./sample
 import ./sheet { Sheet }
-import ./verdict { Checked, check_leg, verdict_of }
 
 var history = undo.History<Sheet>.new()
 live store = storage.slot("load-sheet", sample.first_sheet(), on.outside_change: @history.clear())
@@ -18,14 +17,11 @@ pub live can_redo = @history.can_redo()
 pub live current = @store.value
 pub live typed = @current.papers
 pub live today = @current.day
-pub live plane = Aircraft.from_papers(@typed)
-live checks = @today.legs().map(leg => check_leg(try @plane, @today, leg))
-pub live masses = @checks.filter_map(it => it?.weighed).flat_map(it => [it.takeoff, it.landing])
+pub live checks = Checks(@current)
+pub live plane = @checks.plane
+pub live masses = @checks.masses()
 
-// Returns none if the leg can't be weighed yet.
-pub fn checked(leg: Size) -> Checked? { try @checks.get(leg) }
-
-live first_to_mend = @checks.find_where(it => verdict_of(it) != :passing) else 0
+live first_to_mend = @today.legs().find_where(leg => @checks.verdict(leg) != :passing) else 0
 var wanted_leg = @first_to_mend
 
 // The leg that was chosen may have gone with its stop.

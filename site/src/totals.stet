@@ -2,7 +2,7 @@
 import ./charts { ColumnPlot }
 import ./marks { VerdictMark }
 import ./state
-import ./verdict { Checked, verdict_of }
+import ./verdict { Checked }
 import ./weighing { Phase }
 import ./words
 
@@ -65,14 +65,14 @@ view PhaseCells(figure: view(Checked, Phase)) {
   for leg in state.today.legs() {
     for phase in Phase.all {
       <td class="phase {phase.name}">
-        if state.checked(leg) is some(checked) { figure(checked, phase) } else { "?" }
+        if state.checks.of_leg(leg) is some(checked) { figure(checked, phase) } else { "?" }
       </td>
     }
   }
 }
 
 view ResultButton(leg: Size) {
-  outcome = verdict_of(state.checked(leg))
+  outcome = state.checks.verdict(leg)
 
   <button class="ghost small" aria-label="Leg {leg + 1}: {outcome.label}" on.click={show_leg(leg)}>
     <span class="muted">"Leg {leg + 1}"</span>
