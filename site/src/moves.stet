@@ -2,11 +2,22 @@
 // compartment for its whole ride, so a move also changes the other legs that it rides.
 import ./aircraft { Aircraft, Station }
 import ./day { Day, Load }
-import ./verdict { Checked, check_leg, passes, people_in, verdict_of }
+import ./verdict {
+  Breach, Checked, check_leg, is_broken, passes, people_in, seats_needed, verdict_of,
+}
+import ./weighing { is_filled_in, weigh }
 
 pub data Move { load: Load, to: Station }
 
 pub fn after(day: Day, move: Move) -> Day {
+  // Nothing changes but that load's compartment.
+  claim identical(result, Day { ..day, loads: result.loads })
+    and result.loads.size == day.loads.size
+  claim every at, load in day.loads {
+    stowed = if load.id == move.load.id { some(move.to.id) } else { load.compartment }
+    result.loads.get(at) == Load { ..load, compartment: stowed }
+  }
+
   Day { ..day, loads: day.loads.map(load => move.applied_to(load)) }
 }
 
@@ -25,6 +36,9 @@ pub fn mending(aircraft: Aircraft, day: Day, leg: Size) -> List<Move> {
   }
 
   claim every move in result { works(aircraft, day, leg, move) }
+  claim every move in result {
+    day.aboard(leg).has(move.load) and aircraft.stations.has(move.to)
+  }
 
   // None that works is left out.
   claim every load in day.aboard(leg) {
@@ -43,6 +57,16 @@ pub fn works(aircraft: Aircraft, day: Day, leg: Size, move: Move) -> Bool {
     if result { breaks_nothing(aircraft, day, after(day, move), other) }
   }
 
+  // These are the only reasons to hold a move back.
+  claim result
+    == (move.load.kind != :pilot
+      and move.load.compartment != move.to.id
+      and passes(aircraft, after(day, move), leg)
+      and every other in 0..day.leg_count() {
+        keeps_its_limits(aircraft, day, after(day, move), other)
+          and if day.is_between_stops(move.load, other) { has_room(aircraft, day, other, move.to) }
+      })
+
   if move.load.kind == :pilot or move.load.compartment == move.to.id { return false }
   moved = after(day, move)
   if not passes(aircraft, moved, leg) { return false }
@@ -60,6 +84,8 @@ pub fn works(aircraft: Aircraft, day: Day, leg: Size, move: Move) -> Bool {
 // There's no telling what a move would do to a leg that can't be weighed yet. And a row whose seats
 // are all taken has no room for freight, whatever weight it could bear.
 fn can_take(aircraft: Aircraft, day: Day, leg: Size, station: Station) -> Bool {
+  claim result == has_room(aircraft, day, leg, station)
+
   checked = check_leg(aircraft, day, leg) else return false
   station.seats == 0 or people_in(station.id, checked.weighed.aboard) < station.seats
 }
@@ -67,6 +93,7 @@ fn can_take(aircraft: Aircraft, day: Day, leg: Size, station: Station) -> Bool {
 // Even a leg that already fails mustn't break a limit that it keeps now.
 fn breaks_nothing(aircraft: Aircraft, day: Day, moved: Day, leg: Size) -> Bool {
   claim if result and passes(aircraft, day, leg) { passes(aircraft, moved, leg) }
+  claim result == keeps_its_limits(aircraft, day, moved, leg)
 
   has_no_new_breach(check_leg(aircraft, day, leg), check_leg(aircraft, moved, leg))
 }
@@ -77,4 +104,20 @@ fn has_no_new_breach(before: Checked?, now: Checked?) -> Bool {
   earlier = before else return true
   later = now else return false
   later.breaches.all(breach => earlier.breaches.has(breach))
+}
+
+// If the leg could be weighed it still can, and any limit that it breaks was broken before.
+spec fn keeps_its_limits(aircraft: Aircraft, day: Day, moved: Day, leg: Size) -> Bool {
+  before = weigh(aircraft, day, leg) else return true
+  weigh(aircraft, moved, leg) is some(now) and every limit: Breach {
+    if is_broken(limit, aircraft, now, moved.reserve) {
+      is_broken(limit, aircraft, before, day.reserve)
+    }
+  }
+}
+
+// The leg is complete, and the station is a cargo hold or has a free seat.
+spec fn has_room(aircraft: Aircraft, day: Day, leg: Size, station: Station) -> Bool {
+  is_filled_in(aircraft, day, leg)
+    and (station.seats == 0 or seats_needed(station.id, day.aboard(leg)) < station.seats)
 }

@@ -25,6 +25,16 @@ test "a leg that already fails is given no new fault, but doesn't hold up harmle
   expect found(mail_run(), 2, plane: too_heavy_at_first) == found(mail_run(), 2)
 }
 
+test "a move doesn't trade one broken limit for another on a leg that already fails" {
+  var plane = jackalope()
+  plane.stations[4].max_weight = 119
+  moved = after(mail_run(), Move { load: mail_run().loads[4], to: plane.stations[1] })
+  expect passes(plane, moved, 2)
+  expect check_leg(plane, mail_run(), 0)?.breaches == [:compartment(sample.tail)]
+  expect check_leg(plane, moved, 0)?.breaches == [:compartment(pod)]
+  expect found(mail_run(), 2, plane: plane) == [("Outboard", middle)]
+}
+
 test "a load isn't moved while another leg that it rides can't be weighed" {
   var run = mail_run()
   run.loads[2].weight = none
