@@ -6,4 +6,10 @@ pub fn unused_id(used: [Int]) -> Int {
   (used.max() else 0) + 1
 }
 
-pub fn are_distinct(ids: [Int]) -> Bool { Set.of(ids).size == ids.size }
+pub fn are_distinct(ids: [Int]) -> Bool {
+  claim result == every later in 0..ids.size {
+    every earlier in 0..later { ids[earlier] != ids[later] }
+  }
+
+  Set.of(ids).size == ids.size
+}

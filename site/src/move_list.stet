@@ -17,7 +17,9 @@ var pointed_at: Move? = none
 pub live preview = @offered.first_where(it => @pointed_at == it.move)?.weighed
 
 fn make(move: Move) {
-  state.change_load(move.load.id, load => load.compartment = move.to.id)
+  claim state.make_move(move: move) called
+
+  state.make_move(move)
   @pointed_at = none
   toasts.show("Moved {what_goes_where(move)}.", kind: :success)
   Window.focus("report")
@@ -28,6 +30,9 @@ fn what_goes_where(move: Move) -> Text {
 }
 
 pub view MoveList() {
+  // The list has no way of its own to change the sheet.
+  claim never uses state.change except [state.make_move]
+
   if @offered.is_empty() {
     <h3>"No single move works"</h3>
     <p class="hint advice">{advice()}</p>

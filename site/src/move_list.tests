@@ -1,5 +1,7 @@
+import json
 import test_tabs { css, open_tab }
 import ./page_helpers { choose_leg, enter, read_all, results }
+import ./sample
 
 with test_tabs
 
@@ -30,6 +32,14 @@ test "each of them makes the whole day pass" {
   tab.click("Move {name} to {compartment}")
   expect results(tab) == "Passes | Passes | Passes | Passes"
   expect tab.is_visible("Leg 3 is within limits") and tab.count(css(".moves")) == 0
+}
+
+test "a move changes one load's compartment, and nothing else that's saved" {
+  tab = open_tab("/")
+  tab.click("Move Generator to Middle row")
+  var wanted = sample.first_sheet()
+  wanted.day.loads[5].compartment = sample.middle
+  expect tab.stored(:local, "load-sheet") == json.encode(wanted)
 }
 
 test "pointing at a move shows it on the chart, and changes nothing" {

@@ -18,7 +18,7 @@ pub fn after(day: Day, move: Move) -> Day {
     result.loads.get(at) == Load { ..load, compartment: stowed }
   }
 
-  Day { ..day, loads: day.loads.map(load => move.applied_to(load)) }
+  Day { ..copy day, loads: day.loads.map(load => move.applied_to(load)) }
 }
 
 fn Move.applied_to(self, load: Load) -> Load {

@@ -2,6 +2,7 @@
 import json { Json }
 import ./day { Day, Load }
 import ./ids { are_distinct }
+import ./moves { Move }
 import ./papers { CompartmentId, Papers }
 
 // The `where` also turns away a saved sheet that the page couldn't show or mend.
@@ -26,6 +27,21 @@ fn has_pilot(day: Day) -> Bool {
 fn is_in_known_places(load: Load, papers: Papers, day: Day) -> Bool {
   [load.pickup, load.drop_off].all(stop => stop is none or day.position(stop) is not none)
     and (load.compartment is none or papers.compartments.any(it => load.compartment == it.id))
+}
+
+// This is the Move button. It leaves just the day that the search tried.
+pub fn Sheet.make_move(edit self, move: Move) {
+  claim identical(@day, moves.after(old @day, move)) and identical(@papers, old @papers)
+
+  // No second load is taken along.
+  claim every later in 0..@day.loads.size {
+    every earlier in 0..later {
+      (old @day).loads.get(earlier) == @day.loads[earlier]
+        or (old @day).loads.get(later) == @day.loads[later]
+    }
+  }
+
+  @day = moves.after(@day, move)
 }
 
 pub fn Sheet.remove_compartment(edit self, id: CompartmentId) {

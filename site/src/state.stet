@@ -3,6 +3,7 @@ import storage
 import extra/undo
 import ./checking { Checks }
 import ./day { Day, Load, LoadId }
+import ./moves { Move }
 import ./papers { Papers }
 import ./sample
 import ./sheet { Sheet }
@@ -59,5 +60,7 @@ pub fn change_load(id: LoadId, make_change: fn(edit Load)) {
     if edit day.loads.first_where(load => load.id == id) is some(load) { make_change(edit load) }
   })
 }
+
+pub fn make_move(move: Move) { change(it => it.make_move(move)) }
 
 pub fn remove_load(id: LoadId) { change_day(day => day.loads.retain(load => load.id != id)) }
