@@ -16,7 +16,11 @@ pub type Seats = Int where 0 <= it < 100, "Enter from 0 to 99 seats."
 pub data Mass { weight: Int, moment: Int } where weight > 0
 
 // The balance point to the nearest hundredth of an inch. It's for showing, and decides nothing.
-pub fn Mass.balance(self) -> Int { (2 * @moment + @weight).floor_div(2 * @weight) }
+pub fn Mass.balance(self) -> Int {
+  claim -@weight <= 2 * (@moment - result * @weight) < @weight
+
+  (2 * @moment + @weight).floor_div(2 * @weight)
+}
 
 expect Mass { weight: 3, moment: 100 }.balance() == 33
 expect Mass { weight: 3, moment: 200 }.balance() == 67
