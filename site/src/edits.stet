@@ -5,6 +5,12 @@ import ./units { Gallons }
 
 // A new load rides all day with no weight, so no leg passes until she has said more about it.
 pub fn add_load(edit day: Day, kind: Kind) {
+  claim day.loads.last() is some(added)
+    and day.loads == old day.loads + [added]
+    and added.kind == kind
+    and added.weight is none
+    and every leg in 0..day.leg_count() { day.is_between_stops(added, leg) }
+
   id = LoadId(unused_id(day.loads.map(load => Int(load.id))))
   (first, last) = (day.stops[0].id, day.stops[day.leg_count()].id)
   day.loads.push(Load { id, kind, pickup: first, drop_off: last })
@@ -16,6 +22,10 @@ pub fn set_burn(edit day: Day, leg: Size, burn: Gallons?) {
 }
 
 pub fn add_stop(edit day: Day) {
+  // The new leg can't pass on a burn that she didn't give it.
+  claim day.leg_count() == old day.leg_count() + 1
+  claim not day.burns.has((day.stops[day.leg_count() - 1].id, day.stops[day.leg_count()].id))
+
   id = StopId(unused_id(day.stops.map(stop => Int(stop.id))))
   set_route(edit day, day.stops + [Stop { id }])
 }
@@ -28,9 +38,19 @@ pub fn remove_stop(edit day: Day, id: StopId) {
 // The pilot flies all of the new route. A load whose stop has gone isn't sent to a neighboring one,
 // since only she knows where it should go now.
 pub fn set_route(edit day: Day, take route: Route) {
+  claim day.stops == old route and day.reserve == old day.reserve
+  claim every ends, burn in day.burns { (old day.burns).get(ends) == burn }
+
+  // No load is lost, reweighed, restowed or sent to another stop.
+  claim day.loads.size == old day.loads.size
+  claim every at, load in day.loads {
+    (old day.loads).get(at) is some(before) and is_same_or_unrouted(before, load)
+  }
+
   ids = route.map(stop => stop.id)
+  kept = day.stops.map(stop => stop.id).filter(id => ids.has(id))
   day.stops = route
-  day.burns.retain((ends, _) => ids.has(ends.0) and ids.has(ends.1))
+  day.burns.retain((ends, _) => kept.has(ends.0) and kept.has(ends.1))
   for edit load in day.loads {
     if load.kind == :pilot { (load.pickup, load.drop_off) = (ids.first(), ids.last()) }
     if load.pickup is some(id) and not ids.has(id) { load.pickup = none }
@@ -52,4 +72,12 @@ pub fn next_day(day: Day) -> Day {
 
   set_route(edit next, stops)
   next
+}
+
+spec fn is_same_or_unrouted(before: Load, now: Load) -> Bool {
+  now == Load { ..before, pickup: now.pickup, drop_off: now.drop_off }
+    and if now.kind != :pilot {
+      (now.pickup is none or now.pickup == before.pickup)
+        and (now.drop_off is none or now.drop_off == before.drop_off)
+    }
 }

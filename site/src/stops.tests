@@ -1,5 +1,7 @@
+import json
 import test_tabs { BrowserTab, css, open_tab }
 import ./page_helpers { choose_leg, enter, read_all, remove_each, results }
+import ./sample
 
 with test_tabs
 
@@ -41,6 +43,15 @@ test "a new stop inherits nothing from one that was removed" {
   expect tab.is_visible("Leg 3 can't be checked yet")
   tab.click("Add stop")
   expect tab.value("Fuel burned on leg 4") == "" and tab.count(css(".unrouted")) == 2
+}
+
+test "nor does it take a burn that a saved sheet had for no stop" {
+  var stray = sample.first_sheet()
+  stray.day.burns[(sample.home, StopId(6))] = 1
+  tab = open_tab("/")
+  tab.store(:local, "load-sheet", json.encode(stray))
+  tab.click("Add stop")
+  expect results(tab) == "Passes | Passes | Fails | Passes | Incomplete"
 }
 
 test "when stops change places, loads follow their stops and the changed legs need new burns" {
