@@ -1,89 +1,198 @@
-// Compares the rules with a plain model, which flies random days in the Jackalope stop by stop,
-// putting loads on and taking them off. It has its own copy of the aircraft's figures.
-import random
-import ./day { Day, Load, LoadId }
-import ./helpers { jackalope }
+// Compares the rules with a plain model, which flies a day stop by stop, putting loads on and
+// taking them off. It reads the sheet as she entered it, and shares only types with the rules.
+import ./aircraft { Aircraft }
+import ./checking { Checks }
+import ./day { Load }
 import ./moves
-import ./papers { CompartmentId }
-import ./sample
-import ./units { Gallons, Pounds }
-import ./verdict
+import ./papers { Compartment, Papers }
+import ./random_sheets { random_mail_run, random_sheet }
+import ./sheet { Sheet }
+import ./units { Mass }
+import ./verdict { Breach, Verdict }
+import ./weighing { Phase }
 
-// By compartment id, from 1.
-const arms = [37, 54, 72, 100, 130]
-const seats = [2, 0, 2, 2, 0]
-const max_pounds = [99_999, 250, 400, 400, 180]
-const burns = [7, 9, 14, 16]
+// `margin` is the room to the nearer balance limit, if there's one at this weight.
+pub data Point { mass: Mass, gallons: Int, margin: Int?, broken: List<Breach> }
+pub data Flight { takeoff: Point, landing: Point, broken: List<Breach> }
 
-fn random_day(seed: u64) -> Day {
-  var rng = random.new(seed)
-  var run = sample.mail_run()
-  run.stops[0].fuel = Gallons(50 + rng.below(33))
-  run.loads.truncate(1)
-  for id in 2..6 + rng.below(7) {
-    from = rng.below(4)
-    run.loads.push(Load {
-      id: LoadId(id),
-      kind: if rng.below(6) == 0 { :passenger } else { :freight },
-      weight: Pounds(20 + rng.below(200)),
-      compartment: CompartmentId(1 + rng.below(5)),
-      pickup: run.stops[from].id,
-      drop_off: run.stops[from + 1 + rng.below(4 - from)].id,
-    })
+fn entered<T>(take figure: T?) -> T { figure else panic("blanks are looked for first") }
+
+fn are_complete(typed: Papers) -> Bool {
+  rows = typed.limit_rows
+  var figures: List<Int?> = [
+    typed.empty_weight?.units,
+    typed.empty_arm?.units,
+    typed.max_takeoff?.units,
+    typed.max_landing?.units,
+    typed.fuel_capacity?.units,
+    typed.fuel_arm?.units,
+    typed.fuel_density?.units,
+  ]
+  for row in rows {
+    figures += [row.weight?.units, row.forward?.units, row.aft?.units]
   }
 
-  run
-}
-
-fn pounds(load: Load) -> Int { (load.weight else panic("every load is weighed")).units / 10 }
-fn place(load: Load) -> Int { Int(load.compartment else panic("every load is stowed")) - 1 }
-
-fn is_legal(cabin: [Load], gallons: Int) -> Bool {
-  weight = F64(2050 + 6 * gallons + cabin.sum(pounds))
-  moment = F64(2050 * 39 + 6 * gallons * 30 + cabin.sum(load => pounds(load) * arms[place(load)]))
-  forward =
-    35.0 + 3.0 * (weight - 2400.0).clamp(0.0, 800.0) / 800.0 + max(weight - 3200.0, 0.0) / 100.0
-  for at in 0..5 {
-    here = cabin.filter(load => place(load) == at)
-    if here.sum(pounds) > max_pounds[at] { return false }
-    if here.count(load => load.kind != :freight) > seats[at] { return false }
+  for bay in typed.compartments {
+    if bay.arm is none or bay.seats is none { return false }
+    if bay.seats == 0 { figures.push(bay.max_weight?.units) }
   }
 
-  weight <= 3600.0 and forward <= moment / weight <= 49.0 and 12 <= gallons <= 80
+  if figures.has(none) or rows.is_empty() or typed.compartments.is_empty() { return false }
+  rows.all(
+    row => entered(row.forward) <= entered(row.aft)
+      and rows.count(it => it.weight == row.weight) == 1
+  )
 }
 
-fn fly(run: Day) -> List<Bool> {
-  var cabin = List<Load>(), passed = List<Bool>()
-  var gallons = (run.stops[0].fuel else panic("the tanks are filled")).units / 10
-  for at, burn in burns {
-    cabin.retain(load => load.drop_off != run.stops[at].id)
-    cabin += run.loads.filter(load => load.pickup == run.stops[at].id)
-    left = gallons - burn
-    can_land = 2050 + 6 * left + cabin.sum(pounds) <= 3500
-    passed.push(is_legal(cabin, gallons) and is_legal(cabin, left) and can_land)
-    gallons = left
+// How far a mass is behind the forward limit and ahead of the aft one, in hundredths of an inch.
+fn room_around(typed: Papers, mass: Mass) -> (Int, Int)? {
+  rows = typed.limit_rows.map(
+    row => (entered(row.weight).units, entered(row.forward).units, entered(row.aft).units)
+  )
+  (top, top_forward, top_aft) = try rows.filter(row => row.0 >= mass.weight).min()
+  (bottom, forward, aft) =
+    rows.filter(row => row.0 < mass.weight).max() else (0, top_forward, top_aft)
+  (span, climbed) = (top - bottom, mass.weight - bottom)
+  least = (forward * span + (top_forward - forward) * climbed) * mass.weight
+  most = (aft * span + (top_aft - aft) * climbed) * mass.weight
+  (moment, unit) = (mass.moment * span, mass.weight * span)
+  ((moment - least).floor_div(unit), (most - moment).floor_div(unit))
+}
+
+fn point_at(phase: Phase, typed: Papers, cabin: [Load], gallons: Int) -> Point {
+  var items: List<(Int, Int)> = [
+    (entered(typed.empty_weight).units, entered(typed.empty_arm).units),
+    ((gallons * entered(typed.fuel_density).units + 99) / 100, entered(typed.fuel_arm).units),
+  ]
+  for bay in typed.compartments { items.push((weight_in(bay, cabin), entered(bay.arm).units)) }
+  mass = Mass { weight: items.sum(it => it.0), moment: items.sum(it => it.0 * it.1) }
+
+  var broken = List<Breach>()
+  limit = if phase == :takeoff { typed.max_takeoff } else { typed.max_landing }
+  if mass.weight > entered(limit).units { broken.push(:weight(phase)) }
+  room = room_around(typed, mass)
+  if room is none { broken.push(:balance(phase, :above)) }
+  if room is some((behind, _)) and behind < 0 { broken.push(:balance(phase, :forward)) }
+  if room is some((_, ahead)) and ahead < 0 { broken.push(:balance(phase, :aft)) }
+  Point { mass, gallons, margin: room.map(it => min(it.0, it.1)), broken }
+}
+
+fn weight_in(bay: Compartment, cabin: [Load]) -> Int {
+  cabin.filter(load => load.compartment == bay.id).sum(load => entered(load.weight).units)
+}
+
+fn free_seats(bay: Compartment, cabin: [Load]) -> Int {
+  entered(bay.seats) - cabin.count(load => load.compartment == bay.id and load.kind != :freight)
+}
+
+fn fly_leg(sheet: Sheet, cabin: [Load], gallons: Int, left: Int) -> Flight {
+  (takeoff, landing) = (
+    point_at(:takeoff, sheet.papers, cabin, gallons),
+    point_at(:landing, sheet.papers, cabin, left),
+  )
+  var broken = takeoff.broken + landing.broken
+  for bay in sheet.papers.compartments {
+    if bay.max_weight is some(limit) and weight_in(bay, cabin) > limit.units {
+      broken.push(:compartment(bay.id))
+    }
+
+    if free_seats(bay, cabin) < 0 { broken.push(:seats(bay.id)) }
   }
 
-  passed
+  if gallons > entered(sheet.papers.fuel_capacity).units { broken.push(:tanks) }
+  if left == 0 or left < sheet.day.reserve.units { broken.push(:reserve) }
+  Flight { takeoff, landing, broken }
 }
 
-test "the rules and the model agree on which legs pass, and no move breaks one" {
-  var passed = 0, failed = 0, offered = 0
-  for seed in 0..300 {
-    run = random_day(u64(seed))
-    before = fly(run)
-    expect run.legs().map(leg => verdict.passes(jackalope(), run, leg)) == before
-    passed += before.count(it => it)
-    for leg in run.legs().filter(leg => not before[leg]) {
-      failed += 1
-      for move in moves.mending(jackalope(), run, leg) {
-        now = fly(moves.after(run, move))
-        expect now[leg] and run.legs().all(other => now[other] or not before[other])
+// `flight` is none if something is missing.
+pub data Leg { cabin: List<Load>, flight: Flight? = none }
+
+pub fn Leg.verdict(self) -> Verdict {
+  flight = @flight else return :incomplete
+  if flight.broken.is_empty() { :passing } else { :failing }
+}
+
+pub fn fly(sheet: Sheet) -> List<Leg> {
+  (stops, loads) = (sheet.day.stops, sheet.day.loads)
+  var legs = List<Leg>(), cabin = List<Load>(), boarded = 0
+  var tanks: Int? = none
+  for at, stop in stops[..stops.size - 1] {
+    boarding = loads.filter(
+      load => load.pickup == stop.id and stops[at + 1..].any(it => load.drop_off == it.id)
+    )
+    cabin = cabin.filter(load => load.drop_off != stop.id) + boarding
+    boarded += boarding.size
+    legs.push(Leg { cabin })
+
+    if at == 0 or stop.refuels { tanks = stop.fuel?.units }
+    gallons = tanks.take() else continue
+    burn = sheet.day.burns.get((stop.id, stops[at + 1].id)) else continue
+    left = max(gallons - burn.units, 0)
+    tanks = left
+    if cabin.any(load => load.weight is none or load.compartment is none) { continue }
+    if are_complete(sheet.papers) { legs[at].flight = fly_leg(sheet, cabin, gallons, left) }
+  }
+
+  // A load that never got on holds up the whole day.
+  if boarded < loads.size { legs.map(leg => Leg { cabin: leg.cabin }) } else { legs }
+}
+
+fn many_sheets() -> List<Sheet> {
+  List.filled_by(300, seed => random_mail_run(seed))
+    + List.filled_by(700, seed => random_sheet(seed))
+}
+
+fn expect_same_legs(sheet: Sheet) {
+  checks = Checks(sheet)
+  for at, leg in fly(sheet) {
+    expect checks.verdict(at) == leg.verdict()
+    expect checks.of_leg(at)?.breaches == leg.flight?.broken
+    plane = checks.plane else continue
+    expect verdict.passes(plane, sheet.day, at) == (leg.verdict() == :passing)
+    (some(checked), some(flight)) = (checks.of_leg(at), leg.flight) else continue
+    for (mass, point) in [
+      (checked.weighed.takeoff, flight.takeoff),
+      (checked.weighed.landing, flight.landing),
+    ] {
+      expect mass == point.mass and plane.envelope.margin(mass) == point.margin
+    }
+  }
+}
+
+test "the rules and the model agree on each leg's totals, broken limits and result" {
+  for sheet in many_sheets() { expect_same_legs(sheet) }
+}
+
+test "the sheets are varied enough for that to mean something" {
+  legs = many_sheets().flat_map(fly)
+  for outcome in Verdict.all { expect legs.count(leg => leg.verdict() == outcome) > 200 }
+
+  // Each limit is somewhere the only one that's broken, so that it decides a result.
+  alone = legs.filter_map(leg => if leg.flight?.broken is some([breach]) { breach } else { none })
+  for phase in Phase.all {
+    expect alone.has(:weight(phase))
+    expect alone.has(:balance(phase, :forward)) and alone.has(:balance(phase, :aft))
+  }
+
+  expect alone.has(:balance(:takeoff, :above))
+  expect alone.has(:tanks) and alone.has(:reserve)
+  expect alone.any(it => it is :seats(_)) and alone.any(it => it is :compartment(_))
+}
+
+test "no move breaks a leg" {
+  var offered = 0
+  for sheet in many_sheets() {
+    plane = Aircraft.from_papers(sheet.papers) else continue
+    before = fly(sheet).map(leg => leg.verdict() == :passing)
+    for leg in sheet.day.legs().filter(leg => not before[leg]) {
+      for move in moves.mending(plane, sheet.day, leg) {
+        now = fly(Sheet { ..sheet, day: moves.after(sheet.day, move) })
+          .map(it => it.verdict() == :passing)
+        expect now[leg] and sheet.day.legs().all(other => now[other] or not before[other])
         offered += 1
       }
     }
   }
 
-  // The days are varied enough for the comparison to mean something.
-  expect passed > 200 and failed > 200 and offered > 200
+  expect offered > 200
 }
