@@ -2,12 +2,14 @@
 // taking them off. It reads the sheet as she entered it, and shares only types with the rules.
 import ./aircraft { Aircraft }
 import ./checking { Checks }
-import ./day { Load }
+import ./day { Load, LoadId }
+import ./findings
 import ./moves
-import ./papers { Compartment, Papers }
+import ./papers { Compartment, CompartmentId, LimitRow, Papers }
 import ./random_sheets { random_mail_run, random_sheet }
 import ./sheet { Sheet }
-import ./units { Mass }
+import ./suggestions
+import ./units { Gallons, Inches, Mass, Pounds }
 import ./verdict { Breach, Verdict }
 import ./weighing { Phase }
 
@@ -137,6 +139,57 @@ pub fn fly(sheet: Sheet) -> List<Leg> {
   if boarded < loads.size { legs.map(leg => Leg { cabin: leg.cabin }) } else { legs }
 }
 
+pub data Mend {
+  load: LoadId,
+  to: CompartmentId,
+  margin: Int,
+  also_mends: List<Size>,
+  leaves_failing: List<Size>,
+  sheet: Sheet,
+}
+
+// Tries every load in every compartment, and gives the best first.
+pub fn mends(sheet: Sheet, leg: Size) -> List<Mend> {
+  before = fly(sheet)
+  if before[leg].verdict() != :failing { return [] }
+  others = List
+    .filled_by(before.size, at => Size(at))
+    .filter(at => at != leg and before[at].verdict() == :failing)
+  var found = List<Mend>()
+  for row, load in sheet.day.loads {
+    for bay in sheet.papers.compartments {
+      var moved = copy sheet
+      moved.day.loads[row].compartment = bay.id
+      now = fly(moved)
+      if now[leg].verdict() != :passing or is_held_back(load, bay, before, now) { continue }
+      flight = entered(now[leg].flight)
+      found.push(Mend {
+        load: load.id,
+        to: bay.id,
+        margin: min(entered(flight.takeoff.margin), entered(flight.landing.margin)),
+        also_mends: others.filter(at => now[at].verdict() == :passing),
+        leaves_failing: others.filter(at => now[at].verdict() == :failing),
+        sheet: moved,
+      })
+    }
+  }
+
+  found.sorted_by(it => (-it.also_mends.size, -it.margin))
+}
+
+fn is_held_back(load: Load, bay: Compartment, before: [Leg], now: [Leg]) -> Bool {
+  for at, leg in before {
+    if leg.cabin.has(load) {
+      if leg.flight is none or (bay.seats != 0 and free_seats(bay, leg.cabin) <= 0) { return true }
+    }
+
+    flight = leg.flight else continue
+    if entered(now[at].flight).broken.any(limit => not flight.broken.has(limit)) { return true }
+  }
+
+  load.kind == :pilot
+}
+
 fn many_sheets() -> List<Sheet> {
   List.filled_by(300, seed => random_mail_run(seed))
     + List.filled_by(700, seed => random_sheet(seed))
@@ -147,6 +200,7 @@ fn expect_same_legs(sheet: Sheet) {
   for at, leg in fly(sheet) {
     expect checks.verdict(at) == leg.verdict()
     expect checks.of_leg(at)?.breaches == leg.flight?.broken
+    expect findings.of_leg(sheet, at).is_empty() == (leg.verdict() == :passing)
     plane = checks.plane else continue
     expect verdict.passes(plane, sheet.day, at) == (leg.verdict() == :passing)
     (some(checked), some(flight)) = (checks.of_leg(at), leg.flight) else continue
@@ -195,4 +249,64 @@ test "no move breaks a leg" {
   }
 
   expect offered > 200
+}
+
+fn expect_same_moves(sheet: Sheet) {
+  plane = Aircraft.from_papers(sheet.papers) else return
+  for leg in sheet.day.legs() {
+    listed = suggestions.for_leg(plane, sheet.day, leg).map(it => {
+      var moved = copy sheet
+      moved.make_move(it.move)
+      Mend {
+        load: it.move.load.id,
+        to: it.move.to.id,
+        margin: it.margin,
+        also_mends: it.also_mends,
+        leaves_failing: it.leaves_failing,
+        sheet: moved,
+      }
+    })
+
+    expect listed == mends(sheet, leg)
+  }
+}
+
+test "every move that works is listed, in order, and no other" {
+  var all = List<Mend>()
+  for sheet in many_sheets() {
+    expect_same_moves(sheet)
+    all += sheet.day.legs().flat_map(leg => mends(sheet, leg))
+  }
+
+  expect all.count(it => not it.also_mends.is_empty()) > 200
+  expect all.count(it => not it.leaves_failing.is_empty()) > 200
+}
+
+type Slip =
+  | empty(Pounds, Inches)
+  | fuel(Gallons, Inches)
+  | weight(row: u8, Pounds)
+  | arm(row: u8, Inches)
+  | limits(row: u8, Pounds, Inches, Inches)
+
+test "they also agree on the wildest figures that she can type" (seed: u32, slips: List<Slip>) {
+  var sheet = random_sheet(seed)
+  for slip in slips {
+    var typed = copy sheet.papers, run = copy sheet.day
+    match slip {
+      :empty(weight, arm) => (typed.empty_weight, typed.empty_arm) = (weight, arm)
+      :fuel(gallons, arm) => (run.stops[0].fuel, typed.fuel_arm) = (gallons, arm)
+      :weight(row, weight) => run.loads[Int(row) % run.loads.size].weight = weight
+      :arm(row, arm) => typed.compartments[Int(row) % typed.compartments.size].arm = arm
+      :limits(row, weight, one, other) => {
+        edit limits = typed.limit_rows[Int(row) % typed.limit_rows.size]
+        limits = LimitRow { id: limits.id, weight, forward: min(one, other), aft: max(one, other) }
+      }
+    }
+
+    sheet = Sheet { papers: typed, day: run }
+    expect_same_legs(sheet)
+  }
+
+  expect_same_moves(sheet)
 }
