@@ -1,0 +1,119 @@
+// No claim says what a view draws, so these open random sheets, and compare the page with the
+// model.
+import json
+import test_tabs { BrowserTab, css, open_tab }
+import ./model { Leg, Mend, fly, mends }
+import ./page_helpers { choose_leg }
+import ./papers { CompartmentId }
+import ./random_sheets { random_sheet }
+import ./sheet { Sheet }
+import ./verdict { Breach, Verdict }
+import ./words
+
+with test_tabs
+
+fn open_sheet(sheet: Sheet) -> BrowserTab {
+  tab = open_tab("/")
+  tab.store(:local, "load-sheet", json.encode(sheet))
+  tab
+}
+
+table heading(outcome: Verdict) -> Str {
+  :passing    => "is within limits"
+  :failing    => "is out of limits"
+  :incomplete => "can't be checked yet"
+}
+
+fn expect_results(tab: BrowserTab, legs: [Leg]) {
+  labels: List<Text> = legs.map(leg => "{leg.verdict().label}")
+  expect tab.texts(css(".results .verdict")) == labels
+  expect tab.texts(css(".leg-tabs .verdict")) == labels
+}
+
+fn expect_grid(tab: BrowserTab, sheet: Sheet, legs: [Leg]) {
+  for row, load in sheet.day.loads {
+    weight = words.tenths_or_unknown(load.weight?.units)
+    expect tab.texts(css(".load:nth-child({row + 1}) .bar")).size
+      == legs.count(leg => leg.cabin.has(load))
+    for at, cell in tab.texts(css(".load:nth-child({row + 1}) .ride")) {
+      expect cell == if legs[at].cabin.has(load) { weight } else { "" }
+    }
+  }
+
+  columns = legs.flat_map(leg => [leg.flight?.takeoff, leg.flight?.landing])
+  expect tab.texts(css(".total-weight .phase"))
+    == columns.map(it => words.tenths_or_unknown(it?.mass.weight))
+  expect tab.texts(css(".balance-point .phase"))
+    == columns.map(it => it.map(point => words.hundredths(point.mass.balance())) else "?")
+}
+
+// Just the figures and points that break a limit are marked.
+fn expect_marks(tab: BrowserTab, legs: [Leg]) {
+  flights = legs.filter_map(leg => leg.flight)
+  points = flights.flat_map(it => [it.takeoff, it.landing])
+  heavy = points.filter(it => it.broken.any(limit => limit is :weight(_) | :balance(_, :above)))
+  tilted = points.filter(it => it.margin is some(room) and room < 0)
+  expect tab.texts(css(".total-weight .out")) == heavy.map(it => words.tenths(it.mass.weight))
+  expect tab.texts(css(".balance-point .out"))
+    == tilted.map(it => words.hundredths(it.mass.balance()))
+  expect tab.count(css(".plots [data-verdict=passing]")) == points.count(it => it.broken.is_empty())
+  expect tab.count(css(".fuel-aboard .takeoff.out")) == flights.count(it => it.broken.has(:tanks))
+  expect tab.texts(css(".fuel-aboard .landing.out"))
+    == flights.filter(it => it.broken.has(:reserve)).map(it => words.tenths(it.landing.gallons))
+}
+
+// Ends by making the last move, and undoing it.
+fn expect_moves(tab: BrowserTab, wanted: [Mend]) {
+  names = wanted.map(it => "Load {Int(it.load)} to Bay {Int(it.to)}")
+  expect tab.texts(css(".moves strong")) == names
+  expect tab.texts(css(".moves .danger"))
+    == wanted.flat_map(it => it.leaves_failing.map(leg => "· leg {leg + 1} still fails"))
+  last = wanted.last() else return
+  tab.click("Move {names[names.size - 1]}")
+  expect tab.stored(:local, "load-sheet") == json.encode(last.sheet)
+  tab.click("Undo")
+}
+
+test "the page shows what the model works out, and offers its moves" {
+  set_time_limit(120s)
+  sheet = random_sheet(each(0..40))
+  (tab, legs) = (open_sheet(sheet), fly(sheet))
+  expect_results(tab, legs)
+  expect_grid(tab, sheet, legs)
+  expect_marks(tab, legs)
+  for at, leg in legs {
+    choose_leg(tab, at + 1)
+    expect tab.texts(css(".findings h2")) == ["Leg {at + 1} {heading(leg.verdict())}"]
+    expect_moves(tab, mends(sheet, at))
+  }
+}
+
+test "each limit fails a leg on the page, even when it's the only one that's broken" {
+  set_time_limit(120s)
+  limit = each(
+    Breach.weight(:takeoff),
+    Breach.weight(:landing),
+    Breach.balance(:takeoff, :forward),
+    Breach.balance(:landing, :forward),
+    Breach.balance(:takeoff, :aft),
+    Breach.balance(:landing, :aft),
+    Breach.balance(:takeoff, :above),
+    Breach.compartment(CompartmentId(1)),
+    Breach.seats(CompartmentId(1)),
+    Breach.tanks,
+    Breach.reserve,
+  )
+  sheet = sheet_that_breaks_only(limit)
+  (tab, legs) = (open_sheet(sheet), fly(sheet))
+  expect_results(tab, legs)
+  expect_marks(tab, legs)
+}
+
+fn sheet_that_breaks_only(limit: Breach) -> Sheet {
+  for seed in 0..1000 {
+    sheet = random_sheet(seed)
+    if fly(sheet).any(leg => leg.flight?.broken == [limit]) { return sheet }
+  }
+
+  panic("the random sheets aren't varied enough")
+}
