@@ -29,7 +29,7 @@ test "clearing a weight takes away its legs' passes and totals" {
 
 test "what isn't a weight is turned down, and the field goes back to the weight that counts" {
   tab = open_tab("/")
-  tab.type("Weight of Groceries", each("-5", "0", "heavy", "100000"))
+  tab.type("Weight of Groceries", each("-5", "0", "heavy", "100000", "40.55", "0.04"))
   tab.press("tab")
   expect tab.value("Weight of Groceries") == "240.0"
   expect read_all(tab, ".total-weight .takeoff") == "3,456 | 3,334 | 3,055 | 2,706"

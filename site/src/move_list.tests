@@ -42,6 +42,24 @@ test "a move changes one load's compartment, and nothing else that's saved" {
   expect tab.stored(:local, "load-sheet") == json.encode(wanted)
 }
 
+test "a move is withdrawn once a figure that she's still typing would make it break a leg" {
+  tab = open_tab("/")
+  tab.resize(1366, 850)
+  tab.type("Weight of Groceries", "281")
+  tab.point_at("Move Outboard to Middle row", 9.0, 9.0)
+  tab.pointer_down()
+  tab.pointer_up()
+  expect results(tab) == "Passes | Passes | Fails | Passes"
+  expect read_all(tab, ".moves strong") == "Teacher to Front seats | Teacher to Middle row"
+}
+
+test "or once a change in another tab would" {
+  (tab, other) = (open_tab("/"), open_tab("/"))
+  tab.hover("Move Outboard to Middle row")
+  enter(other, "Weight of Groceries", "281")
+  expect read_all(tab, ".moves strong") == "Teacher to Front seats | Teacher to Middle row"
+}
+
 test "pointing at a move shows it on the chart, and changes nothing" {
   tab = open_tab("/")
   tab.hover("Move Teacher to Front seats")

@@ -1,5 +1,8 @@
+import json
 import test_tabs { BrowserTab, css, open_tab }
 import ./page_helpers { enter, read_all, remove_each, results }
+import ./papers { LimitRow }
+import ./sample
 
 with test_tabs
 
@@ -58,6 +61,34 @@ const own_figures: List<(Text, Text)> = [
   ("Weight in row 1", "2800"), ("Forward limit in row 1", "11"), ("Aft limit in row 1", "20"),
   ("Weight in row 2", "2300"), ("Forward limit in row 2", "9"), ("Aft limit in row 2", "20"),
 ]
+
+const changed_figures: List<(Text, Text)> = [
+  ("Empty weight, lb", "901.1"), ("Empty arm, in", "38.02"),
+  ("Max takeoff weight, lb", "903.3"), ("Max landing weight, lb", "902.4"),
+  ("Usable fuel, gal", "75.5"), ("Fuel weight, lb a gallon", "6.76"), ("Fuel arm, in", "-3.07"),
+  ("Arm of Rear row", "101.08"), ("Seats in Rear row", "3"), ("Limit of Rear row", "324.9"),
+  ("Weight in row 2", "910.1"), ("Forward limit in row 2", "36.11"),
+  ("Aft limit in row 2", "48.12"),
+]
+
+test "each field saves its own figure, to the last digit, and shows it again" {
+  tab = open_papers()
+  for (field, figure) in changed_figures { enter(tab, field, figure) }
+
+  var wanted = sample.first_sheet()
+  edit typed = wanted.papers
+  (typed.empty_weight, typed.empty_arm) = (901.1, 38.02)
+  (typed.max_takeoff, typed.max_landing) = (903.3, 902.4)
+  (typed.fuel_capacity, typed.fuel_density, typed.fuel_arm) = (75.5, 6.76, -3.07)
+  edit rear = typed.compartments[3]
+  (rear.arm, rear.seats, rear.max_weight) = (101.08, 3, 324.9)
+  typed.limit_rows[1] = LimitRow { id: 2, weight: 910.1, forward: 36.11, aft: 48.12 }
+  expect tab.stored(:local, "load-sheet") == json.encode(wanted)
+
+  tab.reload()
+  tab.click("Aircraft")
+  for (field, figure) in changed_figures { expect tab.value(field) == figure }
+}
 
 test "a new row or compartment holds everything up until it's filled in" {
   tab = open_papers()
