@@ -1,5 +1,6 @@
 import test_tabs { css, open_tab }
-import ./page_helpers { choose_leg, enter, read_all, results }
+import ./page_helpers { choose_leg, enter, read_all, results, saved_sheet }
+import ./sample
 
 with test_tabs
 
@@ -27,4 +28,8 @@ test "compartments are in order of their arms, and a load goes in the one that i
     == "Front seats | Middle row | Belly pod | Rear row | Tail locker"
   tab.drag(css(".compartment span", text: "Outboard"), css(".compartment:nth-child(3) ul"))
   expect results(tab) == "Fails | Passes | Passes | Passes"
+
+  var wanted = sample.mail_run()
+  wanted.loads[4].compartment = sample.pod
+  expect saved_sheet(tab)?.day == wanted
 }

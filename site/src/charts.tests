@@ -1,5 +1,5 @@
 import test_tabs { css, open_tab }
-import ./page_helpers { enter }
+import ./page_helpers { enter, read_all }
 
 with test_tabs
 
@@ -15,6 +15,20 @@ test "each column plots its own point, against the limits in the papers" {
   expect tab.attribute(css(".plots td:nth-child(4) .weight-limit"), "y1") == "8.8"
   expect tab.attribute(css(".plots [data-verdict=failing]"), "transform")
     == "translate(58.7 27) scale(0.7)"
+}
+
+test "an aft limit that changes with weight is drawn that way" {
+  tab = open_tab("/")
+  tab.click("Aircraft")
+  enter(tab, "Aft limit in row 2", "47")
+  enter(tab, "Aft limit in row 3", "45")
+  tab.click("The day")
+  expect tab.attribute(css(".plots td:nth-child(3) .envelope"), "points")
+    == "5.3,46.6 16.6,19.1 31.7,5.3 43,5.3 50.6,19.1 58.1,46.6 58.1,58.7 5.3,58.7"
+}
+
+test "the legend marks just the landing, when only that is out of limits" {
+  expect read_all(open_tab("/"), ".legend [data-verdict=failing] dt") == "Landing"
 }
 
 test "a leg with a missing weight has no points" {

@@ -35,3 +35,12 @@ test "landing with less than the reserve fails" {
   expect results(tab) == "Passes | Passes | Fails | Fails"
   expect read_all(tab, ".fuel-aboard .out") == "20"
 }
+
+test "a tenth of a gallon counts, in the tanks, a burn and the reserve" {
+  tab = open_tab("/")
+  enter(tab, "Fuel at takeoff on leg 1", "66.7")
+  enter(tab, "Fuel burned on leg 2", "9.3")
+  enter(tab, "Reserve", "20.5")
+  expect read_all(tab, ".fuel-aboard .landing") == "59.7 | 50.4 | 36.4 | 20.4"
+  expect results(tab) == "Passes | Passes | Fails | Fails"
+}

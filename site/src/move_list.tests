@@ -1,6 +1,5 @@
-import json
 import test_tabs { css, open_tab }
-import ./page_helpers { choose_leg, enter, read_all, results }
+import ./page_helpers { choose_leg, enter, read_all, results, saved_sheet }
 import ./sample
 
 with test_tabs
@@ -39,7 +38,7 @@ test "a move changes one load's compartment, and nothing else that's saved" {
   tab.click("Move Generator to Middle row")
   var wanted = sample.first_sheet()
   wanted.day.loads[5].compartment = sample.middle
-  expect tab.stored(:local, "load-sheet") == json.encode(wanted)
+  expect saved_sheet(tab) == wanted
 }
 
 test "a move is withdrawn once a figure that she's still typing would make it break a leg" {

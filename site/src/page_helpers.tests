@@ -1,4 +1,6 @@
+import json
 import test_tabs { BrowserTab, css, wait }
+import ./sheet { Sheet }
 
 // Types in a field, and presses Enter.
 pub fn enter(tab: BrowserTab, field: Str, text: Str) {
@@ -10,6 +12,10 @@ pub fn enter(tab: BrowserTab, field: Str, text: Str) {
 pub fn read_all(tab: BrowserTab, selector: Str) -> Text { tab.texts(css(selector)).join(" | ") }
 
 pub fn results(tab: BrowserTab) -> Text { read_all(tab, ".results .verdict") }
+
+pub fn saved_sheet(tab: BrowserTab) -> Sheet? {
+  json.try_decode<Sheet>(try tab.stored(:local, "load-sheet"))
+}
 
 pub fn choose_leg(tab: BrowserTab, number: Int) {
   tab.click(css(".leg-tabs [role=tab]:nth-child({number})"))

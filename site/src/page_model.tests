@@ -3,7 +3,7 @@
 import json
 import test_tabs { BrowserTab, css, open_tab }
 import ./model { Leg, Mend, fly, mends }
-import ./page_helpers { choose_leg }
+import ./page_helpers { choose_leg, saved_sheet }
 import ./papers { CompartmentId }
 import ./random_sheets { random_sheet }
 import ./sheet { Sheet }
@@ -70,7 +70,7 @@ fn expect_moves(tab: BrowserTab, wanted: [Mend]) {
     == wanted.flat_map(it => it.leaves_failing.map(leg => "· leg {leg + 1} still fails"))
   last = wanted.last() else return
   tab.click("Move {names[names.size - 1]}")
-  expect tab.stored(:local, "load-sheet") == json.encode(last.sheet)
+  expect saved_sheet(tab) == last.sheet
   tab.click("Undo")
 }
 

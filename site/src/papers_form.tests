@@ -1,6 +1,5 @@
-import json
 import test_tabs { BrowserTab, css, open_tab }
-import ./page_helpers { enter, read_all, remove_each, results }
+import ./page_helpers { enter, read_all, remove_each, results, saved_sheet }
 import ./papers { LimitRow }
 import ./sample
 
@@ -83,7 +82,7 @@ test "each field saves its own figure, to the last digit, and shows it again" {
   edit rear = typed.compartments[3]
   (rear.arm, rear.seats, rear.max_weight) = (101.08, 3, 324.9)
   typed.limit_rows[1] = LimitRow { id: 2, weight: 910.1, forward: 36.11, aft: 48.12 }
-  expect tab.stored(:local, "load-sheet") == json.encode(wanted)
+  expect saved_sheet(tab) == wanted
 
   tab.reload()
   tab.click("Aircraft")
@@ -96,6 +95,13 @@ test "a new row or compartment holds everything up until it's filled in" {
   expect results_now(tab) == "Incomplete | Incomplete | Incomplete | Incomplete"
   tab.click("Finish the aircraft")
   expect tab.is_visible("Weights and fuel")
+}
+
+test "removing a row of limits leaves the others" {
+  tab = open_papers()
+  tab.click("Remove row 2")
+  rows = sample.jackalope.limit_rows
+  expect saved_sheet(tab)?.papers.limit_rows == [rows[0], rows[2]]
 }
 
 test "limits that contradict themselves draw no envelope" {

@@ -1,6 +1,6 @@
 import json
 import test_tabs { BrowserTab, css, open_tab }
-import ./page_helpers { choose_leg, enter, read_all, remove_each, results }
+import ./page_helpers { choose_leg, enter, read_all, remove_each, results, saved_sheet }
 import ./sample
 
 with test_tabs
@@ -34,6 +34,10 @@ test "removing a stop leaves its loads to be routed again, and asks for the new 
   expect results(tab) == "Incomplete | Incomplete | Incomplete"
   expect tab.value("Fuel burned on leg 1") == ""
   expect tab.value("Fuel burned on leg 2") == "14.0"
+
+  var loads = sample.mail_run().loads
+  (loads[2].drop_off, loads[6].pickup) = (none, none)
+  expect saved_sheet(tab)?.day.loads == loads
 }
 
 test "a new stop inherits nothing from one that was removed" {

@@ -14,6 +14,7 @@ test "a new day keeps the aircraft and the pilot, and can be planned from nothin
   tab.click("Clear the day")
   expect results(tab) == "Incomplete" and tab.count(css(".load")) == 1
   expect tab.is_focused("Name of stop 2")
+  expect tab.value("Reserve") == "12.0"
   enter(tab, "Name of stop 2", "Eek")
   enter(tab, "Fuel at takeoff on leg 1", "40")
   enter(tab, "Fuel burned on leg 1", "10")
