@@ -33,26 +33,33 @@ The brief left these open:
 
 ## What's proved, and what's only tested
 
-These are proved for every aircraft and day, for calls that return. It isn't proved that nothing panics.
+These are proved for every aircraft and day, so long as the call returns, and so does any code that its claim calls. It isn't proved that nothing panics.
 
-| Proved | In site/src |
-|-|-|
-| A load is aboard on just the legs from its pickup to its drop-off. | day.stet |
-| A leg is weighed exactly when it has its fuel and a pilot, every load has a route, and each one aboard has a weight and a compartment. Its totals add up the empty aircraft, the fuel and just the loads aboard. | weighing.stet |
-| A point is called inside the envelope exactly when it's between the lines, and never when it's heavier, further forward or further aft than every row. | envelope.stet |
-| A leg passes exactly when it has been weighed and keeps all the limits above. It never passes with an unweighed load aboard. | verdict.stet |
-| Each suggested move makes its leg pass, and every leg that passed still does. | moves.stet, suggestions.stet |
+| Proved | In site/src | Where it stops, and tests take over |
+|-|-|-|
+| The aircraft has just the figures that she entered, in every compartment and every row of the envelope. Papers are turned down exactly when a figure is missing or the rows contradict themselves. | aircraft, envelope | That each field saves what's typed in it. |
+| A load is aboard on just the legs from its pickup to its drop-off. | day | The bars in the grid, and the lists at each stop. |
+| A leg takes off with the fuel that she entered, at the first stop or where she refuels, and otherwise with what the leg before left. It lands with that less its burn, or with none. | fuel | When "Add" or "Drain" is shown. |
+| A leg is weighed exactly when it has its fuel and a pilot, every load has a route, and each one aboard has a weight and a compartment. Its totals add up the empty aircraft, the fuel and just the loads aboard, each at its full weight and its compartment's arm. | weighing | Which blanks she's asked to fill in. |
+| A point is called inside, forward, aft or too heavy for the envelope exactly when it is. It's never inside when it's heavier, further forward or further aft than every row. | envelope | How many inches it's inside or outside by. |
+| A leg's result is a pass exactly when it has been weighed and keeps all the limits above, and never with an unweighed load aboard. It's incomplete exactly when something is missing. The limits listed as broken are just those that are, and no other file can alter that list. | verdict, checking | That the page checks the open sheet, and draws each result under the right leg. |
+| A suggested move makes its leg pass, and every leg that passed still does. No leg breaks a limit that it kept before. Every such move is listed, unless a rule above holds it back, and then it isn't. | moves, suggestions | That the page draws the chosen leg's list, and keeps it up to date. |
+| A suggestion previews its leg as it would be, and says rightly whether each other failing leg is mended. They're in order of the legs left failing, and then of margin. | suggestions | The margin itself. |
+| Making a move changes one load's compartment, and nothing else. The list of moves can change the sheet only through `state.make_move`, if Stet's experimental model of pages is right. | moves, sheet, move_list | That a button passes on its own row's move, and that `state.make_move` applies and saves it. Dragging a load isn't a suggestion, and may break a leg. |
+| Setting a new route loses no load, changes no weight or compartment, and sends no passenger or freight to another stop. An added stop's leg has no burn, and an added load rides every leg with no weight. | edits | That a load keeps the stops that remain, and every other edit. |
 
-The rest is only tested:
+**Checked as the page runs,** whenever a sheet is changed or read: each figure is in its range, ids are distinct, one pilot flies every leg, and loads name only stops and compartments that exist. The proof that a move changes only one load relies on those ids.
 
-- The small sums that those claims share with the code: one load's weight and moment, what's in one compartment, and the fuel that's left and carried over. A separate model checks the results on 300 random days.
-- Reading the compartments and the envelope's rows from the papers.
-- Which moves are held back, and their order. It's proved that the search lists every move that `moves.works` accepts, but only tests say that it accepts enough.
-- All that the page shows and does: figures, sentences, charts, edits, saving and undo.
+**Only tested:** the last column, and all else that the page shows and does, such as sentences, charts, saving, undo and the sample's "fictional" mark.
+
+- model.tests has a plain model that shares no functions with the rules. On 1,000 random sheets, they have to agree on every total, margin, broken limit and result, and on the whole list of moves. 700 of those have an aircraft and a route of their own, with tenths, refueling and blanks. Another test puts in the wildest figures that can be typed.
+- page_model.tests opens 40 of those sheets in the page, and compares its results, totals, marks and moves with the model's. It also sees each kind of limit fail a leg by itself.
 
 ## The code
 
-The rules are in the files above, with units, papers, aircraft, fuel, edits and sheet. None has a var or a view. state.stet holds the open sheet, app.stet is the page, and site/styles has its styles.
+The rules are in the files above, apart from move_list, and in units, ids and papers. None has a var or a view. state.stet holds the open sheet, app.stet is the page, and site/styles has its styles.
+
+A claim that calls a helper changes along with it. So give such a helper a claim of its own, and keep the spec functions and the model apart from the code that they check.
 
 It uses Stet's look, data_table, sortable, undo, uploads, icons, tabs, dialog, toasts, tooltips and shortcuts. These parts might have fitted, and were left:
 
