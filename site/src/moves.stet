@@ -47,8 +47,24 @@ pub fn mending(aircraft: Aircraft, day: Day, leg: Size) -> List<Move> {
     }
   }
 
-  candidates = day.aboard(leg).flat_map(load => aircraft.stations.map(to => Move { load, to }))
-  candidates.filter(move => works(aircraft, day, leg, move))
+  tried = candidates(day.aboard(leg), aircraft.stations)
+  working = tried.filter(move => works(aircraft, day, leg, move))
+
+  // Without this step, the proof that none is left out takes over a minute to find.
+  prove every move: Move {
+    if tried.has(move) and works(aircraft, day, leg, move) { working.has(move) }
+  }
+
+  working
+}
+
+fn candidates(loads: [Load], stations: [Station]) -> List<Move> {
+  claim every move in result { loads.has(move.load) and stations.has(move.to) }
+  claim every load in loads {
+    every to in stations { result.has(Move { load, to }) }
+  }
+
+  loads.flat_map(load => stations.map(to => Move { load, to }))
 }
 
 pub fn works(aircraft: Aircraft, day: Day, leg: Size, move: Move) -> Bool {
