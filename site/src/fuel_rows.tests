@@ -44,3 +44,16 @@ test "a tenth of a gallon counts, in the tanks, a burn and the reserve" {
   expect read_all(tab, ".fuel-aboard .landing") == "59.7 | 50.4 | 36.4 | 20.4"
   expect results(tab) == "Passes | Passes | Fails | Fails"
 }
+
+test "no leg passes on fuel that's left over from more than the tanks hold" {
+  tab = open_tab("/")
+  tab.click("Move Teacher to Front seats")
+  enter(tab, "Fuel burned on leg 4", "44")
+  enter(tab, "Fuel at takeoff on leg 1", "80")
+  expect results(tab) == "Passes | Passes | Passes | Fails"
+  enter(tab, "Fuel at takeoff on leg 1", "86")
+  expect results(tab) == "Fails | Fails | Fails | Fails"
+  tab.click("Refuel before leg 4")
+  enter(tab, "Fuel at takeoff on leg 4", "60")
+  expect results(tab) == "Fails | Fails | Fails | Passes"
+}
