@@ -54,6 +54,15 @@ pub fn weight(gallons: Gallons, density: PoundsPerGallon) -> Int {
   (gallons.units * density.units).ceil_div(100)
 }
 
+// The tanks could hold this leg's fuel at every takeoff since she last refueled.
+pub spec fn has_always_fitted(day: Day, leg: Int, capacity: Gallons) -> Bool {
+  every earlier in 0..=leg {
+    if every at in earlier + 1..=leg { day.stops.get(at)?.refuels == false } {
+      tenths_aboard(day, earlier) is some(tenths) and tenths <= capacity.units
+    }
+  }
+}
+
 // The tenths of a gallon that a leg takes off with, going by her figures alone.
 spec fn tenths_aboard(day: Day, leg: Int) -> Int? {
   // It's never more than she said was in the tanks, here or at a stop before.

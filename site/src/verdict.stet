@@ -2,6 +2,7 @@
 import ./aircraft { Aircraft, Station }
 import ./day { Day, Load }
 import ./envelope { Place }
+import ./fuel { has_always_fitted }
 import ./papers { CompartmentId }
 import ./units { Gallons }
 import ./weighing { Phase, Weighed, is_filled_in, known_weight, weigh }
@@ -64,6 +65,9 @@ pub fn passes(aircraft: Aircraft, day: Day, leg: Size) -> Bool {
   claim every load in day.loads {
     if day.is_between_stops(load, leg) and load.weight is none { not result }
   }
+
+  // Nor with fuel that can't be there.
+  claim if result { has_always_fitted(day, leg, aircraft.fuel_capacity) }
 
   verdict_of(check_leg(aircraft, day, leg)) == :passing
 }
