@@ -45,7 +45,7 @@ fn of_breach(breach: Breach, sheet: Sheet, plane: Aircraft, weighed: Weighed) ->
       seats = station(plane, id).seats.with_noun("seat", "seats")
       "{compartment_name(sheet.papers, id)}: {people} and {seats}."
     }
-    :tanks => "The tanks hold {gallons(plane.fuel_capacity.units)}, not {gallons(weighed.fuel.takeoff.units)}."
+    :tanks => overfilling(weighed.fuel, plane)
     :reserve => shortage(weighed.fuel, sheet.day)
   }
 }
@@ -62,6 +62,12 @@ fn imbalance(plane: Aircraft, mass: Mass, place: Place) -> Text {
   margin = plane.envelope.margin(mass) else return "is heavier than the top of the envelope"
   side = if place == :aft { "behind the aft" } else { "ahead of the forward" }
   "balances {inches(-margin)} {side} limit"
+}
+
+fn overfilling(tanks: Fuel, plane: Aircraft) -> Text {
+  (capacity, filled) = (gallons(plane.fuel_capacity.units), gallons(tanks.filled.units))
+  if tanks.takeoff == tanks.filled { return "The tanks hold {capacity}, not {filled}." }
+  "The tanks hold {capacity}, not the {filled} that this leg's fuel is left from."
 }
 
 fn shortage(tanks: Fuel, day: Day) -> Text {

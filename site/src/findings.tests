@@ -27,6 +27,8 @@ test "fuel and seats are explained" {
   odd.day.loads[2].weight = 10
   expect of_leg(odd, 0)
     == ["Belly pod: 1 person and 0 seats.", "The tanks hold 80 gal, not 90 gal."]
+  expect of_leg(odd, 3)
+    == ["The tanks hold 80 gal, not the 90 gal that this leg's fuel is left from."]
   odd.day.stops[0].fuel = 50
   expect of_leg(odd, 3) == ["Lands with 4 gal, under your reserve of 12 gal."]
   odd.day.stops[0].fuel = 40

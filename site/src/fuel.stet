@@ -3,7 +3,8 @@
 import ./day { Day }
 import ./units { Gallons, PoundsPerGallon }
 
-pub data Fuel { takeoff: Gallons, burn: Gallons }
+// `filled` is what was in the tanks when she last refueled, or else at the first stop.
+pub data Fuel { filled: Gallons, takeoff: Gallons, burn: Gallons }
 
 // A leg that burns more than it carries is weighed with empty tanks, and fails for that.
 pub fn Fuel.landing(self) -> Gallons {
@@ -19,7 +20,27 @@ pub fn on_leg(day: Day, leg: Size) -> Fuel? {
     tenths_aboard(day, leg) == tanks.takeoff.units and tenths_burned(day, leg) == tanks.burn.units
   }
 
-  Fuel { takeoff: try at_takeoff(day, leg), burn: try burn(day, leg) }
+  claim if result is some(tanks) {
+    day.stops.get(last_fill(day, leg))?.fuel == tanks.filled
+      and tanks.takeoff <= tanks.filled
+      and has_always_fitted(day, leg, tanks.filled)
+  }
+
+  stop = last_fill(day, leg)
+  proof never_rises(day, stop, leg)
+  Fuel {
+    filled: try day.stops[stop].fuel,
+    takeoff: try at_takeoff(day, leg),
+    burn: try burn(day, leg),
+  }
+}
+
+// The stop where a leg's fuel was put in.
+fn last_fill(day: Day, leg: Size) -> Size {
+  claim result <= leg and (result == 0 or day.stops.get(result)?.refuels == true)
+  claim is_carried_over(day, result, leg)
+
+  day.stops[..=leg].find_last_where(stop => stop.refuels) else 0
 }
 
 pub fn at_takeoff(day: Day, leg: Size) -> Gallons? {
@@ -57,10 +78,24 @@ pub fn weight(gallons: Gallons, density: PoundsPerGallon) -> Int {
 // The tanks could hold this leg's fuel at every takeoff since she last refueled.
 pub spec fn has_always_fitted(day: Day, leg: Int, capacity: Gallons) -> Bool {
   every earlier in 0..=leg {
-    if every at in earlier + 1..=leg { day.stops.get(at)?.refuels == false } {
+    if is_carried_over(day, earlier, leg) {
       tenths_aboard(day, earlier) is some(tenths) and tenths <= capacity.units
     }
   }
+}
+
+spec fn is_carried_over(day: Day, from: Int, to: Int) -> Bool {
+  every at in from + 1..=to { day.stops.get(at)?.refuels == false }
+}
+
+proof fn never_rises(day: Day, from: Size, to: Size) {
+  require from <= to and is_carried_over(day, from, to)
+  claim if tenths_aboard(day, to) is not none {
+    tenths_aboard(day, from) is some(first)
+      and every leg in from..=to { tenths_aboard(day, leg) is some(tenths) and tenths <= first }
+  }
+
+  if from < to { never_rises(day, from, to - 1) }
 }
 
 // The tenths of a gallon that a leg takes off with, going by her figures alone.

@@ -1,8 +1,8 @@
 import ./sample { akiachak, bethel, mail_run }
 
 test "fuel carries over from leg to leg" {
-  expect on_leg(mail_run(), 0) == Fuel { takeoff: 66, burn: 7 }
-  expect on_leg(mail_run(), 3) == Fuel { takeoff: 36, burn: 16 }
+  expect on_leg(mail_run(), 0) == Fuel { filled: 66, takeoff: 66, burn: 7 }
+  expect on_leg(mail_run(), 3) == Fuel { filled: 66, takeoff: 36, burn: 16 }
 }
 
 test "a stop's own figure counts only if she refuels there" {
@@ -22,8 +22,8 @@ test "a missing burn leaves the fuel unknown until she next refuels" {
   run.stops[3].refuels = true
   run.stops[3].fuel = 40
   expect on_leg(run, each(0, 1, 2)) is none
-  expect on_leg(run, 3) == Fuel { takeoff: 40, burn: 16 }
+  expect on_leg(run, 3) == Fuel { filled: 40, takeoff: 40, burn: 16 }
 }
 
-expect Fuel { takeoff: 10, burn: 12 }.landing() == 0
+expect Fuel { filled: 10, takeoff: 10, burn: 12 }.landing() == 0
 expect weight(10.1, 6.71) == 678

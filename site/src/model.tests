@@ -87,7 +87,7 @@ fn free_seats(bay: Compartment, cabin: [Load]) -> Int {
   entered(bay.seats) - cabin.count(load => load.compartment == bay.id and load.kind != :freight)
 }
 
-fn fly_leg(sheet: Sheet, cabin: [Load], gallons: Int, left: Int) -> Flight {
+fn fly_leg(sheet: Sheet, cabin: [Load], gallons: Int, left: Int, has_spilled: Bool) -> Flight {
   (takeoff, landing) = (
     point_at(:takeoff, sheet.papers, cabin, gallons),
     point_at(:landing, sheet.papers, cabin, left),
@@ -101,7 +101,7 @@ fn fly_leg(sheet: Sheet, cabin: [Load], gallons: Int, left: Int) -> Flight {
     if free_seats(bay, cabin) < 0 { broken.push(:seats(bay.id)) }
   }
 
-  if gallons > entered(sheet.papers.fuel_capacity).units { broken.push(:tanks) }
+  if has_spilled { broken.push(:tanks) }
   if left == 0 or left < sheet.day.reserve.units { broken.push(:reserve) }
   Flight { takeoff, landing, broken }
 }
@@ -117,7 +117,7 @@ pub fn Leg.verdict(self) -> Verdict {
 pub fn fly(sheet: Sheet) -> List<Leg> {
   (stops, loads) = (sheet.day.stops, sheet.day.loads)
   var legs = List<Leg>(), cabin = List<Load>(), boarded = 0
-  var tanks: Int? = none
+  var tanks: Int? = none, has_spilled = false
   for at, stop in stops[..stops.size - 1] {
     boarding = loads.filter(
       load => load.pickup == stop.id and stops[at + 1..].any(it => load.drop_off == it.id)
@@ -126,13 +126,16 @@ pub fn fly(sheet: Sheet) -> List<Leg> {
     boarded += boarding.size
     legs.push(Leg { cabin })
 
-    if at == 0 or stop.refuels { tanks = stop.fuel?.units }
+    if at == 0 or stop.refuels { (tanks, has_spilled) = (stop.fuel?.units, false) }
     gallons = tanks.take() else continue
+    if sheet.papers.fuel_capacity is some(most) and gallons > most.units { has_spilled = true }
     burn = sheet.day.burns.get((stop.id, stops[at + 1].id)) else continue
     left = max(gallons - burn.units, 0)
     tanks = left
     if cabin.any(load => load.weight is none or load.compartment is none) { continue }
-    if are_complete(sheet.papers) { legs[at].flight = fly_leg(sheet, cabin, gallons, left) }
+    if are_complete(sheet.papers) {
+      legs[at].flight = fly_leg(sheet, cabin, gallons, left, has_spilled)
+    }
   }
 
   // A load that never got on holds up the whole day.

@@ -80,7 +80,7 @@ fn breaches(aircraft: Aircraft, weighed: Weighed, reserve: Gallons) -> List<Brea
 
   var found = breaches_at(aircraft, weighed, :takeoff) + breaches_at(aircraft, weighed, :landing)
   found += aircraft.stations.flat_map(station => breaches_in(station, weighed.aboard))
-  if weighed.fuel.takeoff > aircraft.fuel_capacity { found.push(:tanks) }
+  if weighed.fuel.filled > aircraft.fuel_capacity { found.push(:tanks) }
   if weighed.fuel.landing() == 0 or weighed.fuel.landing() < reserve { found.push(:reserve) }
   found
 }
@@ -148,7 +148,8 @@ pub spec fn is_within_limits(aircraft: Aircraft, weighed: Weighed, reserve: Gall
     and weighed.landing.weight <= aircraft.max_landing.units
     and aircraft.envelope.holds(weighed.takeoff)
     and aircraft.envelope.holds(weighed.landing)
-    and weighed.fuel.burn < weighed.fuel.takeoff <= aircraft.fuel_capacity
+    and weighed.fuel.filled <= aircraft.fuel_capacity
+    and weighed.fuel.burn < weighed.fuel.takeoff
     and weighed.fuel.burn.units + reserve.units <= weighed.fuel.takeoff.units
     and every station in aircraft.stations {
       seats_needed(station.id, weighed.aboard) <= station.seats
@@ -177,7 +178,7 @@ pub spec fn is_broken(
     :seats(id) => any station in aircraft.stations {
       station.id == id and seats_needed(id, weighed.aboard) > station.seats
     }
-    :tanks => weighed.fuel.takeoff > aircraft.fuel_capacity
+    :tanks => weighed.fuel.filled > aircraft.fuel_capacity
     :reserve => weighed.fuel.takeoff.units - weighed.fuel.burn.units < max(reserve.units, 1)
   }
 }
