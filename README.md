@@ -41,10 +41,10 @@ These are proved for every aircraft and day, so long as the call returns, and so
 | A load is aboard on just the legs from its pickup to its drop-off. | day | The bars in the grid, and the lists at each stop. |
 | A leg takes off with the fuel that she entered, at the first stop or where she refuels, and otherwise with what the leg before left. It lands with that less its burn, or with none. | fuel | When "Add" or "Drain" is shown. |
 | A leg is weighed exactly when it has its fuel and a pilot, every load has a route, and each one aboard has a weight and a compartment. Its totals add up the empty aircraft, the fuel and just the loads aboard, each at its full weight and its compartment's arm. | weighing | Which blanks she's asked to fill in. |
-| A point is called inside, forward, aft or too heavy for the envelope exactly when it is. It's never inside when it's heavier, further forward or further aft than every row. | envelope | How many inches it's inside or outside by. |
+| A point is called inside, forward, aft or too heavy for the envelope exactly when it is. It's never inside when it's heavier, further forward or further aft than every row. Its margin is its distance from the nearer limit, rounded down to a hundredth of an inch. | envelope | How that's worded and drawn. |
 | A leg's result is a pass exactly when it has been weighed and keeps all the limits above, and never with an unweighed load aboard. It's incomplete exactly when something is missing. The limits listed as broken are just those that are, and no other file can alter that list. | verdict, checking | That the page checks the open sheet, and draws each result under the right leg. |
 | A suggested move makes its leg pass, and every leg that passed still does. No leg breaks a limit that it kept before. Every such move is listed, unless a rule above holds it back, and then it isn't. | moves, suggestions | That the page draws the chosen leg's list, and keeps it up to date. |
-| A suggestion previews its leg as it would be, and says rightly whether each other failing leg is mended. They're in order of the legs left failing, and then of margin. | suggestions | The margin itself. |
+| A suggestion previews its leg as it would be, and says rightly whether each other failing leg is mended. They're in order of the legs left failing, and then of margin. | suggestions | That its margin is the smaller of its takeoff's and its landing's. |
 | Making a move changes one load's compartment, and nothing else. The list of moves can change the sheet only through `state.make_move`, if Stet's experimental model of pages is right. | moves, sheet, move_list | That a button passes on its own row's move, and that `state.make_move` applies and saves it. Dragging a load isn't a suggestion, and may break a leg. |
 | Setting a new route loses no load, changes no weight or compartment, and sends no passenger or freight to another stop. An added stop's leg has no burn, and an added load rides every leg with no weight. | edits | That a load keeps the stops that remain, and every other edit. |
 

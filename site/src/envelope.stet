@@ -76,16 +76,34 @@ pub fn Envelope.place(self, mass: Mass) -> Place {
 // down, so that a point that's outside by a hair is never said to be outside by nothing.
 pub fn Envelope.margin(self, mass: Mass) -> Int? {
   claim (result is some(room) and room >= 0) == (@place(mass) == :inside)
+  claim (result is none) == (@place(mass) == :above)
+  claim if result is some(room) {
+    @leaves_room(mass, room) and not @leaves_room(mass, room + 1)
+  }
 
   limits = try @limits_at(mass.weight)
   behind_forward = mass.moment * limits.scale - limits.forward * mass.weight
   ahead_of_aft = limits.aft * mass.weight - mass.moment * limits.scale
-  min(behind_forward, ahead_of_aft).floor_div(limits.scale * mass.weight)
+  room = min(behind_forward, ahead_of_aft).floor_div(limits.scale * mass.weight)
+
+  // Only one pair of rows spans this weight.
+  spec upper = @rows.find_where(row => mass.weight <= row.weight.units) else 0
+  prove every at in 1..@rows.size {
+    if @rows[at - 1].weight.units < mass.weight <= @rows[at].weight.units { at == upper }
+  }
+
+  prove upper == 0 or is_between(@rows[upper - 1], @rows[upper], mass, room)
+  prove upper == 0 or not is_between(@rows[upper - 1], @rows[upper], mass, room + 1)
+  room
 }
 
 // What it means to be inside the envelope.
-pub spec fn Envelope.holds(self, mass: Mass) -> Bool {
-  is_under(@rows[0], mass) or any at in 1..@rows.size { is_between(@rows[at - 1], @rows[at], mass) }
+pub spec fn Envelope.holds(self, mass: Mass) -> Bool { @leaves_room(mass, 0) }
+
+// The point would be inside if both limits were drawn in by `room` hundredths of an inch.
+spec fn Envelope.leaves_room(self, mass: Mass, room: Int) -> Bool {
+  is_under(@rows[0], mass, room)
+    or any at in 1..@rows.size { is_between(@rows[at - 1], @rows[at], mass, room) }
 }
 
 // What it means to be ahead of the forward limit.
@@ -102,18 +120,19 @@ spec fn is_ahead_of_line(lower: Row, upper: Row, mass: Mass) -> Bool {
       < (upper.forward.units - lower.forward.units) * rise * mass.weight
 }
 
-spec fn is_under(row: Row, mass: Mass) -> Bool {
+spec fn is_under(row: Row, mass: Mass, room: Int) -> Bool {
   mass.weight <= row.weight.units
-    and row.forward.units * mass.weight <= mass.moment <= row.aft.units * mass.weight
+    and (row.forward.units + room) * mass.weight <= mass.moment
+    and mass.moment <= (row.aft.units - room) * mass.weight
 }
 
 // This compares slopes from the lower row's corners, where the code takes a weighted average.
-spec fn is_between(lower: Row, upper: Row, mass: Mass) -> Bool {
+spec fn is_between(lower: Row, upper: Row, mass: Mass, room: Int) -> Bool {
   height = upper.weight.units - lower.weight.units
   rise = mass.weight - lower.weight.units
   0 < rise <= height
-    and (mass.moment - lower.forward.units * mass.weight) * height
+    and (mass.moment - (lower.forward.units + room) * mass.weight) * height
       >= (upper.forward.units - lower.forward.units) * rise * mass.weight
-    and (mass.moment - lower.aft.units * mass.weight) * height
+    and (mass.moment - (lower.aft.units - room) * mass.weight) * height
       <= (upper.aft.units - lower.aft.units) * rise * mass.weight
 }
