@@ -102,3 +102,11 @@ test "a move that mends more legs comes before one with a wider margin" {
   expect tab.texts(css(".moves strong"))[..3]
     == ["Outboard to Belly pod", "Outboard to Middle row", "Teacher to Front seats"]
 }
+
+test "a move isn't offered if it would take a failing leg further past its limit" {
+  tab = open_tab("/")
+  enter(tab, "Weight of Mail sacks", "251")
+  expect results(tab) == "Fails | Passes | Fails | Passes"
+  expect read_all(tab, ".moves strong")
+    == "Teacher to Front seats | Outboard to Middle row | Teacher to Middle row | Generator to Middle row"
+}
