@@ -2,8 +2,9 @@
 // compartment for its whole ride, so a move also changes the other legs that it rides.
 import ./aircraft { Aircraft, Station }
 import ./day { Day, Load }
+import ./units { Mass }
 import ./verdict {
-  Breach, Checked, check_leg, is_broken, passes, people_in, seats_needed, verdict_of,
+  Breach, Checked, check_leg, is_broken, passes, people_in, seats_needed, tenths_stowed, verdict_of,
 }
 import ./weighing { is_filled_in, weigh }
 
@@ -33,6 +34,11 @@ pub fn mending(aircraft: Aircraft, day: Day, leg: Size) -> List<Move> {
     every other in 0..day.leg_count() {
       if passes(aircraft, day, other) { passes(aircraft, after(day, move), other) }
     }
+  }
+
+  // Nor is one that fails taken any further out of balance, or any further overloaded.
+  claim every move in result {
+    every other in 0..day.leg_count() { is_no_worse(aircraft, day, after(day, move), other) }
   }
 
   claim every move in result { works(aircraft, day, leg, move) }
@@ -130,6 +136,27 @@ spec fn keeps_its_limits(aircraft: Aircraft, day: Day, moved: Day, leg: Size) ->
       is_broken(limit, aircraft, before, day.reserve)
     }
   }
+}
+
+// Each figure that a move can change ends up within its limit, or no further past it than it was.
+spec fn is_no_worse(aircraft: Aircraft, day: Day, moved: Day, leg: Size) -> Bool {
+  before = weigh(aircraft, day, leg) else return true
+  now = weigh(aircraft, moved, leg) else return false
+  balances_as_well(aircraft, before.takeoff, now.takeoff)
+    and balances_as_well(aircraft, before.landing, now.landing)
+    and every station in aircraft.stations {
+      seats_needed(station.id, now.aboard)
+          <= max(station.seats, seats_needed(station.id, before.aboard))
+        and if station.max_weight is some(limit) {
+          tenths_stowed(station.id, now.aboard)
+            <= max(limit.units, tenths_stowed(station.id, before.aboard))
+        }
+    }
+}
+
+spec fn balances_as_well(aircraft: Aircraft, before: Mass, now: Mass) -> Bool {
+  earlier = aircraft.envelope.margin(before) else return true
+  aircraft.envelope.margin(now) is some(later) and later >= min(earlier, 0)
 }
 
 // The leg is complete, and the station is a cargo hold or has a free seat.
