@@ -23,7 +23,7 @@ The sheet is kept in the browser, and can be printed or downloaded. Undo goes ba
 - **A load counts on exactly the legs between its pickup and its drop-off.** It has one compartment for that whole ride.
 - **A leg passes only if both its takeoff and its landing are within limits.** Those are the weight limits and the balance envelope, and also each compartment's weight limit and seats, the tanks' capacity and the fuel reserve. A point exactly on a limit is within it. The arithmetic is exact, except that fuel's weight is rounded up to a tenth of a pound.
 - **A missing weight prevents a pass.** So does a missing compartment, fuel figure or aircraft figure, and a weight can't be zero. Only a row of seats may have no weight limit. A load with no drop-off after its pickup holds up every leg.
-- **Suggested moves never break another leg.** Nor does one break a further limit on a leg that already fails, though it may take that leg further past a limit that's already broken. The pilot is never moved, nothing goes into a row whose seats are all taken, and a load stays put while it rides a leg that's incomplete.
+- **Suggested moves never break another leg.** Nor does one break a further limit on a leg that already fails, or take that leg further past a limit that's already broken. The pilot is never moved, nothing goes into a row whose seats are all taken, and a load stays put while it rides a leg that's incomplete.
 
 The brief left these open:
 
@@ -43,7 +43,7 @@ These are proved for every aircraft and day, so long as the call returns, and so
 | A leg is weighed exactly when it has its fuel and a pilot, every load has a route, and each one aboard has a weight and a compartment. Its totals add up the empty aircraft, the fuel and just the loads aboard, each at its full weight and its compartment's arm. | weighing | Which blanks she's asked to fill in. |
 | A point is called inside, forward, aft or too heavy for the envelope exactly when it is. It's never inside when it's heavier, further forward or further aft than every row. Its margin is its distance from the nearer limit, rounded down to a hundredth of an inch. | envelope | How that's worded and drawn. |
 | A leg's result is a pass exactly when it has been weighed and keeps all the limits above, and never with an unweighed load aboard. It's incomplete exactly when something is missing. The limits listed as broken are just those that are, and no other file can alter that list. | verdict, checking | That the page checks the open sheet, and draws each result under the right leg. |
-| A suggested move makes its leg pass, and every leg that passed still does. No leg breaks a limit that it kept before. Every such move is listed, unless a rule above holds it back, and then it isn't. | moves, suggestions | That the page draws the chosen leg's list, and keeps it up to date. |
+| A suggested move makes its leg pass, and every leg that passed still does. No leg breaks a limit that it kept before, gains moment toward a side that it's out on, or gains pounds or people in a compartment that has too many. Every such move is listed, unless a rule above holds it back, and then it isn't. | moves, suggestions | That the page draws the chosen leg's list, and keeps it up to date. |
 | A suggestion previews its leg as it would be, and says rightly whether each other failing leg is mended. They're in order of the legs left failing, and then of margin. | suggestions | That its margin is the smaller of its takeoff's and its landing's. |
 | Making a move changes one load's compartment, and nothing else. The list of moves can change the sheet only through `state.make_move`, if Stet's experimental model of pages is right. | moves, sheet, move_list | That a button passes on its own row's move, and that `state.make_move` applies and saves it. Dragging a load isn't a suggestion, and may break a leg. |
 | Setting a new route loses no load, changes no weight or compartment, and sends no passenger or freight to another stop. An added stop's leg has no burn, and an added load rides every leg with no weight. | edits | That a load keeps the stops that remain, and every other edit. |

@@ -188,9 +188,21 @@ fn is_held_back(load: Load, bay: Compartment, before: [Leg], now: [Leg]) -> Bool
 
     flight = leg.flight else continue
     if entered(now[at].flight).broken.any(limit => not flight.broken.has(limit)) { return true }
+    if leg.cabin.has(load) and adds_to_a_fault(load, bay, flight, entered(now[at].flight)) {
+      return true
+    }
   }
 
   load.kind == :pilot
+}
+
+fn adds_to_a_fault(load: Load, bay: Compartment, before: Flight, now: Flight) -> Bool {
+  for (earlier, later) in [(before.takeoff, now.takeoff), (before.landing, now.landing)] {
+    if later.margin is some(room) and room < 0 and room < entered(earlier.margin) { return true }
+  }
+
+  before.broken.has(:compartment(bay.id))
+    or (load.kind != :freight and before.broken.has(:seats(bay.id)))
 }
 
 fn many_sheets() -> List<Sheet> {

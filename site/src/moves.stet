@@ -5,8 +5,9 @@ import ./day { Day, Load }
 import ./units { Mass }
 import ./verdict {
   Breach, Checked, check_leg, is_broken, passes, people_in, seats_needed, tenths_stowed, verdict_of,
+  weight_in,
 }
-import ./weighing { is_filled_in, weigh }
+import ./weighing { Phase, Weighed, is_filled_in, weigh }
 
 pub data Move { load: Load, to: Station }
 
@@ -86,6 +87,7 @@ pub fn works(aircraft: Aircraft, day: Day, leg: Size, move: Move) -> Bool {
       and passes(aircraft, after(day, move), leg)
       and every other in 0..day.leg_count() {
         keeps_its_limits(aircraft, day, after(day, move), other)
+          and is_no_worse(aircraft, day, after(day, move), other)
           and if day.is_between_stops(move.load, other) { has_room(aircraft, day, other, move.to) }
       })
 
@@ -98,6 +100,7 @@ pub fn works(aircraft: Aircraft, day: Day, leg: Size, move: Move) -> Bool {
     }
 
     if not breaks_nothing(aircraft, day, moved, other) { return false }
+    if deepens_a_breach(aircraft, day, moved, other) { return false }
   }
 
   true
@@ -128,6 +131,41 @@ fn has_no_new_breach(before: Checked?, now: Checked?) -> Bool {
   later.breaches.all(breach => earlier.breaches.has(breach))
 }
 
+// Nor may it go further past one. A move changes neither the total weight nor the fuel.
+fn deepens_a_breach(aircraft: Aircraft, day: Day, moved: Day, leg: Size) -> Bool {
+  claim result == not is_no_worse(aircraft, day, moved, leg)
+
+  before = weigh(aircraft, day, leg) else return false
+  checked = check_leg(aircraft, moved, leg) else return true
+  (now, broken) = (checked.weighed, checked.breaches)
+  for at, phase in Phase.all {
+    invariant every done in Phase.all[..at] {
+      balances_as_well(aircraft, before.mass(done), now.mass(done))
+    }
+
+    shift = now.mass(phase).moment - before.mass(phase).moment
+    if broken.has(:balance(phase, :aft)) and shift > 0 { return true }
+    if broken.has(:balance(phase, :forward)) and shift < 0 { return true }
+  }
+
+  for at, station in aircraft.stations {
+    invariant every done in aircraft.stations[..at] {
+      fits_as_well(done, before.aboard, now.aboard)
+    }
+
+    id = station.id
+    if broken.has(:compartment(id)) and weight_in(id, now.aboard) > weight_in(id, before.aboard) {
+      return true
+    }
+
+    if broken.has(:seats(id)) and people_in(id, now.aboard) > people_in(id, before.aboard) {
+      return true
+    }
+  }
+
+  false
+}
+
 // If the leg could be weighed it still can, and any limit that it breaks was broken before.
 spec fn keeps_its_limits(aircraft: Aircraft, day: Day, moved: Day, leg: Size) -> Bool {
   before = weigh(aircraft, day, leg) else return true
@@ -140,23 +178,29 @@ spec fn keeps_its_limits(aircraft: Aircraft, day: Day, moved: Day, leg: Size) ->
 
 // Each figure that a move can change ends up within its limit, or no further past it than it was.
 spec fn is_no_worse(aircraft: Aircraft, day: Day, moved: Day, leg: Size) -> Bool {
+  opaque
+
   before = weigh(aircraft, day, leg) else return true
   now = weigh(aircraft, moved, leg) else return false
   balances_as_well(aircraft, before.takeoff, now.takeoff)
     and balances_as_well(aircraft, before.landing, now.landing)
-    and every station in aircraft.stations {
-      seats_needed(station.id, now.aboard)
-          <= max(station.seats, seats_needed(station.id, before.aboard))
-        and if station.max_weight is some(limit) {
-          tenths_stowed(station.id, now.aboard)
-            <= max(limit.units, tenths_stowed(station.id, before.aboard))
-        }
+    and every station in aircraft.stations { fits_as_well(station, before.aboard, now.aboard) }
+}
+
+spec fn fits_as_well(station: Station, before: [Load], now: [Load]) -> Bool {
+  seats_needed(station.id, now) <= max(station.seats, seats_needed(station.id, before))
+    and if station.max_weight is some(limit) {
+      tenths_stowed(station.id, now) <= max(limit.units, tenths_stowed(station.id, before))
     }
 }
 
+// At one weight, a larger moment is further aft. Unlike a margin, it isn't rounded.
 spec fn balances_as_well(aircraft: Aircraft, before: Mass, now: Mass) -> Bool {
-  earlier = aircraft.envelope.margin(before) else return true
-  aircraft.envelope.margin(now) is some(later) and later >= min(earlier, 0)
+  match aircraft.envelope.place(now) {
+    :aft => now.moment <= before.moment
+    :forward => now.moment >= before.moment
+    :inside | :above => true
+  }
 }
 
 // The leg is complete, and the station is a cargo hold or has a free seat.
