@@ -1,5 +1,6 @@
+import json
 import test_tabs { open_tab }
-import ./page_helpers { enter, read_all, results }
+import ./page_helpers { enter, read_all, results, saved_sheet }
 
 with test_tabs
 
@@ -39,6 +40,16 @@ test "two tabs that edit at once keep each other's work, and can't undo it" {
   }
 
   expect second.is_disabled("Undo")
+}
+
+test "a tab that slept through another's change doesn't save over it" {
+  tab = open_tab("/")
+  var newer = sample.first_sheet()
+  newer.day.loads[2].weight = 400
+  tab.store(:local, "load-sheet", json.encode(newer), is_heard: false)
+  enter(tab, "Weight of Outboard", "100")
+  expect saved_sheet(tab)?.day.loads[2].weight == 400
+  expect results(tab).starts_with("Fails")
 }
 
 test "a change still counts when it can't be saved" {
