@@ -1,6 +1,7 @@
 import json
-import test_tabs { open_tab }
+import test_tabs { BrowserTab, css, open_tab }
 import ./page_helpers { enter, read_all, results, saved_sheet }
+import ./random_sheets { random_sheet }
 
 with test_tabs
 
@@ -52,11 +53,61 @@ test "a tab that slept through another's change doesn't save over it" {
   expect results(tab).starts_with("Fails")
 }
 
+// It has a step to undo, and one to redo.
+fn tab_that_missed(newer: Sheet) -> BrowserTab {
+  tab = open_tab("/")
+  enter(tab, "Reserve", "10")
+  enter(tab, "Reserve", "11")
+  tab.click("Undo")
+  tab.store(:local, "load-sheet", json.encode(newer), is_heard: false)
+  tab
+}
+
+test "whatever she does to an out-of-date sheet, the newer one is kept and shown, and she's told" {
+  newer = random_sheet(each(0..2))
+  tab = tab_that_missed(newer)
+  buttons = each(
+    "Undo",
+    "Redo",
+    "Move Teacher to Front seats",
+    "Add freight",
+    "Refuel before leg 4",
+    "Remove stop 2",
+    "Aircraft,Remove row 2",
+    "New day,Clear the day",
+    "Bring back the sample,Replace",
+  )
+  for button in buttons.split(',') { tab.click(button) }
+  expect saved_sheet(tab) == newer
+  expect tab.has_text(css("body"), "Another tab had changed the sheet")
+  tab.click("The day")
+  expect tab.count(css(".load")) == newer.day.loads.size
+}
+
+test "a tab catches up when she comes back to it" {
+  tab = tab_that_missed(random_sheet(0))
+  tab.hide()
+  tab.show()
+  expect tab.is_visible("Your aircraft") and tab.is_disabled("Undo")
+}
+
 test "a change still counts when it can't be saved" {
   tab = open_tab("/")
   tab.set_storage_full(true)
   enter(tab, "Weight of Mail sacks", "400")
   expect results(tab) == "Fails | Passes | Fails | Passes"
+}
+
+test "changes that can't be saved aren't taken for another tab's, and dropped" {
+  tab = open_tab("/")
+  enter(tab, "Reserve", "10")
+  tab.set_storage_full(true)
+  enter(tab, "Weight of Mail sacks", "1000")
+  tab.hide()
+  tab.show()
+  enter(tab, "Weight of Dry fish", "1000")
+  expect read_all(tab, ".total-weight .takeoff") == "4,266 | 4,224 | 3,945 | 3,596"
+  expect saved_sheet(tab)?.day.loads == sample.mail_run().loads
 }
 
 test "she's told if what was saved can't be read" {
