@@ -38,7 +38,7 @@ fn phase_of(field: Str) -> (Phase, Size)? {
 }
 
 fn add_load(kind: Kind) {
-  state.change_day(day => edits.add_load(edit day, kind))
+  if not state.change_day(day => edits.add_load(edit day, kind)) { return }
   if state.today.loads.last() is some(added) { Window.focus("load-{Int(added.id)}") }
 }
 

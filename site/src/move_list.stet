@@ -19,7 +19,7 @@ pub live preview = @offered.first_where(it => @pointed_at == it.move)?.weighed
 fn make(move: Move) {
   claim state.make_move(move: move) called
 
-  state.make_move(move)
+  if not state.make_move(move) { return }
   @pointed_at = none
   toasts.show("Moved {what_goes_where(move)}.", kind: :success)
   Window.focus("report")

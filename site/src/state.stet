@@ -1,6 +1,7 @@
 // The sheet that's open, and all that's worked out from it.
 import storage
 import extra/undo
+import widgets/toasts
 import ./checking { Checks }
 import ./day { Day, Load, LoadId }
 import ./moves { Move }
@@ -30,11 +31,30 @@ pub live chosen_leg: Size = min(@wanted_leg, @today.leg_count() - 1)
 
 pub fn choose_leg(leg: Size) { @wanted_leg = leg }
 
-// Every change to the sheet comes through here, as one step that can be undone.
-pub fn change(make_change: fn(edit Sheet)) {
-  var next = copy @current
+// A tab that's frozen, or kept for the Back button, doesn't hear what other tabs save.
+task catch_up {
+  loop {
+    await Window.wait_for(["visibilitychange", "pageshow"])
+    @store.read_again()
+  }
+}
+
+// Returns none if the page was showing an old sheet, since a row's number or a move that works on
+// that one may mean something else on the new one.
+fn sheet_to_edit() -> Sheet? {
+  shown = copy @current
+  @store.read_again()
+  if @current == shown { return shown }
+  toasts.show("Another tab had changed the sheet. Check it, and try again.", kind: :error)
+  none
+}
+
+// Makes a change as one step that can be undone. Returns false if the sheet was out of date.
+pub fn change(make_change: fn(edit Sheet)) -> ignorable Bool {
+  var next = sheet_to_edit() else return false
   @history.change(edit next, make_change)
   @store.set(next)
+  true
 }
 
 pub fn open_sheet(other: Sheet) {
@@ -43,17 +63,20 @@ pub fn open_sheet(other: Sheet) {
 }
 
 pub fn undo_change() {
-  var next = copy @current
+  var next = sheet_to_edit() else return
   if @history.undo(edit next) { @store.set(next) }
 }
 
 pub fn redo_change() {
-  var next = copy @current
+  var next = sheet_to_edit() else return
   if @history.redo(edit next) { @store.set(next) }
 }
 
 pub fn change_papers(make_change: fn(edit Papers)) { change(it => make_change(edit it.papers)) }
-pub fn change_day(make_change: fn(edit Day)) { change(it => make_change(edit it.day)) }
+
+pub fn change_day(make_change: fn(edit Day)) -> ignorable Bool {
+  change(it => make_change(edit it.day))
+}
 
 pub fn change_load(id: LoadId, make_change: fn(edit Load)) {
   change_day(day => {
@@ -61,6 +84,6 @@ pub fn change_load(id: LoadId, make_change: fn(edit Load)) {
   })
 }
 
-pub fn make_move(move: Move) { change(it => it.make_move(move)) }
+pub fn make_move(move: Move) -> Bool { change(it => it.make_move(move)) }
 
 pub fn remove_load(id: LoadId) { change_day(day => day.loads.retain(load => load.id != id)) }

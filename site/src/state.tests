@@ -79,7 +79,8 @@ test "whatever she does to an out-of-date sheet, the newer one is kept and shown
   )
   for button in buttons.split(',') { tab.click(button) }
   expect saved_sheet(tab) == newer
-  expect tab.has_text(css("body"), "Another tab had changed the sheet")
+  expect read_all(tab, "[data-kind]")
+    == "Another tab had changed the sheet. Check it, and try again. ×"
   tab.click("The day")
   expect tab.count(css(".load")) == newer.day.loads.size
 }

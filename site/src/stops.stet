@@ -11,7 +11,7 @@ import ./words
 pub fn focus_stop(at: Size) { Window.focus("stop-{Int(state.today.stops[at].id)}") }
 
 fn add_stop() {
-  state.change_day(day => edits.add_stop(edit day))
+  if not state.change_day(day => edits.add_stop(edit day)) { return }
   focus_stop(state.today.leg_count())
 }
 

@@ -58,8 +58,7 @@ pub view Toolbar(on.new_day) {
       return
     }
 
-    state.change_day(day => day = edits.next_day(day))
-    await on.new_day()
+    if state.change_day(day => day = edits.next_day(day)) { await on.new_day() }
   }
 
   <div class="toolbar">
