@@ -1,5 +1,5 @@
 import test_tabs { open_tab }
-import ./page_helpers { results }
+import ./page_helpers { enter, read_all, results }
 
 with test_tabs
 
@@ -8,4 +8,46 @@ test "a printout counts a weight that she has typed, even if she hasn't left its
   tab.type("Weight of Mail sacks", "400")
   tab.set_printing(true)
   expect results(tab) == "Fails | Passes | Fails | Passes"
+}
+
+test "what's typed in any kind of field is kept, however she leaves the page" {
+  (screen, field) = each(
+    ("The day", "Weight of Mail sacks"),
+    ("The day", "Fuel burned on leg 2"),
+    ("The day", "Reserve"),
+    ("The day", "Name of stop 2"),
+    ("Aircraft", "Max landing weight, lb"),
+    ("Aircraft", "Limit of Belly pod"),
+  )
+  way = each("reload", "close", "hide")
+  tab = open_tab("/")
+  tab.click(screen)
+  tab.type(field, "40.5")
+  match way {
+    "reload" => tab.reload()
+    "close" => tab.close()
+    else => tab.hide()
+  }
+
+  expect open_tab("/").value(field) == "40.5"
+}
+
+test "the results follow a figure that she undoes or redoes in its field" {
+  tab = open_tab("/")
+  enter(tab, "Weight of Mail sacks", "400")
+  tab.press("ctrl+z")
+  expect tab.value("Weight of Mail sacks") == "190.0"
+  expect read_all(tab, ".load:nth-child(3) .bar") == "190"
+  tab.press("ctrl+shift+z")
+  expect tab.value("Weight of Mail sacks") == "400"
+  expect results(tab) == "Fails | Passes | Fails | Passes"
+}
+
+test "she's still in the field when she comes back, and it has dropped what isn't a figure" {
+  tab = open_tab("/")
+  tab.type("Weight of Mail sacks", "400 lb")
+  tab.set_printing(true)
+  expect tab.value("Weight of Mail sacks") == "190.0"
+  tab.set_printing(false)
+  expect tab.is_focused("Weight of Mail sacks")
 }
