@@ -13,7 +13,7 @@ It opens on a mail run whose third leg lands tail-heavy. Point at a move to see 
 
 1. Under **Aircraft**, press **Enter my own aircraft**, and copy in the figures from its papers.
 2. Press **New day**, and name the stops.
-3. Add each passenger and piece of freight, and each leg's fuel. A figure counts once you press Enter or leave its field.
+3. Add each passenger and piece of freight, and each leg's fuel. A figure counts once you press Enter, leave its field or the page, or print.
 4. If a leg fails, choose it to see why, and which moves would mend it. You can also drag loads between compartments.
 
 The sheet is kept in the browser, and can be printed or downloaded. Undo goes back as far as the last reload, or the last change from another tab. A tab that has missed such a change catches up when you come back to it. Failing that, it turns down your next edit, says so, and shows the newer sheet.

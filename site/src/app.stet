@@ -9,6 +9,7 @@ import ./sample
 import ./state
 import ./stops { Stops }
 import ./toolbar { Toolbar }
+import ./typing
 import ./words
 
 table Screen | label: Str {
@@ -24,7 +25,7 @@ fn show_new_day() {
 }
 
 view Page() {
-  <div class="app" on.keydown={toolbar.hear_key(event)}>
+  <div class="app" on.mount={typing.watch_entries()} on.keydown={toolbar.hear_key(event)}>
     <Masthead/>
     <main>
       <tabs.Panel id="screens" class="screen">

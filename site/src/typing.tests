@@ -29,7 +29,9 @@ test "what's typed in any kind of field is kept, however she leaves the page" {
     else => tab.hide()
   }
 
-  expect open_tab("/").value(field) == "40.5"
+  later = open_tab("/")
+  later.click(screen)
+  expect later.value(field) == "40.5"
 }
 
 test "the results follow a figure that she undoes or redoes in its field" {
@@ -43,11 +45,17 @@ test "the results follow a figure that she undoes or redoes in its field" {
   expect results(tab) == "Fails | Passes | Fails | Passes"
 }
 
-test "she's still in the field when she comes back, and it has dropped what isn't a figure" {
+test "text that isn't a figure is left off a printout, and its correction counts" {
   tab = open_tab("/")
-  tab.type("Weight of Mail sacks", "400 lb")
+  enter(tab, "Weight of Mail sacks", "400 lb")
   tab.set_printing(true)
   expect tab.value("Weight of Mail sacks") == "190.0"
+  tab.set_printing(false)
+
+  tab.type("Weight of Mail sacks", "400")
+  tab.set_printing(true)
+  expect tab.is_visible("Weight of Mail sacks")
+  expect results(tab) == "Fails | Passes | Fails | Passes"
   tab.set_printing(false)
   expect tab.is_focused("Weight of Mail sacks")
 }

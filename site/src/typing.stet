@@ -1,0 +1,29 @@
+// A field's entry counts once she presses Enter or leaves it. These are the other times when it has
+// to, or it would be lost, or be read beside results that were worked out without it.
+import browser
+
+var unfinished: HTMLInputElement? = none
+var ids_given = 0
+
+pub fn watch_entries() {
+  document.on_input(event => {
+    @unfinished = event.target?.as<HTMLInputElement>()
+    if event.as<InputEvent>()?.input_type is some("historyUndo" | "historyRedo") { finish_entry() }
+  })
+
+  document.on_change(_ => @unfinished = none)
+  document.on_visibilitychange(_ => finish_entry())
+  window.on_pagehide(_ => finish_entry())
+  window.on_beforeprint(_ => finish_entry())
+}
+
+// Blurring the field instead would drop an entry that follows one that was turned down.
+fn finish_entry() {
+  field = @unfinished.take() else return
+  if field.id.is_empty() {
+    @ids_given += 1
+    field.id = "entry-{@ids_given}"
+  }
+
+  Window.report_change(field.id)
+}
