@@ -79,3 +79,12 @@ test "the last two stops can't be removed" {
   remove_each(tab, ["stop 1", "stop 1", "stop 1"])
   expect tab.is_disabled("Remove stop 1") and tab.is_disabled("Remove stop 2")
 }
+
+test "a refueling that she took back doesn't count when its stop becomes the first" {
+  tab = open_tab("/")
+  tab.click("Refuel before leg 2")
+  enter(tab, "Fuel at takeoff on leg 2", "75")
+  tab.click("Refuel before leg 2")
+  remove_each(tab, ["Health aide", "Mail sacks", "Groceries", "Outboard", "Generator", "stop 1"])
+  expect results(tab) == "Incomplete | Incomplete | Incomplete"
+}
