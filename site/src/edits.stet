@@ -41,6 +41,13 @@ pub fn set_route(edit day: Day, take route: Route) {
   claim day.stops == old route and day.reserve == old day.reserve
   claim every ends, burn in day.burns { (old day.burns).get(ends) == burn }
 
+  // Each figure for the tanks that counts on the new route was counting on the old one.
+  claim every at, stop in day.stops {
+    if (at == 0 or stop.refuels) and stop.fuel is not none and (old day.stops).has(stop) {
+      stop.refuels or stop == (old day.stops)[0]
+    }
+  }
+
   // No load is lost, reweighed, restowed or sent to another stop.
   claim day.loads.size == old day.loads.size
   claim every at, load in day.loads {
