@@ -38,7 +38,12 @@ pub fn remove_stop(edit day: Day, id: StopId) {
 // The pilot flies all of the new route. A load whose stop has gone isn't sent to a neighboring one,
 // since only she knows where it should go now.
 pub fn set_route(edit day: Day, take route: Route) {
-  claim day.stops == old route and day.reserve == old day.reserve
+  claim day.stops.size == old route.size and day.reserve == old day.reserve
+  claim every at, given in old route {
+    is_withdrawn = at == 0 and not given.refuels and given.id != (old day.stops)[0].id
+    day.stops.get(at) == Stop { ..given, fuel: if is_withdrawn { none } else { given.fuel } }
+  }
+
   claim every ends, burn in day.burns { (old day.burns).get(ends) == burn }
 
   // Each figure for the tanks that counts on the new route was counting on the old one.
@@ -56,6 +61,9 @@ pub fn set_route(edit day: Day, take route: Route) {
 
   ids = route.map(stop => stop.id)
   kept = day.stops.map(stop => stop.id).filter(id => ids.has(id))
+
+  // A stop keeps its fuel figure out of sight once Refuel is unticked.
+  if route[0].id != day.stops[0].id and not route[0].refuels { route[0].fuel = none }
   day.stops = route
   day.burns.retain((ends, _) => kept.has(ends.0) and kept.has(ends.1))
   for edit load in day.loads {
