@@ -110,3 +110,14 @@ test "a move isn't offered if it would take a failing leg further past its limit
   expect read_all(tab, ".moves strong")
     == "Teacher to Front seats | Outboard to Middle row | Teacher to Middle row | Generator to Middle row"
 }
+
+test "a move says which of two loads with one name it means" {
+  tab = open_tab("/")
+  enter(tab, "Name of Generator", "Mail")
+  tab.click("Add freight")
+  enter(tab, "Weight of Unnamed freight", "5")
+  tab.type("Compartment of Unnamed freight", "Rear row")
+  enter(tab, "Name of Unnamed freight", "Mail")
+  expect tab.texts(css(".moves strong")).filter(it => it.starts_with("Mail"))
+    == ["Mail (145 lb, stop 1 to 4) to Middle row"]
+}
