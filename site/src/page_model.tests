@@ -5,7 +5,7 @@ import test_tabs { BrowserTab, css, open_tab }
 import ./model { Leg, Mend, fly, mends }
 import ./page_helpers { choose_leg, saved_sheet }
 import ./papers { CompartmentId }
-import ./random_sheets { random_sheet }
+import ./random_sheets { random_mail_run, random_sheet }
 import ./sheet { Sheet }
 import ./verdict { Breach, Verdict }
 import ./words
@@ -86,6 +86,25 @@ test "the page shows what the model works out, and offers its moves" {
     expect tab.texts(css(".findings h2")) == ["Leg {at + 1} {heading(leg.verdict())}"]
     expect_moves(tab, mends(sheet, at))
   }
+}
+
+test "loads that differ can be told apart in every list of what to stow, whatever they're called" {
+  set_time_limit(120s)
+  var sheet = random_mail_run(each(0..6))
+  for row, edit load in sheet.day.loads { load.name = ["Mail", " mail", ""][row % 3] }
+  tab = open_sheet(sheet)
+
+  // Each load is listed where it gets on, and again where it gets off.
+  loads = sheet.day.loads.map(it => (it.weight, it.pickup, it.drop_off, it.compartment))
+  expect count_distinct(tab, ".stop dd[data-hue]") == Set.of(loads).size
+  for leg in sheet.day.legs() {
+    choose_leg(tab, leg + 1)
+    expect count_distinct(tab, ".moves strong") == mends(sheet, leg).size
+  }
+}
+
+fn count_distinct(tab: BrowserTab, selector: Str) -> Int {
+  Set.of(tab.texts(css(selector)).map(it => it.lower_ascii())).size
 }
 
 test "each limit fails a leg on the page, even when it's the only one that's broken" {
