@@ -28,6 +28,7 @@ The sheet is kept in the browser, and can be printed or downloaded. Undo goes ba
 The brief left these open:
 
 - Fuel carries over from leg to leg, unless **Refuel** is ticked. More than the tanks hold fails every leg that it carries over to. A burn belongs to a pair of stops, so a new route asks for new burns. A stop that becomes the first asks for its fuel, unless **Refuel** was ticked there.
+- Loads that share a name get their weight and stops beside it, in the moves and in each stop's list.
 - Balance limits run in straight lines between the rows entered. The lightest row holds for that weight or less, and nothing passes above the heaviest.
 - Units are pounds, inches and gallons. Fuel has one arm, and there's no zero-fuel weight, no limit shared by several compartments, and no check of bulk.
 

@@ -26,7 +26,7 @@ fn make(move: Move) {
 }
 
 fn what_goes_where(move: Move) -> Text {
-  "{words.load_name(move.load)} to {words.compartment_name(state.typed, move.to.id)}"
+  "{words.load_label(state.today, move.load)} to {words.compartment_name(state.typed, move.to.id)}"
 }
 
 pub view MoveList() {

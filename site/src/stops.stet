@@ -85,7 +85,7 @@ view GroundWork(title: Str, loads: [Load]) {
   if not loads.is_empty() { <dt>{title}</dt> }
   for load in loads {
     <dd data-hue={hue_of(load.compartment)}>
-      "{words.load_name(load)} "
+      "{words.load_label(state.today, load)} "
       <small>{words.compartment_name(state.typed, load.compartment)}</small>
     </dd>
   }

@@ -36,6 +36,17 @@ expect inches(-5) == "−0.05 in"
 
 pub fn load_name(load: Load) -> Text { name_or(load.name, "Unnamed {load.kind.name}") }
 
+// Enough to pick the load out on the ramp, where several may be called "Mail".
+pub fn load_label(day: Day, load: Load) -> Text {
+  name = load_name(load)
+  if not day.loads.any(it => it.id != load.id and load_name(it).equals_no_case_ascii(name)) {
+    return name
+  }
+
+  ride = day.ride(load).map(it => ", stop {it.from + 1} to {it.to + 1}") else ""
+  "{name} ({tenths_or_unknown(load.weight?.units)} lb{ride})"
+}
+
 pub fn stop_name(day: Day, at: Size) -> Text {
   name_or(day.stops.get(at)?.name else "", "Stop {at + 1}")
 }
