@@ -121,3 +121,10 @@ test "a move says which of two loads with one name it means" {
   expect tab.texts(css(".moves strong")).filter(it => it.starts_with("Mail"))
     == ["Mail (145 lb, stop 1 to 4) to Middle row"]
 }
+
+test "she isn't told that it would take several moves when it's the pilot who's misplaced" {
+  tab = open_tab("/")
+  tab.type("Compartment of Pilot", "Tail locker")
+  choose_leg(tab, 4)
+  expect tab.has_text(css(".advice"), "The pilot wasn't tried")
+}
