@@ -83,7 +83,7 @@ fn weight_in(bay: Compartment, cabin: [Load]) -> Int {
   cabin.filter(load => load.compartment == bay.id).sum(load => entered(load.weight).units)
 }
 
-fn free_seats(bay: Compartment, cabin: [Load]) -> Int {
+pub fn free_seats(bay: Compartment, cabin: [Load]) -> Int {
   entered(bay.seats) - cabin.count(load => load.compartment == bay.id and load.kind != :freight)
 }
 
