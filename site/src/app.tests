@@ -53,6 +53,19 @@ test "a long day shows all of its loads and legs" {
   expect tab.texts(css(".total-weight .landing")).last() == "102,391.9"
 }
 
+test "a field that she tabs back to isn't hidden under the pinned column" {
+  set_time_limit(120s)
+  tab = open_tab("/")
+  tab.resize(1100, 800)
+  tab.store(:local, "load-sheet", json.encode(long_day()))
+  tab.focus("Fuel burned on leg 12")
+  pinned = tab.bounding_box(css(".results th"))
+  while not tab.is_focused("Fuel burned on leg 1") {
+    tab.press("shift+tab")
+    expect tab.bounding_box(css(":focus")).x >= pinned.x + pinned.width
+  }
+}
+
 test "no run of clicks and typing breaks the page" {
   set_time_limit(120s)
   simulate(only: [], () => open_tab("/").run_random_steps(40))
