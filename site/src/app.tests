@@ -53,14 +53,14 @@ test "a long day shows all of its loads and legs" {
   expect tab.texts(css(".total-weight .landing")).last() == "102,391.9"
 }
 
-test "a field that she tabs back to isn't hidden under the pinned column" {
+test "nothing that she tabs back to is hidden under the pinned column" {
   set_time_limit(120s)
   tab = open_tab("/")
-  tab.resize(1100, 800)
+  tab.resize(each(390, 1100), 800)
   tab.store(:local, "load-sheet", json.encode(long_day()))
-  tab.focus("Fuel burned on leg 12")
+  tab.focus("Leg 12: Passes")
   pinned = tab.bounding_box(css(".results th"))
-  while not tab.is_focused("Fuel burned on leg 1") {
+  while not tab.is_focused("Weight of Parcel 59") {
     tab.press("shift+tab")
     expect tab.bounding_box(css(":focus")).x >= pinned.x + pinned.width
   }
