@@ -1,4 +1,5 @@
 // The load sheet itself: a row for each load, and a column for each takeoff and landing.
+import browser
 import icons { Icon }
 import extra/data_table { Column }
 import ./day { Day, Kind, Load }
@@ -42,8 +43,13 @@ fn add_load(kind: Kind) {
   if state.today.loads.last() is some(added) { Window.focus("load-{Int(added.id)}") }
 }
 
+// The browser leaves a control where it is if any of it shows past the pinned column.
+fn reveal_focus(key: KeyEvent) {
+  if key.key == "Tab" { document.active_element?.scroll_into_view(block: :nearest, inline: :nearest) }
+}
+
 pub view Grid() {
-  <section class="panel" tabindex="-1">
+  <section class="panel" tabindex="-1" on.keyup={reveal_focus(event)}>
     <header>
       <h2>"Loads and fuel"</h2>
       <button on.click={add_load(:passenger)}><Icon name={icons.user_plus}/>"Add passenger"</button>

@@ -17,6 +17,10 @@
 }
 
 .load-grid tr > :first-child { position: sticky; left: 0; z-index: 1; padding-left: 0.8rem }
+
+/* Whatever takes the focus is scrolled clear of that pinned column. */
+.load-grid { scroll-padding-left: 12rem }
+
 .load-grid thead th:not(.phase) { text-align: left }
 .load-grid thead tr > :first-child { z-index: 3 }
 .load-grid tbody th { color: var(--foreground); font-weight: 600 }
