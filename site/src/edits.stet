@@ -53,10 +53,10 @@ pub fn set_route(edit day: Day, take route: Route) {
     }
   }
 
-  // No load is lost, reweighed, restowed or sent to another stop.
+  // No load is lost, reweighed, restowed or sent to another stop, and each keeps those that remain.
   claim day.loads.size == old day.loads.size
   claim every at, load in day.loads {
-    (old day.loads).get(at) is some(before) and is_same_or_unrouted(before, load)
+    (old day.loads).get(at) is some(before) and is_same_or_unrouted(before, load, day.stops)
   }
 
   ids = route.map(stop => stop.id)
@@ -89,10 +89,14 @@ pub fn next_day(day: Day) -> Day {
   next
 }
 
-spec fn is_same_or_unrouted(before: Load, now: Load) -> Bool {
+spec fn is_same_or_unrouted(before: Load, now: Load, stops: [Stop]) -> Bool {
   now == Load { ..before, pickup: now.pickup, drop_off: now.drop_off }
     and if now.kind != :pilot {
-      (now.pickup is none or now.pickup == before.pickup)
-        and (now.drop_off is none or now.drop_off == before.drop_off)
+      now.pickup == if_among(before.pickup, stops)
+        and now.drop_off == if_among(before.drop_off, stops)
     }
+}
+
+spec fn if_among(id: StopId?, stops: [Stop]) -> StopId? {
+  if any stop in stops { id == stop.id } { id } else { none }
 }

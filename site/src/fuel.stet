@@ -58,6 +58,10 @@ pub fn burn(day: Day, leg: Size) -> Gallons? {
 
 // The tenths of a gallon to add before a leg. It's negative if some would have to be drained.
 pub fn added_before(day: Day, leg: Size) -> Int? {
+  claim (result is none)
+    == (tenths_aboard(day, leg) is none
+      or tenths_aboard(day, leg - 1) is none
+      or tenths_burned(day, leg - 1) is none)
   claim if result is some(added) {
     tenths_aboard(day, leg - 1) is some(before)
       and tenths_burned(day, leg - 1) is some(burned)

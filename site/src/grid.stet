@@ -45,7 +45,9 @@ fn add_load(kind: Kind) {
 
 // The browser leaves a control where it is if any of it shows past the pinned column.
 fn reveal_focus(key: KeyEvent) {
-  if key.key == "Tab" { document.active_element?.scroll_into_view(block: :nearest, inline: :nearest) }
+  if key.key == "Tab" {
+    document.active_element?.scroll_into_view(block: :nearest, inline: :nearest)
+  }
 }
 
 pub view Grid() {

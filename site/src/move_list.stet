@@ -32,6 +32,7 @@ fn what_goes_where(move: Move) -> Text {
 pub view MoveList() {
   // The list has no way of its own to change the sheet.
   claim never uses state.change except [state.make_move]
+  claim never uses Storage.set except [state.make_move]
 
   if @offered.is_empty() {
     <h3>"No single move works"</h3>

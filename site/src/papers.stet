@@ -40,6 +40,10 @@ pub data Papers {
 // Papers with no figures, so that none of the sample's can be mistaken for hers. The compartments
 // keep their names, and so the loads keep their places.
 pub fn Papers.blanked(self) -> Papers {
+  claim result == Papers { compartments: result.compartments, limit_rows: result.limit_rows }
+  claim every it in result.compartments { it == Compartment { id: it.id, name: it.name } }
+  claim every row in result.limit_rows { row == LimitRow { id: row.id } }
+
   Papers {
     compartments: @compartments.map(it => Compartment { id: it.id, name: it.name }),
     limit_rows: [LimitRow { id: 1 }, LimitRow { id: 2 }],
