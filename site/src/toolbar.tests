@@ -1,5 +1,6 @@
 import test_tabs { BrowserTab, css, open_tab }
 import ./page_helpers { enter, read_all, results }
+import ./sample
 
 with test_tabs
 
@@ -46,6 +47,14 @@ test "a file that isn't a sheet changes nothing" {
   choose_file(tab, "[1, 2]")
   expect tab.is_visible("That file isn't a load sheet, so nothing has changed.")
   expect results(tab) == "Passes | Passes | Fails | Passes"
+}
+
+test "a load can be added to a file whose ids are as large as they can be" {
+  tab = open_tab("/")
+  choose_file(tab, json.encode(sample.first_sheet()).replace(`"id":8`, `"id":9223372036854775807`))
+  tab.click("Replace")
+  tab.click("Add freight")
+  expect tab.count(css(".load")) == 9
 }
 
 test "the sample can be brought back" {
