@@ -3,7 +3,9 @@
 pub fn unused_id(used: [Int]) -> Int {
   claim not used.has(result)
 
-  (used.max() else 0) + 1
+  var id = used.size + 1
+  while used.has(id) { id += 1 }
+  id
 }
 
 pub fn are_distinct(ids: [Int]) -> Bool {
