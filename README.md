@@ -4,6 +4,16 @@ A load planning grid that follows a small plane's weight and balance through a d
 
 It's a planning aid, and an aircraft's approved papers have the last word. The sample aircraft, the Jackalope J-6, doesn't exist.
 
+## Open questions for the owner
+
+The brief doesn't settle these. The first four can each give a pass that she shouldn't rely on, so they need an answer before a release.
+
+1. **Should her own aircraft start with a blank day?** The sample's loads, fuel and burns go on counting once the "fictional" mark has gone, and its 12 gal reserve outlasts **New day** too. Clearing them would also clear a day that she typed first.
+2. **Should a row of seats need a weight limit to take freight, and should freight use up a seat?** The page will suggest putting 600 lb beside the pilot, and passes freight that she puts in a full row.
+3. **Should a burn of 0 count as missing?** It's accepted, and makes the sample's tail-heavy leg pass.
+4. **Should an entry that's turned down blank its figure?** If she types "400 lb" over 240, a notice says that it isn't valid, and the legs go on passing at 240.
+5. **Should the sheet outlast a browser that's killed?** Stet's guide says that the last minute's saves can be lost. Its `:unsent` storage would keep them, but saved sheets would have to move, and an older build wouldn't find them.
+
 ## Using it
 
     stet run --watch    # serves it at http://127.0.0.1:8080, with Node 22.15 or later
