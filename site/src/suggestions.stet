@@ -24,9 +24,19 @@ pub fn for_leg(aircraft: Aircraft, day: Day, leg: Size) -> List<Suggestion> {
   claim every at in 1..result.size { may_precede(result[at - 1], result[at]) }
 
   if not is_failing(aircraft, day, leg) { return [] }
-  others = failing_besides(aircraft, day, leg)
-  found = moves.mending(aircraft, day, leg).map(move => describe(aircraft, day, leg, move, others))
+  found = describe_each(aircraft, day, leg, moves.mending(aircraft, day, leg))
   found.sorted_by(it => (it.leaves_failing.size, -it.margin))
+}
+
+fn describe_each(aircraft: Aircraft, day: Day, leg: Size, working: [Move]) -> List<Suggestion> {
+  claim every it in result {
+    working.has(it.move) and tells_the_truth(it, aircraft, day, leg)
+  }
+
+  claim every move in working { result.any(it => it.move == move) }
+
+  others = failing_besides(aircraft, day, leg)
+  working.map(move => describe(aircraft, day, leg, move, others))
 }
 
 fn failing_besides(aircraft: Aircraft, day: Day, leg: Size) -> List<Size> {
