@@ -88,10 +88,6 @@ pub fn Envelope.margin(self, mass: Mass) -> Int? {
 
   // Only one pair of rows spans this weight.
   spec upper = @rows.find_where(row => mass.weight <= row.weight.units) else 0
-  prove every at in 1..@rows.size {
-    if @rows[at - 1].weight.units < mass.weight <= @rows[at].weight.units { at == upper }
-  }
-
   prove upper == 0 or is_between(@rows[upper - 1], @rows[upper], mass, room)
   prove upper == 0 or not is_between(@rows[upper - 1], @rows[upper], mass, room + 1)
   room

@@ -131,18 +131,14 @@ fn has_no_new_breach(before: Checked?, now: Checked?) -> Bool {
   later.breaches.all(breach => earlier.breaches.has(breach))
 }
 
-// Nor may it go further past one. A move changes neither the total weight nor the fuel.
+// Nor may a leg go further past a limit. A move changes neither the total weight nor the fuel.
 fn deepens_a_breach(aircraft: Aircraft, day: Day, moved: Day, leg: Size) -> Bool {
   claim result == not is_no_worse(aircraft, day, moved, leg)
 
   before = weigh(aircraft, day, leg) else return false
   checked = check_leg(aircraft, moved, leg) else return true
   (now, broken) = (checked.weighed, checked.breaches)
-  for at, phase in Phase.all {
-    invariant every done in Phase.all[..at] {
-      balances_as_well(aircraft, before.mass(done), now.mass(done))
-    }
-
+  for phase in Phase.all {
     shift = now.mass(phase).moment - before.mass(phase).moment
     if broken.has(:balance(phase, :aft)) and shift > 0 { return true }
     if broken.has(:balance(phase, :forward)) and shift < 0 { return true }

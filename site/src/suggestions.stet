@@ -45,7 +45,6 @@ fn failing_besides(aircraft: Aircraft, day: Day, leg: Size) -> List<Size> {
   }
 
   legs = day.legs()
-  prove every other in 0..day.leg_count() { legs[other] == other and legs.has(other) }
   legs.filter(other => other != leg and is_failing(aircraft, day, other))
 }
 

@@ -20,6 +20,8 @@ pub fn watch_entries() {
 // Blurring the field instead would drop an entry that follows one that was turned down.
 fn finish_entry() {
   field = @unfinished.take() else return
+
+  // `report_change` finds a field by its id, and most have none.
   if field.id.is_empty() {
     @ids_given += 1
     field.id = "entry-{@ids_given}"
