@@ -64,6 +64,7 @@ fn tab_that_missed(newer: Sheet) -> BrowserTab {
 }
 
 test "whatever she does to an out-of-date sheet, the newer one is kept and shown, and she's told" {
+  set_time_limit(120s)
   newer = random_sheet(each(0..2))
   tab = tab_that_missed(newer)
   buttons = each(

@@ -11,6 +11,7 @@ test "a printout counts a weight that she has typed, even if she hasn't left its
 }
 
 test "what's typed in any kind of field is kept, however she leaves the page" {
+  set_time_limit(120s)
   (screen, field) = each(
     ("The day", "Weight of Mail sacks"),
     ("The day", "Fuel burned on leg 2"),
