@@ -36,12 +36,29 @@ test "clearing a weight takes away its legs' passes and totals" {
   expect read_all(tab, ".total-weight .takeoff") == "? | ? | 3,055 | 2,706"
 }
 
-test "what isn't a weight is turned down, and the field goes back to the weight that counts" {
+test "what isn't a weight is turned down, and leaves the weight missing" {
+  set_time_limit(120s)
   tab = open_tab("/")
   tab.type("Weight of Groceries", each("-5", "0", "heavy", "100000", "40.55", "0.04"))
   tab.press("tab")
-  expect tab.value("Weight of Groceries") == "240.0"
-  expect read_all(tab, ".total-weight .takeoff") == "3,456 | 3,334 | 3,055 | 2,706"
+  expect tab.value("Weight of Groceries") == ""
+  expect read_all(tab, ".total-weight .takeoff") == "? | ? | 3,055 | 2,706"
+}
+
+test "no leg passes on a weight that she has typed over, unless she undoes that" {
+  set_time_limit(120s)
+  tab = open_tab("/")
+  enter(tab, "Weight of Groceries", each("400 lb", "0", "12,5"))
+  expect results(tab) == "Incomplete | Incomplete | Fails | Passes"
+  expect read_all(tab, ".moves strong") == "Teacher to Front seats | Teacher to Middle row"
+  if each("reload", "undo") == "reload" {
+    tab.reload()
+    expect results(tab) == "Incomplete | Incomplete | Fails | Passes"
+  } else {
+    tab.click("Undo")
+    expect tab.value("Weight of Groceries") == "240.0"
+    expect results(tab) == "Passes | Passes | Fails | Passes"
+  }
 }
 
 test "a drop-off before the pickup is pointed out, and nothing passes meanwhile" {
