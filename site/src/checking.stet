@@ -41,7 +41,7 @@ pub fn Checks.verdict(self, leg: Size) -> Verdict {
   claim if @plane is some(plane) and leg < @day.leg_count() {
     (result == :passing)
         == (weigh(plane, @day, leg) is some(weighed)
-          and is_within_limits(plane, weighed, @day.reserve))
+          and is_within_limits(plane, weighed))
       and (result == :incomplete) == not is_filled_in(plane, @day, leg)
   } else {
     result == :incomplete
@@ -51,6 +51,9 @@ pub fn Checks.verdict(self, leg: Size) -> Verdict {
   claim every load in @day.loads {
     if @day.is_between_stops(load, leg) and load.weight is none { result != :passing }
   }
+
+  // Nor before she has said what she wants left in the tanks.
+  claim if @day.reserve is none { result == :incomplete }
 
   verdict_of(@of_leg(leg))
 }

@@ -1,5 +1,6 @@
 // A day's stops and loads, and which legs each load rides. Leg 0 is from stop 0 to stop 1.
 import fields
+import json { Json }
 import ./papers { CompartmentId }
 import ./units { Gallons, Pounds }
 
@@ -33,8 +34,25 @@ pub data Day {
   loads: List<Load> = [],
   // A burn belongs to a pair of stops, so a change of route can't leave it on some other leg.
   burns: Map<(StopId, StopId), Gallons> = Map(),
+  reserve: Gallons? = none,
+}
+
+pub Day is Json {
+  version = 2
+  fn upgrade(take old: DayV1) -> Day {
+    Day { stops: old.stops, loads: old.loads, burns: old.burns, reserve: old.reserve }
+  }
+}
+
+// A day as it was saved before its reserve could be missing.
+data DayV1 {
+  stops: Route,
+  loads: List<Load> = [],
+  burns: Map<(StopId, StopId), Gallons> = Map(),
   reserve: Gallons = 0,
 }
+
+pub DayV1 is Json
 
 pub fn Day.leg_count(self) -> Size {
   claim result + 1 == @stops.size

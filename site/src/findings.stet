@@ -5,7 +5,7 @@ import ./envelope { Place }
 import ./fuel { Fuel }
 import ./papers { CompartmentId }
 import ./sheet { Sheet }
-import ./units { Mass }
+import ./units { Gallons, Mass }
 import ./verdict { Breach, check_leg, max_weight, people_in, weight_in }
 import ./weighing { Gap, Weighed, gaps }
 import ./words { compartment_name, gallons, inches, load_name, pounds }
@@ -28,6 +28,7 @@ fn of_gap(gap: Gap, day: Day, leg: Size) -> Text {
     :takeoff_fuel if leg == 0 or day.stops[leg].refuels => "Enter the fuel aboard at takeoff."
     :takeoff_fuel => "Fill in the fuel for the earlier legs, since it carries over."
     :burn => "Enter the fuel burned on this leg."
+    :reserve => "Enter your fuel reserve."
   }
 }
 
@@ -46,7 +47,7 @@ fn of_breach(breach: Breach, sheet: Sheet, plane: Aircraft, weighed: Weighed) ->
       "{compartment_name(sheet.papers, id)}: {people} and {seats}."
     }
     :tanks => overfilling(weighed.fuel, plane)
-    :reserve => shortage(weighed.fuel, sheet.day)
+    :reserve => shortage(weighed.fuel, weighed.reserve)
   }
 }
 
@@ -70,10 +71,10 @@ fn overfilling(tanks: Fuel, plane: Aircraft) -> Text {
   "The tanks hold {capacity}, not the {filled} that this leg's fuel is left from."
 }
 
-fn shortage(tanks: Fuel, day: Day) -> Text {
+fn shortage(tanks: Fuel, reserve: Gallons) -> Text {
   if tanks.landing() == 0 {
     return "The tanks run dry, with {gallons(tanks.takeoff.units)} aboard and {gallons(tanks.burn.units)} to burn."
   }
 
-  "Lands with {gallons(tanks.landing().units)}, under your reserve of {gallons(day.reserve.units)}."
+  "Lands with {gallons(tanks.landing().units)}, under your reserve of {gallons(reserve.units)}."
 }

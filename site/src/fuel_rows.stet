@@ -21,8 +21,10 @@ pub view FuelRows() {
         "gal, landing with a reserve of at least"
         <input
           class="figure"
+          class.missing={state.today.reserve is none}
           inputmode="decimal"
           aria-label="Reserve"
+          placeholder="?"
           value={state.today.reserve}
           on.change={state.change_day(day => day.reserve = value)}
         />

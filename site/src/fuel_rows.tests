@@ -1,4 +1,4 @@
-import test_tabs { open_tab }
+import test_tabs { css, open_tab }
 import ./page_helpers { enter, read_all, results }
 
 with test_tabs
@@ -56,4 +56,13 @@ test "no leg passes on fuel that's left over from more than the tanks hold" {
   tab.click("Refuel before leg 4")
   enter(tab, "Fuel at takeoff on leg 4", "60")
   expect results(tab) == "Fails | Fails | Fails | Passes"
+}
+
+test "a blank reserve is marked, and holds up every leg, even after a reload" {
+  tab = open_tab("/")
+  enter(tab, "Reserve", "")
+  tab.reload()
+  expect results(tab) == "Incomplete | Incomplete | Incomplete | Incomplete"
+  expect tab.name_of(css(".missing")) == "Reserve"
+  expect read_all(tab, ".findings p") == "Enter your fuel reserve."
 }

@@ -102,7 +102,7 @@ fn fly_leg(sheet: Sheet, cabin: [Load], gallons: Int, left: Int, has_spilled: Bo
   }
 
   if has_spilled { broken.push(:tanks) }
-  if left == 0 or left < sheet.day.reserve.units { broken.push(:reserve) }
+  if left == 0 or left < entered(sheet.day.reserve).units { broken.push(:reserve) }
   Flight { takeoff, landing, broken }
 }
 
@@ -133,7 +133,7 @@ pub fn fly(sheet: Sheet) -> List<Leg> {
     left = max(gallons - burn.units, 0)
     tanks = left
     if cabin.any(load => load.weight is none or load.compartment is none) { continue }
-    if are_complete(sheet.papers) {
+    if are_complete(sheet.papers) and sheet.day.reserve is not none {
       legs[at].flight = fly_leg(sheet, cabin, gallons, left, has_spilled)
     }
   }

@@ -166,8 +166,8 @@ fn deepens_a_breach(aircraft: Aircraft, day: Day, moved: Day, leg: Size) -> Bool
 spec fn keeps_its_limits(aircraft: Aircraft, day: Day, moved: Day, leg: Size) -> Bool {
   before = weigh(aircraft, day, leg) else return true
   weigh(aircraft, moved, leg) is some(now) and every limit: Breach {
-    if is_broken(limit, aircraft, now, moved.reserve) {
-      is_broken(limit, aircraft, before, day.reserve)
+    if is_broken(limit, aircraft, now) {
+      is_broken(limit, aircraft, before)
     }
   }
 }

@@ -11,7 +11,7 @@ pub data Sheet { papers: Papers, day: Day }
     and has_pilot(day)
     and day.loads.all(load => is_in_known_places(load, papers, day))
 
-pub Sheet is Json
+pub Sheet is Json { is_saved = true }
 
 fn has_distinct_ids(papers: Papers, day: Day) -> Bool {
   are_distinct(papers.compartments.map(it => Int(it.id)))

@@ -1,9 +1,15 @@
+import ./helpers { first_format }
 import ./sample
 
 fn saved() -> Text { json.encode(sample.first_sheet()) }
 
 test "a sheet reads back as it was written" {
   expect json.try_decode<Sheet>(saved()) == sample.first_sheet()
+}
+
+test "so does one in the first format, which always had a reserve" {
+  expect json.try_decode<Sheet>(first_format) == sample.first_sheet()
+  expect json.try_decode<Sheet>(first_format.replace(":12.0", ":0.0"))?.day.reserve == 0
 }
 
 test "a sheet that the page couldn't have made isn't read" {

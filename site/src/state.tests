@@ -1,5 +1,6 @@
 import json
 import test_tabs { BrowserTab, css, open_tab }
+import ./helpers { first_format }
 import ./page_helpers { enter, read_all, results, saved_sheet }
 import ./random_sheets { random_sheet }
 
@@ -12,6 +13,13 @@ test "the sheet is the same after a reload, blanks and all" {
   tab.reload()
   expect results(tab) == "Incomplete | Passes | Fails | Fails"
   expect tab.is_visible("Leg 1 can't be checked yet")
+}
+
+test "a sheet that the browser kept in the first format still opens" {
+  tab = open_tab("/")
+  tab.store(:local, "load-sheet", first_format.replace(`"reserve":12.0`, `"reserve":25.0`))
+  tab.reload()
+  expect results(tab) == "Passes | Passes | Fails | Fails"
 }
 
 test "a move can be undone and redone, by button or by key" {

@@ -4,7 +4,6 @@ import ./day { Day, Load }
 import ./envelope { Place }
 import ./fuel { has_always_fitted }
 import ./papers { CompartmentId }
-import ./units { Gallons }
 import ./weighing { Phase, Weighed, is_filled_in, known_weight, weigh }
 
 pub table Verdict | label: Str {
@@ -37,14 +36,14 @@ pub fn Checked.is_out_of_balance(self, phase: Phase) -> Bool {
 pub fn check_leg(aircraft: Aircraft, day: Day, leg: Size) -> Checked? {
   claim result?.weighed == weigh(aircraft, day, leg)
   claim if result is some(checked) {
-    checked.breaches.is_empty() == is_within_limits(aircraft, checked.weighed, day.reserve)
+    checked.breaches.is_empty() == is_within_limits(aircraft, checked.weighed)
       and every breach: Breach {
-        checked.breaches.has(breach) == is_broken(breach, aircraft, checked.weighed, day.reserve)
+        checked.breaches.has(breach) == is_broken(breach, aircraft, checked.weighed)
       }
   }
 
   weighed = try weigh(aircraft, day, leg)
-  Checked { breaches: breaches(aircraft, weighed, day.reserve), weighed }
+  Checked { breaches: breaches(aircraft, weighed), weighed }
 }
 
 pub fn verdict_of(checked: Checked?) -> Verdict {
@@ -57,8 +56,7 @@ pub fn verdict_of(checked: Checked?) -> Verdict {
 
 pub fn passes(aircraft: Aircraft, day: Day, leg: Size) -> Bool {
   claim result
-    == (weigh(aircraft, day, leg) is some(weighed)
-      and is_within_limits(aircraft, weighed, day.reserve))
+    == (weigh(aircraft, day, leg) is some(weighed) and is_within_limits(aircraft, weighed))
 
   // Nobody takes off on a pass with something aboard that hasn't been weighed.
   claim if result { is_filled_in(aircraft, day, leg) }
@@ -72,16 +70,17 @@ pub fn passes(aircraft: Aircraft, day: Day, leg: Size) -> Bool {
   verdict_of(check_leg(aircraft, day, leg)) == :passing
 }
 
-fn breaches(aircraft: Aircraft, weighed: Weighed, reserve: Gallons) -> List<Breach> {
-  claim result.is_empty() == is_within_limits(aircraft, weighed, reserve)
-  claim every breach: Breach {
-    result.has(breach) == is_broken(breach, aircraft, weighed, reserve)
-  }
+fn breaches(aircraft: Aircraft, weighed: Weighed) -> List<Breach> {
+  claim result.is_empty() == is_within_limits(aircraft, weighed)
+  claim every breach: Breach { result.has(breach) == is_broken(breach, aircraft, weighed) }
 
   var found = breaches_at(aircraft, weighed, :takeoff) + breaches_at(aircraft, weighed, :landing)
   found += aircraft.stations.flat_map(station => breaches_in(station, weighed.aboard))
   if weighed.fuel.filled > aircraft.fuel_capacity { found.push(:tanks) }
-  if weighed.fuel.landing() == 0 or weighed.fuel.landing() < reserve { found.push(:reserve) }
+  if weighed.fuel.landing() == 0 or weighed.fuel.landing() < weighed.reserve {
+    found.push(:reserve)
+  }
+
   found
 }
 
@@ -143,14 +142,14 @@ pub fn people_in(compartment: CompartmentId, aboard: [Load]) -> Int {
   aboard.count(load => load.compartment == compartment and load.kind != :freight)
 }
 
-pub spec fn is_within_limits(aircraft: Aircraft, weighed: Weighed, reserve: Gallons) -> Bool {
+pub spec fn is_within_limits(aircraft: Aircraft, weighed: Weighed) -> Bool {
   weighed.takeoff.weight <= aircraft.max_takeoff.units
     and weighed.landing.weight <= aircraft.max_landing.units
     and aircraft.envelope.holds(weighed.takeoff)
     and aircraft.envelope.holds(weighed.landing)
     and weighed.fuel.filled <= aircraft.fuel_capacity
     and weighed.fuel.burn < weighed.fuel.takeoff
-    and weighed.fuel.burn.units + reserve.units <= weighed.fuel.takeoff.units
+    and weighed.fuel.burn.units + weighed.reserve.units <= weighed.fuel.takeoff.units
     and every station in aircraft.stations {
       seats_needed(station.id, weighed.aboard) <= station.seats
         and if station.max_weight is some(limit) {
@@ -159,12 +158,7 @@ pub spec fn is_within_limits(aircraft: Aircraft, weighed: Weighed, reserve: Gall
     }
 }
 
-pub spec fn is_broken(
-  breach: Breach,
-  aircraft: Aircraft,
-  weighed: Weighed,
-  reserve: Gallons,
-) -> Bool {
+pub spec fn is_broken(breach: Breach, aircraft: Aircraft, weighed: Weighed) -> Bool {
   match breach {
     :weight(:takeoff) => weighed.takeoff.weight > aircraft.max_takeoff.units
     :weight(:landing) => weighed.landing.weight > aircraft.max_landing.units
@@ -179,7 +173,7 @@ pub spec fn is_broken(
       station.id == id and seats_needed(id, weighed.aboard) > station.seats
     }
     :tanks => weighed.fuel.filled > aircraft.fuel_capacity
-    :reserve => weighed.fuel.takeoff.units - weighed.fuel.burn.units < max(reserve.units, 1)
+    :reserve => weighed.fuel.takeoff.units - weighed.fuel.burn.units < max(weighed.reserve.units, 1)
   }
 }
 

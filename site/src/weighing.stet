@@ -10,13 +10,14 @@ pub table Phase | label: Str {
 }
 
 // Something that has to be entered before a leg can be weighed.
-pub type Gap = route(Load) | weight(Load) | compartment(Load) | pilot | takeoff_fuel | burn
+pub type Gap = route(Load) | weight(Load) | compartment(Load) | pilot | takeoff_fuel | burn | reserve
 
 pub fn gaps(aircraft: Aircraft, day: Day, leg: Size) -> List<Gap> {
   var found = day.loads.filter_map(load => gap_in(aircraft, day, leg, load))
   if not day.aboard(leg).any(load => load.kind == :pilot) { found.push(:pilot) }
   if fuel.at_takeoff(day, leg) is none { found.push(:takeoff_fuel) }
   if fuel.burn(day, leg) is none { found.push(:burn) }
+  if day.reserve is none { found.push(:reserve) }
   found
 }
 
@@ -38,7 +39,7 @@ pub fn station_for(aircraft: Aircraft, load: Load) -> Station? {
   aircraft.stations.first_where(station => load.compartment == station.id)
 }
 
-pub data Weighed { aboard: List<Load>, fuel: Fuel, takeoff: Mass, landing: Mass }
+pub data Weighed { aboard: List<Load>, fuel: Fuel, reserve: Gallons, takeoff: Mass, landing: Mass }
 
 pub fn Weighed.mass(self, phase: Phase) -> Mass {
   claim result == if phase == :takeoff { @takeoff } else { @landing }
@@ -59,6 +60,7 @@ pub fn weigh(aircraft: Aircraft, day: Day, leg: Size) -> Weighed? {
   claim (result is not none) == is_filled_in(aircraft, day, leg)
   claim if result is some(weighed) {
     fuel.on_leg(day, leg) == weighed.fuel
+      and day.reserve == weighed.reserve
       and weighed.aboard == day.aboard(leg)
       and is_total(weighed.takeoff, aircraft, day, leg, weighed.fuel.takeoff)
       and is_total(weighed.landing, aircraft, day, leg, weighed.fuel.landing())
@@ -70,6 +72,7 @@ pub fn weigh(aircraft: Aircraft, day: Day, leg: Size) -> Weighed? {
     takeoff: total(aircraft, aboard, tanks.takeoff),
     landing: total(aircraft, aboard, tanks.landing()),
     fuel: tanks,
+    reserve: try day.reserve,
     aboard,
   }
 }
@@ -102,6 +105,7 @@ fn known_moment(aircraft: Aircraft, load: Load) -> Int {
 
 pub spec fn is_filled_in(aircraft: Aircraft, day: Day, leg: Size) -> Bool {
   fuel.on_leg(day, leg) is not none
+    and day.reserve is not none
     and (every load in day.loads { day.ride(load) is not none })
     and (any load in day.loads { day.is_between_stops(load, leg) and load.kind == :pilot })
     and every load in day.loads {
