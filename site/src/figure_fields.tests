@@ -1,5 +1,5 @@
 import test_tabs { css, open_tab }
-import ./page_helpers { enter, saved_sheet }
+import ./page_helpers { enter, read_all, results, saved_sheet }
 
 with test_tabs
 
@@ -9,7 +9,7 @@ test "every figure that's turned down is as if emptied, with a notice, until one
   (screen, figures) = each(("The day", 8 + 4 + 2 + 1), ("Aircraft", 7 + 14 + 9))
   tab = open_tab("/")
   tab.click("Refuel before leg 3")
-  enter(tab, "Fuel at takeoff on leg 3", "60")
+  enter(tab, "Fuel at takeoff on leg 3", "60.5")
   before = saved_sheet(tab)
   tab.click(screen)
 
@@ -39,4 +39,77 @@ test "every figure that's turned down is as if emptied, with a notice, until one
   }
 
   expect tried == figures
+}
+
+test "she gets one notice, which names the field and says what it takes" {
+  tab = open_tab("/")
+  enter(tab, "Weight of Groceries", each("240", ""))
+  tab.type("Weight of Groceries", "400 lb")
+  tab.click("Weight of Outboard")
+  expect read_all(tab, "[data-kind]")
+    == "“Weight of Groceries” takes a number from 0.1 to 99,999.9, with at most one decimal, and not “400 lb”. ×"
+  expect not tab.screen().contains("isn't valid") and tab.count(css(":invalid")) == 0
+  expect tab.value("Weight of Groceries") == ""
+}
+
+test "a slip blanks its figure however she leaves it" {
+  set_time_limit(120s)
+  tab = open_tab("/")
+  tab.type("Weight of Groceries", "400 lb")
+  match each("click", "print", "reload", "close", "hide") {
+    "click" => tab.click("Aircraft")
+    "print" => tab.set_printing(true)
+    "reload" => tab.reload()
+    "close" => tab.close()
+    else => tab.hide()
+  }
+
+  expect results(open_tab("/")) == "Incomplete | Incomplete | Fails | Passes"
+}
+
+test "the Undo key brings the figure back while she's still in its field, each time" {
+  set_time_limit(120s)
+  tab = open_tab("/")
+  for _ in 0..2 {
+    enter(tab, "Weight of Groceries", "400 lb")
+    expect results(tab) == "Incomplete | Incomplete | Fails | Passes"
+    tab.press("ctrl+z")
+    expect tab.value("Weight of Groceries") == "240.0"
+    expect results(tab) == "Passes | Passes | Fails | Passes"
+  }
+}
+
+test "a reserve that's turned down holds up every leg, but 0 is allowed" {
+  tab = open_tab("/")
+  enter(tab, "Reserve", "25 gal")
+  expect results(tab) == "Incomplete | Incomplete | Incomplete | Incomplete"
+  enter(tab, "Reserve", "0")
+  expect results(tab) == "Passes | Passes | Fails | Passes"
+}
+
+test "a row of seats keeps its limit through a slip, and a cargo hold doesn't" {
+  set_time_limit(120s)
+  (field, shown, outcome) = each(
+    ("Limit of Middle row", "400.0", "Passes | Passes | Fails | Passes"),
+    ("Limit of Front seats", "", "Passes | Passes | Fails | Passes"),
+    ("Limit of Belly pod", "", "Incomplete | Incomplete | Incomplete | Incomplete"),
+  )
+  tab = open_tab("/")
+  tab.click("Aircraft")
+  for _ in 0..2 {
+    enter(tab, field, "abc")
+    expect tab.value(field) == shown
+  }
+
+  tab.click("The day")
+  expect results(tab) == outcome
+}
+
+test "a slip doesn't lift a row's limit while its seats are blank" {
+  tab = open_tab("/")
+  tab.click("Aircraft")
+  enter(tab, "Seats in Middle row", "two")
+  enter(tab, "Limit of Middle row", "abc")
+  enter(tab, "Seats in Middle row", "2")
+  expect saved_sheet(tab)?.papers.compartments[2].max_weight == 400
 }

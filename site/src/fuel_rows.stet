@@ -1,5 +1,6 @@
 // The grid's rows for each leg's fuel.
 import ./edits
+import ./figure_fields { GallonsField }
 import ./fuel
 import ./state
 import ./totals { RowHead }
@@ -19,14 +20,12 @@ pub view FuelRows() {
     <RowHead title="Fuel aboard">
       <label>
         "gal, landing with a reserve of at least"
-        <input
+        <GallonsField
           class="figure"
-          class.missing={state.today.reserve is none}
-          inputmode="decimal"
           aria-label="Reserve"
           placeholder="?"
-          value={state.today.reserve}
-          on.change={state.change_day(day => day.reserve = value)}
+          gallons={state.today.reserve}
+          on.enter={state.change_day(day => day.reserve = value)}
         />
       </label>
     </RowHead>
@@ -65,16 +64,12 @@ view Refueling(leg: Size) {
 }
 
 view BurnField(leg: Size) {
-  burn = fuel.burn(state.today, leg)
-
-  <input
+  <GallonsField
     class="figure"
-    class.missing={burn is none}
-    inputmode="decimal"
     aria-label="Fuel burned on leg {leg + 1}"
     placeholder="?"
-    value={burn}
-    on.change={state.change_day(day => edits.set_burn(edit day, leg, value))}
+    gallons={fuel.burn(state.today, leg)}
+    on.enter={state.change_day(day => edits.set_burn(edit day, leg, value))}
   />
 }
 
@@ -83,14 +78,12 @@ view TankCells(leg: Size) {
 
   <td class="phase takeoff" class.out={state.checks.of_leg(leg)?.breaches.has(:tanks) else false}>
     if leg == 0 or state.today.stops[leg].refuels {
-      <input
+      <GallonsField
         class="figure"
-        class.missing={at_takeoff is none}
-        inputmode="decimal"
         aria-label="Fuel at takeoff on leg {leg + 1}"
         placeholder="?"
-        value={at_takeoff}
-        on.change={state.change_day(day => day.stops[leg].fuel = value)}
+        gallons={at_takeoff}
+        on.enter={state.change_day(day => day.stops[leg].fuel = value)}
       />
     } else {
       {words.tenths_or_unknown(at_takeoff?.units)}

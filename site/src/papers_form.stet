@@ -1,7 +1,7 @@
 // Where the pilot copies in the figures from her aircraft's papers.
 import ./aircraft
 import ./charts { Chart, chart_height, chart_width }
-import ./figure_fields { ArmField, WeightField }
+import ./figure_fields { ArmField, DensityField, GallonsField, WeightField }
 import ./papers_tables { Compartments, LimitRows }
 import ./plot { Plot }
 import ./state
@@ -58,11 +58,9 @@ view Figures() {
       </label>
       <label>
         "Usable fuel, gal"
-        <input
-          inputmode="decimal"
-          class.missing={typed.fuel_capacity is none}
-          value={typed.fuel_capacity}
-          on.change={state.change_papers(it => it.fuel_capacity = value)}
+        <GallonsField
+          gallons={typed.fuel_capacity}
+          on.enter={state.change_papers(it => it.fuel_capacity = value)}
         />
       </label>
       <label>
@@ -92,11 +90,9 @@ view Figures() {
       </label>
       <label>
         "Fuel weight, lb a gallon"
-        <input
-          inputmode="decimal"
-          class.missing={typed.fuel_density is none}
-          value={typed.fuel_density}
-          on.change={state.change_papers(it => it.fuel_density = value)}
+        <DensityField
+          density={typed.fuel_density}
+          on.enter={state.change_papers(it => it.fuel_density = value)}
         />
       </label>
       <label>

@@ -1,7 +1,7 @@
 // The parts of the aircraft's papers that have a row for each of several things.
 import icons { Icon }
 import extra/data_table
-import ./figure_fields { ArmField, WeightField }
+import ./figure_fields { ArmField, SeatsField, WeightField }
 import ./marks { RemoveButton, hue_of }
 import ./papers { Compartment, LimitRow }
 import ./state
@@ -65,13 +65,11 @@ view CompartmentRow(at: Size, compartment: Compartment) {
       />
     </td>
     <td>
-      <input
+      <SeatsField
         class="figure"
-        class.missing={compartment.seats is none}
-        inputmode="numeric"
         aria-label="Seats in {name}"
-        value={compartment.seats}
-        on.change={state.change_papers(it => it.compartments[at].seats = value)}
+        seats={compartment.seats}
+        on.enter={state.change_papers(it => it.compartments[at].seats = value)}
       />
     </td>
     <td>

@@ -50,7 +50,8 @@ test "text that isn't a figure is left off a printout, and its correction counts
   tab = open_tab("/")
   enter(tab, "Weight of Mail sacks", "400 lb")
   tab.set_printing(true)
-  expect tab.value("Weight of Mail sacks") == "190.0"
+  expect tab.value("Weight of Mail sacks") == ""
+  expect results(tab) == "Incomplete | Passes | Fails | Passes"
   tab.set_printing(false)
 
   tab.type("Weight of Mail sacks", "400")
