@@ -66,3 +66,11 @@ test "a blank reserve is marked, and holds up every leg, even after a reload" {
   expect tab.name_of(css(".missing")) == "Reserve"
   expect read_all(tab, ".findings p") == "Enter your fuel reserve."
 }
+
+test "a burn of 0 is turned down" {
+  tab = open_tab("/")
+  enter(tab, "Fuel burned on leg 3", "0")
+  expect results(tab) == "Passes | Passes | Incomplete | Incomplete"
+  expect tab.value("Fuel burned on leg 3") == ""
+  expect tab.has_text(css("[data-kind]"), "“Fuel burned on leg 3” takes a number from 0.1 to")
+}

@@ -1,4 +1,5 @@
 import test_tabs { BrowserTab, css, open_tab }
+import ./helpers { first_format }
 import ./page_helpers { enter, read_all, results }
 import ./sample
 
@@ -40,6 +41,15 @@ test "a downloaded sheet opens on another device" {
   phone.click("Replace")
   expect results(phone) == "Passes | Passes | Passes | Passes"
   expect phone.is_visible("Fictional aircraft · not for flight")
+}
+
+test "an older file with a burn of 0 opens with that burn missing" {
+  tab = open_tab("/")
+  choose_file(tab, first_format.replace("[[3,4],14.0]", "[[3,4],0.0]"))
+  tab.click("Replace")
+  expect results(tab) == "Passes | Passes | Incomplete | Incomplete"
+  expect tab.value("Fuel burned on leg 3") == ""
+  expect tab.name_of(css(".missing")) == "Fuel burned on leg 3"
 }
 
 test "a file that isn't a sheet changes nothing" {
