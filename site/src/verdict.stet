@@ -67,6 +67,11 @@ pub fn passes(aircraft: Aircraft, day: Day, leg: Size) -> Bool {
   // Nor with fuel that can't be there.
   claim if result { has_always_fitted(day, leg, aircraft.fuel_capacity) }
 
+  // Nor on a landing that was weighed with all the fuel that the leg took off with.
+  claim if result {
+    weigh(aircraft, day, leg) is some(weighed) and weighed.fuel.landing() < weighed.fuel.takeoff
+  }
+
   verdict_of(check_leg(aircraft, day, leg)) == :passing
 }
 
