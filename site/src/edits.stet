@@ -1,7 +1,7 @@
 // The changes to a day that take more than setting one field.
 import ./day { Day, Kind, Load, LoadId, Route, Stop, StopId }
 import ./ids { unused_id }
-import ./units { Gallons }
+import ./units { Burn }
 
 // A new load rides all day with no weight, so no leg passes until she has said more about it.
 pub fn add_load(edit day: Day, kind: Kind) {
@@ -16,7 +16,7 @@ pub fn add_load(edit day: Day, kind: Kind) {
   day.loads.push(Load { id, kind, pickup: first, drop_off: last })
 }
 
-pub fn set_burn(edit day: Day, leg: Size, burn: Gallons?) {
+pub fn set_burn(edit day: Day, leg: Size, burn: Burn?) {
   ends = (day.stops[leg].id, day.stops[leg + 1].id)
   if burn is some(gallons) { day.burns[ends] = gallons } else { _ = day.burns.swap_remove(ends) }
 }

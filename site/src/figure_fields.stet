@@ -3,7 +3,7 @@ import browser
 import widgets/shortcuts
 import widgets/toasts
 import ./state
-import ./units { Gallons, Inches, Pounds, PoundsPerGallon, Seats }
+import ./units { Burn, Gallons, Inches, Pounds, PoundsPerGallon, Seats }
 
 // A weight that isn't needed is a limit, which a blank would lift. So a slip leaves it as it was.
 pub view WeightField(weight: Pounds?, on.enter: Pounds?, is_needed: Bool = true, ...input) {
@@ -38,6 +38,18 @@ pub view GallonsField(gallons: Gallons?, on.enter: Gallons?, ...input) {
       class.missing={gallons is none}
       inputmode="decimal"
       value={gallons}
+      on.change={on.enter(value)}
+      ...
+    />
+  </Refusing>
+}
+
+pub view BurnField(burn: Burn?, on.enter: Burn?, ...input) {
+  <Refusing takes="a number from 0.1 to 9,999.9, with at most one decimal" on.refuse={on.enter(none)}>
+    <input
+      class.missing={burn is none}
+      inputmode="decimal"
+      value={burn}
       on.change={on.enter(value)}
       ...
     />

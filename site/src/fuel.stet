@@ -1,10 +1,10 @@
 // The fuel on each leg. Most villages have none to sell, so unless she refuels at a stop, a leg
 // takes off with what the one before it landed with.
 import ./day { Day }
-import ./units { Gallons, PoundsPerGallon }
+import ./units { Burn, Gallons, PoundsPerGallon }
 
 // `filled` is what was in the tanks when she last refueled, or else at the first stop.
-pub data Fuel { filled: Gallons, takeoff: Gallons, burn: Gallons }
+pub data Fuel { filled: Gallons, takeoff: Gallons, burn: Burn }
 
 // A leg that burns more than it carries is weighed with empty tanks, and fails for that.
 pub fn Fuel.landing(self) -> Gallons {
@@ -50,10 +50,11 @@ pub fn at_takeoff(day: Day, leg: Size) -> Gallons? {
   (try on_leg(day, leg - 1)).landing()
 }
 
-pub fn burn(day: Day, leg: Size) -> Gallons? {
+// A saved sheet may have a burn of 0, which counts as missing.
+pub fn burn(day: Day, leg: Size) -> Burn? {
   claim result?.units == tenths_burned(day, leg)
 
-  day.burns.get((day.stops[leg].id, day.stops[leg + 1].id))
+  Burn.of(try day.burns.get((day.stops[leg].id, day.stops[leg + 1].id)))
 }
 
 // The tenths of a gallon to add before a leg. It's negative if some would have to be drained.
@@ -119,5 +120,6 @@ spec fn tenths_aboard(day: Day, leg: Int) -> Int? {
 
 spec fn tenths_burned(day: Day, leg: Int) -> Int? {
   (from, to) = (try day.stops.get(leg), try day.stops.get(leg + 1))
-  day.burns.get((from.id, to.id))?.units
+  tenths = (try day.burns.get((from.id, to.id))).units
+  if tenths == 0 { none } else { tenths }
 }

@@ -1,6 +1,6 @@
 // The grid's rows for each leg's fuel.
 import ./edits
-import ./figure_fields { GallonsField }
+import ./figure_fields { BurnField, GallonsField }
 import ./fuel
 import ./state
 import ./totals { RowHead }
@@ -14,7 +14,7 @@ pub view FuelRows() {
   </tr>
   <tr>
     <RowHead title="Fuel burned">"gal, from takeoff to landing"</RowHead>
-    for leg in state.today.legs() { <td class="leg" colspan="2"><BurnField leg={leg}/></td> }
+    for leg in state.today.legs() { <td class="leg" colspan="2"><Burning leg={leg}/></td> }
   </tr>
   <tr class="fuel-aboard">
     <RowHead title="Fuel aboard">
@@ -63,12 +63,12 @@ view Refueling(leg: Size) {
   </label>
 }
 
-view BurnField(leg: Size) {
-  <GallonsField
+view Burning(leg: Size) {
+  <BurnField
     class="figure"
     aria-label="Fuel burned on leg {leg + 1}"
     placeholder="?"
-    gallons={fuel.burn(state.today, leg)}
+    burn={fuel.burn(state.today, leg)}
     on.enter={state.change_day(day => edits.set_burn(edit day, leg, value))}
   />
 }

@@ -130,6 +130,7 @@ pub fn fly(sheet: Sheet) -> List<Leg> {
     gallons = tanks.take() else continue
     if sheet.papers.fuel_capacity is some(most) and gallons > most.units { has_spilled = true }
     burn = sheet.day.burns.get((stop.id, stops[at + 1].id)) else continue
+    if burn == 0 { continue }
     left = max(gallons - burn.units, 0)
     tanks = left
     if cabin.any(load => load.weight is none or load.compartment is none) { continue }

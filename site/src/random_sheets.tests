@@ -160,14 +160,15 @@ fn spoil_day(edit rng: Rng, edit run: Day) {
   edit load = run.loads[rng.below(run.loads.size)]
 
   // A sheet's pilot always has a route.
-  match rng.below(if load.kind == :pilot { 5 } else { 8 }) {
+  match rng.below(if load.kind == :pilot { 6 } else { 9 }) {
     0 => load.weight = none
     1 => load.compartment = none
     2 => run.stops[if run.stops[leg].refuels { leg } else { 0 }].fuel = none
     3 => _ = run.burns.swap_remove((run.stops[leg].id, run.stops[leg + 1].id))
     4 => run.reserve = none
-    5 => load.pickup = none
-    6 => load.drop_off = none
+    5 => run.burns[(run.stops[leg].id, run.stops[leg + 1].id)] = 0
+    6 => load.pickup = none
+    7 => load.drop_off = none
     else => load.drop_off = run.stops[leg].id
   }
 }

@@ -11,6 +11,9 @@ pub type Gallons = Decimal(1) where 0 <= it < 10_000, "Enter from 0 to 9,999.9 g
 pub type PoundsPerGallon = Decimal(2) where 5 <= it <= 8, "Fuel weighs from 5 to 8 lb a gallon."
 pub type Seats = Int where 0 <= it < 100, "Enter from 0 to 99 seats."
 
+// No flight burns nothing.
+pub type Burn = Gallons where it > 0
+
 // `weight` is in tenths of a pound, and `moment` is those times hundredths of an inch. The balance
 // point is the moment divided by the weight.
 pub data Mass { weight: Int, moment: Int } where weight > 0
