@@ -31,7 +31,24 @@ test "her own aircraft starts with none of the sample's figures" {
   expect not tab.is_visible("Fictional aircraft · not for flight")
   expect tab.count(css(".missing")) == 7 + 5 * 2 + 2 * 3
   expect tab.value("Limit of Belly pod") == ""
-  expect results_now(tab) == "Incomplete | Incomplete | Incomplete | Incomplete"
+  expect results_now(tab) == "Incomplete"
+}
+
+test "it starts a blank day too, as she's warned, and one Undo brings both back" {
+  tab = open_papers()
+  expect tab.has_text(css(".standing"), "clears the day")
+  tab.click("Enter my own aircraft")
+  expect results_now(tab) == "Incomplete" and tab.count(css(".load")) == 1
+  expect read_all(tab, ".leg-name") == "Stop 1 → Stop 2"
+  expect read_all(tab, ".stop dd") == "Pilot Front seats | Pilot Front seats"
+  for field in ["Weight of Pilot", "Fuel at takeoff on leg 1", "Fuel burned on leg 1", "Reserve"] {
+    expect tab.value(field) == ""
+  }
+
+  tab.click("Undo")
+  expect saved_sheet(tab) == sample.first_sheet()
+  expect tab.is_visible("Fictional aircraft · not for flight")
+  expect tab.count(css(".stop")) == 5 and tab.count(css(".load")) == 8
 }
 
 // At the first takeoff, 1,800 × 10 + 442.2 × 20 + 315 × -5 + 240 × 40 = 34,869, over 2,797.2 lb.
