@@ -40,8 +40,7 @@ pub fn Checks.of_leg(self, leg: Size) -> Checked? {
 pub fn Checks.verdict(self, leg: Size) -> Verdict {
   claim if @plane is some(plane) and leg < @day.leg_count() {
     (result == :passing)
-        == (weigh(plane, @day, leg) is some(weighed)
-          and is_within_limits(plane, weighed))
+        == (weigh(plane, @day, leg) is some(weighed) and is_within_limits(plane, weighed))
       and (result == :incomplete) == not is_filled_in(plane, @day, leg)
   } else {
     result == :incomplete

@@ -45,7 +45,10 @@ pub view GallonsField(gallons: Gallons?, on.enter: Gallons?, ...input) {
 }
 
 pub view BurnField(burn: Burn?, on.enter: Burn?, ...input) {
-  <Refusing takes="a number from 0.1 to 9,999.9, with at most one decimal" on.refuse={on.enter(none)}>
+  <Refusing
+    takes="a number from 0.1 to 9,999.9, with at most one decimal"
+    on.refuse={on.enter(none)}
+  >
     <input
       class.missing={burn is none}
       inputmode="decimal"

@@ -166,9 +166,7 @@ fn deepens_a_breach(aircraft: Aircraft, day: Day, moved: Day, leg: Size) -> Bool
 spec fn keeps_its_limits(aircraft: Aircraft, day: Day, moved: Day, leg: Size) -> Bool {
   before = weigh(aircraft, day, leg) else return true
   weigh(aircraft, moved, leg) is some(now) and every limit: Breach {
-    if is_broken(limit, aircraft, now) {
-      is_broken(limit, aircraft, before)
-    }
+    if is_broken(limit, aircraft, now) { is_broken(limit, aircraft, before) }
   }
 }
 

@@ -1,6 +1,6 @@
 // Everything that the pilot has entered: one aircraft, and one day of flying it.
 import json { Json }
-import ./day { Day, Load }
+import ./day { Day, Load, Stop }
 import ./ids { are_distinct }
 import ./moves { Move }
 import ./papers { CompartmentId, Papers }
@@ -54,6 +54,18 @@ pub fn Sheet.remove_compartment(edit self, id: CompartmentId) {
 
 // The sample's pilot is as fictional as its aircraft, so her weight goes too.
 pub fn Sheet.start_own_aircraft(edit self) {
+  claim @papers == (old @papers).blanked()
+
+  // Whatever she had typed, the day has no figure left to count.
+  claim @day.stops.size == 2 and every stop in @day.stops { stop == Stop { id: stop.id } }
+  claim @day.burns.is_empty() and @day.reserve is none
+  claim @day.loads is [pilot] and pilot.kind == :pilot and pilot.weight is none
+  claim every pilot in @day.loads {
+    any before in (old @day).loads {
+      before.kind == :pilot and before.compartment == pilot.compartment
+    }
+  }
+
   @papers = @papers.blanked()
   for edit load in @day.loads {
     if load.kind == :pilot { load.weight = none }

@@ -50,8 +50,7 @@ fn failing_besides(aircraft: Aircraft, day: Day, leg: Size) -> List<Size> {
 
 fn is_failing(aircraft: Aircraft, day: Day, leg: Size) -> Bool {
   claim result
-    == (weigh(aircraft, day, leg) is some(weighed)
-      and not is_within_limits(aircraft, weighed))
+    == (weigh(aircraft, day, leg) is some(weighed) and not is_within_limits(aircraft, weighed))
 
   verdict_of(check_leg(aircraft, day, leg)) == :failing
 }

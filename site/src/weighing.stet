@@ -10,7 +10,14 @@ pub table Phase | label: Str {
 }
 
 // Something that has to be entered before a leg can be weighed.
-pub type Gap = route(Load) | weight(Load) | compartment(Load) | pilot | takeoff_fuel | burn | reserve
+pub type Gap =
+  | route(Load)
+  | weight(Load)
+  | compartment(Load)
+  | pilot
+  | takeoff_fuel
+  | burn
+  | reserve
 
 pub fn gaps(aircraft: Aircraft, day: Day, leg: Size) -> List<Gap> {
   var found = day.loads.filter_map(load => gap_in(aircraft, day, leg, load))
