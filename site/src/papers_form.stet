@@ -26,7 +26,8 @@ view Standing() {
     <div class="standing" data-verdict="incomplete">
       <p>
         <strong>"This aircraft doesn't exist. "</strong>
-        "Its figures are made up, and it stays marked as fictional however you change them."
+        "Its figures are made up, and it stays marked as fictional however you change them. "
+        "Entering your own also clears the day, with its stops, loads, fuel and reserve."
       </p>
       <button class="primary" on.click={start_own_aircraft()}>"Enter my own aircraft"</button>
     </div>

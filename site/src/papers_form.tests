@@ -53,15 +53,28 @@ test "it starts a blank day too, as she's warned, and one Undo brings both back"
 
 // At the first takeoff, 1,800 × 10 + 442.2 × 20 + 315 × -5 + 240 × 40 = 34,869, over 2,797.2 lb.
 test "her own figures are the ones that count" {
-  tab = open_tab("/")
-  remove_each(tab, ["Mail sacks", "Outboard", "Generator", "Dry fish", "Teacher"])
-
-  tab.click("Aircraft")
+  set_time_limit(120s)
+  tab = open_papers()
   tab.click("Enter my own aircraft")
   remove_each(tab, ["Belly pod", "Rear row", "Tail locker"])
   for (field, figure) in own_figures { enter(tab, field, figure) }
   expect tab.has_text(css(".standing"), "Every figure is in.")
-  expect results_now(tab) == "Incomplete | Incomplete | Incomplete | Incomplete"
+
+  tab.click("The day")
+  for _ in 0..3 { tab.click("Add stop") }
+  for at, burn in [7, 9, 14, 16] { enter(tab, "Fuel burned on leg {at + 1}", "{burn}") }
+  enter(tab, "Fuel at takeoff on leg 1", "66")
+  enter(tab, "Reserve", "12")
+  for (kind, weight, place) in [
+    ("passenger", "165", "Front seats"), ("freight", "240", "Middle row"),
+  ] {
+    tab.click("Add {kind}")
+    enter(tab, "Weight of Unnamed {kind}", weight)
+    tab.type("Compartment of Unnamed {kind}", place)
+    tab.type("Drop-off of Unnamed {kind}", "3 Stop 3")
+  }
+
+  expect results(tab) == "Incomplete | Incomplete | Incomplete | Incomplete"
   enter(tab, "Weight of Pilot", "150")
   expect results(tab) == "Fails | Passes | Passes | Passes"
   expect read_all(tab, ".total-weight .takeoff") == "2,797.2 | 2,750.3 | 2,285 | 2,191.2"

@@ -1,6 +1,6 @@
 // Everything that the pilot has entered: one aircraft, and one day of flying it.
 import json { Json }
-import ./day { Day, Load, Stop }
+import ./day { Day, Load, Stop, StopId }
 import ./ids { are_distinct }
 import ./moves { Move }
 import ./papers { CompartmentId, Papers }
@@ -52,7 +52,7 @@ pub fn Sheet.remove_compartment(edit self, id: CompartmentId) {
   @papers.compartments.retain(compartment => compartment.id != id)
 }
 
-// The sample's pilot is as fictional as its aircraft, so her weight goes too.
+// The sample's day is as fictional as its aircraft, so all that stays is a pilot with no weight.
 pub fn Sheet.start_own_aircraft(edit self) {
   claim @papers == (old @papers).blanked()
 
@@ -67,7 +67,10 @@ pub fn Sheet.start_own_aircraft(edit self) {
   }
 
   @papers = @papers.blanked()
-  for edit load in @day.loads {
-    if load.kind == :pilot { load.weight = none }
+  kept = @day.loads.first_where(load => load.kind == :pilot) else panic("a sheet has a pilot")
+  (first, last) = (StopId(1), StopId(2))
+  @day = Day {
+    stops: [Stop { id: first }, Stop { id: last }],
+    loads: [Load { ..kept, weight: none, pickup: first, drop_off: last }],
   }
 }
