@@ -1,4 +1,4 @@
-import test_tabs { css, open_tab }
+import test_tabs { BrowserTab, css, open_tab }
 import ./page_helpers { choose_leg, enter, read_all, results, saved_sheet }
 import ./sample
 
@@ -32,4 +32,24 @@ test "compartments are in order of their arms, and a load goes in the one that i
   var wanted = sample.mail_run()
   wanted.loads[4].compartment = sample.pod
   expect saved_sheet(tab)?.day == wanted
+}
+
+// A select doesn't report that it has cut its text. So the rear row's name is measured at the last
+// stop, in slightly smaller type, and the select needs that much beside its padding and its arrow.
+fn expect_whole_names(tab: BrowserTab) {
+  name = tab.bounding_box(css(".stops > li:nth-child(5) dd:last-of-type small"))
+  select = tab.bounding_box("Compartment of Teacher")
+  expect select.width >= name.width * 0.85 / 0.8 + select.height
+  expect not tab.overflows_horizontally(css(".compartment h3"))
+}
+
+test "two baggage areas can be told apart, in the grid and in the cabin" {
+  set_time_limit(120s)
+  tab = open_tab("/")
+  tab.resize(each(1366, 390), 850)
+  tab.click("Aircraft")
+  enter(tab, "Name of Rear row", "Baggage area A")
+  enter(tab, "Name of Tail locker", "Baggage area B")
+  tab.click("The day")
+  expect_whole_names(tab)
 }
