@@ -1,3 +1,4 @@
+import json
 import test_tabs { BrowserTab, css, open_tab }
 import ./page_helpers { choose_leg, enter, read_all, results, saved_sheet }
 import ./sample
@@ -52,4 +53,23 @@ test "two baggage areas can be told apart, in the grid and in the cabin" {
   enter(tab, "Name of Tail locker", "Baggage area B")
   tab.click("The day")
   expect_whole_names(tab)
+}
+
+test "so can any names of 20 characters, in each layout, and they push no leg off a printout" {
+  set_time_limit(120s)
+  stem = each("Aft baggage shelf #", "FORWARD_CARGO_HOLD_", "WWWWWWWWWWWWWWWWWWW")
+  var sheet = sample.first_sheet()
+  for at, edit compartment in sheet.papers.compartments { compartment.name = "{stem}{at}" }
+  tab = open_tab("/")
+  tab.store(:local, "load-sheet", json.encode(sheet))
+  for width in [1366, 1160, 800, 390] {
+    tab.resize(width, 850)
+    expect_whole_names(tab)
+    expect not tab.overflows_horizontally(css("html"))
+  }
+
+  // This is the width between the margins of letter paper.
+  tab.resize(980, 740)
+  tab.set_printing(true)
+  expect not tab.overflows_horizontally(css(".load-grid"))
 }
