@@ -26,7 +26,8 @@
   text-align: center;
 }
 
-.compartment :is(h3, span) { overflow: hidden; text-overflow: ellipsis; white-space: nowrap }
+.compartment h3 { overflow-wrap: anywhere }
+.compartment span { overflow: hidden; text-overflow: ellipsis; white-space: nowrap }
 
 .compartment ul {
   flex: 1;

@@ -65,7 +65,12 @@
   appearance: auto;
 }
 
-.load-grid select.stowage { width: 7rem; border-left: 4px solid var(--stowed, var(--incomplete)) }
+/* It's as wide as the longest name, up to 20 of the widest letters. */
+.load-grid select.stowage {
+  width: auto;
+  max-width: 23em;
+  border-left: 4px solid var(--stowed, var(--incomplete));
+}
 
 .load-grid td label {
   display: inline-flex;

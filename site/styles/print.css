@@ -10,8 +10,8 @@
   .screen { display: block }
   .panel { margin-top: 1rem; overflow: visible }
 
-  /* The sheet is as wide as eight and a half legs, and the loads' own columns take up four. */
-  .load-grid { zoom: min(1, 8.5 / (4 + var(--legs))) }
+  /* The sheet is as wide as eight and a half legs, and the loads' own columns take up to five. */
+  .load-grid { zoom: min(1, 8.5 / (5 + var(--legs))) }
   .stops > li, .load-grid tr { break-inside: avoid }
 
   .screen-only, .briefing, .screens, .toolbar { display: none }
