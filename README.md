@@ -4,16 +4,6 @@ A load planning grid that follows a small plane's weight and balance through a d
 
 It's a planning aid, and an aircraft's approved papers have the last word. The sample aircraft, the Jackalope J-6, doesn't exist.
 
-## Open questions for the owner
-
-The brief doesn't settle these. The first four can each give a pass that she shouldn't rely on, so they need an answer before a release.
-
-1. **Should her own aircraft start with a blank day?** The sample's loads, fuel and burns go on counting once the "fictional" mark has gone, and its 12 gal reserve outlasts **New day** too. Clearing them would also clear a day that she typed first.
-2. **Should a row of seats need a weight limit to take freight, and should freight use up a seat?** The page will suggest putting 600 lb beside the pilot, and passes freight that she puts in a full row.
-3. **Should a burn of 0 count as missing?** It's accepted, and makes the sample's tail-heavy leg pass.
-4. **Should an entry that's turned down blank its figure?** If she types "400 lb" over 240, a notice says that it isn't valid, and the legs go on passing at 240.
-5. **Should the sheet outlast a browser that's killed?** Stet's guide says that the last minute's saves can be lost. Its `:unsent` storage would keep them, but saved sheets would have to move, and an older build wouldn't find them.
-
 ## Using it
 
     stet run --watch    # serves it at http://127.0.0.1:8080, with Node 22.15 or later
@@ -21,23 +11,27 @@ The brief doesn't settle these. The first four can each give a pass that she sho
 
 It opens on a mail run whose third leg lands tail-heavy. Point at a move to see it on the chart, and press **Move** to make it. To plan a day of your own:
 
-1. Under **Aircraft**, press **Enter my own aircraft**, and copy in the figures from its papers.
-2. Press **New day**, and name the stops.
-3. Add each passenger and piece of freight, and each leg's fuel. A figure counts once you press Enter, leave its field or the page, or print.
+1. Under **Aircraft**, press **Enter my own aircraft**, and copy in the figures from its papers. That clears the day too.
+2. Name the stops, and enter your weight and your fuel reserve. **New day** keeps both figures for next time.
+3. Add each passenger and piece of freight, and each leg's fuel. If a passenger keeps a bag with her, add it to her weight, since as freight it would take a seat. A figure counts once you press Enter, leave its field or the page, or print.
 4. If a leg fails, choose it to see why, and which moves would mend it. You can also drag loads between compartments.
 
-The sheet is kept in the browser, and can be printed or downloaded. Undo goes back as far as the last reload, or the last change from another tab. A tab that has missed such a change catches up when you come back to it. Failing that, it turns down your next edit, says so, and shows the newer sheet.
+The sheet is kept in the browser, and can be printed or downloaded. A browser that's killed may lose the last minute's changes. Undo goes back as far as the last reload, or the last change from another tab. A tab that has missed such a change catches up when you come back to it. Failing that, it turns down your next edit, says so, and shows the newer sheet.
 
 ## The rules
 
 - **A load counts on exactly the legs between its pickup and its drop-off.** It has one compartment for that whole ride.
 - **A leg passes only if both its takeoff and its landing are within limits.** Those are the weight limits and the balance envelope, and also each compartment's weight limit and seats, the tanks' capacity and the fuel reserve. A point exactly on a limit is within it. The arithmetic is exact, except that fuel's weight is rounded up to a tenth of a pound.
-- **A missing weight prevents a pass.** So does a missing compartment, fuel figure or aircraft figure, and a weight can't be zero. Only a row of seats may have no weight limit. A load with no drop-off after its pickup holds up every leg.
-- **Suggested moves never break another leg.** Nor does one break a further limit on a leg that already fails, or take that leg further past a limit that's already broken. The pilot is never moved, nothing goes into a row whose seats are all taken, and a load stays put while it rides a leg that's incomplete.
+- **A missing weight prevents a pass.** So does a missing compartment, fuel figure, reserve or aircraft figure. A weight or a burn can't be zero, and a saved burn of 0 counts as missing. The reserve may be 0. Only a row of seats may have no weight limit. A load with no drop-off after its pickup holds up every leg.
+- **An entry that's turned down leaves its figure missing.** A notice names the field and says what it takes, and one Undo brings the old figure back. The exception is the weight limit of a row of seats, where blank means no limit, so it keeps what it had. So does the limit of a compartment whose seats are still blank.
+- **No figure of the sample's counts for her own aircraft.** **Enter my own aircraft** blanks the papers, and starts a day of two unnamed stops, with no fuel, burn or reserve. Only the pilot stays, in the same compartment and with no weight. One Undo brings it all back.
+- **A row's freight takes one seat,** however many pieces there are. In a compartment with no seats, it takes none.
+- **Suggested moves never break another leg.** Nor does one break a further limit on a leg that already fails, or take that leg further past a limit that's already broken. The pilot is never moved, no freight goes into a row that has no weight limit, and a load stays put while it rides a leg that's incomplete. She may still make those moves herself.
 
 The brief left these open:
 
 - Fuel carries over from leg to leg, unless **Refuel** is ticked. More than the tanks hold fails every leg that it carries over to. A burn belongs to a pair of stops, so a new route asks for new burns. A stop that becomes the first asks for its fuel, unless **Refuel** was ticked there.
+- Freight that joins other freight takes no further seat, so that may be suggested even if the row is short of seats on another leg. The move says that the leg still fails.
 - Loads that share a name get their weight and stops beside it, in the moves and in each stop's list.
 - Balance limits run in straight lines between the rows entered. The lightest row holds for that weight or less, and nothing passes above the heaviest.
 - Units are pounds, inches and gallons. Fuel has one arm, and there's no zero-fuel weight, no limit shared by several compartments, and no check of bulk.
