@@ -1,12 +1,12 @@
 // Says in sentences why a leg doesn't pass.
 import ./aircraft { Aircraft, Station }
-import ./day { Day }
+import ./day { Day, Load }
 import ./envelope { Place }
 import ./fuel { Fuel }
 import ./papers { CompartmentId }
 import ./sheet { Sheet }
 import ./units { Gallons, Mass }
-import ./verdict { Breach, check_leg, max_weight, people_in, weight_in }
+import ./verdict { Breach, check_leg, max_weight, people_in, seats_taken, weight_in }
 import ./weighing { Gap, Weighed, gaps }
 import ./words { compartment_name, gallons, inches, load_name, pounds }
 
@@ -41,11 +41,8 @@ fn of_breach(breach: Breach, sheet: Sheet, plane: Aircraft, weighed: Weighed) ->
       limit = station(plane, id).max_weight else panic("only a limit can be broken")
       "{compartment_name(sheet.papers, id)}: {over(weight_in(id, weighed.aboard), limit.units)}."
     }
-    :seats(id) => {
-      people = people_in(id, weighed.aboard).with_noun("person", "people")
-      seats = station(plane, id).seats.with_noun("seat", "seats")
-      "{compartment_name(sheet.papers, id)}: {people} and {seats}."
-    }
+    :seats(id) =>
+      "{compartment_name(sheet.papers, id)}: {crowding(station(plane, id), weighed.aboard)}."
     :tanks => overfilling(weighed.fuel, plane)
     :reserve => shortage(weighed.fuel, weighed.reserve)
   }
@@ -57,6 +54,13 @@ fn station(plane: Aircraft, id: CompartmentId) -> Station {
 
 fn over(weight: Int, limit: Int) -> Text {
   "{pounds(weight - limit)} over the limit of {pounds(limit)}"
+}
+
+fn crowding(row: Station, aboard: [Load]) -> Text {
+  (count, needed) = (people_in(row.id, aboard), seats_taken(row, aboard))
+  people = count.with_noun("person", "people")
+  if needed == count { return "{people} and {row.seats.with_noun("seat", "seats")}" }
+  "{people} and freight need {needed} seats, and the row has {row.seats}"
 }
 
 fn imbalance(plane: Aircraft, mass: Mass, place: Place) -> Text {

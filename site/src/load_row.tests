@@ -20,7 +20,7 @@ test "a new load holds up its legs until it's weighed and stowed, and then count
     == "3,456 | 3,414 | 3,374.5 | 3,320.5 | 3,055 | 2,971 | 2,706 | 2,610"
 }
 
-test "a new passenger needs a seat, and new freight doesn't" {
+test "a new passenger needs a seat, and new freight in a hold doesn't" {
   (kind, outcome) = each(("passenger", "Fails"), ("freight", "Passes"))
   tab = open_tab("/")
   tab.click("Add {kind}")

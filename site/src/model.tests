@@ -83,8 +83,18 @@ fn weight_in(bay: Compartment, cabin: [Load]) -> Int {
   cabin.filter(load => load.compartment == bay.id).sum(load => entered(load.weight).units)
 }
 
-pub fn free_seats(bay: Compartment, cabin: [Load]) -> Int {
-  entered(bay.seats) - cabin.count(load => load.compartment == bay.id and load.kind != :freight)
+fn free_seats(bay: Compartment, cabin: [Load]) -> Int {
+  var free = Int(entered(bay.seats)), has_pile = false
+  for load in cabin.filter(it => it.compartment == bay.id) {
+    if load.kind == :freight {
+      if has_pile or bay.seats == 0 { continue }
+      has_pile = true
+    }
+
+    free -= 1
+  }
+
+  free
 }
 
 fn fly_leg(sheet: Sheet, cabin: [Load], gallons: Int, left: Int, has_spilled: Bool) -> Flight {
@@ -184,7 +194,8 @@ pub fn mends(sheet: Sheet, leg: Size) -> List<Mend> {
 fn is_held_back(load: Load, bay: Compartment, before: [Leg], now: [Leg]) -> Bool {
   for at, leg in before {
     if leg.cabin.has(load) {
-      if leg.flight is none or (bay.seats != 0 and free_seats(bay, leg.cabin) <= 0) { return true }
+      if leg.flight is none { return true }
+      if free_seats(bay, now[at].cabin) < min(free_seats(bay, leg.cabin), 0) { return true }
     }
 
     flight = leg.flight else continue
@@ -194,7 +205,7 @@ fn is_held_back(load: Load, bay: Compartment, before: [Leg], now: [Leg]) -> Bool
     }
   }
 
-  load.kind == :pilot
+  load.kind == :pilot or (load.kind == :freight and bay.max_weight is none)
 }
 
 fn adds_to_a_fault(load: Load, bay: Compartment, before: Flight, now: Flight) -> Bool {
@@ -203,7 +214,6 @@ fn adds_to_a_fault(load: Load, bay: Compartment, before: Flight, now: Flight) ->
   }
 
   before.broken.has(:compartment(bay.id))
-    or (load.kind != :freight and before.broken.has(:seats(bay.id)))
 }
 
 fn many_sheets() -> List<Sheet> {

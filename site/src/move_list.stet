@@ -61,7 +61,7 @@ fn advice() -> Str {
   } else if checked.breaches.any(breach => breach is :tanks | :reserve) {
     "Moving things can't mend the fuel. Change what you carry, or refuel on the way."
   } else {
-    "Each move falls short, or would harm another leg. The pilot wasn't tried, nor was a row with no free seat. Try swapping two loads, or leave one behind."
+    "Each move falls short, or would harm another leg. The pilot wasn't tried, nor was freight in a row with no weight limit. Try swapping two loads, or leave one behind."
   }
 }
 

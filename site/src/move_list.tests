@@ -128,3 +128,49 @@ test "she isn't told that it would take several moves when it's the pilot who's 
   choose_leg(tab, 4)
   expect tab.has_text(css(".advice"), "The pilot wasn't tried")
 }
+
+test "freight in a full row fails its legs, until it or a passenger moves" {
+  tab = open_tab("/")
+  tab.type("Compartment of Outboard", "Front seats")
+  expect results(tab) == "Fails | Fails | Passes | Passes"
+  for leg in [2, 1] {
+    choose_leg(tab, leg)
+    expect read_all(tab, ".findings p")
+      == "Front seats: 2 people and freight need 3 seats, and the row has 2."
+  }
+
+  expect read_all(tab, ".moves strong") == "Outboard to Middle row | Health aide to Rear row"
+  expect tab.texts(css(".moves small")) == [
+    "From Front seats · 4.04 in to spare · also mends leg 2",
+    "From Front seats · 2.39 in to spare · also mends leg 2",
+  ]
+}
+
+test "freight is offered the seat beside the pilot only once that row has a weight limit" {
+  tab = open_tab("/")
+  tab.click("Remove Health aide")
+  to_middle = "Outboard to Middle row | Teacher to Middle row | Generator to Middle row"
+  expect read_all(tab, ".moves strong") == "Teacher to Front seats | {to_middle}"
+  tab.click("Aircraft")
+  enter(tab, "Limit of Front seats", "270")
+  tab.click("The day")
+  expect read_all(tab, ".moves strong")
+    == "Outboard to Front seats | {to_middle} | Dry fish to Front seats"
+  notes = tab.texts(css(".moves small"))
+  expect notes.first() == "From Tail locker · 3.60 in to spare"
+  expect notes.last() == "From Belly pod · 0.48 in to spare"
+}
+
+test "freight may join freight beside a passenger, and keeps its seat on a later leg" {
+  tab = open_tab("/")
+  tab.click("Aircraft")
+  enter(tab, "Limit of Rear row", "445")
+  tab.click("The day")
+  tab.click("Add freight")
+  enter(tab, "Weight of Unnamed freight", "10")
+  tab.type("Compartment of Unnamed freight", "Front seats")
+  tab.type("Pickup of Unnamed freight", "4 Kalskag")
+  expect read_all(tab, ".moves strong")
+    == "Outboard to Middle row | Teacher to Middle row | Generator to Middle row | Outboard to Rear row"
+  expect tab.texts(css(".moves small")).last() == "From Tail locker · 1.06 in to spare"
+}

@@ -4,8 +4,8 @@ import ./aircraft { Aircraft, Station }
 import ./day { Day, Load }
 import ./units { Mass }
 import ./verdict {
-  Breach, Checked, check_leg, is_broken, passes, people_in, seats_needed, tenths_stowed, verdict_of,
-  weight_in,
+  Breach, Checked, check_leg, is_broken, passes, seats_needed, seats_taken, tenths_stowed,
+  verdict_of, weight_in,
 }
 import ./weighing { Phase, Weighed, is_filled_in, weigh }
 
@@ -40,6 +40,11 @@ pub fn mending(aircraft: Aircraft, day: Day, leg: Size) -> List<Move> {
   // Nor is one that fails taken any further out of balance, or any further overloaded.
   claim every move in result {
     every other in 0..day.leg_count() { is_no_worse(aircraft, day, after(day, move), other) }
+  }
+
+  // Freight is only sent where there's a limit to check its weight against.
+  claim every move in result {
+    if move.load.kind == :freight { move.to.max_weight is not none }
   }
 
   claim every move in result { works(aircraft, day, leg, move) }
@@ -84,35 +89,26 @@ pub fn works(aircraft: Aircraft, day: Day, leg: Size, move: Move) -> Bool {
   claim result
     == (move.load.kind != :pilot
       and move.load.compartment != move.to.id
+      and (move.load.kind != :freight or move.to.max_weight is not none)
       and passes(aircraft, after(day, move), leg)
       and every other in 0..day.leg_count() {
         keeps_its_limits(aircraft, day, after(day, move), other)
           and is_no_worse(aircraft, day, after(day, move), other)
-          and if day.is_between_stops(move.load, other) { has_room(aircraft, day, other, move.to) }
+          and if day.is_between_stops(move.load, other) { is_filled_in(aircraft, day, other) }
       })
 
   if move.load.kind == :pilot or move.load.compartment == move.to.id { return false }
+  if move.load.kind == :freight and move.to.max_weight is none { return false }
   moved = after(day, move)
   if not passes(aircraft, moved, leg) { return false }
   for other in 0..day.leg_count() {
-    if day.carries(move.load, other) and not can_take(aircraft, day, other, move.to) {
-      return false
-    }
-
+    // There's no telling what a move would do to a leg that can't be weighed yet.
+    if day.carries(move.load, other) and weigh(aircraft, day, other) is none { return false }
     if not breaks_nothing(aircraft, day, moved, other) { return false }
     if deepens_a_breach(aircraft, day, moved, other) { return false }
   }
 
   true
-}
-
-// There's no telling what a move would do to a leg that can't be weighed yet. And a row whose seats
-// are all taken has no room for freight, whatever weight it could bear.
-fn can_take(aircraft: Aircraft, day: Day, leg: Size, station: Station) -> Bool {
-  claim result == has_room(aircraft, day, leg, station)
-
-  checked = check_leg(aircraft, day, leg) else return false
-  station.seats == 0 or people_in(station.id, checked.weighed.aboard) < station.seats
 }
 
 // Even a leg that already fails mustn't break a limit that it keeps now.
@@ -154,7 +150,8 @@ fn deepens_a_breach(aircraft: Aircraft, day: Day, moved: Day, leg: Size) -> Bool
       return true
     }
 
-    if broken.has(:seats(id)) and people_in(id, now.aboard) > people_in(id, before.aboard) {
+    if broken.has(:seats(id))
+        and seats_taken(station, now.aboard) > seats_taken(station, before.aboard) {
       return true
     }
   }
@@ -182,7 +179,7 @@ spec fn is_no_worse(aircraft: Aircraft, day: Day, moved: Day, leg: Size) -> Bool
 }
 
 spec fn fits_as_well(station: Station, before: [Load], now: [Load]) -> Bool {
-  seats_needed(station.id, now) <= max(station.seats, seats_needed(station.id, before))
+  seats_needed(station, now) <= max(station.seats, seats_needed(station, before))
     and if station.max_weight is some(limit) {
       tenths_stowed(station.id, now) <= max(limit.units, tenths_stowed(station.id, before))
     }
@@ -195,10 +192,4 @@ spec fn balances_as_well(aircraft: Aircraft, before: Mass, now: Mass) -> Bool {
     :forward => now.moment >= before.moment
     :inside | :above => true
   }
-}
-
-// The leg is complete, and the station is a cargo hold or has a free seat.
-spec fn has_room(aircraft: Aircraft, day: Day, leg: Size, station: Station) -> Bool {
-  is_filled_in(aircraft, day, leg)
-    and (station.seats == 0 or seats_needed(station.id, day.aboard(leg)) < station.seats)
 }

@@ -41,11 +41,22 @@ test "a load isn't moved while another leg that it rides can't be weighed" {
   expect found(run, 2) == [("Teacher", front), ("Teacher", middle)]
 }
 
-test "freight goes in a row only if a seat there is free for its whole ride" {
-  var run = mail_run()
+test "freight goes in a row only if that has a weight limit, and a seat for its whole ride" {
+  var run = mail_run(), plane = jackalope()
   run.loads[1].drop_off = sample.akiachak
-  expect found(run, 2).has(("Dry fish", front))
-  expect not found(run, 2).has(("Outboard", front))
+  expect not found(run, 2).has(("Dry fish", front))
+  plane.stations[0].max_weight = 600
+  expect found(run, 2, plane: plane).has(("Dry fish", front))
+  expect not found(run, 2, plane: plane).has(("Outboard", front))
+}
+
+test "a row that's short of seats on another leg takes freight only if it has some already" {
+  var run = mail_run(), plane = jackalope()
+  plane.stations[0].max_weight = 900
+  run.loads[3].compartment = front
+  expect found(run, 2, plane: plane).has(("Outboard", front))
+  run.loads[3].kind = :passenger
+  expect not found(run, 2, plane: plane).has(("Outboard", front))
 }
 
 test "no move mends a leg that's too heavy" {

@@ -2,7 +2,7 @@
 // model.
 import json
 import test_tabs { BrowserTab, css, open_tab }
-import ./model { Leg, Mend, fly, free_seats, mends }
+import ./model { Leg, Mend, fly, mends }
 import ./page_helpers { choose_leg, saved_sheet }
 import ./papers { CompartmentId }
 import ./random_sheets { random_mail_run, random_sheet }
@@ -107,12 +107,14 @@ fn count_distinct(tab: BrowserTab, selector: Str) -> Int {
   Set.of(tab.texts(css(selector)).map(it => it.lower_ascii())).size
 }
 
-type Untried = pilot | full_row
+type Untried = pilot | unlimited_row
 
 test "a page that lists no move says what it didn't try, if that would have mended the leg" {
   set_time_limit(120s)
-  (untried, reason) =
-    each((Untried.pilot, "The pilot wasn't tried"), (Untried.full_row, "a row with no free seat"))
+  (untried, reason) = each(
+    (Untried.pilot, "The pilot wasn't tried"),
+    (Untried.unlimited_row, "freight in a row with no weight limit"),
+  )
   (sheet, leg) = leg_mended_only_by(untried, first_seed: each(0, 500))
   tab = open_sheet(sheet)
   choose_leg(tab, leg + 1)
@@ -126,8 +128,8 @@ fn leg_mended_only_by(untried: Untried, first_seed: Int = 0) -> (Sheet, Size) {
       if leg.verdict() != :failing or not mends(sheet, at).is_empty() { continue }
       for row, load in sheet.day.loads {
         for bay in sheet.papers.compartments {
-          is_full = bay.seats != 0 and free_seats(bay, leg.cabin) == 0
-          if not (if untried == :pilot { load.kind == :pilot } else { is_full }) { continue }
+          is_unlimited = load.kind == :freight and bay.max_weight is none
+          if not (if untried == :pilot { load.kind == :pilot } else { is_unlimited }) { continue }
           var moved = copy sheet
           moved.day.loads[row].compartment = bay.id
           if fly(moved)[at].verdict() == :passing { return (sheet, at) }

@@ -112,16 +112,25 @@ fn breaches_in(station: Station, aboard: [Load]) -> List<Breach> {
     breach == :compartment(station.id) or breach == :seats(station.id)
   }
 
-  claim result.has(:seats(station.id)) == (seats_needed(station.id, aboard) > station.seats)
+  claim result.has(:seats(station.id)) == (seats_needed(station, aboard) > station.seats)
   claim result.has(:compartment(station.id))
     == (station.max_weight is some(most) and tenths_stowed(station.id, aboard) > most.units)
+
+  // Freight never passes on somebody's lap.
+  claim every load in aboard {
+    if load.kind == :freight
+        and load.compartment == station.id
+        and not result.has(:seats(station.id)) {
+      people_stowed(station.id, aboard) < max(station.seats, 1)
+    }
+  }
 
   var found = List<Breach>()
   if station.max_weight is some(limit) and weight_in(station.id, aboard) > limit.units {
     found.push(:compartment(station.id))
   }
 
-  if people_in(station.id, aboard) > station.seats { found.push(:seats(station.id)) }
+  if seats_taken(station, aboard) > station.seats { found.push(:seats(station.id)) }
   found
 }
 
@@ -142,9 +151,16 @@ pub fn weight_in(compartment: CompartmentId, aboard: [Load]) -> Int {
 }
 
 pub fn people_in(compartment: CompartmentId, aboard: [Load]) -> Int {
-  claim result == seats_needed(compartment, aboard)
+  claim result == people_stowed(compartment, aboard)
 
   aboard.count(load => load.compartment == compartment and load.kind != :freight)
+}
+
+pub fn seats_taken(station: Station, aboard: [Load]) -> Int {
+  claim result == seats_needed(station, aboard)
+
+  has_freight = aboard.any(load => load.compartment == station.id and load.kind == :freight)
+  people_in(station.id, aboard) + if has_freight and station.seats > 0 { 1 } else { 0 }
 }
 
 pub spec fn is_within_limits(aircraft: Aircraft, weighed: Weighed) -> Bool {
@@ -156,7 +172,7 @@ pub spec fn is_within_limits(aircraft: Aircraft, weighed: Weighed) -> Bool {
     and weighed.fuel.burn < weighed.fuel.takeoff
     and weighed.fuel.burn.units + weighed.reserve.units <= weighed.fuel.takeoff.units
     and every station in aircraft.stations {
-      seats_needed(station.id, weighed.aboard) <= station.seats
+      seats_needed(station, weighed.aboard) <= station.seats
         and if station.max_weight is some(limit) {
           tenths_stowed(station.id, weighed.aboard) <= limit.units
         }
@@ -175,7 +191,7 @@ pub spec fn is_broken(breach: Breach, aircraft: Aircraft, weighed: Weighed) -> B
         and tenths_stowed(id, weighed.aboard) > limit.units
     }
     :seats(id) => any station in aircraft.stations {
-      station.id == id and seats_needed(id, weighed.aboard) > station.seats
+      station.id == id and seats_needed(station, weighed.aboard) > station.seats
     }
     :tanks => weighed.fuel.filled > aircraft.fuel_capacity
     :reserve => weighed.fuel.takeoff.units - weighed.fuel.burn.units < max(weighed.reserve.units, 1)
@@ -191,6 +207,17 @@ pub spec fn tenths_stowed(compartment: CompartmentId, aboard: [Load]) -> Int {
   })
 }
 
-pub spec fn seats_needed(compartment: CompartmentId, aboard: [Load]) -> Int {
+// A row's freight takes one seat, however many pieces there are. A cargo hold's takes none.
+pub spec fn seats_needed(station: Station, aboard: [Load]) -> Int {
+  people = people_stowed(station.id, aboard)
+  if station.seats == 0 { return people }
+  if any load in aboard { load.kind == :freight and load.compartment == station.id } {
+    people + 1
+  } else {
+    people
+  }
+}
+
+spec fn people_stowed(compartment: CompartmentId, aboard: [Load]) -> Int {
   aboard.count(load => load.kind is :pilot | :passenger and load.compartment == compartment)
 }
