@@ -66,7 +66,7 @@ fn advice() -> Str {
 }
 
 view MoveRow(suggestion: Suggestion) {
-  move = suggestion.move
+  (move, mended, failing) = (suggestion.move, suggestion.also_mends, suggestion.leaves_failing)
 
   <li on.pointerenter={@pointed_at = move} on.pointerleave={@pointed_at = none}>
     <KindIcon kind={move.load.kind}/>
@@ -75,11 +75,12 @@ view MoveRow(suggestion: Suggestion) {
       <small>
         "From {words.compartment_name(state.typed, move.load.compartment)}"
         " · {words.inches(suggestion.margin)} to spare"
-        for leg in suggestion.also_mends {
-          <span class="success">" · also mends leg {leg + 1}"</span>
+        if not mended.is_empty() {
+          <span class="success">" · also mends {words.leg_numbers(mended)}"</span>
         }
-        for leg in suggestion.leaves_failing {
-          <span class="danger">" · leg {leg + 1} still fails"</span>
+        if not failing.is_empty() {
+          verb = if failing.size == 1 { "fails" } else { "fail" }
+          <span class="danger">" · {words.leg_numbers(failing)} still {verb}"</span>
         }
       </small>
     </div>

@@ -74,10 +74,19 @@ test "a move says what it does for the other legs that fail" {
   enter(tab, "Weight of Groceries", "200")
   enter(tab, "Reserve", "25")
   expect read_all(tab, ".moves strong") == "Outboard to Middle row"
-  expect tab.has_text(
-    css(".moves small"),
-    "also mends leg 1 · also mends leg 2 · leg 4 still fails",
-  )
+  expect tab.has_text(css(".moves small"), "also mends legs 1 and 2 · leg 4 still fails")
+}
+
+test "on a bad day, a move names the other legs once" {
+  tab = open_tab("/")
+  enter(tab, "Weight of Groceries", "410")
+  enter(tab, "Reserve", "25")
+  tab.click("Aircraft")
+  enter(tab, "Name of Rear row", "Baggage area A")
+  enter(tab, "Name of Tail locker", "Baggage area B")
+  tab.click("The day")
+  expect read_all(tab, ".moves li:first-child div > *")
+    == "Teacher to Front seats | From Baggage area A · 3.66 in to spare · legs 1, 2 and 4 still fail"
 }
 
 test "a leg that's too heavy gets advice instead" {

@@ -66,8 +66,12 @@ fn expect_marks(tab: BrowserTab, legs: [Leg]) {
 fn expect_moves(tab: BrowserTab, wanted: [Mend]) {
   names = wanted.map(it => "Load {Int(it.load)} to Bay {Int(it.to)}")
   expect tab.texts(css(".moves strong")) == names
-  expect tab.texts(css(".moves .danger"))
-    == wanted.flat_map(it => it.leaves_failing.map(leg => "· leg {leg + 1} still fails"))
+  failing = wanted.map(it => it.leaves_failing).filter(legs => not legs.is_empty())
+  expect tab.texts(css(".moves .danger")) == failing.map(legs => match legs {
+    [leg] => "· leg {leg + 1} still fails"
+    else => "· {words.leg_numbers(legs)} still fail"
+  })
+
   last = wanted.last() else return
   tab.click("Move {names[names.size - 1]}")
   expect saved_sheet(tab) == last.sheet

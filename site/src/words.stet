@@ -53,6 +53,22 @@ pub fn stop_name(day: Day, at: Size) -> Text {
 
 pub fn leg_name(day: Day, leg: Size) -> Text { "{stop_name(day, leg)} → {stop_name(day, leg + 1)}" }
 
+pub fn leg_numbers(legs: [Size]) -> Text {
+  require not legs.is_empty()
+
+  numbers = legs.map(leg => "{leg + 1}")
+  last = numbers.size - 1
+  if last == 0 {
+    "leg {numbers[0]}"
+  } else {
+    "legs {numbers[..last].join(", ")} and {numbers[last]}"
+  }
+}
+
+expect leg_numbers([3]) == "leg 4"
+expect leg_numbers([0, 1]) == "legs 1 and 2"
+expect leg_numbers([0, 1, 3]) == "legs 1, 2 and 4"
+
 pub fn compartment_name(papers: Papers, id: CompartmentId?) -> Text {
   at = papers.compartments.find_where(it => id == it.id) else return "Not stowed"
   name_or(papers.compartments[at].name, "Compartment {at + 1}")
