@@ -150,8 +150,7 @@ fn deepens_a_breach(aircraft: Aircraft, day: Day, moved: Day, leg: Size) -> Bool
       return true
     }
 
-    if broken.has(:seats(id))
-        and seats_taken(station, now.aboard) > seats_taken(station, before.aboard) {
+    if seats_taken(station, now.aboard) > max(station.seats, seats_taken(station, before.aboard)) {
       return true
     }
   }
