@@ -150,3 +150,12 @@ test "the loads in a removed compartment wait for another, and don't fall into a
   expect results_now(tab) == "Incomplete | Incomplete | Incomplete | Passes"
   expect tab.is_visible("Outboard: choose a compartment.")
 }
+
+test "each of the aircraft's figures is under its label, as its name is" {
+  tab = open_papers()
+  tab.resize(each(1366, 390), 850)
+  name = tab.bounding_box("Type and tail number")
+  for field in tab.bounding_boxes(css(".figures input")) {
+    expect (field.width - name.width).abs() < 1.0 and field.height == name.height
+  }
+}

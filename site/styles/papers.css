@@ -21,7 +21,7 @@
   background: color-mix(in srgb, var(--verdict) 8%, var(--paper));
 }
 
-.standing p { margin: 0 }
+.standing p { flex: 1 1 20rem; margin: 0 }
 
 .figures {
   display: grid;
@@ -31,7 +31,7 @@
   padding: 0 0.8rem 0.8rem;
 }
 
-.figures label { margin: 0 }
+.figures label { display: grid; grid-template-columns: minmax(0, 1fr); gap: 0.35rem; margin: 0 }
 
 .papers-table { margin: 0; padding: 0 0.5rem 0.5rem }
 .papers-table tr { --row-background: var(--paper) }
