@@ -1,5 +1,6 @@
 import test_tabs { css, open_tab }
 import ./page_helpers { enter, read_all, results, saved_sheet }
+import ./sample
 
 with test_tabs
 
@@ -76,6 +77,18 @@ test "the Undo key brings the figure back while she's still in its field, each t
     tab.press("ctrl+z")
     expect tab.value("Weight of Groceries") == "240.0"
     expect results(tab) == "Passes | Passes | Fails | Passes"
+  }
+}
+
+test "pressing it too often after a slip lifts no limit, and makes up no figure" {
+  set_time_limit(120s)
+  tab = open_tab("/")
+  tab.click("Aircraft")
+  enter(tab, each("Limit of Middle row", "Seats in Middle row"), "abc")
+  for _ in 0..3 {
+    tab.press("ctrl+z")
+    expect (saved_sheet(tab) else sample.first_sheet()).papers.compartments[2]
+      == sample.jackalope.compartments[2]
   }
 }
 
