@@ -42,13 +42,14 @@ These are proved for every aircraft and day, so long as the call returns, and so
 
 | Proved | In site/src | Where it stops, and tests take over |
 |-|-|-|
-| The aircraft has just the figures that she entered, in every compartment and every row of the envelope. Papers are turned down exactly when a figure is missing or the rows contradict themselves. Blank papers keep no figure of the sample's. | aircraft, envelope, papers | That each field saves what's typed in it, and that **Enter my own aircraft** blanks the papers. |
+| The aircraft has just the figures that she entered, in every compartment and every row of the envelope. Papers are turned down exactly when a figure is missing or the rows contradict themselves. Blank papers keep no figure of the sample's. | aircraft, envelope, papers | That each field saves what's typed in it, or is blanked if that's turned down. |
+| Starting her own aircraft leaves blank papers, two blank stops, no burn or reserve, and only the pilot, in the same compartment and with no weight. | sheet | That **Enter my own aircraft** does that, as one step to undo. |
 | A load is aboard on just the legs from its pickup to its drop-off. | day | The bars in the grid, and the lists at each stop. |
-| A leg takes off with the fuel that she entered, at the first stop or where she refuels, and otherwise with what the leg before left. It lands with that less its burn, or with none. What to add or drain at a stop is worked out whenever it can be. | fuel | How "Add" and "Drain" are shown. |
-| A leg is weighed exactly when it has its fuel and a pilot, every load has a route, and each one aboard has a weight and a compartment. Its totals add up the empty aircraft, the fuel and just the loads aboard, each at its full weight and its compartment's arm. | weighing | Which blanks she's asked to fill in. |
+| A leg takes off with the fuel that she entered, at the first stop or where she refuels, and otherwise with what the leg before left. It lands with that less its burn, or with none. A burn of 0 is missing. What to add or drain at a stop is worked out whenever it can be. | fuel | How "Add" and "Drain" are shown. |
+| A leg is weighed exactly when it has its fuel, a reserve and a pilot, every load has a route, and each one aboard has a weight and a compartment. Its totals add up the empty aircraft, the fuel and just the loads aboard, each at its full weight and its compartment's arm. | weighing | Which blanks she's asked to fill in. |
 | A point is called inside, forward, aft or too heavy for the envelope exactly when it is. It's never inside when it's heavier, further forward or further aft than every row. Its margin is its distance from the nearer limit, rounded down to a hundredth of an inch. | envelope | How that's worded and drawn. |
-| A leg's result is a pass exactly when it has been weighed and keeps all the limits above, and never with an unweighed load aboard, or on fuel that's left from more than the tanks hold. It's incomplete exactly when something is missing. The limits listed as broken are just those that are, and no other file can alter that list. | verdict, checking | That the page checks the open sheet, and draws each result under the right leg. |
-| A suggested move makes its leg pass, and every leg that passed still does. No leg breaks a limit that it kept before, gains moment toward a side that it's out on, or gains pounds or people in a compartment that has too many. Every such move is listed, unless a rule above holds it back, and then it isn't. | moves, suggestions | That the page draws the chosen leg's list, and keeps it up to date. |
+| A leg's result is a pass exactly when it has been weighed and keeps all the limits above, and never with an unweighed load aboard, with no reserve entered, with no fuel burned, or on fuel that's left from more than the tanks hold. A row's freight counts as one seat, so it never passes where people fill the row. It's incomplete exactly when something is missing. The limits listed as broken are just those that are, and no other file can alter that list. | verdict, checking | That the page checks the open sheet, and draws each result under the right leg. |
+| A suggested move makes its leg pass, and every leg that passed still does. No leg breaks a limit that it kept before, gains moment toward a side that it's out on, or needs more pounds or seats of a compartment that's short of them. Freight goes only where there's a weight limit. Every such move is listed, unless a rule above holds it back, and then it isn't. | moves, suggestions | That the page draws the chosen leg's list, and keeps it up to date. |
 | A suggestion previews its leg as it would be, and says rightly whether each other failing leg is mended. They're in order of the legs left failing, and then of margin. | suggestions | That its margin is the smaller of its takeoff's and its landing's. |
 | Making a move changes one load's compartment, and nothing else. The list of moves can change the sheet only through `state.make_move`, if Stet's experimental model of pages is right. | moves, sheet, move_list | That a button passes on its own row's move, and that `state.make_move` applies and saves it. Dragging a load isn't a suggestion, and may break a leg. |
 | Setting a new route loses no load, changes no weight or compartment, and sends no passenger or freight to another stop. Each keeps the stops that remain, and no hidden fuel figure comes to count. An added stop's leg has no burn, and an added load rides every leg with no weight. | edits | Which route a drag or a removal asks for, and every other edit. |
@@ -62,7 +63,9 @@ These are proved for every aircraft and day, so long as the call returns, and so
 
 ## The code
 
-The rules are in the files above, apart from move_list, and in units and ids. None has a var or a view. state.stet holds the open sheet, app.stet is the page, and site/styles has its styles.
+The rules are in the files above, apart from move_list, and in units and ids. None has a var or a view. state.stet holds the open sheet, figure_fields.stet has the fields that every figure has to be typed in, app.stet is the page, and site/styles has its styles.
+
+A saved day is at version 2, since its reserve may be missing. Version 1 is upgraded as it's read, and sheet_v1.json is the tests' copy of one. A build that knows only version 1 turns down the newer sheets.
 
 A claim that calls a helper changes along with it. So give such a helper a claim of its own, and keep the spec functions and the model apart from the code that they check.
 
