@@ -15,24 +15,31 @@ It opens on a mail run whose third leg lands tail-heavy. Point at a move to see 
 2. Name the stops, and enter your weight and your fuel reserve. **New day** keeps both figures for next time.
 3. Add each passenger and piece of freight, and each leg's fuel. If a passenger keeps a bag with her, add it to her weight, since as freight it would take a seat. A figure counts once you press Enter, leave its field or the page, or print.
 4. If a leg fails, choose it to see why, and which moves would mend it. You can also drag loads between compartments.
+5. If no move would, choose one of the ways to lighten it, or tick **Leave behind** on a load yourself.
 
 The sheet is kept in the browser, and can be printed or downloaded. A browser that's killed may lose the last minute's changes. Undo goes back as far as the last reload, or the last change from another tab. A tab that has missed such a change catches up when you come back to it. Failing that, it turns down your next edit, says so, and shows the newer sheet.
 
 ## The rules
 
-- **A load counts on exactly the legs between its pickup and its drop-off.** It has one compartment for that whole ride.
+- **A load that's left behind counts on no leg.** It takes no seat, isn't in the cabin or any suggestion, and its blanks hold up no leg. A line by the legs' tabs and on the printout names every such load, and its pickup stop lists it under "Leave". **New day** keeps it, still ticked and with no stops. The pilot can't be left.
+- **Every other load counts on exactly the legs between its pickup and its drop-off.** It has one compartment for that whole ride.
+- **The page never leaves a load behind unless she asks,** by its tick or by a way's button.
 - **A leg passes only if both its takeoff and its landing are within limits.** Those are the weight limits and the balance envelope, and also each compartment's weight limit and seats, the tanks' capacity and the fuel reserve. A point exactly on a limit is within it. The arithmetic is exact, except that fuel's weight is rounded up to a tenth of a pound.
 - **A missing weight prevents a pass.** So does a missing compartment, fuel figure, reserve or aircraft figure. A weight or a burn can't be zero, and a saved burn of 0 counts as missing. The reserve may be 0. Only a row of seats may have no weight limit. A load with no drop-off after its pickup holds up every leg.
 - **An entry that's turned down leaves its figure missing.** A notice names the field and says what it takes, and one Undo brings the old figure back. The exception is the weight limit of a row of seats, where blank means no limit, so it keeps what it had. So does the limit of a compartment whose seats are still blank.
 - **No figure of the sample's counts for her own aircraft.** **Enter my own aircraft** blanks the papers, and starts a day of two unnamed stops, with no fuel, burn or reserve. Only the pilot stays, in the same compartment and with no weight. One Undo brings it all back.
 - **A row's freight takes one seat,** however many pieces there are. In a compartment with no seats, it takes none.
 - **Suggested moves never break another leg.** Nor does one break a further limit on a leg that already fails, or take that leg further past a limit that's already broken. The pilot is never moved, no freight goes into a row that has no weight limit, and a load stays put while it rides a leg that's incomplete. She may still make those moves herself.
+- **Each way to lighten a leg makes it pass, and harms no other.** No leg may break a limit that isn't listed as broken now, or go further past one that is. Balance is judged by the distance past the limit, in the hundredths of an inch that the page shows. A load or a fuel figure that counts on an incomplete leg isn't tried.
+- **Ways are offered when a leg fails and no single move works.** Less fuel comes first. It lowers the figure that the leg's fuel comes from to the most that works, and every leg on that fuel has to land with its reserve. Then come the first five ways to leave one load, or two that don't work alone. They're in order of fewest passengers, fewest legs left failing, least weight, and then the grid.
 
-The brief left these open:
+The brief and the tickets left these open:
 
 - Fuel carries over from leg to leg, unless **Refuel** is ticked. More than the tanks hold fails every leg that it carries over to. A burn belongs to a pair of stops, so a new route asks for new burns. A stop that becomes the first asks for its fuel, unless **Refuel** was ticked there.
 - Freight that joins other freight takes no further seat, so that may be suggested even if the row is short of seats on another leg. The move says that the leg still fails.
-- Loads that share a name get their weight and stops beside it, in the moves and in each stop's list.
+- Loads that share a name get their weight and stops beside it, in the moves, the ways, the "Left behind" line and each stop's list.
+- Less fuel at a **Refuel** may be less than she lands there with. The grid and the stop then say how much to drain.
+- Less fuel and leaving a load are never offered together as one way.
 - Balance limits run in straight lines between the rows entered. The lightest row holds for that weight or less, and nothing passes above the heaviest.
 - Units are pounds, inches and gallons. Fuel has one arm, and there's no zero-fuel weight, no limit shared by several compartments, and no check of bulk.
 
