@@ -48,7 +48,7 @@ pub fn Checks.verdict(self, leg: Size) -> Verdict {
 
   // She's never shown a pass with something aboard that hasn't been weighed.
   claim every load in @day.loads {
-    if @day.is_between_stops(load, leg) and load.weight is none { result != :passing }
+    if @day.counts_on(load, leg) and load.weight is none { result != :passing }
   }
 
   // Nor before she has said what she wants left in the tanks.

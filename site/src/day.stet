@@ -25,6 +25,8 @@ pub data Load {
   compartment: CompartmentId? = none,
   pickup: StopId? = none,
   drop_off: StopId? = none,
+  // It's never picked up, but keeps its stops in case she changes her mind.
+  is_left_behind: Bool = false,
 }
 
 pub Load is fields.Fields
@@ -80,19 +82,23 @@ pub fn Day.ride(self, load: Load) -> Ride? {
 }
 
 pub fn Day.carries(self, load: Load, leg: Size) -> Bool {
-  claim result == @is_between_stops(load, leg)
+  claim result == @counts_on(load, leg)
 
-  @ride(load) is some(ride) and ride.from <= leg < ride.to
+  not load.is_left_behind and @ride(load) is some(ride) and ride.from <= leg < ride.to
 }
 
 pub fn Day.aboard(self, leg: Size) -> List<Load> {
-  claim result == @loads.filter(load => @is_between_stops(load, leg))
+  claim result == @loads.filter(load => @counts_on(load, leg))
 
   @loads.filter(load => @carries(load, leg))
 }
 
+pub spec fn Day.counts_on(self, load: Load, leg: Int) -> Bool {
+  not load.is_left_behind and @is_between_stops(load, leg)
+}
+
 // The load's pickup has been reached by the start of the leg, and its drop-off is still to come.
-pub spec fn Day.is_between_stops(self, load: Load, leg: Int) -> Bool {
+spec fn Day.is_between_stops(self, load: Load, leg: Int) -> Bool {
   (any at in 0..@stops.size { at <= leg and load.pickup == @stops[at].id })
     and (any at in 0..@stops.size { at > leg and load.drop_off == @stops[at].id })
 }

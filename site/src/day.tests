@@ -21,3 +21,10 @@ test "a load with no way from its pickup to its drop-off rides no leg" {
   expect legs_ridden(none, home) == []
   expect legs_ridden(bethel, StopId(77)) == []
 }
+
+test "nor does one that's left behind" {
+  var run = mail_run()
+  run.loads[4].is_left_behind = true
+  expect not run.legs().any(leg => run.carries(run.loads[4], leg))
+  expect run.aboard(2).map(load => load.name) == ["Pilot", "Generator", "Dry fish", "Teacher"]
+}

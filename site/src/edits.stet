@@ -9,7 +9,7 @@ pub fn add_load(edit day: Day, kind: Kind) {
     and day.loads == old day.loads + [added]
     and added.kind == kind
     and added.weight is none
-    and every leg in 0..day.leg_count() { day.is_between_stops(added, leg) }
+    and every leg in 0..day.leg_count() { day.counts_on(added, leg) }
 
   id = LoadId(unused_id(day.loads.map(load => Int(load.id))))
   (first, last) = (day.stops[0].id, day.stops[day.leg_count()].id)

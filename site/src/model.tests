@@ -6,7 +6,7 @@ import ./day { Load, LoadId }
 import ./findings
 import ./moves
 import ./papers { Compartment, CompartmentId, LimitRow, Papers }
-import ./random_sheets { random_mail_run, random_sheet }
+import ./random_sheets { random_mail_run, random_sheet, sheet_with_ticks }
 import ./sheet { Sheet }
 import ./suggestions
 import ./units { Gallons, Inches, Mass, Pounds }
@@ -125,7 +125,7 @@ pub fn Leg.verdict(self) -> Verdict {
 }
 
 pub fn fly(sheet: Sheet) -> List<Leg> {
-  (stops, loads) = (sheet.day.stops, sheet.day.loads)
+  (stops, loads) = (sheet.day.stops, sheet.day.loads.filter(load => not load.is_left_behind))
   var legs = List<Leg>(), cabin = List<Load>(), boarded = 0
   var tanks: Int? = none, has_spilled = false
   for at, stop in stops[..stops.size - 1] {
@@ -219,6 +219,7 @@ fn adds_to_a_fault(load: Load, bay: Compartment, before: Flight, now: Flight) ->
 fn many_sheets() -> List<Sheet> {
   List.filled_by(300, seed => random_mail_run(seed))
     + List.filled_by(700, seed => random_sheet(seed))
+    + List.filled_by(300, seed => sheet_with_ticks(seed))
 }
 
 fn expect_same_legs(sheet: Sheet) {

@@ -94,7 +94,7 @@ pub fn works(aircraft: Aircraft, day: Day, leg: Size, move: Move) -> Bool {
       and every other in 0..day.leg_count() {
         keeps_its_limits(aircraft, day, after(day, move), other)
           and is_no_worse(aircraft, day, after(day, move), other)
-          and if day.is_between_stops(move.load, other) { is_filled_in(aircraft, day, other) }
+          and if day.counts_on(move.load, other) { is_filled_in(aircraft, day, other) }
       })
 
   if move.load.kind == :pilot or move.load.compartment == move.to.id { return false }

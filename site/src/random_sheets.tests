@@ -44,6 +44,24 @@ pub fn random_sheet(seed: Int) -> Sheet {
   Sheet { papers: typed, day: run }
 }
 
+// The same, with about one load in four left behind, some of them with blanks.
+pub fn sheet_with_ticks(seed: Int) -> Sheet {
+  var rng = random.new(-seed), sheet = random_sheet(seed)
+  for edit load in sheet.day.loads {
+    if load.kind == :pilot or rng.below(4) > 0 { continue }
+    load.is_left_behind = true
+    match rng.below(8) {
+      0 => load.weight = none
+      1 => load.compartment = none
+      2 => load.pickup = none
+      3 => load.drop_off = none
+      else => {}
+    }
+  }
+
+  sheet
+}
+
 fn pounds(edit rng: Rng, low: Int, high: Int) -> Pounds {
   Pounds.units(rng.between(low * 10, high * 10))
 }

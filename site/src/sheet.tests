@@ -12,6 +12,12 @@ test "so does one in the first format, which always had a reserve" {
   expect json.try_decode<Sheet>(first_format.replace(":12.0", ":0.0"))?.day.reserve == 0
 }
 
+test "and one from before a load could be left behind, with none left" {
+  expect saved().contains(`,"is_left_behind":false`)
+  expect json.try_decode<Sheet>(saved().replace(`,"is_left_behind":false`, ""))
+    == sample.first_sheet()
+}
+
 test "a sheet that the page couldn't have made isn't read" {
   (good, bad) = each(
     (`"weight":190.0`, `"weight":-190.0`),
@@ -21,6 +27,7 @@ test "a sheet that the page couldn't have made isn't read" {
     (`"compartment":5`, `"compartment":6`),
     (`"drop_off":2`, `"drop_off":6`),
     (`"kind":"pilot"`, `"kind":"freight"`),
+    (`"is_left_behind":false},{"id":2`, `"is_left_behind":true},{"id":2`),
   )
   expect saved().contains(good)
   expect json.try_decode<Sheet>(saved().replace(good, bad)) is none

@@ -61,7 +61,7 @@ pub fn passes(aircraft: Aircraft, day: Day, leg: Size) -> Bool {
   // Nobody takes off on a pass with something aboard that hasn't been weighed.
   claim if result { is_filled_in(aircraft, day, leg) }
   claim every load in day.loads {
-    if day.is_between_stops(load, leg) and load.weight is none { not result }
+    if day.counts_on(load, leg) and load.weight is none { not result }
   }
 
   // Nor with fuel that can't be there.

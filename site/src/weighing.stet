@@ -30,6 +30,7 @@ pub fn gaps(aircraft: Aircraft, day: Day, leg: Size) -> List<Gap> {
 
 // A load that has no route might turn out to ride any leg, so it holds up all of them.
 fn gap_in(aircraft: Aircraft, day: Day, leg: Size, load: Load) -> Gap? {
+  if load.is_left_behind { return none }
   if day.ride(load) is none { return :route(load) }
   if not day.carries(load, leg) { return none }
   if load.weight is none { return :weight(load) }
@@ -113,17 +114,17 @@ fn known_moment(aircraft: Aircraft, load: Load) -> Int {
 pub spec fn is_filled_in(aircraft: Aircraft, day: Day, leg: Size) -> Bool {
   fuel.on_leg(day, leg) is not none
     and day.reserve is not none
-    and (every load in day.loads { day.ride(load) is not none })
-    and (any load in day.loads { day.is_between_stops(load, leg) and load.kind == :pilot })
+    and (every load in day.loads { load.is_left_behind or day.ride(load) is not none })
+    and (any load in day.loads { day.counts_on(load, leg) and load.kind == :pilot })
     and every load in day.loads {
-      if day.is_between_stops(load, leg) {
+      if day.counts_on(load, leg) {
         load.weight is not none and station_for(aircraft, load) is not none
       }
     }
 }
 
-// The mass is that of the empty aircraft, the fuel, and just the loads that are between their
-// stops.
+// The mass is that of the empty aircraft, the fuel, and just the loads that were picked up
+// and are between their stops.
 pub spec fn is_total(
   mass: Mass,
   aircraft: Aircraft,
@@ -131,7 +132,7 @@ pub spec fn is_total(
   leg: Size,
   gallons: Gallons,
 ) -> Bool {
-  counted = day.loads.filter(load => day.is_between_stops(load, leg))
+  counted = day.loads.filter(load => day.counts_on(load, leg))
   fuel_weight = fuel.weight(gallons, aircraft.fuel_density)
   mass.weight == aircraft.empty_weight.units + fuel_weight + counted.sum(known_weight)
     and mass.moment

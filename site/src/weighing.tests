@@ -46,3 +46,10 @@ test "a leg isn't weighed without a pilot" {
   expect weighed_legs(run) == [0, 1, 2]
   expect gaps(jackalope(), run, 3) == [:pilot]
 }
+
+test "a load that's left behind weighs nothing, and its blanks hold up no leg" {
+  var run = mail_run()
+  run.loads[4] = Load { id: run.loads[4].id, kind: :freight, is_left_behind: true }
+  expect weighed_legs(run) == [0, 1, 2, 3]
+  expect weigh(jackalope(), run, 0)?.takeoff.weight == 33_360
+}
