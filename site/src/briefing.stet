@@ -3,6 +3,7 @@ import widgets/tabs
 import ./cabin { Cabin }
 import ./charts { LegChart }
 import ./findings
+import ./left_behind { LeftBehind }
 import ./marks { VerdictMark }
 import ./move_list { MoveList }
 import ./state
@@ -25,6 +26,7 @@ pub view Briefing(on.finish_aircraft) {
         <span class="leg-name">" {words.leg_name(state.today, leg)}"</span>
       }
     </tabs.Tabs>
+    <LeftBehind/>
     <tabs.Panel id="legs" class="leg-panel">
       <Report leg={state.chosen_leg}/>
       if state.plane is none {
@@ -78,6 +80,7 @@ view Margins(weighed: Weighed) {
 
 // Paper has no tabs, so it gets a line for every leg.
 pub view PrintedBriefing() {
+  <div class="print-only"><LeftBehind/></div>
   <ul class="print-only">
     for leg in state.today.legs() {
       <li>

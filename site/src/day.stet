@@ -93,6 +93,8 @@ pub fn Day.aboard(self, leg: Size) -> List<Load> {
   @loads.filter(load => @carries(load, leg))
 }
 
+pub fn Day.left_behind(self) -> List<Load> { @loads.filter(load => load.is_left_behind) }
+
 pub spec fn Day.counts_on(self, load: Load, leg: Int) -> Bool {
   not load.is_left_behind and @is_between_stops(load, leg)
 }

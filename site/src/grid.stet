@@ -19,6 +19,7 @@ fn columns_for(day: Day) -> List<Column> {
     data_table.column("compartment", "Compartment", sortable: false),
     data_table.column("pickup", "Pickup", sortable: false),
     data_table.column("drop_off", "Drop-off", sortable: false),
+    data_table.column("is_left_behind", "Leave behind", sortable: false),
   ]
 
   for leg in day.legs() {
@@ -80,6 +81,8 @@ view LoadTable() {
             {words.stop_name(state.today, if phase == :takeoff { leg } else { leg + 1 })}
           </small>
         </th>
+      } else if column.field == "is_left_behind" {
+        <th scope="col" class="leave">"Leave behind"</th>
       } else {
         <data_table.Header table={@loads} index={index} column={column}/>
       }

@@ -8,7 +8,7 @@ import ./words
 pub view LoadRow(load: Load) {
   name = words.load_name(load)
 
-  <tr class="load" data-hue={hue_of(load.compartment)}>
+  <tr class="load" class.stays={load.is_left_behind} data-hue={hue_of(load.compartment)}>
     <td>
       <div class="load-name">
         <KindIcon kind={load.kind}/>
@@ -51,7 +51,12 @@ pub view LoadRow(load: Load) {
         on.choose={state.change_load(load.id, it => it.drop_off = value)}
       />
     </td>
-    if state.today.ride(load) is none {
+    <td class="leave">
+      if load.kind != :pilot { <LeaveTick load={load}/> }
+    </td>
+    if load.is_left_behind {
+      <td class="leg" colspan={2 * state.today.leg_count()}>"Left behind"</td>
+    } else if state.today.ride(load) is none {
       <td class="leg unrouted" colspan={2 * state.today.leg_count()}>
         "Choose a pickup, and a drop-off that comes after it."
       </td>
@@ -92,6 +97,18 @@ view StopSelect(label: Str, load: Load, chosen: StopId?, on.choose: StopId?) {
       <option value={Int(stop.id)}>"{at + 1} {words.stop_name(state.today, at)}"</option>
     }
   </select>
+}
+
+// The label gives a finger the whole cell to aim at.
+view LeaveTick(load: Load) {
+  <label>
+    <input
+      type="checkbox"
+      aria-label="Leave behind {words.load_name(load)}"
+      checked={load.is_left_behind}
+      on.change={state.change_load(load.id, it => it.is_left_behind = checked)}
+    />
+  </label>
 }
 
 // One leg's piece of the bar that runs from a load's pickup to its drop-off.

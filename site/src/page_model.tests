@@ -5,7 +5,7 @@ import test_tabs { BrowserTab, css, open_tab }
 import ./model { Leg, Mend, fly, mends }
 import ./page_helpers { choose_leg, saved_sheet }
 import ./papers { CompartmentId }
-import ./random_sheets { random_mail_run, random_sheet }
+import ./random_sheets { random_mail_run, random_sheet, sheet_with_ticks }
 import ./sheet { Sheet }
 import ./verdict { Breach, Verdict }
 import ./words
@@ -80,7 +80,15 @@ fn expect_moves(tab: BrowserTab, wanted: [Mend]) {
 
 test "the page shows what the model works out, and offers its moves" {
   set_time_limit(120s)
-  sheet = random_sheet(each(0..40))
+  expect_page(random_sheet(each(0..40)))
+}
+
+test "so it does when some loads are left behind" {
+  set_time_limit(120s)
+  expect_page(sheet_with_ticks(each(0..10)))
+}
+
+fn expect_page(sheet: Sheet) {
   (tab, legs) = (open_sheet(sheet), fly(sheet))
   expect_results(tab, legs)
   expect_grid(tab, sheet, legs)

@@ -49,7 +49,9 @@ pub view Stops() {
 
 view StopCard(stop: Stop) {
   at = state.today.position(stop.id) else return
-  routed = state.today.loads.filter(load => state.today.ride(load) is not none)
+  routed =
+    state.today.loads.filter(load => not load.is_left_behind and state.today.ride(load) is not none)
+  left = state.today.left_behind()
 
   <div class="stop">
     <header>
@@ -71,6 +73,7 @@ view StopCard(stop: Stop) {
     <dl>
       <GroundWork title="Off" loads={routed.filter(load => load.drop_off == stop.id)}/>
       <GroundWork title="On" loads={routed.filter(load => load.pickup == stop.id)}/>
+      <GroundWork title="Leave" loads={left.filter(load => load.pickup == stop.id)}/>
       if at < state.today.leg_count()
           and fuel.added_before(state.today, at) is some(added)
           and added != 0 {
@@ -84,7 +87,7 @@ view StopCard(stop: Stop) {
 view GroundWork(title: Str, loads: [Load]) {
   if not loads.is_empty() { <dt>{title}</dt> }
   for load in loads {
-    <dd data-hue={hue_of(load.compartment)}>
+    <dd class.stays={load.is_left_behind} data-hue={hue_of(load.compartment)}>
       "{words.load_label(state.today, load)} "
       <small>{words.compartment_name(state.typed, load.compartment)}</small>
     </dd>

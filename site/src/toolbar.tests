@@ -43,6 +43,19 @@ test "a downloaded sheet opens on another device" {
   expect phone.is_visible("Fictional aircraft · not for flight")
 }
 
+test "a downloaded sheet has its ticks" {
+  desk = open_tab("/")
+  desk.click("Leave behind Outboard")
+  desk.click("Download this sheet")
+  phone = open_tab("/", browser: "phone")
+  choose_file(phone, desk.downloads()[0].body)
+  phone.click("Replace")
+  expect phone.is_checked("Leave behind Outboard")
+  choose_file(phone, first_format)
+  phone.click("Replace")
+  expect not phone.is_checked("Leave behind Outboard")
+}
+
 test "an older file with a burn of 0 opens with that burn missing" {
   tab = open_tab("/")
   choose_file(tab, first_format.replace("[[3,4],14.0]", "[[3,4],0.0]"))

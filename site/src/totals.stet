@@ -58,7 +58,7 @@ pub view Totals() {
 // A row's title, and a note that spans the rest of the loads' columns.
 pub view RowHead(title: Str, children: view()) {
   <th scope="row">{title}</th>
-  <td class="note" colspan="4">children()</td>
+  <td class="note" colspan="5">children()</td>
 }
 
 view PhaseCells(figure: view(Checked, Phase)) {

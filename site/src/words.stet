@@ -47,6 +47,16 @@ pub fn load_label(day: Day, load: Load) -> Text {
   "{name} ({tenths_or_unknown(load.weight?.units)} lb{ride})"
 }
 
+pub fn load_labels(day: Day, loads: [Load]) -> Text {
+  listed(loads.map(load => load_label(day, load)))
+}
+
+// Returns none if a weight is missing.
+pub fn total_weight(loads: [Load]) -> Text? {
+  weights = loads.filter_map(load => load.weight?.units)
+  if weights.size == loads.size { pounds(weights.sum()) } else { none }
+}
+
 pub fn stop_name(day: Day, at: Size) -> Text {
   name_or(day.stops.get(at)?.name else "", "Stop {at + 1}")
 }
@@ -54,15 +64,15 @@ pub fn stop_name(day: Day, at: Size) -> Text {
 pub fn leg_name(day: Day, leg: Size) -> Text { "{stop_name(day, leg)} → {stop_name(day, leg + 1)}" }
 
 pub fn leg_numbers(legs: [Size]) -> Text {
-  require not legs.is_empty()
+  noun = if legs.size == 1 { "leg" } else { "legs" }
+  "{noun} {listed(legs.map(leg => "{leg + 1}"))}"
+}
 
-  numbers = legs.map(leg => "{leg + 1}")
-  last = numbers.size - 1
-  if last == 0 {
-    "leg {numbers[0]}"
-  } else {
-    "legs {numbers[..last].join(", ")} and {numbers[last]}"
-  }
+fn listed(items: [Text]) -> Text {
+  require not items.is_empty()
+
+  last = items.size - 1
+  if last == 0 { items[0] } else { "{items[..last].join(", ")} and {items[last]}" }
 }
 
 expect leg_numbers([3]) == "leg 4"

@@ -43,6 +43,21 @@
   text-overflow: ellipsis;
 }
 
+.left-behind {
+  display: flex;
+  gap: 0.5rem;
+  margin: 0;
+  padding: 0.3rem 1rem;
+  background: color-mix(in srgb, var(--incomplete) 12%, var(--paper));
+  color: var(--incomplete);
+  font-size: 0.9rem;
+  font-weight: 700;
+  line-height: 1.4rem;
+  overflow-wrap: anywhere;
+}
+
+.left-behind svg { flex: none; height: 1.4rem }
+
 .leg-panel {
   display: grid;
   grid-template-columns: minmax(0, 1fr);
@@ -91,12 +106,17 @@
 
 /* The height is fixed, so that the grid below doesn't jump while she's typing in it. */
 @media screen and (min-width: 48rem) {
-  .leg-panel { grid-template: 21rem / minmax(0, 1fr) minmax(0, 1fr) minmax(0, 1.3fr) }
+  .leg-panel {
+    --height: 21rem;
+    grid-template: var(--height) / minmax(0, 1fr) minmax(0, 1fr) minmax(0, 1.3fr);
+  }
+
+  .left-behind + .leg-panel { --height: 19rem }
   .report { overflow-y: auto }
 }
 
 @media screen and (48rem <= width < 72rem) {
-  .leg-panel { grid-template: 21rem 10rem / minmax(0, 1fr) minmax(0, 1fr) }
+  .leg-panel { grid-template: var(--height) 10rem / minmax(0, 1fr) minmax(0, 1fr) }
   .cabin { grid-column: 1 / -1 }
   .side-view { display: none }
 }

@@ -87,6 +87,14 @@
 .load-name > * { flex: none }
 .load-name input { flex: 1 0 auto; width: 6.5rem; color: var(--foreground); font-weight: 600 }
 
+.load-grid thead th.leave { width: 3.4rem; text-align: center; white-space: normal }
+.load-grid td.leave label { display: flex; justify-content: center; height: 1.75rem }
+
+/* A load that's left behind needs none of its figures. */
+.app .load-grid .stays .missing { border-color: var(--border); background-color: transparent }
+.load-grid .stays .leg { padding-left: 0.8rem; font-weight: 700 }
+
+.load-grid .stays .leg,
 .load-grid .unrouted { color: var(--incomplete); text-align: left }
 .load-grid .ride { padding: 0 }
 

@@ -35,7 +35,7 @@
 
 .stop dl {
   display: grid;
-  grid-template-columns: 2rem minmax(0, 1fr);
+  grid-template-columns: minmax(2rem, auto) minmax(0, 1fr);
   gap: 0.2rem;
   margin: 0.5rem 0.3rem 0;
   font-size: 0.85rem;
@@ -55,3 +55,8 @@
 }
 
 .stop small { color: var(--muted-foreground); font-size: 0.8rem; text-align: right }
+
+/* On the ramp, what stays mustn't be read as more of what goes on. */
+.stop dt:has(+ .stays), .stop .stays { color: var(--incomplete); font-weight: 700 }
+.stop .stays small { font-weight: 400 }
+.stop dt:has(+ .stays), .stop dt + .stays { margin-top: 0.4rem }

@@ -1,0 +1,94 @@
+import test_tabs { BrowserTab, css, open_tab }
+import ./page_helpers { enter, read_all, results, saved_sheet }
+import ./sample
+
+with test_tabs
+
+fn line(tab: BrowserTab) -> Text { read_all(tab, ".briefing .left-behind") }
+
+fn ground_work(tab: BrowserTab, stop: Int) -> Text {
+  read_all(tab, ".stops > li:nth-child({stop}) dl > *")
+}
+
+test "a ticked load counts on no leg, and is named by the tabs and at its pickup" {
+  tab = open_tab("/")
+  tab.click("Leave behind Outboard")
+  expect results(tab) == "Passes | Passes | Passes | Passes"
+  expect read_all(tab, ".total-weight .takeoff") == "3,336 | 3,214 | 2,935 | 2,706"
+  expect read_all(tab, ".load:nth-child(5) .leg") == "Left behind"
+  expect read_all(tab, ".compartment span") == "Pilot | Dry fish | Generator | Teacher"
+  expect line(tab) == "Left behind: Outboard, 120 lb"
+  tab.reload()
+  expect line(tab) == "Left behind: Outboard, 120 lb" and tab.is_checked("Leave behind Outboard")
+  expect ground_work(tab, 1)
+    .ends_with("Groceries Middle row | Generator Rear row | Leave | Outboard Tail locker")
+  expect ground_work(tab, 4) == "Off | Generator Rear row"
+}
+
+test "its blanks hold up no leg until it's unticked" {
+  tab = open_tab("/")
+  tab.click("Leave behind Outboard")
+  enter(tab, "Weight of Outboard", "")
+  expect results(tab) == "Passes | Passes | Passes | Passes"
+  expect line(tab) == "Left behind: Outboard"
+  tab.click("Leave behind Outboard")
+  expect results(tab) == "Incomplete | Incomplete | Incomplete | Passes"
+  expect tab.count(css(".left-behind")) == 0
+}
+
+test "its pickup lists it even if it has nowhere to go" {
+  tab = open_tab("/")
+  tab.click("Leave behind Teacher")
+  tab.type("Drop-off of Teacher", "1 Bethel")
+  expect results(tab) == "Passes | Passes | Passes | Passes"
+  expect ground_work(tab, 3).ends_with("Groceries Middle row | Leave | Teacher Rear row")
+}
+
+test "it takes no seat" {
+  tab = open_tab("/")
+  tab.type("Compartment of Outboard", "Front seats")
+  tab.click("Leave behind Health aide")
+  expect results(tab) == "Passes | Passes | Passes | Passes"
+}
+
+test "a tick changes nothing else, and the pilot has none" {
+  tab = open_tab("/")
+  tab.click("Leave behind Groceries")
+  var wanted = sample.first_sheet()
+  wanted.day.loads[3].is_left_behind = true
+  expect saved_sheet(tab) == wanted
+  expect tab.count(css(".load [type=checkbox]")) == 7 and not tab.is_visible("Leave behind Pilot")
+}
+
+test "the line is in the grid's order, and has a total only if every weight is known" {
+  tab = open_tab("/")
+  for name in ["Generator", "Outboard"] { tab.click("Leave behind {name}") }
+  expect line(tab) == "Left behind: Outboard and Generator, 265 lb"
+  tab.click("Leave behind Mail sacks")
+  expect line(tab) == "Left behind: Mail sacks, Outboard and Generator, 455 lb"
+  enter(tab, "Weight of Outboard", "")
+  expect line(tab) == "Left behind: Mail sacks, Outboard and Generator"
+}
+
+test "the printout has the line too" {
+  tab = open_tab("/")
+  tab.click("Leave behind Outboard")
+  tab.set_printing(true)
+  expect not tab.is_visible(css(".briefing"))
+  expect tab.is_visible(css(".print-only span", text: "Left behind: Outboard, 120 lb"))
+}
+
+test "the grid stays put as the line appears, so a second click can't tick another load" {
+  set_time_limit(120s)
+  tab = open_tab("/")
+  tab.resize(each(1366, 1100), 1400)
+  before = tab.bounding_box("Leave behind Outboard")
+  tab.click("Leave behind Outboard")
+  expect (tab.bounding_box("Leave behind Outboard").y - before.y).abs() < 1.0
+}
+
+test "four legs still fit a laptop beside the ticks" {
+  tab = open_tab("/")
+  tab.resize(1366, 850)
+  expect not tab.overflows_horizontally(css(".load-grid"))
+}
