@@ -74,14 +74,24 @@ pub fn set_route(edit day: Day, take route: Route) {
 }
 
 // A day of one blank leg, which starts where this one ends. It has the same pilot and reserve.
+// What was left behind waits for her to give it stops, since the new stops reuse the old ones' ids.
 pub fn next_day(day: Day) -> Day {
+  spec staying = day.loads.filter(load => load.kind == :pilot or load.is_left_behind)
+  claim result.loads.size == staying.size
+  claim every at, load in result.loads {
+    staying.get(at) is some(before)
+      and load == Load { ..before, pickup: load.pickup, drop_off: load.drop_off }
+      and if load.kind != :pilot { load.pickup is none and load.drop_off is none }
+  }
+
   stops: Route = [
     Stop { id: StopId(1), name: day.stops[day.leg_count()].name },
     Stop { id: StopId(2) },
   ]
+  kept = day.loads.filter(load => load.kind == :pilot or load.is_left_behind)
   var next = Day {
     stops,
-    loads: day.loads.filter(load => load.kind == :pilot),
+    loads: kept.map(load => Load { ..load, pickup: none, drop_off: none }),
     reserve: day.reserve,
   }
 

@@ -1,4 +1,5 @@
 import test_tabs { BrowserTab, css, open_tab }
+import ./day { Load, StopId }
 import ./page_helpers { enter, read_all, results, saved_sheet }
 import ./sample
 
@@ -68,6 +69,46 @@ test "the line is in the grid's order, and has a total only if every weight is k
   expect line(tab) == "Left behind: Mail sacks, Outboard and Generator, 455 lb"
   enter(tab, "Weight of Outboard", "")
   expect line(tab) == "Left behind: Mail sacks, Outboard and Generator"
+}
+
+fn new_day_after_leaving_two() -> BrowserTab {
+  tab = open_tab("/")
+  for name in ["Outboard", "Teacher"] { tab.click("Leave behind {name}") }
+  tab.click("New day")
+  expect tab.has_text(css("dialog"), "so does any load that's left behind")
+  tab.click("Clear the day")
+  tab
+}
+
+test "a new day keeps what was left behind, still ticked and with no stops" {
+  tab = new_day_after_leaving_two()
+  yesterday = sample.mail_run().loads
+  waiting = [yesterday[4], yesterday[7]].map(it => Load {
+    ..it,
+    pickup: none,
+    drop_off: none,
+    is_left_behind: true,
+  })
+
+  expect saved_sheet(tab)?.day.loads == [Load { ..yesterday[0], drop_off: StopId(2) }] + waiting
+  expect line(tab) == "Left behind: Outboard and Teacher, 300 lb"
+  enter(tab, "Fuel at takeoff on leg 1", "40")
+  enter(tab, "Fuel burned on leg 1", "10")
+  expect results(tab) == "Passes" and read_all(tab, ".total-weight .takeoff") == "2,440"
+  tab.click("Leave behind Teacher")
+  expect results(tab) == "Incomplete"
+  tab.type("Pickup of Teacher", "1 Bethel")
+  expect results(tab) == "Incomplete"
+  tab.type("Drop-off of Teacher", "2 Stop 2")
+  expect results(tab) == "Passes" and read_all(tab, ".total-weight .takeoff") == "2,620"
+}
+
+test "her own aircraft starts with nothing left behind" {
+  tab = new_day_after_leaving_two()
+  tab.click("Aircraft")
+  tab.click("Enter my own aircraft")
+  tab.click("The day")
+  expect tab.count(css(".load")) == 1 and tab.count(css(".left-behind")) == 0
 }
 
 test "the printout has the line too" {

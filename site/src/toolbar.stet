@@ -53,7 +53,7 @@ pub view Toolbar(on.new_day) {
   action start_new_day() {
     skip if running
 
-    detail = "The stops, loads and fuel will go. The aircraft and its pilot stay."
+    detail = "The stops, loads and fuel will go. The aircraft and its pilot stay, and so does any load that's left behind, still ticked but with no stops."
     if not await dialog.confirm("Start a new day?", detail: detail, accept: "Clear the day") {
       return
     }
