@@ -36,7 +36,7 @@ pub fn on_leg(day: Day, leg: Size) -> Fuel? {
 }
 
 // The stop where a leg's fuel was put in.
-fn last_fill(day: Day, leg: Size) -> Size {
+pub fn last_fill(day: Day, leg: Size) -> Size {
   claim result <= leg and (result == 0 or day.stops.get(result)?.refuels == true)
   claim is_carried_over(day, result, leg)
 
