@@ -17,7 +17,7 @@ import ./weighing { Phase }
 pub data Point { mass: Mass, gallons: Int, margin: Int?, broken: List<Breach> }
 pub data Flight { takeoff: Point, landing: Point, broken: List<Breach> }
 
-fn entered<T>(take figure: T?) -> T { figure else panic("blanks are looked for first") }
+pub fn entered<T>(take figure: T?) -> T { figure else panic("blanks are looked for first") }
 
 fn are_complete(typed: Papers) -> Bool {
   rows = typed.limit_rows
@@ -79,11 +79,11 @@ fn point_at(phase: Phase, typed: Papers, cabin: [Load], gallons: Int) -> Point {
   Point { mass, gallons, margin: room.map(it => min(it.0, it.1)), broken }
 }
 
-fn weight_in(bay: Compartment, cabin: [Load]) -> Int {
+pub fn weight_in(bay: Compartment, cabin: [Load]) -> Int {
   cabin.filter(load => load.compartment == bay.id).sum(load => entered(load.weight).units)
 }
 
-fn free_seats(bay: Compartment, cabin: [Load]) -> Int {
+pub fn free_seats(bay: Compartment, cabin: [Load]) -> Int {
   var free = Int(entered(bay.seats)), has_pile = false
   for load in cabin.filter(it => it.compartment == bay.id) {
     if load.kind == :freight {

@@ -21,7 +21,7 @@ pub type Breach =
   | tanks
   | reserve
 
-// Only `check_leg` makes one of these, and no other file can add a breach to it or drop one.
+// Only `check_weighed` makes one of these, and no other file can add a breach to it or drop one.
 pub type Checked { pub readonly weighed: Weighed, pub readonly breaches: List<Breach> }
 
 pub fn Checked.is_too_heavy(self, phase: Phase) -> Bool {
@@ -42,7 +42,10 @@ pub fn check_leg(aircraft: Aircraft, day: Day, leg: Size) -> Checked? {
       }
   }
 
-  weighed = try weigh(aircraft, day, leg)
+  check_weighed(aircraft, try weigh(aircraft, day, leg))
+}
+
+pub fn check_weighed(aircraft: Aircraft, take weighed: Weighed) -> Checked {
   Checked { breaches: breaches(aircraft, weighed), weighed }
 }
 

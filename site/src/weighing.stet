@@ -103,7 +103,7 @@ pub fn known_weight(load: Load) -> Int {
   load.weight?.units else 0
 }
 
-fn known_moment(aircraft: Aircraft, load: Load) -> Int {
+pub fn known_moment(aircraft: Aircraft, load: Load) -> Int {
   claim if load.weight is some(weight) and station_for(aircraft, load) is some(station) {
     result == weight.units * station.arm.units
   }
