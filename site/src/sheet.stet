@@ -4,6 +4,7 @@ import ./day { Day, Load, Stop, StopId }
 import ./ids { are_distinct }
 import ./moves { Move }
 import ./papers { CompartmentId, Papers }
+import ./ways { Way }
 
 // The `where` also turns away a saved sheet that the page couldn't show or mend.
 pub data Sheet { papers: Papers, day: Day }
@@ -42,6 +43,13 @@ pub fn Sheet.make_move(edit self, move: Move) {
   }
 
   @day = moves.after(@day, move)
+}
+
+// This is a way's button. It leaves just the day that the way was checked on.
+pub fn Sheet.take_way(edit self, way: Way) {
+  claim identical(@day, ways.after(old @day, way)) and identical(@papers, old @papers)
+
+  @day = ways.after(@day, way)
 }
 
 pub fn Sheet.remove_compartment(edit self, id: CompartmentId) {

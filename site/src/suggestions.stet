@@ -39,7 +39,7 @@ fn describe_each(aircraft: Aircraft, day: Day, leg: Size, working: [Move]) -> Li
   working.map(move => describe(aircraft, day, leg, move, others))
 }
 
-fn failing_besides(aircraft: Aircraft, day: Day, leg: Size) -> List<Size> {
+pub fn failing_besides(aircraft: Aircraft, day: Day, leg: Size) -> List<Size> {
   claim every other in 0..day.leg_count() {
     result.has(other) == (other != leg and is_failing(aircraft, day, other))
   }
@@ -48,7 +48,7 @@ fn failing_besides(aircraft: Aircraft, day: Day, leg: Size) -> List<Size> {
   legs.filter(other => other != leg and is_failing(aircraft, day, other))
 }
 
-fn is_failing(aircraft: Aircraft, day: Day, leg: Size) -> Bool {
+pub fn is_failing(aircraft: Aircraft, day: Day, leg: Size) -> Bool {
   claim result
     == (weigh(aircraft, day, leg) is some(weighed) and not is_within_limits(aircraft, weighed))
 

@@ -3,10 +3,11 @@
 import ./aircraft { Aircraft }
 import ./day { Load }
 import ./model { Flight, Leg, entered, fly, free_seats, weight_in }
+import ./offers
 import ./random_sheets { random_mail_run, random_sheet, sheet_with_ticks }
 import ./sheet { Sheet }
 import ./shortlist
-import ./units { Gallons, Pounds }
+import ./units { Gallons, Inches, Pounds }
 import ./verdict { Breach }
 import ./ways { Way }
 
@@ -51,7 +52,7 @@ fn try_out(way: Way, changed: Sheet, before: [Leg], leg: Size) -> Relief? {
   relief
 }
 
-pub fn most_fuel(sheet: Sheet, leg: Size) -> Relief? {
+fn most_fuel(sheet: Sheet, leg: Size) -> Relief? {
   (before, stops) = (fly(sheet), sheet.day.stops)
   var first: Size = leg, end: Size = leg + 1
   while first > 0 and not stops[first].refuels { first -= 1 }
@@ -79,7 +80,7 @@ fn leave_rows(sheet: Sheet, rows: [Int], before: [Leg], leg: Size) -> Relief? {
 }
 
 // All of them, and not just the first five.
-pub fn leavings(sheet: Sheet, leg: Size) -> List<Relief> {
+fn leavings(sheet: Sheet, leg: Size) -> List<Relief> {
   (before, loads) = (fly(sheet), sheet.day.loads)
   var found = List<((Int, Int, Int, Int, Int), Relief)>()
   for second in 0..loads.size {
@@ -99,7 +100,13 @@ pub fn leavings(sheet: Sheet, leg: Size) -> List<Relief> {
   found.sorted_by(it => it.0).map(it => it.1)
 }
 
-pub fn failing_legs(sheet: Sheet) -> List<Size> {
+pub fn reliefs(sheet: Sheet, leg: Size) -> List<Relief> {
+  if fly(sheet)[leg].verdict() != :failing { return [] }
+  all = leavings(sheet, leg)
+  [most_fuel(sheet, leg)].filter_map(it => it) + all[..min(all.size, 5)]
+}
+
+fn failing_legs(sheet: Sheet) -> List<Size> {
   legs = fly(sheet)
   List.filled_by(legs.size, at => Size(at)).filter(at => legs[at].verdict() == :failing)
 }
@@ -134,4 +141,43 @@ test "the search finds every way that works, in order, and no other" {
   }
 
   expect fuels > 50 and singles > 200 and pairs > 200
+}
+
+fn expect_same_offers(sheet: Sheet) {
+  plane = Aircraft.from_papers(sheet.papers) else return
+  for leg in sheet.day.legs() {
+    listed = offers.for_leg(plane, sheet.day, leg).map(it => {
+      var taken = copy sheet
+      taken.take_way(it.way)
+      Relief {
+        way: it.way,
+        also_mends: it.also_mends,
+        leaves_failing: it.leaves_failing,
+        sheet: taken,
+      }
+    })
+
+    expect listed == reliefs(sheet, leg)
+  }
+}
+
+test "less fuel is offered first, and then five more at most, each with what it does" {
+  set_time_limit(120s)
+  for seed in 300..450 {
+    for sheet in sheets_of_each_kind(seed) { expect_same_offers(sheet) }
+  }
+}
+
+test "so it is with the wildest loads and fuel arm" (
+  seed: u32,
+  weights: List<Pounds>,
+  arm: Inches,
+) {
+  var sheet = random_sheet(seed)
+  sheet.papers.fuel_arm = arm
+  for row, edit load in sheet.day.loads {
+    if weights.get(row) is some(weight) { load.weight = weight }
+  }
+
+  expect_same_offers(sheet)
 }
