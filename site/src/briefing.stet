@@ -7,6 +7,7 @@ import ./left_behind { LeftBehind }
 import ./marks { VerdictMark }
 import ./move_list { MoveList }
 import ./state
+import ./way_list { WayList }
 import ./weighing { Phase, Weighed }
 import ./words
 
@@ -32,7 +33,11 @@ pub view Briefing(on.finish_aircraft) {
       if state.plane is none {
         <button class="primary" on.click={on.finish_aircraft()}>"Finish the aircraft"</button>
       } else {
-        <LegChart leg={state.chosen_leg} preview={move_list.preview}/>
+        <LegChart
+          leg={state.chosen_leg}
+          preview={move_list.preview else way_list.preview}
+          preview_label={if move_list.is_empty { "once lightened" } else { "after the move" }}
+        />
         <Cabin leg={state.chosen_leg}/>
       }
     </tabs.Panel>
@@ -54,7 +59,10 @@ view Report(leg: Size) {
       for at, finding in findings.of_leg(state.current, leg) key at { <p>{finding}</p> }
       if outcome == :passing { <p>"Both its takeoff and its landing pass."</p> }
     </div>
-    if outcome == :failing { <MoveList/> }
+    if outcome == :failing {
+      <MoveList/>
+      <WayList/>
+    }
     if outcome == :passing and state.checks.of_leg(leg) is some(checked) {
       <Margins weighed={checked.weighed}/>
     }

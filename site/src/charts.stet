@@ -33,7 +33,7 @@ pub view ColumnPlot(leg: Size, phase: Phase) {
 }
 
 // The large chart of one leg, with the day's other legs faintly behind it.
-pub view LegChart(leg: Size, preview: Weighed?) {
+pub view LegChart(leg: Size, preview: Weighed?, preview_label: Str) {
   plane = state.plane else return
   plot = plot_for(plane, chart_width, chart_height)
 
@@ -53,7 +53,7 @@ pub view LegChart(leg: Size, preview: Weighed?) {
         <g class="preview">
           <Track plot={plot} weighed={weighed}/>
           <text x={plot.x(weighed.landing)} y={plot.y(weighed.landing) + 16.0} text-anchor="middle">
-            "after the move"
+            {preview_label}
           </text>
         </g>
       }

@@ -11,6 +11,8 @@ import ./words
 live offered =
   state.plane.map(plane => suggestions.for_leg(plane, state.today, state.chosen_leg)) else []
 
+pub live is_empty = @offered.is_empty()
+
 var pointed_at: Move? = none
 
 // The chosen leg as it would be after the move that has the pointer or the focus.
@@ -66,7 +68,7 @@ fn advice() -> Str {
 }
 
 view MoveRow(suggestion: Suggestion) {
-  (move, mended, failing) = (suggestion.move, suggestion.also_mends, suggestion.leaves_failing)
+  move = suggestion.move
 
   <li on.pointerenter={@pointed_at = move} on.pointerleave={@pointed_at = none}>
     <KindIcon kind={move.load.kind}/>
@@ -75,13 +77,7 @@ view MoveRow(suggestion: Suggestion) {
       <small>
         "From {words.compartment_name(state.typed, move.load.compartment)}"
         " · {words.inches(suggestion.margin)} to spare"
-        if not mended.is_empty() {
-          <span class="success">" · also mends {words.leg_numbers(mended)}"</span>
-        }
-        if not failing.is_empty() {
-          verb = if failing.size == 1 { "fails" } else { "fail" }
-          <span class="danger">" · {words.leg_numbers(failing)} still {verb}"</span>
-        }
+        <OtherLegs mended={suggestion.also_mends} failing={suggestion.leaves_failing}/>
       </small>
     </div>
     <button
@@ -94,4 +90,14 @@ view MoveRow(suggestion: Suggestion) {
       "Move" <Icon name={icons.arrow_right}/>
     </button>
   </li>
+}
+
+pub view OtherLegs(mended: [Size], failing: [Size]) {
+  if not mended.is_empty() {
+    <span class="success">" · also mends {words.leg_numbers(mended)}"</span>
+  }
+  if not failing.is_empty() {
+    verb = if failing.size == 1 { "fails" } else { "fail" }
+    <span class="danger">" · {words.leg_numbers(failing)} still {verb}"</span>
+  }
 }

@@ -8,6 +8,7 @@ import ./papers { CompartmentId }
 import ./random_sheets { random_mail_run, random_sheet, sheet_with_ticks }
 import ./sheet { Sheet }
 import ./verdict { Breach, Verdict }
+import ./way_model { Relief, reliefs }
 import ./words
 
 with test_tabs
@@ -78,7 +79,20 @@ fn expect_moves(tab: BrowserTab, wanted: [Mend]) {
   tab.click("Undo")
 }
 
-test "the page shows what the model works out, and offers its moves" {
+// Ends by taking the last way, and undoing it.
+fn expect_ways(tab: BrowserTab, wanted: [Relief]) {
+  expect tab.texts(css(".ways strong")) == wanted.map(it => match it.way {
+    :less_fuel(stop, gallons) => "Take off from Stop {stop + 1} with {words.gallons(gallons.units)}"
+    :leave(loads) => "Leave {loads.map(load => load.name).join(" and ")}"
+  })
+
+  last = wanted.last() else return
+  tab.click(css(".ways li:last-child button"))
+  expect saved_sheet(tab) == last.sheet
+  tab.click("Undo")
+}
+
+test "the page shows what the model works out, and offers its moves and its ways" {
   set_time_limit(120s)
   expect_page(random_sheet(each(0..40)))
 }
@@ -96,7 +110,9 @@ fn expect_page(sheet: Sheet) {
   for at, leg in legs {
     choose_leg(tab, at + 1)
     expect tab.texts(css(".findings h2")) == ["Leg {at + 1} {heading(leg.verdict())}"]
-    expect_moves(tab, mends(sheet, at))
+    moves = mends(sheet, at)
+    expect_moves(tab, moves)
+    expect_ways(tab, if moves.is_empty() { reliefs(sheet, at) } else { [] })
   }
 }
 

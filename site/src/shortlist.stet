@@ -14,7 +14,9 @@ pub fn less_fuel(aircraft: Aircraft, day: Day, leg: Size) -> Way? {
   stop = fuel.last_fill(day, leg)
   var on_that_fuel = List<Checked>()
   for other in day.legs() {
-    if fuel.last_fill(day, other) == stop { on_that_fuel.push(try starting_point(aircraft, day, other)) }
+    if fuel.last_fill(day, other) == stop {
+      on_that_fuel.push(try starting_point(aircraft, day, other))
+    }
   }
 
   this_leg = on_that_fuel[leg - stop]
@@ -24,7 +26,9 @@ pub fn less_fuel(aircraft: Aircraft, day: Day, leg: Size) -> Way? {
   // The figures that work needn't be next to each other, so each tenth is tried in turn.
   for tenths in 1..=spare {
     if not with_less_fuel(aircraft, this_leg.weighed, tenths).breaches.is_empty() { continue }
-    if on_that_fuel.all(it => is_unharmed(aircraft, it, with_less_fuel(aircraft, it.weighed, tenths))) {
+    if on_that_fuel.all(
+      it => is_unharmed(aircraft, it, with_less_fuel(aircraft, it.weighed, tenths))
+    ) {
       return :less_fuel(stop, last.fuel.filled - Gallons.units(tenths))
     }
   }
@@ -79,11 +83,13 @@ pub fn loads_to_leave(aircraft: Aircraft, day: Day, leg: Size) -> List<Way> {
   }
 
   // They were found in the grid's order, which the sort keeps for ties.
-  found.sort_by(it => (
-    it.pieces.count(piece => piece.load.kind == :passenger),
-    it.legs_failing,
-    it.pieces.sum(piece => piece.weight),
-  ))
+  found.sort_by(
+    it => (
+      it.pieces.count(piece => piece.load.kind == :passenger),
+      it.legs_failing,
+      it.pieces.sum(piece => piece.weight),
+    )
+  )
   found.map(it => Way.leave(it.pieces.map(piece => piece.load)))
 }
 

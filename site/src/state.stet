@@ -8,6 +8,7 @@ import ./moves { Move }
 import ./papers { Papers }
 import ./sample
 import ./sheet { Sheet }
+import ./ways { Way }
 
 var history = undo.History<Sheet>.new()
 live store = storage.slot("load-sheet", sample.first_sheet(), on.outside_change: @history.clear())
@@ -85,5 +86,7 @@ pub fn change_load(id: LoadId, make_change: fn(edit Load)) {
 }
 
 pub fn make_move(move: Move) -> Bool { change(it => it.make_move(move)) }
+
+pub fn take_way(way: Way) -> Bool { change(it => it.take_way(way)) }
 
 pub fn remove_load(id: LoadId) { change_day(day => day.loads.retain(load => load.id != id)) }

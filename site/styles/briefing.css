@@ -83,9 +83,9 @@
 .report h3 { margin: 0.3rem 0 0; font-size: 0.95rem }
 .report h3 small { color: var(--muted-foreground); font-weight: 400 }
 
-.moves { margin: 0; padding: 0; list-style: none }
+:is(.moves, .ways) { margin: 0; padding: 0; list-style: none }
 
-.moves li {
+:is(.moves, .ways) li {
   display: flex;
   align-items: center;
   gap: 0.6rem;
@@ -96,9 +96,9 @@
   line-height: 1.3;
 }
 
-.moves li:hover { background: var(--tint) }
-.moves li > div { flex: 1 }
-.moves small { display: block; color: var(--muted-foreground); font-size: 0.8rem }
+:is(.moves, .ways) li:hover { background: var(--tint) }
+:is(.moves, .ways) li > div { flex: 1 }
+:is(.moves, .ways) small { display: block; color: var(--muted-foreground); font-size: 0.8rem }
 
 .margins { display: grid; grid-template-columns: 1fr auto; gap: 0; padding-inline: 0.8rem }
 .margins > * { margin: 0; padding-block: 0.65rem; border-bottom: 1px solid var(--border) }

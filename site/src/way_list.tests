@@ -1,0 +1,173 @@
+import json
+import test_tabs { BrowserTab, css, open_blank_tab, open_tab }
+import ./page_helpers { choose_leg, enter, read_all, results, saved_sheet }
+import ./sample
+
+with test_tabs
+
+const all_pass = "Passes | Passes | Passes | Passes"
+const less_fuel = "Take off from Bethel with 63.6 gal"
+
+const five_loads =
+  "Leave Outboard | Leave Generator | Leave Mail sacks | Leave Groceries | Leave Health aide"
+
+fn with_groceries(pounds: Str) -> BrowserTab {
+  tab = open_tab("/")
+  enter(tab, "Weight of Groceries", pounds)
+  choose_leg(tab, 1)
+  tab
+}
+
+fn titles(tab: BrowserTab) -> Text { read_all(tab, ".ways strong") }
+fn notes(tab: BrowserTab) -> List<Text> { tab.texts(css(".ways small")) }
+
+test "a heavy leg offers loads to leave, and a leg that a move would mend doesn't" {
+  tab = with_groceries("340")
+  expect read_all(tab, ".findings p") == "Landing is 14 lb over the limit of 3,500 lb."
+  expect titles(tab) == five_loads
+  expect notes(tab) == [
+    "120 lb · also mends leg 3",
+    "145 lb · also mends leg 3",
+    "190 lb · leg 3 still fails",
+    "340 lb · leg 3 still fails",
+    "165 lb · leg 3 still fails",
+  ]
+  choose_leg(tab, 3)
+  expect read_all(tab, ".moves strong") == "Teacher to Front seats | Teacher to Middle row"
+  expect tab.count(css(".ways")) == 0
+}
+
+test "less fuel comes first, so long as every leg on that fuel keeps its reserve" {
+  tab = with_groceries("340")
+  tab.type("Compartment of Teacher", "Front seats")
+  expect titles(tab) == "{less_fuel} | {five_loads}" and notes(tab).first() == "2.4 gal less"
+  var wanted = saved_sheet(tab) else panic("it has been edited")
+  wanted.day.stops[0].fuel = 63.6
+  tab.click("Set fuel: {less_fuel}")
+  expect results(tab) == all_pass and saved_sheet(tab) == wanted
+  expect tab.texts(css(".total-weight .landing")).first() == "3,499.6"
+  tab.click("Undo")
+  enter(tab, "Reserve", "18")
+  expect titles(tab) == five_loads
+  tab.click("Refuel before leg 4")
+  enter(tab, "Fuel at takeoff on leg 4", "40")
+  expect titles(tab) == "{less_fuel} | {five_loads}"
+}
+
+test "after a refueling, it's that figure that's lowered" {
+  tab = with_groceries("370")
+  tab.type("Pickup of Groceries", "2 Akiachak")
+  tab.click("Refuel before leg 2")
+  enter(tab, "Fuel at takeoff on leg 2", "80")
+  choose_leg(tab, 2)
+  expect notes(tab).first() == "6 gal less"
+  tab.click("Set fuel: Take off from Akiachak with 74 gal")
+  expect results(tab) == all_pass and tab.value("Fuel at takeoff on leg 1") == "66.0"
+}
+
+test "pairs take their place among single loads, and one Undo unticks both" {
+  tab = with_groceries("400")
+  enter(tab, "Weight of Mail sacks", "250")
+  enter(tab, "Fuel at takeoff on leg 1", "80")
+  expect tab.texts(css(".ways strong")) == [
+    "Leave Outboard and Generator",
+    "Leave Groceries",
+    "Leave Mail sacks",
+    "Leave Health aide and Outboard",
+    "Leave Health aide and Generator",
+  ]
+  expect notes(tab) == [
+    "265 lb · also mends leg 2",
+    "400 lb · also mends leg 2",
+    "250 lb · leg 2 still fails",
+    "285 lb · also mends leg 2",
+    "310 lb · also mends leg 2",
+  ]
+  choose_leg(tab, 2)
+  expect titles(tab)
+    == "Take off from Bethel with 76 gal | Leave Groceries | Leave Dry fish | Leave Outboard | Leave Generator | Leave Health aide"
+  expect notes(tab).first() == "4 gal less · leg 1 still fails"
+
+  choose_leg(tab, 1)
+  before = saved_sheet(tab) else panic("it has been edited")
+  var wanted = copy before
+  for row in [4, 5] { wanted.day.loads[row].is_left_behind = true }
+  tab.click("Leave Outboard and Generator")
+  expect results(tab) == all_pass and saved_sheet(tab) == wanted
+  tab.click("Undo")
+  expect saved_sheet(tab) == before
+}
+
+test "a load isn't offered if another leg needs it for balance" {
+  tab = with_groceries("390")
+  tab.type("Drop-off of Health aide", "4 Kalskag")
+  expect results(tab) == "Fails | Passes | Passes | Passes"
+  expect titles(tab) == "Leave Outboard | Leave Generator | Leave Mail sacks | Leave Groceries"
+  tab.click("Leave behind Health aide")
+  choose_leg(tab, 3)
+  expect read_all(tab, ".findings p") == "Landing balances 0.15 in behind the aft limit."
+}
+
+test "more fuel than the tanks hold is mended by less, and by nothing else" {
+  tab = open_tab("/")
+  enter(tab, "Fuel at takeoff on leg 1", "85")
+  for at, others in ["2, 3 and 4", "1, 3 and 4", "1, 2 and 4", "1, 2 and 3"] {
+    choose_leg(tab, at + 1)
+    expect titles(tab) == "Take off from Bethel with 80 gal"
+    expect notes(tab) == ["5 gal less · also mends legs {others}"]
+  }
+}
+
+test "a way says which of two loads with one name it means" {
+  tab = with_groceries("340")
+  enter(tab, "Name of Generator", "Outboard")
+  expect tab.texts(css(".ways strong"))[..2]
+    == ["Leave Outboard (120 lb, stop 1 to 4)", "Leave Outboard (145 lb, stop 1 to 4)"]
+}
+
+test "pointing at a way or focusing it shows it on the chart, and leaves nothing behind" {
+  tab = with_groceries("340")
+  before = saved_sheet(tab)
+  if each("point", "focus") == "point" {
+    tab.hover("Leave Groceries")
+  } else {
+    tab.focus("Leave Groceries")
+  }
+
+  expect read_all(tab, ".preview text") == "once lightened" and saved_sheet(tab) == before
+  shown = tab.attribute(css(".preview line"), "y2")
+  tab.click("Leave Groceries")
+  expect tab.count(css(".preview")) == 0
+  expect tab.attribute(css(".chart > g:not(.other-leg) line"), "y2") == shown
+}
+
+test "a way is withdrawn once a figure that she's still typing would make it fall short" {
+  tab = with_groceries("340")
+  tab.resize(1366, 850)
+  tab.type("Weight of Mail sacks", "300")
+  tab.point_at("Leave Outboard", 9.0, 9.0)
+  tab.pointer_down()
+  tab.pointer_up()
+  expect titles(tab) == "Leave Mail sacks" and tab.count(css(".left-behind")) == 0
+}
+
+test "a way isn't taken on a sheet that another tab has changed" {
+  tab = with_groceries("340")
+  tab.store(:local, "load-sheet", json.encode(sample.first_sheet()), is_heard: false)
+  tab.click("Leave Outboard")
+  expect saved_sheet(tab) == sample.first_sheet()
+}
+
+test "on a phone, a way can be taken and its ticks taken off" {
+  tab = open_blank_tab()
+  tab.add_touch_screen()
+  tab.resize(390, 800)
+  tab.visit("/")
+  enter(tab, "Weight of Groceries", "340")
+  choose_leg(tab, 1)
+  expect not tab.overflows_horizontally(css("html"))
+  tab.tap("Leave Outboard")
+  expect results(tab) == all_pass and not tab.overflows_horizontally(css("html"))
+  tab.tap("Leave behind Outboard")
+  expect titles(tab) == five_loads
+}
