@@ -5,7 +5,6 @@ import ./marks { KindIcon }
 import ./moves { Move }
 import ./state
 import ./suggestions { Suggestion }
-import ./weighing { Phase }
 import ./words
 
 live offered =
@@ -38,7 +37,6 @@ pub view MoveList() {
 
   if @offered.is_empty() {
     <h3>"No single move works"</h3>
-    <p class="hint advice">{advice()}</p>
   } else {
     <h3>
       "{@offered.size.with_noun("move that works", "moves that work")} "
@@ -49,21 +47,9 @@ pub view MoveList() {
         <MoveRow suggestion={suggestion}/>
       }
     </ul>
-  }
-
-  if state.today.legs().any(leg => state.checks.of_leg(leg) is none) {
-    <p class="hint">"Loads that also ride an incomplete leg weren't tried."</p>
-  }
-}
-
-fn advice() -> Str {
-  checked = state.checks.of_leg(state.chosen_leg) else return ""
-  if Phase.all.any(phase => checked.is_too_heavy(phase)) {
-    "Moving things can't make the aircraft lighter. Leave a load behind, or carry less fuel."
-  } else if checked.breaches.any(breach => breach is :tanks | :reserve) {
-    "Moving things can't mend the fuel. Change what you carry, or refuel on the way."
-  } else {
-    "Each move falls short, or would harm another leg. The pilot wasn't tried, nor was freight in a row with no weight limit. Try swapping two loads, or leave one behind."
+    if state.has_incomplete_leg {
+      <p class="hint">"Loads that also ride an incomplete leg weren't tried."</p>
+    }
   }
 }
 

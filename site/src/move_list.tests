@@ -89,7 +89,7 @@ test "on a bad day, a move names the other legs once" {
     == "Teacher to Front seats | From Baggage area A · 3.66 in to spare · legs 1, 2 and 4 still fail"
 }
 
-test "a leg that's too heavy gets advice instead" {
+test "a leg that's too heavy is told why no move works" {
   tab = open_tab("/")
   enter(tab, "Weight of Groceries", "400")
   choose_leg(tab, 1)

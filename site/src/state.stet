@@ -23,6 +23,7 @@ pub live today = @current.day
 pub live checks = Checks(@current)
 pub live plane = @checks.plane
 pub live masses = @checks.masses()
+pub live has_incomplete_leg = @today.legs().any(leg => @checks.of_leg(leg) is none)
 
 live first_to_mend = @today.legs().find_where(leg => @checks.verdict(leg) != :passing) else 0
 var wanted_leg = @first_to_mend

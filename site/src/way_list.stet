@@ -1,12 +1,13 @@
-// The ways to lighten a failing leg, for when no single move would mend it.
+// What's left when no single move would mend a leg: the ways to lighten it, or else advice.
 import icons { Icon }
 import widgets/toasts
 import ./marks { KindIcon }
 import ./move_list { OtherLegs }
 import ./offers { Offer }
 import ./state
+import ./verdict { Checked }
 import ./ways { Way }
-import ./weighing { known_weight }
+import ./weighing { Phase, known_weight }
 import ./words
 
 live offered = if move_list.is_empty and state.plane is some(plane) {
@@ -60,15 +61,54 @@ pub view WayList() {
   claim never uses state.change except [state.take_way]
   claim never uses Storage.set except [state.take_way]
 
-  if @offered.is_empty() { return }
+  if not move_list.is_empty { return }
 
-  <h3>
-    "{@offered.size.with_noun("way", "ways")} to lighten it "
-    <small>"and no other leg breaks"</small>
-  </h3>
-  <ul class="ways">
-    for offer in @offered key offer.way { <WayRow offer={offer}/> }
-  </ul>
+  checked = state.checks.of_leg(state.chosen_leg) else return
+
+  <p class="hint advice">
+    {why_no_move(checked)}
+    if @offered.is_empty() {
+      " Neither less fuel nor leaving one or two loads would do. {what_else_to_try(checked)}"
+    }
+  </p>
+  if state.has_incomplete_leg {
+    <p class="hint">"Loads and fuel that also count on an incomplete leg weren't tried."</p>
+  }
+  if not @offered.is_empty() {
+    <h3>
+      "{@offered.size.with_noun("way", "ways")} to lighten it "
+      <small>"and no other leg breaks"</small>
+    </h3>
+    <ul class="ways">
+      for offer in @offered key offer.way { <WayRow offer={offer}/> }
+    </ul>
+  }
+}
+
+fn is_heavy(checked: Checked) -> Bool { Phase.all.any(phase => checked.is_too_heavy(phase)) }
+
+fn has_wrong_fuel(checked: Checked) -> Bool { checked.breaches.any(it => it is :tanks | :reserve) }
+
+fn why_no_move(checked: Checked) -> Str {
+  if is_heavy(checked) {
+    "Moving things can't make the aircraft lighter."
+  } else if has_wrong_fuel(checked) {
+    "Moving things can't mend the fuel."
+  } else {
+    "Each move falls short, or would harm another leg. The pilot wasn't tried, nor was freight in a row with no weight limit. Try swapping two loads."
+  }
+}
+
+fn what_else_to_try(checked: Checked) -> Str {
+  if is_heavy(checked) and checked.breaches.has(:reserve) {
+    "Leave loads behind for the weight. For the reserve, carry more fuel or refuel on the way."
+  } else if is_heavy(checked) {
+    "Try leaving more loads behind, or leaving some and carrying less fuel too."
+  } else if has_wrong_fuel(checked) {
+    "Change what you carry, or refuel on the way."
+  } else {
+    "Leaving more behind might."
+  }
 }
 
 view WayRow(offer: Offer) {

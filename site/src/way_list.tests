@@ -6,6 +6,7 @@ import ./sample
 with test_tabs
 
 const all_pass = "Passes | Passes | Passes | Passes"
+const none_works = "Neither less fuel nor leaving one or two loads would do."
 const less_fuel = "Take off from Bethel with 63.6 gal"
 
 const five_loads =
@@ -116,6 +117,37 @@ test "more fuel than the tanks hold is mended by less, and by nothing else" {
     expect titles(tab) == "Take off from Bethel with 80 gal"
     expect notes(tab) == ["5 gal less · also mends legs {others}"]
   }
+}
+
+test "she's told that what counts on an incomplete leg wasn't tried" {
+  note = "Loads and fuel that also count on an incomplete leg weren't tried."
+  tab = with_groceries("390")
+  expect not tab.is_visible(note)
+  enter(tab, "Weight of Teacher", "")
+  expect titles(tab) == "Leave Mail sacks | Leave Groceries | Leave Health aide"
+  expect tab.is_visible(note)
+}
+
+test "when no way works, the page says so" {
+  tab = open_tab("/")
+  enter(tab, "Weight of Pilot", "900")
+  expect titles(tab) == "Leave Outboard and Dry fish | Leave Generator and Dry fish"
+  expect notes(tab) == ["230 lb · legs 1 and 2 still fail", "255 lb · legs 1 and 2 still fail"]
+  expect read_all(tab, ".advice") == "Moving things can't make the aircraft lighter."
+  choose_leg(tab, 1)
+  expect tab.count(css(".ways")) == 0
+  expect read_all(tab, ".advice")
+    == "Moving things can't make the aircraft lighter. {none_works} Try leaving more loads behind, or leaving some and carrying less fuel too."
+}
+
+test "a leg that's short of its reserve isn't advised to carry less fuel, even if it's heavy" {
+  tab = with_groceries("340")
+  enter(tab, "Reserve", "60")
+  expect read_all(tab, ".advice")
+    == "Moving things can't make the aircraft lighter. {none_works} Leave loads behind for the weight. For the reserve, carry more fuel or refuel on the way."
+  choose_leg(tab, 4)
+  expect read_all(tab, ".advice")
+    == "Moving things can't mend the fuel. {none_works} Change what you carry, or refuel on the way."
 }
 
 test "a way says which of two loads with one name it means" {

@@ -78,7 +78,7 @@
 }
 
 .findings h2 { color: var(--verdict) }
-.findings p { margin-top: 0.2rem; font-size: 0.9rem }
+.findings p { margin: 0.2rem 0 0; font-size: 0.9rem }
 
 .report h3 { margin: 0.3rem 0 0; font-size: 0.95rem }
 .report h3 small { color: var(--muted-foreground); font-weight: 400 }
@@ -100,6 +100,11 @@
 :is(.moves, .ways) li > div { flex: 1 }
 :is(.moves, .ways) small { display: block; color: var(--muted-foreground); font-size: 0.8rem }
 
+/* A way takes one line where it can, so that more of them fit under the findings and the advice. */
+.ways li > div { display: flex; flex-wrap: wrap; align-items: baseline; column-gap: 0.5rem }
+.report > .hint { margin: 0; line-height: 1.3 }
+.report > .advice { margin-top: -0.4rem }
+
 .margins { display: grid; grid-template-columns: 1fr auto; gap: 0; padding-inline: 0.8rem }
 .margins > * { margin: 0; padding-block: 0.65rem; border-bottom: 1px solid var(--border) }
 .margins dd { font-weight: 700; text-align: right }
@@ -113,6 +118,7 @@
 
   .left-behind + .leg-panel { --height: 19rem }
   .report { overflow-y: auto }
+  .ways li { padding-block: 0.15rem }
 }
 
 @media screen and (48rem <= width < 72rem) {
