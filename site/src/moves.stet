@@ -159,7 +159,7 @@ fn deepens_a_breach(aircraft: Aircraft, day: Day, moved: Day, leg: Size) -> Bool
 }
 
 // If the leg could be weighed it still can, and any limit that it breaks was broken before.
-pub spec fn keeps_its_limits(aircraft: Aircraft, day: Day, moved: Day, leg: Size) -> Bool {
+spec fn keeps_its_limits(aircraft: Aircraft, day: Day, moved: Day, leg: Size) -> Bool {
   before = weigh(aircraft, day, leg) else return true
   weigh(aircraft, moved, leg) is some(now) and every limit: Breach {
     if is_broken(limit, aircraft, now) { is_broken(limit, aircraft, before) }
@@ -177,7 +177,7 @@ spec fn is_no_worse(aircraft: Aircraft, day: Day, moved: Day, leg: Size) -> Bool
     and every station in aircraft.stations { fits_as_well(station, before.aboard, now.aboard) }
 }
 
-pub spec fn fits_as_well(station: Station, before: [Load], now: [Load]) -> Bool {
+spec fn fits_as_well(station: Station, before: [Load], now: [Load]) -> Bool {
   seats_needed(station, now) <= max(station.seats, seats_needed(station, before))
     and if station.max_weight is some(limit) {
       tenths_stowed(station.id, now) <= max(limit.units, tenths_stowed(station.id, before))

@@ -36,19 +36,50 @@ pub fn for_leg(aircraft: Aircraft, day: Day, leg: Size) -> List<Offer> {
   proposed.truncate(most_ways_to_leave)
   if shortlist.less_fuel(aircraft, day, leg) is some(way) { proposed.insert(0, way) }
   working = proposed.filter(way => ways.works(aircraft, day, leg, way))
-  working.map(way => describe(aircraft, day, leg, way))
+  offered = describe_each(aircraft, day, leg, working)
+  prove every offer in offered {
+    every other in 0..day.leg_count() { is_safe_for(aircraft, day, offer.way, other) }
+  } by {
+    prove working.has(offer.way)
+    prove ways.works(aircraft, day, leg, offer.way)
+  }
+
+  offered
 }
 
-fn describe(aircraft: Aircraft, day: Day, leg: Size, way: Way) -> Offer {
+fn describe_each(aircraft: Aircraft, day: Day, leg: Size, working: [Way]) -> List<Offer> {
+  claim every offer in result {
+    working.has(offer.way) and tells_the_truth(offer, aircraft, day, leg)
+  }
+
+  others = failing_besides(aircraft, day, leg)
+  working.map(way => describe(aircraft, day, leg, way, others))
+}
+
+fn describe(aircraft: Aircraft, day: Day, leg: Size, way: Way, others: [Size]) -> Offer {
+  proved require every other in 0..day.leg_count() {
+    others.has(other) == (other != leg and is_failing(aircraft, day, other))
+  }
+
   claim result.way == way and tells_the_truth(result, aircraft, day, leg)
 
-  (lightened, others) = (ways.after(day, way), failing_besides(aircraft, day, leg))
-  Offer {
-    way,
-    weighed: weigh(aircraft, lightened, leg) else panic("a leg that passes has been weighed"),
-    also_mends: others.filter(other => passes(aircraft, lightened, other)),
-    leaves_failing: others.filter(other => not passes(aircraft, lightened, other)),
+  lightened = ways.after(day, way)
+  weighed = weigh(aircraft, lightened, leg) else panic("a leg that passes has been weighed")
+  (also_mends, leaves_failing) = sort_out(aircraft, lightened, others)
+  Offer { way, weighed, also_mends, leaves_failing }
+}
+
+// The legs that pass, and those that don't.
+fn sort_out(aircraft: Aircraft, day: Day, legs: [Size]) -> (List<Size>, List<Size>) {
+  claim every leg: Size {
+    result.0.has(leg) == (legs.has(leg) and passes(aircraft, day, leg))
+      and result.1.has(leg) == (legs.has(leg) and not passes(aircraft, day, leg))
   }
+
+  (
+    legs.filter(leg => passes(aircraft, day, leg)),
+    legs.filter(leg => not passes(aircraft, day, leg)),
+  )
 }
 
 // The preview is of the lightened leg, and each other leg that fails now is in the right list.

@@ -3,9 +3,11 @@
 import ./aircraft { Aircraft }
 import ./day { Day, Load, Stop }
 import ./fuel
-import ./moves { fits_as_well, keeps_its_limits }
 import ./units { Gallons, Mass }
-import ./verdict { Breach, Checked, check_leg, is_broken, passes, seats_taken, weight_in }
+import ./verdict {
+  Breach, Checked, check_leg, is_broken, passes, seats_needed, seats_taken, tenths_stowed,
+  weight_in,
+}
 import ./weighing { Weighed, is_filled_in, weigh }
 
 // `stop` is the position of the stop whose fuel figure is lowered.
@@ -86,32 +88,63 @@ fn spares(aircraft: Aircraft, day: Day, way: Way, leg: Size) -> Bool {
   claim result == is_safe_for(aircraft, day, way, leg)
   claim if result and passes(aircraft, day, leg) { passes(aircraft, after(day, way), leg) }
 
-  is_changed = match way {
-    :less_fuel(stop, _) => fuel.last_fill(day, leg) == stop
-    :leave(loads) => loads.any(load => day.carries(load, leg))
-  }
+  lightened = after(day, way)
+  if not harms_nothing(aircraft, day, lightened, leg) { return false }
 
   // There's no telling what a way would do to a leg that can't be weighed yet.
-  before = check_leg(aircraft, day, leg) else return not is_changed
-  now = check_leg(aircraft, after(day, way), leg) else return false
-  if way is :less_fuel(_, _) and is_changed and now.breaches.has(:reserve) { return false }
-  is_unharmed(aircraft, before, now)
+  is_complete = weigh(aircraft, day, leg) is not none
+  match way {
+    :less_fuel(stop, _) => fuel.last_fill(day, leg) != stop
+      or (is_complete and lands_with_reserve(aircraft, lightened, leg))
+    :leave(loads) => is_complete or not loads.any(load => day.carries(load, leg))
+  }
+}
+
+fn lands_with_reserve(aircraft: Aircraft, day: Day, leg: Size) -> Bool {
+  claim result
+    == (weigh(aircraft, day, leg) is some(now) and not is_broken(:reserve, aircraft, now))
+
+  check_leg(aircraft, day, leg) is some(now) and not now.breaches.has(:reserve)
+}
+
+fn harms_nothing(aircraft: Aircraft, day: Day, lightened: Day, leg: Size) -> Bool {
+  claim result == is_no_worse_off(aircraft, day, lightened, leg)
+  claim if result and passes(aircraft, day, leg) { passes(aircraft, lightened, leg) }
+
+  before = check_leg(aircraft, day, leg) else return true
+  now = check_leg(aircraft, lightened, leg) else return false
+  is_fine = is_unharmed(aircraft, before, now)
+  prove if is_fine and before.breaches.is_empty() { now.breaches.is_empty() }
+  prove is_fine == every limit: Breach {
+    if is_broken(limit, aircraft, now.weighed) {
+      is_broken(limit, aircraft, before.weighed)
+        and is_no_further_past(limit, aircraft, before.weighed, now.weighed)
+    }
+  }
+
+  is_fine
 }
 
 // Each limit that the leg breaks was broken before, and by at least as much.
 pub fn is_unharmed(aircraft: Aircraft, before: Checked, now: Checked) -> Bool {
-  now.breaches.all(
-    limit => before.breaches.has(limit)
-      and not goes_further(limit, aircraft, before.weighed, now.weighed)
-  )
+  claim result == every limit in now.breaches {
+    before.breaches.has(limit) and is_no_further_past(limit, aircraft, before.weighed, now.weighed)
+  }
+
+  for limit in now.breaches {
+    if not before.breaches.has(limit) { return false }
+    if goes_further(limit, aircraft, before.weighed, now.weighed) { return false }
+  }
+
+  true
 }
 
 fn goes_further(limit: Breach, aircraft: Aircraft, before: Weighed, now: Weighed) -> Bool {
+  claim result == not is_no_further_past(limit, aircraft, before, now)
+
   match limit {
     :weight(phase) | :balance(phase, :above) => now.mass(phase).weight > before.mass(phase).weight
-    :balance(phase, _) => aircraft.envelope.margin(now.mass(phase)) is some(later)
-      and aircraft.envelope.margin(before.mass(phase)) is some(earlier)
-      and later < earlier
+    :balance(phase, _) => margin(aircraft, now.mass(phase)) < margin(aircraft, before.mass(phase))
     :compartment(id) => weight_in(id, now.aboard) > weight_in(id, before.aboard)
     :seats(id) => aircraft.stations.any(
       row => row.id == id
@@ -123,42 +156,62 @@ fn goes_further(limit: Breach, aircraft: Aircraft, before: Weighed, now: Weighed
   }
 }
 
+fn margin(aircraft: Aircraft, mass: Mass) -> Int {
+  aircraft.envelope.margin(mass) else panic("a point that's forward or aft is under the top")
+}
+
 // What a way owes to each leg of the day.
 pub spec fn is_safe_for(aircraft: Aircraft, day: Day, way: Way, leg: Size) -> Bool {
   opaque
 
   lightened = after(day, way)
-  keeps_its_limits(aircraft, day, lightened, leg)
-    and (if weigh(aircraft, day, leg) is some(before)
-        and weigh(aircraft, lightened, leg) is some(now) {
-          is_no_further_out(aircraft, before, now)
-        })
-    and match way {
-      :less_fuel(stop, _) => if fuel.last_fill(day, leg) == stop {
-        is_filled_in(aircraft, day, leg)
-          and weigh(aircraft, lightened, leg) is some(now)
-          and not is_broken(:reserve, aircraft, now)
-      }
-      :leave(loads) => every load in loads {
-        if day.counts_on(load, leg) { is_filled_in(aircraft, day, leg) }
+  is_no_worse_off(aircraft, day, lightened, leg) and match way {
+    :less_fuel(stop, _) => if fuel.last_fill(day, leg) == stop {
+      is_filled_in(aircraft, day, leg)
+        and weigh(aircraft, lightened, leg) is some(now)
+        and not is_broken(:reserve, aircraft, now)
+    }
+    :leave(loads) => every load in loads {
+      if day.counts_on(load, leg) { is_filled_in(aircraft, day, leg) }
+    }
+  }
+}
+
+// If the leg could be weighed it still can, and it breaks no new limit, and no old one by more.
+spec fn is_no_worse_off(aircraft: Aircraft, day: Day, lightened: Day, leg: Size) -> Bool {
+  opaque
+
+  before = weigh(aircraft, day, leg) else return true
+  now = weigh(aircraft, lightened, leg) else return false
+  every limit: Breach {
+    if is_broken(limit, aircraft, now) {
+      is_broken(limit, aircraft, before) and is_no_further_past(limit, aircraft, before, now)
+    }
+  }
+}
+
+// Moments at two weights can't be compared, so balance goes by the margins that the page shows.
+spec fn is_no_further_past(
+  limit: Breach,
+  aircraft: Aircraft,
+  before: Weighed,
+  now: Weighed,
+) -> Bool {
+  opaque
+
+  match limit {
+    :weight(phase) | :balance(phase, :above) => now.mass(phase).weight <= before.mass(phase).weight
+    :balance(phase, _) => aircraft.envelope.margin(now.mass(phase)) is some(later)
+      and aircraft.envelope.margin(before.mass(phase)) is some(earlier)
+      and later >= earlier
+    :compartment(id) => tenths_stowed(id, now.aboard) <= tenths_stowed(id, before.aboard)
+    :seats(id) => every row in aircraft.stations {
+      if row.id == id {
+        seats_needed(row, now.aboard) <= max(row.seats, seats_needed(row, before.aboard))
       }
     }
-}
-
-// Each figure ends up within its limit, or no further past it than it was.
-spec fn is_no_further_out(aircraft: Aircraft, before: Weighed, now: Weighed) -> Bool {
-  now.takeoff.weight <= max(aircraft.max_takeoff.units, before.takeoff.weight)
-    and now.landing.weight <= max(aircraft.max_landing.units, before.landing.weight)
-    and is_as_near_the_envelope(aircraft, before.takeoff, now.takeoff)
-    and is_as_near_the_envelope(aircraft, before.landing, now.landing)
-    and now.fuel.filled.units <= max(aircraft.fuel_capacity.units, before.fuel.filled.units)
-    and now.fuel.takeoff.units - now.fuel.burn.units
-      >= min(max(now.reserve.units, 1), before.fuel.takeoff.units - before.fuel.burn.units)
-    and every station in aircraft.stations { fits_as_well(station, before.aboard, now.aboard) }
-}
-
-// Moments at two weights can't be compared, so this goes by the margins that the page shows.
-spec fn is_as_near_the_envelope(aircraft: Aircraft, before: Mass, now: Mass) -> Bool {
-  room = aircraft.envelope.margin(now) else return now.weight <= before.weight
-  room >= 0 or (aircraft.envelope.margin(before) is some(earlier) and room >= earlier)
+    :tanks => now.fuel.filled <= before.fuel.filled
+    :reserve => now.fuel.takeoff.units + before.fuel.burn.units
+      >= before.fuel.takeoff.units + now.fuel.burn.units
+  }
 }
