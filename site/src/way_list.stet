@@ -1,6 +1,7 @@
 // What's left when no single move would mend a leg: the ways to lighten it, or else advice.
 import icons { Icon }
 import widgets/toasts
+import ./fuel
 import ./marks { KindIcon }
 import ./move_list { OtherLegs }
 import ./offers { Offer }
@@ -89,6 +90,14 @@ fn is_heavy(checked: Checked) -> Bool { Phase.all.any(phase => checked.is_too_he
 
 fn has_wrong_fuel(checked: Checked) -> Bool { checked.breaches.any(it => it is :tanks | :reserve) }
 
+fn shares_fuel_with_a_short_leg() -> Bool {
+  stop = fuel.last_fill(state.today, state.chosen_leg)
+  state.today.legs().any(
+    leg => fuel.last_fill(state.today, leg) == stop
+      and state.checks.of_leg(leg)?.breaches.has(:reserve) == true
+  )
+}
+
 fn why_no_move(checked: Checked) -> Str {
   if is_heavy(checked) {
     "Moving things can't make the aircraft lighter."
@@ -102,6 +111,8 @@ fn why_no_move(checked: Checked) -> Str {
 fn what_else_to_try(checked: Checked) -> Str {
   if is_heavy(checked) and checked.breaches.has(:reserve) {
     "Leave loads behind for the weight. For the reserve, carry more fuel or refuel on the way."
+  } else if is_heavy(checked) and shares_fuel_with_a_short_leg() {
+    "Try leaving more loads behind."
   } else if is_heavy(checked) {
     "Try leaving more loads behind, or leaving some and carrying less fuel too."
   } else if has_wrong_fuel(checked) {

@@ -150,6 +150,13 @@ test "a leg that's short of its reserve isn't advised to carry less fuel, even i
     == "Moving things can't mend the fuel. {none_works} Change what you carry, or refuel on the way."
 }
 
+test "nor is one whose fuel would leave a later leg shorter still" {
+  tab = with_groceries("900")
+  enter(tab, "Weight of Pilot", "900")
+  enter(tab, "Reserve", "25")
+  expect read_all(tab, ".advice").ends_with("{none_works} Try leaving more loads behind.")
+}
+
 test "a way says which of two loads with one name it means" {
   tab = with_groceries("340")
   enter(tab, "Name of Generator", "Outboard")
