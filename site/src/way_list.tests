@@ -1,7 +1,10 @@
 import json
-import test_tabs { BrowserTab, css, open_blank_tab, open_tab }
+import test_tabs { BrowserTab, css, open_blank_tab, open_tab, wait }
+import ./day { Load, LoadId }
+import ./edits
 import ./page_helpers { choose_leg, enter, read_all, results, saved_sheet }
 import ./sample
+import ./sheet { Sheet }
 
 with test_tabs
 
@@ -195,6 +198,70 @@ test "a way isn't taken on a sheet that another tab has changed" {
   tab.store(:local, "load-sheet", json.encode(sample.first_sheet()), is_heard: false)
   tab.click("Leave Outboard")
   expect saved_sheet(tab) == sample.first_sheet()
+}
+
+test "less fuel is withdrawn along with its figure" {
+  tab = open_tab("/")
+  enter(tab, "Fuel at takeoff on leg 1", "85")
+  tab.hover("Set fuel: Take off from Bethel with 80 gal")
+  enter(tab, "Fuel at takeoff on leg 1", "")
+  expect tab.is_visible("Leg 3 can't be checked yet") and tab.count(css(".ways, .preview")) == 0
+}
+
+test "nothing else that she does to a heavy day leaves a load behind" {
+  tab = with_groceries("340")
+  for button in [
+    "Leg 3: Fails",
+    "Move Teacher to Front seats",
+    "Leg 1: Fails",
+    "Set fuel: {less_fuel}",
+    "Undo",
+    "Redo",
+    "Add freight",
+    "Add stop",
+    "Remove stop 2",
+    "Aircraft",
+    "Remove Tail locker",
+  ] {
+    tab.click(button)
+    expect saved_sheet(tab)?.day.loads.any(load => load.is_left_behind) == false
+    wait(500ms)
+  }
+}
+
+// Twelve legs, and 59 parcels that ride them all. Leg 1 lands 24 lb heavy, so any two could stay.
+fn full_day() -> Sheet {
+  var sheet = sample.first_sheet()
+  sheet.papers.max_landing = 3510
+  for edit compartment in sheet.papers.compartments { compartment.max_weight = 900 }
+  var run = copy sheet.day
+  run.loads.truncate(1)
+  for _ in 4..12 { edits.add_stop(edit run) }
+  for leg in 0..12 { edits.set_burn(edit run, leg, 1) }
+  run.reserve = 56
+  for id in 2..=60 {
+    compartment = if id % 4 == 0 { sample.middle } else { sample.pod }
+    run.loads.push(Load {
+      ..run.loads[0],
+      id: LoadId(id),
+      kind: :freight,
+      name: "Parcel {id}",
+      weight: 16,
+      compartment,
+    })
+  }
+
+  Sheet { ..sheet, day: run }
+}
+
+test "a day of 12 legs and 60 loads gets the first five of its 1,711 pairs" {
+  set_time_limit(120s)
+  tab = open_tab("/")
+  tab.store(:local, "load-sheet", json.encode(full_day()))
+  choose_leg(tab, 1)
+  expect tab.texts(css(".ways strong"))
+    == [3, 4, 5, 6, 7].map(it => "Leave Parcel 2 and Parcel {it}")
+  expect notes(tab).first() == "32 lb · also mends legs 2, 3 and 4 · legs 11 and 12 still fail"
 }
 
 test "on a phone, a way can be taken and its ticks taken off" {
