@@ -4,6 +4,7 @@
 import ./aircraft { Aircraft }
 import ./day { Day, Load, Ride }
 import ./fuel { Fuel }
+import ./papers { CompartmentId }
 import ./units { Gallons, Mass }
 import ./verdict { Checked, check_leg, check_weighed }
 import ./ways { Way, is_unharmed }
@@ -68,7 +69,13 @@ pub fn loads_to_leave(aircraft: Aircraft, day: Day, leg: Size) -> List<Way> {
     moment: known_moment(aircraft, load),
   })
 
-  alone = pieces.map(piece => try_leaving(aircraft, legs, leg, [piece]))
+  // Only the compartments that are overfull on some leg need checking again.
+  stations = aircraft.stations.filter(
+    station => legs.any(it => it is some(checked) and is_overfull(checked, station.id))
+  )
+  plane = Aircraft { ..aircraft, stations }
+
+  alone = pieces.map(piece => try_leaving(plane, legs, leg, [piece]))
   var found = List<Choice>()
   for first in 0..pieces.size {
     if alone[first] is some(choice) {
@@ -78,7 +85,7 @@ pub fn loads_to_leave(aircraft: Aircraft, day: Day, leg: Size) -> List<Way> {
 
     for second in first + 1..pieces.size {
       if alone[second] is not none { continue }
-      found.push(try_leaving(aircraft, legs, leg, [pieces[first], pieces[second]]) else continue)
+      found.push(try_leaving(plane, legs, leg, [pieces[first], pieces[second]]) else continue)
     }
   }
 
@@ -124,9 +131,11 @@ fn without(aircraft: Aircraft, weighed: Weighed, gone: [Piece]) -> Checked {
 // the others, so there's no need to add those up again.
 fn starting_point(aircraft: Aircraft, day: Day, leg: Size) -> Checked? {
   checked = try check_leg(aircraft, day, leg)
-  aboard = checked.weighed.aboard.filter(
-    load => load.compartment is some(id)
-      and (checked.breaches.has(:compartment(id)) or checked.breaches.has(:seats(id)))
-  )
+  aboard =
+    checked.weighed.aboard.filter(load => load.compartment is some(id) and is_overfull(checked, id))
   check_weighed(aircraft, Weighed { ..checked.weighed, aboard })
+}
+
+fn is_overfull(checked: Checked, id: CompartmentId) -> Bool {
+  checked.breaches.has(:compartment(id)) or checked.breaches.has(:seats(id))
 }

@@ -90,6 +90,9 @@
 .load-grid thead th.leave { width: 3.4rem; text-align: center; white-space: normal }
 .load-grid td.leave label { display: flex; justify-content: center; height: 1.75rem }
 
+/* Unless they're positioned, 60 ticks make Chromium about 40% slower at each edit. */
+.load-grid .leave input { position: relative }
+
 /* A load that's left behind needs none of its figures. */
 .app .load-grid .stays .missing { border-color: var(--border); background-color: transparent }
 .load-grid .stays .leg { padding-left: 0.8rem; font-weight: 700 }
