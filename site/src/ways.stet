@@ -59,6 +59,11 @@ pub fn works(aircraft: Aircraft, day: Day, leg: Size, way: Way) -> Bool {
 
   if not is_open_to(day, leg, way) or not passes(aircraft, after(day, way), leg) { return false }
   for other in 0..day.leg_count() {
+    invariant every done in 0..other { is_safe_for(aircraft, day, way, done) }
+    invariant every done in 0..other {
+      if passes(aircraft, day, done) { passes(aircraft, after(day, way), done) }
+    }
+
     if not spares(aircraft, day, way, other) { return false }
   }
 
