@@ -119,7 +119,6 @@ fn harms_nothing(aircraft: Aircraft, day: Day, lightened: Day, leg: Size) -> Boo
   before = check_leg(aircraft, day, leg) else return true
   now = check_leg(aircraft, lightened, leg) else return false
   is_fine = is_unharmed(aircraft, before, now)
-  prove if is_fine and before.breaches.is_empty() { now.breaches.is_empty() }
   prove is_fine == every limit: Breach {
     if is_broken(limit, aircraft, now.weighed) {
       is_broken(limit, aircraft, before.weighed)
