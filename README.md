@@ -12,7 +12,7 @@ It's a planning aid, and an aircraft's approved papers have the last word. The s
 It opens on a mail run whose third leg lands tail-heavy. Point at a move to see it on the chart, and press **Move** to make it. To plan a day of your own:
 
 1. Under **Aircraft**, press **Enter my own aircraft**, and copy in the figures from its papers. That clears the day too.
-2. Name the stops, and enter your weight and your fuel reserve. **New day** keeps both figures for next time.
+2. Name the stops, and enter your weight and your fuel reserve. **New day** keeps both figures for next time. If a strip is short or soft, give its stop a **Strip limit**.
 3. Add each passenger and piece of freight, and each leg's fuel. If a passenger keeps a bag with her, add it to her weight, since as freight it would take a seat. A figure counts once you press Enter, leave its field or the page, or print.
 4. If a leg fails, choose it to see why, and which moves would mend it. You can also drag loads between compartments.
 5. If no move would, choose one of the ways to lighten it, or tick **Leave behind** on a load yourself.
@@ -25,8 +25,10 @@ The sheet is kept in the browser, and can be printed or downloaded. A browser th
 - **Every other load counts on exactly the legs between its pickup and its drop-off.** It has one compartment for that whole ride.
 - **The page never leaves a load behind unless she asks,** by its tick or by a way's button.
 - **A leg passes only if both its takeoff and its landing are within limits.** Those are the weight limits and the balance envelope, and also each compartment's weight limit and seats, the tanks' capacity and the fuel reserve. A point exactly on a limit is within it. The arithmetic is exact, except that fuel's weight is rounded up to a tenth of a pound.
+- **A takeoff that's heavier than its stop's strip limit never passes.** The finding, the margin, the charts' takeoff line and the ways to lighten the leg all go by that figure. Landings don't, so the last stop's affects no leg. Where it's blank, the aircraft's takeoff limit applies, and a sheet with no strip limits is judged by the aircraft's alone.
+- **A strip limit belongs to its stop's card,** and not to the village's name. It goes with the card when that's dragged, and is printed there. **New day** keeps the last stop's for the stop where she now starts.
 - **A missing weight prevents a pass.** So does a missing compartment, fuel figure, reserve or aircraft figure. A weight or a burn can't be zero, and a saved burn of 0 counts as missing. The reserve may be 0. Only a row of seats may have no weight limit. A load with no drop-off after its pickup holds up every leg.
-- **An entry that's turned down leaves its figure missing.** A notice names the field and says what it takes, and one Undo brings the old figure back. The exception is the weight limit of a row of seats, where blank means no limit, so it keeps what it had. So does the limit of a compartment whose seats are still blank.
+- **An entry that's turned down leaves its figure missing.** A notice names the field and says what it takes, and one Undo brings the old figure back. The exceptions are a strip limit and the weight limit of a row of seats, which a blank would lift, so each keeps what it had. So does the limit of a compartment whose seats are still blank.
 - **No figure of the sample's counts for her own aircraft.** **Enter my own aircraft** blanks the papers, and starts a day of two unnamed stops, with no fuel, burn or reserve. Only the pilot stays, in the same compartment and with no weight. One Undo brings it all back.
 - **A row's freight takes one seat,** however many pieces there are. In a compartment with no seats, it takes none.
 - **Suggested moves never break another leg.** Nor does one break a further limit on a leg that already fails, or take that leg further past a limit that's already broken. The pilot is never moved, no freight goes into a row that has no weight limit, and a load stays put while it rides a leg that's incomplete. She may still make those moves herself.
@@ -35,6 +37,7 @@ The sheet is kept in the browser, and can be printed or downloaded. A browser th
 
 The brief and the tickets left these open:
 
+- A strip limit never raises the aircraft's takeoff limit. If it's the higher of the two, it's kept and printed, but the leg is judged, worded and charted by the aircraft's. A takeoff that's over both gets one finding for them, about the lower.
 - Fuel carries over from leg to leg, unless **Refuel** is ticked. More than the tanks hold fails every leg that it carries over to. A burn belongs to a pair of stops, so a new route asks for new burns. A stop that becomes the first asks for its fuel, unless **Refuel** was ticked there.
 - Freight that joins other freight takes no further seat, so that may be suggested even if the row is short of seats on another leg. The move says that the leg still fails.
 - Loads that share a name get their weight and stops beside it, in the moves, the ways, the "Left behind" line and each stop's list.
