@@ -114,7 +114,7 @@ view WeightLimits(plot: Plot, plane: Aircraft) {
 }
 
 view WeightLimit(plot: Plot, plane: Aircraft, phase: Phase) {
-  pounds = F64(max_weight(plane, phase)) / 10.0
+  pounds = F64(max_weight(plane, none, phase)) / 10.0
   y = plot.up.pixel(pounds)
 
   if plot.up.low <= pounds <= plot.up.high {

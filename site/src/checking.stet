@@ -54,6 +54,11 @@ pub fn Checks.verdict(self, leg: Size) -> Verdict {
   // Nor before she has said what she wants left in the tanks.
   claim if @day.reserve is none { result == :incomplete }
 
+  // Nor for a takeoff that's heavier than its stop's strip limit.
+  claim if result == :passing and @day.stops.get(leg)?.strip_limit is some(limit) {
+    @of_leg(leg) is some(checked) and checked.weighed.takeoff.weight <= limit.units
+  }
+
   verdict_of(@of_leg(leg))
 }
 

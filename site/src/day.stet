@@ -8,7 +8,14 @@ pub type StopId = distinct Int
 pub type LoadId = distinct Int
 
 // `fuel` is what's in the tanks at takeoff. It counts at the first stop and wherever she refuels.
-pub data Stop { key id: StopId, name: Text = "", refuels: Bool = false, fuel: Gallons? = none }
+pub data Stop {
+  key id: StopId,
+  name: Text = "",
+  refuels: Bool = false,
+  fuel: Gallons? = none,
+  // The most that she'll take off with from here.
+  strip_limit: Pounds? = none,
+}
 
 pub type Route = List<Stop>
   where it.size >= 2 and every later in 0..it.size {

@@ -6,15 +6,17 @@ import ./fuel { Fuel }
 import ./papers { CompartmentId }
 import ./sheet { Sheet }
 import ./units { Gallons, Mass }
-import ./verdict { Breach, check_leg, max_weight, people_in, seats_taken, weight_in }
+import ./verdict {
+  Breach, check_leg, limit_of_strip, max_weight, people_in, seats_taken, weight_in,
+}
 import ./weighing { Gap, Weighed, gaps }
-import ./words { compartment_name, gallons, inches, load_name, pounds }
+import ./words { compartment_name, gallons, inches, load_name, pounds, stop_name }
 
 pub fn of_leg(sheet: Sheet, leg: Size) -> List<Text> {
   plane = Aircraft.from_papers(sheet.papers) else return ["The aircraft's figures aren't complete."]
   match check_leg(plane, sheet.day, leg) {
     some(checked) =>
-      checked.breaches.map(breach => of_breach(breach, sheet, plane, checked.weighed))
+      checked.breaches.map(breach => of_breach(breach, sheet, leg, plane, checked.weighed))
     none => gaps(plane, sheet.day, leg).map(gap => of_gap(gap, sheet.day, leg))
   }
 }
@@ -32,10 +34,13 @@ fn of_gap(gap: Gap, day: Day, leg: Size) -> Text {
   }
 }
 
-fn of_breach(breach: Breach, sheet: Sheet, plane: Aircraft, weighed: Weighed) -> Text {
+fn of_breach(breach: Breach, sheet: Sheet, leg: Size, plane: Aircraft, weighed: Weighed) -> Text {
   match breach {
-    :weight(phase) =>
-      "{phase.label} is {over(weighed.mass(phase).weight, max_weight(plane, phase))}."
+    :weight(:takeoff) if limit_of_strip(plane, weighed.strip_limit) is some(limit) => "Takeoff is {over(weighed.takeoff.weight, limit.units, whose: "{stop_name(sheet.day, leg)}'s")}."
+    :weight(phase) => {
+      limit = max_weight(plane, weighed.strip_limit, phase)
+      "{phase.label} is {over(weighed.mass(phase).weight, limit)}."
+    }
     :balance(phase, place) => "{phase.label} {imbalance(plane, weighed.mass(phase), place)}."
     :compartment(id) => {
       limit = station(plane, id).max_weight else panic("only a limit can be broken")
@@ -52,8 +57,8 @@ fn station(plane: Aircraft, id: CompartmentId) -> Station {
   plane.stations.first_where(it => it.id == id) else panic("a breach names a real compartment")
 }
 
-fn over(weight: Int, limit: Int) -> Text {
-  "{pounds(weight - limit)} over the limit of {pounds(limit)}"
+fn over(weight: Int, limit: Int, whose: Str = "the") -> Text {
+  "{pounds(weight - limit)} over {whose} limit of {pounds(limit)}"
 }
 
 fn crowding(row: Station, aboard: [Load]) -> Text {

@@ -1,4 +1,5 @@
 import ./sample { first_sheet }
+import ./units { Pounds }
 
 test "a leg that passes has no findings" { expect of_leg(first_sheet(), 0) == [] }
 
@@ -42,4 +43,27 @@ test "what's missing is asked for" {
   expect of_leg(unfinished, 0)
     == ["Mail sacks: enter a weight.", "Enter the fuel aboard at takeoff."]
   expect of_leg(unfinished, 1) == ["Fill in the fuel for the earlier legs, since it carries over."]
+}
+
+test "a heavy takeoff is told the lower of its strip's limit and the aircraft's" {
+  (limit, finding) = each(
+    (Pounds(3300), "Takeoff is 34 lb over Akiachak's limit of 3,300 lb."),
+    (Pounds(3320), "Takeoff is 14 lb over Akiachak's limit of 3,320 lb."),
+    (Pounds(3330), "Takeoff is 14 lb over the limit of 3,320 lb."),
+    (Pounds(4000), "Takeoff is 14 lb over the limit of 3,320 lb."),
+  )
+  var short = first_sheet()
+  short.papers.max_takeoff = 3320
+  short.day.stops[1].strip_limit = limit
+  expect of_leg(short, 1) == [finding]
+}
+
+test "a strip with no name goes by its number, and isn't blamed for a heavy landing" {
+  var short = first_sheet()
+  short.papers.max_landing = 3400
+  (short.day.stops[0].name, short.day.stops[0].strip_limit) = ("", 3300)
+  expect of_leg(short, 0) == [
+    "Takeoff is 156 lb over Stop 1's limit of 3,300 lb.",
+    "Landing is 14 lb over the limit of 3,400 lb.",
+  ]
 }

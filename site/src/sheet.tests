@@ -18,6 +18,14 @@ test "and one from before a load could be left behind, with none left" {
     == sample.first_sheet()
 }
 
+test "a strip limit is read back, unless it isn't a weight" {
+  var short = sample.first_sheet()
+  short.day.stops[1].strip_limit = 3300
+  written = json.encode(short)
+  expect json.try_decode<Sheet>(written) == short
+  expect json.try_decode<Sheet>(written.replace(":3300.0", ":0.0")) is none
+}
+
 test "a sheet that the page couldn't have made isn't read" {
   (good, bad) = each(
     (`"weight":190.0`, `"weight":-190.0`),

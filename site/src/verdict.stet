@@ -4,6 +4,7 @@ import ./day { Day, Load }
 import ./envelope { Place }
 import ./fuel { has_always_fitted }
 import ./papers { CompartmentId }
+import ./units { Pounds }
 import ./weighing { Phase, Weighed, is_filled_in, known_weight, weigh }
 
 pub table Verdict | label: Str {
@@ -70,6 +71,11 @@ pub fn passes(aircraft: Aircraft, day: Day, leg: Size) -> Bool {
   // Nor with fuel that can't be there.
   claim if result { has_always_fitted(day, leg, aircraft.fuel_capacity) }
 
+  // Nor heavier than she said she would from that strip.
+  claim if result and day.stops.get(leg)?.strip_limit is some(limit) {
+    weigh(aircraft, day, leg) is some(weighed) and weighed.takeoff.weight <= limit.units
+  }
+
   // Nor on a landing that was weighed with all the fuel that the leg took off with.
   claim if result {
     weigh(aircraft, day, leg) is some(weighed) and weighed.fuel.landing() < weighed.fuel.takeoff
@@ -95,7 +101,8 @@ fn breaches(aircraft: Aircraft, weighed: Weighed) -> List<Breach> {
 fn breaches_at(aircraft: Aircraft, weighed: Weighed, phase: Phase) -> List<Breach> {
   claim every breach: Breach {
     result.has(breach) == match breach {
-      :weight(when) => when == phase and weighed.mass(phase).weight > max_weight(aircraft, phase)
+      :weight(when) => when == phase
+        and weighed.mass(phase).weight > max_weight(aircraft, weighed.strip_limit, phase)
       :balance(when, side) =>
         when == phase and side != :inside and aircraft.envelope.place(weighed.mass(phase)) == side
       else => false
@@ -104,7 +111,7 @@ fn breaches_at(aircraft: Aircraft, weighed: Weighed, phase: Phase) -> List<Breac
 
   var found = List<Breach>()
   mass = weighed.mass(phase)
-  if mass.weight > max_weight(aircraft, phase) { found.push(:weight(phase)) }
+  if mass.weight > max_weight(aircraft, weighed.strip_limit, phase) { found.push(:weight(phase)) }
   place = aircraft.envelope.place(mass)
   if place != :inside { found.push(:balance(phase, place)) }
   found
@@ -137,12 +144,21 @@ fn breaches_in(station: Station, aboard: [Load]) -> List<Breach> {
   found
 }
 
-pub fn max_weight(aircraft: Aircraft, phase: Phase) -> Int {
-  claim result
-    == (if phase == :takeoff { aircraft.max_takeoff } else { aircraft.max_landing }).units
+// The strip's limit, if that's the one that a takeoff is judged by. It can't raise the aircraft's.
+pub fn limit_of_strip(aircraft: Aircraft, strip_limit: Pounds?) -> Pounds? {
+  limit = try strip_limit
+  if limit <= aircraft.max_takeoff { limit } else { none }
+}
+
+pub fn max_weight(aircraft: Aircraft, strip_limit: Pounds?, phase: Phase) -> Int {
+  claim if phase == :takeoff and strip_limit is some(limit) {
+    result == min(limit.units, aircraft.max_takeoff.units)
+  } else {
+    result == (if phase == :takeoff { aircraft.max_takeoff } else { aircraft.max_landing }).units
+  }
 
   match phase {
-    :takeoff => aircraft.max_takeoff.units
+    :takeoff => (limit_of_strip(aircraft, strip_limit) else aircraft.max_takeoff).units
     :landing => aircraft.max_landing.units
   }
 }
@@ -168,6 +184,7 @@ pub fn seats_taken(station: Station, aboard: [Load]) -> Int {
 
 pub spec fn is_within_limits(aircraft: Aircraft, weighed: Weighed) -> Bool {
   weighed.takeoff.weight <= aircraft.max_takeoff.units
+    and (if weighed.strip_limit is some(limit) { weighed.takeoff.weight <= limit.units })
     and weighed.landing.weight <= aircraft.max_landing.units
     and aircraft.envelope.holds(weighed.takeoff)
     and aircraft.envelope.holds(weighed.landing)
@@ -185,6 +202,7 @@ pub spec fn is_within_limits(aircraft: Aircraft, weighed: Weighed) -> Bool {
 pub spec fn is_broken(breach: Breach, aircraft: Aircraft, weighed: Weighed) -> Bool {
   match breach {
     :weight(:takeoff) => weighed.takeoff.weight > aircraft.max_takeoff.units
+      or (weighed.strip_limit is some(limit) and weighed.takeoff.weight > limit.units)
     :weight(:landing) => weighed.landing.weight > aircraft.max_landing.units
     :balance(phase, place) =>
       place != :inside and aircraft.envelope.place(weighed.mass(phase)) == place

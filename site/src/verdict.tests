@@ -48,3 +48,19 @@ test "dry tanks fail even with no reserve" {
   run.burns[(sample.kalskag, sample.home)] = 36
   expect breaches_on(3, jackalope(), run) == [:reserve]
 }
+
+test "a strip limit judges the takeoff from its stop, and no landing" {
+  var run = mail_run()
+  run.stops[1].strip_limit = 3334
+  run.stops[4].strip_limit = 0.1
+  expect [0, 1, 3].all(leg => breaches_on(leg, jackalope(), run) == [])
+  run.stops[1].strip_limit = 3333.9
+  expect breaches_on(1, jackalope(), run) == [:weight(:takeoff)]
+  expect breaches_on(0, jackalope(), run) == []
+}
+
+test "a strip limit doesn't raise the aircraft's" {
+  var run = mail_run()
+  run.stops[0].strip_limit = 4000
+  expect breaches_on(0, Aircraft { ..jackalope(), max_takeoff: 3455.9 }, run) == [:weight(:takeoff)]
+}

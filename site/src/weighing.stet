@@ -2,7 +2,7 @@
 import ./aircraft { Aircraft, Station }
 import ./day { Day, Load }
 import ./fuel { Fuel }
-import ./units { Gallons, Mass }
+import ./units { Gallons, Mass, Pounds }
 
 pub table Phase | label: Str {
   takeoff       | "Takeoff"
@@ -47,7 +47,15 @@ pub fn station_for(aircraft: Aircraft, load: Load) -> Station? {
   aircraft.stations.first_where(station => load.compartment == station.id)
 }
 
-pub data Weighed { aboard: List<Load>, fuel: Fuel, reserve: Gallons, takeoff: Mass, landing: Mass }
+// `strip_limit` is that of the stop that the leg takes off from.
+pub data Weighed {
+  aboard: List<Load>,
+  fuel: Fuel,
+  reserve: Gallons,
+  strip_limit: Pounds?,
+  takeoff: Mass,
+  landing: Mass,
+}
 
 pub fn Weighed.mass(self, phase: Phase) -> Mass {
   claim result == if phase == :takeoff { @takeoff } else { @landing }
@@ -69,6 +77,7 @@ pub fn weigh(aircraft: Aircraft, day: Day, leg: Size) -> Weighed? {
   claim if result is some(weighed) {
     fuel.on_leg(day, leg) == weighed.fuel
       and day.reserve == weighed.reserve
+      and day.stops.get(leg)?.strip_limit == weighed.strip_limit
       and weighed.aboard == day.aboard(leg)
       and is_total(weighed.takeoff, aircraft, day, leg, weighed.fuel.takeoff)
       and is_total(weighed.landing, aircraft, day, leg, weighed.fuel.landing())
@@ -81,6 +90,7 @@ pub fn weigh(aircraft: Aircraft, day: Day, leg: Size) -> Weighed? {
     landing: total(aircraft, aboard, tanks.landing()),
     fuel: tanks,
     reserve: try day.reserve,
+    strip_limit: day.stops[leg].strip_limit,
     aboard,
   }
 }
