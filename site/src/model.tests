@@ -2,11 +2,11 @@
 // taking them off. It reads the sheet as she entered it, and shares only types with the rules.
 import ./aircraft { Aircraft }
 import ./checking { Checks }
-import ./day { Load, LoadId }
+import ./day { Load, LoadId, Stop }
 import ./findings
 import ./moves
 import ./papers { Compartment, CompartmentId, LimitRow, Papers }
-import ./random_sheets { random_mail_run, random_sheet, sheet_with_ticks }
+import ./random_sheets { random_mail_run, random_sheet, sheet_with_strips, sheet_with_ticks }
 import ./sheet { Sheet }
 import ./suggestions
 import ./units { Gallons, Inches, Mass, Pounds }
@@ -61,7 +61,7 @@ fn room_around(typed: Papers, mass: Mass) -> (Int, Int)? {
   ((moment - least).floor_div(unit), (most - moment).floor_div(unit))
 }
 
-fn point_at(phase: Phase, typed: Papers, cabin: [Load], gallons: Int) -> Point {
+fn point_at(phase: Phase, typed: Papers, from: Stop, cabin: [Load], gallons: Int) -> Point {
   var items: List<(Int, Int)> = [
     (entered(typed.empty_weight).units, entered(typed.empty_arm).units),
     ((gallons * entered(typed.fuel_density).units + 99) / 100, entered(typed.fuel_arm).units),
@@ -71,7 +71,8 @@ fn point_at(phase: Phase, typed: Papers, cabin: [Load], gallons: Int) -> Point {
 
   var broken = List<Breach>()
   limit = if phase == :takeoff { typed.max_takeoff } else { typed.max_landing }
-  if mass.weight > entered(limit).units { broken.push(:weight(phase)) }
+  is_over_strip = phase == :takeoff and from.strip_limit is some(most) and mass.weight > most.units
+  if mass.weight > entered(limit).units or is_over_strip { broken.push(:weight(phase)) }
   room = room_around(typed, mass)
   if room is none { broken.push(:balance(phase, :above)) }
   if room is some((behind, _)) and behind < 0 { broken.push(:balance(phase, :forward)) }
@@ -97,10 +98,17 @@ pub fn free_seats(bay: Compartment, cabin: [Load]) -> Int {
   free
 }
 
-fn fly_leg(sheet: Sheet, cabin: [Load], gallons: Int, left: Int, has_spilled: Bool) -> Flight {
+fn fly_leg(
+  sheet: Sheet,
+  from: Stop,
+  cabin: [Load],
+  gallons: Int,
+  left: Int,
+  has_spilled: Bool,
+) -> Flight {
   (takeoff, landing) = (
-    point_at(:takeoff, sheet.papers, cabin, gallons),
-    point_at(:landing, sheet.papers, cabin, left),
+    point_at(:takeoff, sheet.papers, from, cabin, gallons),
+    point_at(:landing, sheet.papers, from, cabin, left),
   )
   var broken = takeoff.broken + landing.broken
   for bay in sheet.papers.compartments {
@@ -145,7 +153,7 @@ pub fn fly(sheet: Sheet) -> List<Leg> {
     tanks = left
     if cabin.any(load => load.weight is none or load.compartment is none) { continue }
     if are_complete(sheet.papers) and sheet.day.reserve is not none {
-      legs[at].flight = fly_leg(sheet, cabin, gallons, left, has_spilled)
+      legs[at].flight = fly_leg(sheet, stop, cabin, gallons, left, has_spilled)
     }
   }
 
@@ -220,6 +228,7 @@ fn many_sheets() -> List<Sheet> {
   List.filled_by(300, seed => random_mail_run(seed))
     + List.filled_by(700, seed => random_sheet(seed))
     + List.filled_by(300, seed => sheet_with_ticks(seed))
+    + List.filled_by(300, seed => sheet_with_strips(seed))
 }
 
 fn expect_same_legs(sheet: Sheet) {
@@ -258,6 +267,15 @@ test "the sheets are varied enough for that to mean something" {
   expect alone.has(:balance(:takeoff, :above))
   expect alone.has(:tanks) and alone.has(:reserve)
   expect alone.any(it => it is :seats(_)) and alone.any(it => it is :compartment(_))
+
+  // Strip limits fail legs that would pass without them.
+  failed_by_strips = List
+    .filled_by(300, seed => seed)
+    .sum(
+      seed => fly(random_sheet(seed)).count(leg => leg.verdict() == :passing)
+        - fly(sheet_with_strips(seed)).count(leg => leg.verdict() == :passing)
+    )
+  expect failed_by_strips > 30
 }
 
 test "no move breaks a leg" {
@@ -313,6 +331,7 @@ type Slip =
   | empty(Pounds, Inches)
   | fuel(Gallons, Inches)
   | weight(row: u8, Pounds)
+  | strip(stop: u8, Pounds)
   | arm(row: u8, Inches)
   | limits(row: u8, Pounds, Inches, Inches)
 
@@ -324,6 +343,7 @@ test "they also agree on the wildest figures that she can type" (seed: u32, slip
       :empty(weight, arm) => (typed.empty_weight, typed.empty_arm) = (weight, arm)
       :fuel(gallons, arm) => (run.stops[0].fuel, typed.fuel_arm) = (gallons, arm)
       :weight(row, weight) => run.loads[Int(row) % run.loads.size].weight = weight
+      :strip(stop, limit) => run.stops[Int(stop) % run.stops.size].strip_limit = limit
       :arm(row, arm) => typed.compartments[Int(row) % typed.compartments.size].arm = arm
       :limits(row, weight, one, other) => {
         edit limits = typed.limit_rows[Int(row) % typed.limit_rows.size]

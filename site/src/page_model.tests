@@ -5,7 +5,7 @@ import test_tabs { BrowserTab, css, open_tab }
 import ./model { Leg, Mend, fly, mends }
 import ./page_helpers { choose_leg, saved_sheet }
 import ./papers { CompartmentId }
-import ./random_sheets { random_mail_run, random_sheet, sheet_with_ticks }
+import ./random_sheets { random_mail_run, random_sheet, sheet_with_strips, sheet_with_ticks }
 import ./sheet { Sheet }
 import ./verdict { Breach, Verdict }
 import ./way_model { Relief, reliefs }
@@ -100,6 +100,11 @@ test "the page shows what the model works out, and offers its moves and its ways
 test "so it does when some loads are left behind" {
   set_time_limit(120s)
   expect_page(sheet_with_ticks(each(0..10)))
+}
+
+test "and when some stops have strip limits" {
+  set_time_limit(120s)
+  expect_page(sheet_with_strips(each(0..10)))
 }
 
 fn expect_page(sheet: Sheet) {

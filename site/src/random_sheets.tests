@@ -62,6 +62,16 @@ pub fn sheet_with_ticks(seed: Int) -> Sheet {
   sheet
 }
 
+// The same, with a strip limit at about half of its stops. Some are above the aircraft's limit.
+pub fn sheet_with_strips(seed: Int) -> Sheet {
+  var rng = random.new(-seed), sheet = random_sheet(seed)
+  for edit stop in sheet.day.stops {
+    if rng.below(2) == 0 { stop.strip_limit = pounds(edit rng, 2300, 3200) }
+  }
+
+  sheet
+}
+
 fn pounds(edit rng: Rng, low: Int, high: Int) -> Pounds {
   Pounds.units(rng.between(low * 10, high * 10))
 }

@@ -4,7 +4,7 @@ import ./aircraft { Aircraft }
 import ./day { Load }
 import ./model { Flight, Leg, entered, fly, free_seats, weight_in }
 import ./offers
-import ./random_sheets { random_mail_run, random_sheet, sheet_with_ticks }
+import ./random_sheets { random_mail_run, random_sheet, sheet_with_strips, sheet_with_ticks }
 import ./sheet { Sheet }
 import ./shortlist
 import ./units { Gallons, Inches, Pounds }
@@ -122,7 +122,7 @@ fn mail_run_with_ties(seed: Int) -> Sheet {
 }
 
 fn sheets_of_each_kind(seed: Int) -> List<Sheet> {
-  [random_sheet(seed), sheet_with_ticks(seed), mail_run_with_ties(seed)]
+  [random_sheet(seed), sheet_with_ticks(seed), sheet_with_strips(seed), mail_run_with_ties(seed)]
 }
 
 test "the search finds every way that works, in order, and no other" {
