@@ -3,6 +3,7 @@ import icons { Icon }
 import extra/sortable { Sortable }
 import ./day { Load, Stop, StopId }
 import ./edits
+import ./figure_fields { WeightField }
 import ./fuel
 import ./marks { RemoveButton, hue_of }
 import ./state
@@ -70,6 +71,18 @@ view StopCard(stop: Stop) {
         on.click={state.change_day(day => edits.remove_stop(edit day, stop.id))}
       />
     </header>
+    <label class="strip-limit" class.screen-only={stop.strip_limit is none}>
+      "Strip limit"
+      <WeightField
+        class="figure"
+        aria-label="Strip limit at stop {at + 1}"
+        placeholder="none"
+        weight={stop.strip_limit}
+        is_needed={false}
+        on.enter={state.change_day(day => day.stops[at].strip_limit = value)}
+      />
+      "lb"
+    </label>
     <dl>
       <GroundWork title="Off" loads={routed.filter(load => load.drop_off == stop.id)}/>
       <GroundWork title="On" loads={routed.filter(load => load.pickup == stop.id)}/>

@@ -56,6 +56,20 @@ test "a downloaded sheet has its ticks" {
   expect not phone.is_checked("Leave behind Outboard")
 }
 
+test "and its strip limits" {
+  desk = open_tab("/")
+  enter(desk, "Strip limit at stop 2", "3300")
+  desk.click("Download this sheet")
+  phone = open_tab("/", browser: "phone")
+  choose_file(phone, desk.downloads()[0].body)
+  phone.click("Replace")
+  expect phone.value("Strip limit at stop 2") == "3300.0"
+  expect results(phone) == "Passes | Fails | Fails | Passes"
+  choose_file(phone, first_format)
+  phone.click("Replace")
+  expect phone.value("Strip limit at stop 2") == ""
+}
+
 test "an older file with a burn of 0 opens with that burn missing" {
   tab = open_tab("/")
   choose_file(tab, first_format.replace("[[3,4],14.0]", "[[3,4],0.0]"))

@@ -19,7 +19,7 @@
 .stops > li > button { position: absolute; top: 0.6rem; left: 0.2rem }
 
 .stop header { display: flex; align-items: center; gap: 0.35rem; padding-left: 1.6rem }
-.stop input { flex: 1; width: 0; font-weight: 600 }
+.stop header input { flex: 1; width: 0; font-weight: 600 }
 
 .stop-number {
   flex: none;
@@ -31,6 +31,15 @@
   font-weight: 700;
   line-height: 1.5rem;
   text-align: center;
+}
+
+.strip-limit {
+  display: flex;
+  align-items: center;
+  gap: 0.4rem;
+  margin: 0.4rem 0.3rem 0;
+  font-size: 0.85rem;
+  font-weight: 700;
 }
 
 .stop dl {

@@ -1,0 +1,107 @@
+import test_tabs { BrowserTab, css, open_tab }
+import ./page_helpers { choose_leg, enter, read_all, results }
+
+with test_tabs
+
+const as_the_sample = "Passes | Passes | Fails | Passes"
+const leg_2_fails = "Passes | Fails | Fails | Passes"
+const over_akiachak = "Takeoff is 34 lb over Akiachak's limit of 3,300 lb."
+
+fn field(stop: Int) -> Text { "Strip limit at stop {stop}" }
+
+fn with_limit(stop: Int, pounds: Str) -> BrowserTab {
+  tab = open_tab("/")
+  enter(tab, field(stop), pounds)
+  tab
+}
+
+// A field shows its figure as she typed it, until it's drawn afresh.
+fn limits(tab: BrowserTab, stops: Size = 5) -> List<Text> {
+  List.filled_by(stops, at => tab.value(field(at + 1)).replace(",", "").replace(".0", ""))
+}
+
+test "a takeoff over its strip's limit fails, and is offered ways to get down to it" {
+  tab = with_limit(2, "3,300")
+  for _ in 0..2 {
+    choose_leg(tab, 2)
+    expect limits(tab) == ["", "3300", "", "", ""] and results(tab) == leg_2_fails
+    expect read_all(tab, ".findings p") == over_akiachak
+    expect read_all(tab, ".total-weight .out") == "3,334"
+    expect tab.texts(css(".total-weight .landing")).first() == "3,414"
+    expect read_all(tab, ".ways strong")
+      == "Leave Dry fish | Leave Outboard | Leave Generator | Leave Groceries | Leave Health aide"
+    expect tab.texts(css(".ways small")).first() == "110 lb · also mends leg 3"
+    tab.reload()
+  }
+}
+
+test "the printout has the finding, and the limit at just its stop" {
+  tab = with_limit(2, "3300")
+  tab.set_printing(true)
+  expect tab.has_text(css("ul.print-only li:nth-child(2)"), over_akiachak)
+  expect [1, 2, 3, 4, 5].filter(stop => tab.is_visible(field(stop))) == [2]
+  expect tab.value(field(2)) == "3300"
+}
+
+test "less fuel gets a takeoff down to its strip's limit" {
+  tab = with_limit(2, "3300")
+  tab.type("Compartment of Teacher", "Front seats")
+  choose_leg(tab, 2)
+  expect tab.texts(css(".ways strong")).first() == "Take off from Bethel with 60.3 gal"
+  tab.click("Set fuel: Take off from Bethel with 60.3 gal")
+  expect results(tab) == "Passes | Passes | Passes | Passes"
+  expect tab.texts(css(".total-weight .takeoff"))[1] == "3,299.8"
+}
+
+test "no move mends a takeoff that's over its strip's limit, until that's undone" {
+  tab = open_tab("/")
+  moves = tab.texts(css(".moves strong"))
+  enter(tab, field(3), "3000")
+  expect tab.texts(css(".findings p")) == [
+    "Takeoff is 55 lb over Tuluksak's limit of 3,000 lb.",
+    "Landing balances 0.15 in behind the aft limit.",
+  ]
+  expect moves.size == 4 and tab.count(css(".moves")) == 0
+  expect read_all(tab, ".ways strong")
+    == "Leave Dry fish | Leave Outboard | Leave Generator | Leave Teacher"
+  tab.click("Undo")
+  expect tab.value(field(3)) == "" and tab.texts(css(".moves strong")) == moves
+}
+
+test "a slip gets a notice, and lifts no strip limit" {
+  tab = with_limit(2, "3300")
+  for slip in ["abc", "0"] {
+    enter(tab, field(2), slip)
+    expect tab.is_visible(
+      "“Strip limit at stop 2” takes a number from 0.1 to 99,999.9, with at most one decimal, and not “{slip}”."
+    )
+    expect tab.value(field(2)) == "3300.0" and results(tab) == leg_2_fails
+  }
+}
+
+test "nor does one hold up a leg, where there was no limit" {
+  tab = with_limit(2, "abc")
+  expect tab.value(field(2)) == "" and results(tab) == as_the_sample
+  expect tab.count(css(".missing")) == 0
+}
+
+test "a strip limit stays with its card when that's dragged, or another is removed" {
+  tab = with_limit(2, "3300")
+  tab.press_in(css(".stops > li:nth-child(2) > button"), "space")
+  tab.press("right")
+  tab.press("space")
+  expect tab.value("Name of stop 3") == "Akiachak" and limits(tab) == ["", "", "3300", "", ""]
+  enter(tab, field(3), "3200")
+  tab.click("Remove stop 1")
+  expect tab.value("Name of stop 2") == "Akiachak" and limits(tab, stops: 4) == ["", "3200", "", ""]
+}
+
+test "the last stop's limit counts only once there's a leg from it" {
+  tab = with_limit(5, "2300")
+  expect results(tab) == as_the_sample
+  tab.click("Add stop")
+  enter(tab, "Fuel burned on leg 5", "5")
+  choose_leg(tab, 5)
+  expect read_all(tab, ".findings p") == "Takeoff is 20 lb over Bethel's limit of 2,300 lb."
+  expect tab.value(field(6)) == ""
+}
