@@ -84,8 +84,14 @@ pub fn next_day(day: Day) -> Day {
       and if load.kind != :pilot { load.pickup is none and load.drop_off is none }
   }
 
+  // She's still at the same strip.
+  claim result.stops is [here, ahead]
+    and day.stops.last()?.strip_limit == here.strip_limit
+    and ahead.strip_limit is none
+
+  last = day.stops[day.leg_count()]
   stops: Route = [
-    Stop { id: StopId(1), name: day.stops[day.leg_count()].name },
+    Stop { id: StopId(1), name: last.name, strip_limit: last.strip_limit },
     Stop { id: StopId(2) },
   ]
   kept = day.loads.filter(load => load.kind == :pilot or load.is_left_behind)

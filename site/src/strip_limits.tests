@@ -105,3 +105,23 @@ test "the last stop's limit counts only once there's a leg from it" {
   expect read_all(tab, ".findings p") == "Takeoff is 20 lb over Bethel's limit of 2,300 lb."
   expect tab.value(field(6)) == ""
 }
+
+test "a new day keeps the last stop's limit, for the stop where she now starts" {
+  tab = with_limit(5, "2400")
+  expect results(tab) == as_the_sample
+  tab.click("New day")
+  tab.click("Clear the day")
+  expect limits(tab, stops: 2) == ["2400", ""]
+  enter(tab, "Fuel at takeoff on leg 1", "40")
+  enter(tab, "Fuel burned on leg 1", "10")
+  expect read_all(tab, ".findings p") == "Takeoff is 40 lb over Bethel's limit of 2,400 lb."
+  expect read_all(tab, ".ways strong") == "Take off from Bethel with 33.3 gal"
+}
+
+test "and no other stop's, though it has the same name" {
+  tab = with_limit(1, "3500")
+  enter(tab, field(2), "3300")
+  tab.click("New day")
+  tab.click("Clear the day")
+  expect limits(tab, stops: 2) == ["", ""]
+}
