@@ -7,6 +7,7 @@ import ./left_behind { LeftBehind }
 import ./marks { VerdictMark }
 import ./move_list { MoveList }
 import ./state
+import ./verdict { max_weight }
 import ./way_list { WayList }
 import ./weighing { Phase, Weighed }
 import ./words
@@ -71,10 +72,11 @@ view Report(leg: Size) {
 
 view Margins(weighed: Weighed) {
   plane = state.plane else return
+  takeoff_limit = max_weight(plane, weighed.strip_limit, :takeoff)
 
   <dl class="margins">
     <dt>"Under the takeoff limit by"</dt>
-    <dd>{words.pounds(plane.max_takeoff.units - weighed.takeoff.weight)}</dd>
+    <dd>{words.pounds(takeoff_limit - weighed.takeoff.weight)}</dd>
     <dt>"Under the landing limit by"</dt>
     <dd>{words.pounds(plane.max_landing.units - weighed.landing.weight)}</dd>
     if weighed.balance_margin(plane) is some(margin) {

@@ -9,9 +9,11 @@ import ./words
 pub const chart_width = 300.0
 pub const chart_height = 240.0
 
-// All the day's masses set the scale, so that every column's plot has the same one.
+// All the day's masses and strip limits set the scale, so that every column's plot has the same
+// one.
 fn plot_for(plane: Aircraft, width: F64, height: F64) -> Plot {
-  Plot(plane.envelope, F64(plane.empty_weight), state.masses, width, height)
+  levels = state.strip_limits.filter_map(limit => F64(try limit))
+  Plot(plane.envelope, F64(plane.empty_weight), state.masses, width, height, levels: levels)
 }
 
 fn verdict_at(checked: Checked, phase: Phase) -> Verdict {
@@ -25,7 +27,7 @@ pub view ColumnPlot(leg: Size, phase: Phase) {
 
   <svg class="column-plot" viewBox="0 0 64 64" aria-hidden="true">
     <polygon class="envelope" points={plot.outline()}/>
-    <WeightLimit plot={plot} plane={plane} phase={phase}/>
+    <WeightLimit plot={plot} pounds={limit_on(plane, leg, phase)}/>
     if state.checks.of_leg(leg) is some(checked) {
       <Marker plot={plot} checked={checked} phase={phase} size={0.7}/>
     }
@@ -39,7 +41,7 @@ pub view LegChart(leg: Size, preview: Weighed?, preview_label: Str) {
 
   <figure class="leg-chart">
     <Chart plot={plot} label="Weight and balance on leg {leg + 1}">
-      <WeightLimits plot={plot} plane={plane}/>
+      <WeightLimits plot={plot} plane={plane} leg={leg}/>
       for other in state.today.legs() {
         checked = state.checks.of_leg(other) else continue
         <g class.other-leg={other != leg}><Track plot={plot} weighed={checked.weighed}/></g>
@@ -106,15 +108,24 @@ view Track(plot: Plot, weighed: Weighed) {
   <circle class="track" cx={plot.x(to)} cy={plot.y(to)} r="1.5"/>
 }
 
-// One label goes above its line and the other below, since the two limits are often the same.
-view WeightLimits(plot: Plot, plane: Aircraft) {
-  for phase in Phase.all { <WeightLimit plot={plot} plane={plane} phase={phase}/> }
-  <text x="2" y={plot.up.pixel(F64(plane.max_takeoff)) - 4.0}>"max takeoff"</text>
-  <text x="2" y={plot.up.pixel(F64(plane.max_landing)) + 12.0}>"max landing"</text>
+// The higher line's label goes above it and the other's below, since the two are often close.
+view WeightLimits(plot: Plot, plane: Aircraft, leg: Size) {
+  (takeoff, landing) = (limit_on(plane, leg, :takeoff), limit_on(plane, leg, :landing))
+  (by_takeoff, by_landing) = if takeoff >= landing { (-4.0, 12.0) } else { (12.0, -4.0) }
+
+  <WeightLimit plot={plot} pounds={takeoff}/>
+  <WeightLimit plot={plot} pounds={landing}/>
+  <text x="2" y={plot.up.pixel(takeoff) + by_takeoff}>
+    if state.strip_limits[leg] is none { "max takeoff" } else { "strip limit" }
+  </text>
+  <text x="2" y={plot.up.pixel(landing) + by_landing}>"max landing"</text>
 }
 
-view WeightLimit(plot: Plot, plane: Aircraft, phase: Phase) {
-  pounds = F64(max_weight(plane, none, phase)) / 10.0
+fn limit_on(plane: Aircraft, leg: Size, phase: Phase) -> F64 {
+  F64(max_weight(plane, state.strip_limits[leg], phase)) / 10.0
+}
+
+view WeightLimit(plot: Plot, pounds: F64) {
   y = plot.up.pixel(pounds)
 
   if plot.up.low <= pounds <= plot.up.high {

@@ -45,20 +45,21 @@ expect Axis { low: -2.5, high: 1.5, start: 0.0, end: 1.0 }.ticks() == [-2, -1, 0
 
 pub data Plot { across: Axis, up: Axis, corners: List<Point> }
 
-// A plot that has room for the envelope and all the masses, however far out they are. The envelope
-// is drawn down to `lightest` pounds.
+// A plot that has room for the envelope, all the masses and lines at `levels` pounds, however far out
+// they are. The envelope is drawn down to `lightest` pounds.
 pub fn Plot.new(
   envelope: Envelope,
   lightest: F64,
   masses: [Mass],
   width: F64,
   height: F64,
+  levels: [F64] = [],
 ) -> Plot {
   corners = corners_of(envelope, lightest)
   points = corners + masses.map(point_of)
   Plot {
     across: Axis.around(points.map(point => point.x), 0.0, width),
-    up: Axis.around(points.map(point => point.y), height, 0.0),
+    up: Axis.around(points.map(point => point.y) + levels, height, 0.0),
     corners,
   }
 }

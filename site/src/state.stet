@@ -8,6 +8,7 @@ import ./moves { Move }
 import ./papers { Papers }
 import ./sample
 import ./sheet { Sheet }
+import ./verdict { limit_of_strip }
 import ./ways { Way }
 
 var history = undo.History<Sheet>.new()
@@ -23,6 +24,11 @@ pub live today = @current.day
 pub live checks = Checks(@current)
 pub live plane = @checks.plane
 pub live masses = @checks.masses()
+
+// For each leg, the strip limit that its takeoff is judged by, if there's one.
+pub live strip_limits =
+  @today.legs().map(leg => limit_of_strip(try @plane, @today.stops[leg].strip_limit))
+
 pub live has_incomplete_leg = @today.legs().any(leg => @checks.of_leg(leg) is none)
 
 live first_to_mend = @today.legs().find_where(leg => @checks.verdict(leg) != :passing) else 0

@@ -35,6 +35,61 @@ test "a takeoff over its strip's limit fails, and is offered ways to get down to
   }
 }
 
+test "exactly on a strip limit is within it, and a blank gives the aircraft's limit back" {
+  tab = with_limit(2, "3334")
+  choose_leg(tab, 2)
+  expect results(tab) == as_the_sample and tab.texts(css(".margins dd")).first() == "0 lb"
+  enter(tab, field(2), "3333.9")
+  expect results(tab) == leg_2_fails
+  expect read_all(tab, ".findings p") == "Takeoff is 0.1 lb over Akiachak's limit of 3,333.9 lb."
+  enter(tab, field(2), "")
+  expect results(tab) == as_the_sample and tab.texts(css(".margins dd")).first() == "266 lb"
+}
+
+// How far down the large chart the takeoff's line is, and its label. 3,600 lb is at 20 pixels, and
+// each 100 lb less is 12.9 further down.
+fn takeoff_line(tab: BrowserTab) -> Text {
+  y = tab.attribute(css(".chart .envelope + .weight-limit"), "y1") else "nowhere"
+  "{read_all(tab, ".chart .weight-limit + text")} at {y}"
+}
+
+test "a leg's margin and charts go by its own strip's limit" {
+  tab = with_limit(1, "3500")
+  choose_leg(tab, 1)
+  expect results(tab) == as_the_sample and limits(tab) == ["3500", "", "", "", ""]
+  expect tab.texts(css(".margins dd"))[..2] == ["44 lb", "86 lb"]
+  expect takeoff_line(tab) == "strip limit at 32.9"
+  expect [3, 4, 5].map(it => tab.attribute(css(".plots td:nth-child({it}) .weight-limit"), "y1"))
+    == ["8.8", "8.8", "5.3"]
+  expect read_all(tab, ".total-weight .note")
+    == "lb, at most 3,600 at takeoff and 3,500 at landing, and within each strip limit"
+  choose_leg(tab, 2)
+  expect takeoff_line(tab) == "max takeoff at 20"
+}
+
+test "a limit that's above the aircraft's, or at the last stop, changes nothing that's shown" {
+  (stop, pounds) = each((1, "3600.1"), (1, "99999.9"), (5, "0.1"))
+  tab = with_limit(stop, pounds)
+  choose_leg(tab, 1)
+  expect results(tab) == as_the_sample and tab.texts(css(".margins dd")).first() == "144 lb"
+  expect takeoff_line(tab) == "max takeoff at 20"
+  expect read_all(tab, ".total-weight .note") == "lb, at most 3,600 at takeoff and 3,500 at landing"
+}
+
+test "the charts make room for a strip limit, however low, even on an incomplete leg" {
+  tab = with_limit(3, "330")
+  enter(tab, "Weight of Teacher", each("180", ""))
+  expect takeoff_line(tab) == "strip limit at 220"
+  expect tab.attribute(css(".plots td:nth-child(7) .weight-limit"), "y1") == "58.7"
+}
+
+test "its label keeps clear of the landing limit's" {
+  tab = with_limit(3, each("3300", "3400", "3500", "3550"))
+  strip = tab.bounding_box(css(".chart text", text: "strip limit"))
+  landing = tab.bounding_box(css(".chart text", text: "max landing"))
+  expect (strip.y - landing.y).abs() >= strip.height
+}
+
 test "the printout has the finding, and the limit at just its stop" {
   tab = with_limit(2, "3300")
   tab.set_printing(true)
