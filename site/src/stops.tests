@@ -18,6 +18,13 @@ test "a stop lists what comes off and what goes on" {
     == "Off | Health aide Front seats | Groceries Middle row | On | Teacher Rear row | Fuel | Add 10 gal"
 }
 
+test "the word Leave stands clear of the bar beside it" {
+  tab = open_tab("/")
+  tab.click("Leave behind Generator")
+  word = tab.bounding_box(css(".stop dt", text: "Leave"))
+  expect tab.bounding_box(css(".stop .stays")).x - (word.x + word.width) >= 6.0
+}
+
 test "the pilot flies on to a new last stop, and the loads don't" {
   tab = open_tab("/")
   tab.click("Add stop")

@@ -42,10 +42,12 @@
   font-weight: 700;
 }
 
+.strip-limit .figure { width: 5.4rem }
+
 .stop dl {
   display: grid;
   grid-template-columns: minmax(2rem, auto) minmax(0, 1fr);
-  gap: 0.2rem;
+  gap: 0.2rem 0.5rem;
   margin: 0.5rem 0.3rem 0;
   font-size: 0.85rem;
 }
