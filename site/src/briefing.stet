@@ -1,4 +1,5 @@
 // A tab for each leg, and a close look at the one that's chosen.
+import icons { Icon }
 import widgets/tabs
 import ./cabin { Cabin }
 import ./charts { LegChart }
@@ -67,6 +68,7 @@ view Report(leg: Size) {
     if outcome == :passing and state.checks.of_leg(leg) is some(checked) {
       <Margins weighed={checked.weighed}/>
     }
+    <p class="more-below" aria-hidden="true">"Scroll for more" <Icon name={icons.chevrons_down}/></p>
   </div>
 }
 

@@ -264,6 +264,34 @@ test "a day of 12 legs and 60 loads gets the first five of its 1,711 pairs" {
   expect notes(tab).first() == "32 lb · also mends legs 2, 3 and 4 · legs 11 and 12 still fail"
 }
 
+// The sign is covered up unless it's stuck above the end of the list.
+fn shows_more_below(tab: BrowserTab) -> Bool {
+  (sign, list) = (tab.bounding_box(css(".more-below")), tab.bounding_box(css(".ways, .moves")))
+  sign.y + 1.0 < list.y + list.height
+}
+
+test "on a laptop, a sign says that there are more ways below, until the last is in view" {
+  tab = with_groceries("400")
+  tab.resize(1366, 768)
+  enter(tab, "Weight of Mail sacks", "250")
+  expect tab.count(css(".findings p")) == 4 and tab.count(css(".ways li")) == 4
+  expect tab.is_visible("Scroll for more") and shows_more_below(tab)
+  (sign, report) = (tab.bounding_box(css(".more-below")), tab.bounding_box(css(".report")))
+  expect (sign.y + sign.height - (report.y + report.height)).abs() < 1.0
+
+  tab.scroll_by(css(".report"), 0.0, 200.0)
+  wait(1s)
+  expect not shows_more_below(tab)
+}
+
+test "there's no such sign when the list fits, or on a phone" {
+  tab = open_tab("/")
+  tab.resize(1366, 768)
+  expect not shows_more_below(tab)
+  tab.resize(390, 800)
+  expect not tab.is_visible("Scroll for more")
+}
+
 test "on a phone, a way can be taken and its ticks taken off" {
   tab = open_blank_tab()
   tab.add_touch_screen()

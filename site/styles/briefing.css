@@ -105,6 +105,8 @@
 .report > .hint { margin: 0; line-height: 1.3 }
 .report > .advice { margin-top: -0.4rem }
 
+.more-below { display: none }
+
 .margins { display: grid; grid-template-columns: 1fr auto; gap: 0; padding-inline: 0.8rem }
 .margins > * { margin: 0; padding-block: 0.65rem; border-bottom: 1px solid var(--border) }
 .margins dd { font-weight: 700; text-align: right }
@@ -117,8 +119,37 @@
   }
 
   .left-behind + .leg-panel { --height: 19rem }
-  .report { overflow-y: auto }
+  .report { margin-bottom: -1rem; overflow-y: auto; scroll-padding-bottom: 1.2rem }
   .ways li { padding-block: 0.15rem }
+
+  /* Many laptops hide their scrollbars. This strip sticks in the panel's padding while there's more
+     to see, and otherwise rests at the report's end, where a blank one covers it. */
+  .more-below {
+    position: sticky;
+    bottom: 0;
+    display: flex;
+    flex: none;
+    align-items: center;
+    justify-content: center;
+    gap: 0.3rem;
+    height: 1rem;
+    margin: -0.6rem 0 0;
+    border-radius: 4px 4px 0 0;
+    background: var(--primary);
+    color: var(--primary-foreground);
+    font-size: 0.75rem;
+    font-weight: 700;
+    line-height: 1;
+  }
+
+  .report::after {
+    content: "";
+    position: relative;
+    flex: none;
+    height: 1rem;
+    margin-top: -1.6rem;
+    background: var(--paper);
+  }
 }
 
 @media screen and (48rem <= width < 72rem) {
