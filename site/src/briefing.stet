@@ -68,7 +68,9 @@ view Report(leg: Size) {
     if outcome == :passing and state.checks.of_leg(leg) is some(checked) {
       <Margins weighed={checked.weighed}/>
     }
-    <p class="more-below" aria-hidden="true">"Scroll for more" <Icon name={icons.chevrons_down}/></p>
+    <p class="more-below" aria-hidden="true">
+      "Scroll for more" <Icon name={icons.chevrons_down}/>
+    </p>
   </div>
 }
 

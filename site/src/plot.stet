@@ -45,8 +45,8 @@ expect Axis { low: -2.5, high: 1.5, start: 0.0, end: 1.0 }.ticks() == [-2, -1, 0
 
 pub data Plot { across: Axis, up: Axis, corners: List<Point> }
 
-// A plot that has room for the envelope, all the masses and lines at `levels` pounds, however far out
-// they are. The envelope is drawn down to `lightest` pounds.
+// A plot that has room for the envelope, all the masses and lines at `levels` pounds, however far
+// out they are. The envelope is drawn down to `lightest` pounds.
 pub fn Plot.new(
   envelope: Envelope,
   lightest: F64,

@@ -89,6 +89,12 @@ fn breaches(aircraft: Aircraft, weighed: Weighed) -> List<Breach> {
   claim every breach: Breach { result.has(breach) == is_broken(breach, aircraft, weighed) }
 
   var found = breaches_at(aircraft, weighed, :takeoff) + breaches_at(aircraft, weighed, :landing)
+  // Without this step, the proof takes most of a minute to find.
+  prove every breach: Breach {
+    found.has(breach)
+      == (breach is :weight(_) | :balance(_, _) and is_broken(breach, aircraft, weighed))
+  }
+
   found += aircraft.stations.flat_map(station => breaches_in(station, weighed.aboard))
   if weighed.fuel.filled > aircraft.fuel_capacity { found.push(:tanks) }
   if weighed.fuel.landing() == 0 or weighed.fuel.landing() < weighed.reserve {

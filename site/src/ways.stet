@@ -126,6 +126,8 @@ fn harms_nothing(aircraft: Aircraft, day: Day, lightened: Day, leg: Size) -> Boo
     }
   }
 
+  // Without this step, it takes a minute to prove that a leg that passes still does.
+  prove if is_fine and before.breaches.is_empty() { now.breaches.is_empty() }
   is_fine
 }
 
