@@ -89,6 +89,7 @@ fn breaches(aircraft: Aircraft, weighed: Weighed) -> List<Breach> {
   claim every breach: Breach { result.has(breach) == is_broken(breach, aircraft, weighed) }
 
   var found = breaches_at(aircraft, weighed, :takeoff) + breaches_at(aircraft, weighed, :landing)
+
   // Without this step, the proof takes most of a minute to find.
   prove every breach: Breach {
     found.has(breach)

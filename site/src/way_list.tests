@@ -264,6 +264,19 @@ test "a day of 12 legs and 60 loads gets the first five of its 1,711 pairs" {
   expect notes(tab).first() == "32 lb · also mends legs 2, 3 and 4 · legs 11 and 12 still fail"
 }
 
+test "so it does when it's a strip limit at every stop that makes it heavy" {
+  set_time_limit(120s)
+  var short = full_day()
+  short.papers.max_landing = 3600
+  for edit stop in short.day.stops { stop.strip_limit = 3516 }
+  tab = open_tab("/")
+  tab.store(:local, "load-sheet", json.encode(short))
+  choose_leg(tab, 1)
+  expect read_all(tab, ".findings p") == "Takeoff is 24 lb over Bethel's limit of 3,516 lb."
+  expect tab.texts(css(".ways strong"))
+    == [3, 4, 5, 6, 7].map(it => "Leave Parcel 2 and Parcel {it}")
+}
+
 // The sign is covered up unless it's stuck above the end of the list.
 fn shows_more_below(tab: BrowserTab) -> Bool {
   (sign, list) = (tab.bounding_box(css(".more-below")), tab.bounding_box(css(".ways, .moves")))
