@@ -15,7 +15,7 @@ It opens on a mail run whose third leg lands tail-heavy. Point at a move to see 
 2. Name the stops, and enter your weight and your fuel reserve. **New day** keeps both figures for next time. If a strip is short or soft, give its stop a **Strip limit**.
 3. Add each passenger and piece of freight, and each leg's fuel. If a passenger keeps a bag with her, add it to her weight, since as freight it would take a seat. A figure counts once you press Enter, leave its field or the page, or print.
 4. If a leg fails, choose it to see why, and which moves would mend it. You can also drag loads between compartments.
-5. If no move would, choose one of the ways to lighten it, or tick **Leave behind** on a load yourself.
+5. If no move would, choose one of the ways to lighten it, or tick **Leave behind** on a load yourself. A bar under the list says when there's more to scroll to.
 
 The sheet is kept in the browser, and can be printed or downloaded. A browser that's killed may lose the last minute's changes. Undo goes back as far as the last reload, or the last change from another tab. A tab that has missed such a change catches up when you come back to it. Failing that, it turns down your next edit, says so, and shows the newer sheet.
 
@@ -57,30 +57,30 @@ These are proved for every aircraft and day, so long as the call returns, and so
 | Starting her own aircraft leaves blank papers, two blank stops, no burn or reserve, and only the pilot, in the same compartment and with no weight. | sheet | That **Enter my own aircraft** does that, as one step to undo. |
 | A load that's left behind is aboard on no leg. Every other is aboard on just the legs from its pickup to its drop-off. | day | The ticks and bars in the grid, the lists at each stop, and the "Left behind" line. |
 | A leg takes off with the fuel that she entered, at the first stop or where she refuels, and otherwise with what the leg before left. It lands with that less its burn, or with none. A burn of 0 is missing. What to add or drain at a stop is worked out whenever it can be. | fuel | How "Add" and "Drain" are shown. |
-| A leg is weighed exactly when it has its fuel, a reserve and a pilot, every load that isn't left behind has a route, and each one aboard has a weight and a compartment. Its totals add up the empty aircraft, the fuel and just the loads aboard, each at its full weight and its compartment's arm. | weighing | Which blanks she's asked to fill in. |
+| A leg is weighed exactly when it has its fuel, a reserve and a pilot, every load that isn't left behind has a route, and each one aboard has a weight and a compartment. It carries the strip limit of the stop that it takes off from. Its totals add up the empty aircraft, the fuel and just the loads aboard, each at its full weight and its compartment's arm. | weighing | Which blanks she's asked to fill in. |
 | A point is called inside, forward, aft or too heavy for the envelope exactly when it is. It's never inside when it's heavier, further forward or further aft than every row. Its margin is its distance from the nearer limit, rounded down to a hundredth of an inch. | envelope | How that's worded and drawn. |
-| A leg's result is a pass exactly when it has been weighed and keeps all the limits above, and never with an unweighed load aboard, with no reserve entered, with no fuel burned, or on fuel that's left from more than the tanks hold. A row's freight counts as one seat, so it never passes where people fill the row. It's incomplete exactly when something is missing. The limits listed as broken are just those that are, and no other file can alter that list. | verdict, checking | That the page checks the open sheet, and draws each result under the right leg. |
+| A leg's result is a pass exactly when it has been weighed and keeps all the limits above, and never with a takeoff that's over its stop's strip limit or the aircraft's limit, with an unweighed load aboard, with no reserve entered, with no fuel burned, or on fuel that's left from more than the tanks hold. A row's freight counts as one seat, so it never passes where people fill the row. It's incomplete exactly when something is missing. The limits listed as broken are just those that are, and no other file can alter that list. | verdict, checking | That the page checks the open sheet, and draws each result under the right leg. That a card's field saves its own stop's strip limit, and how the finding, the margin and the charts show it. |
 | A suggested move makes its leg pass, and every leg that passed still does. No leg breaks a limit that it kept before, gains moment toward a side that it's out on, or needs more pounds or seats of a compartment that's short of them. Freight goes only where there's a weight limit. Every such move is listed, unless a rule above holds it back, and then it isn't. | moves, suggestions | That the page draws the chosen leg's list, and keeps it up to date. |
 | A suggestion previews its leg as it would be, and says rightly whether each other failing leg is mended. They're in order of the legs left failing, and then of margin. | suggestions | That its margin is the smaller of its takeoff's and its landing's. |
 | Making a move changes one load's compartment, and nothing else. The list of moves can change the sheet only through `state.make_move`, if Stet's experimental model of pages is right. | moves, sheet, move_list | That a button passes on its own row's move, and that `state.make_move` applies and saves it. Dragging a load isn't a suggestion, and may break a leg. |
 | Each way offered makes its leg pass, and every leg that passed still does. No leg breaks a limit that it kept before, or goes further past one, with balance in hundredths of an inch. A way lowers the figure that the leg's fuel comes from, with every leg on that fuel keeping its reserve, or it leaves one or two loads that are aboard, and never the pilot. None of that counts on an incomplete leg. These hold because each way that the search proposes is checked in full, on every call, and dropped if it fails. | ways, offers | The search: that it misses no way, finds the most fuel, pairs no load that works alone, and puts the right five in order. So "neither less fuel nor leaving one or two loads would do" is only tested. So is offering ways just when no move works. |
 | A way previews its leg as it would be, and says rightly whether each other failing leg is mended. Taking it sets that one figure or ticks those loads, and changes nothing else. The list of ways can change the sheet only through `state.take_way`, if that model of pages is right. | offers, ways, sheet, way_list | That a button passes on its own row's way, and that `state.take_way` applies and saves it as one step to undo. |
-| A new day has just the pilot and the loads that were left behind. Those keep all but their stops, and have none. A move, a new route, an added load and a new day tick no load. | edits, moves | That no other control ticks one. |
-| Setting a new route loses no load, changes no weight or compartment, and sends no passenger or freight to another stop. Each keeps the stops that remain, and no hidden fuel figure comes to count. An added stop's leg has no burn, and an added load rides every leg with no weight. | edits | Which route a drag or a removal asks for, and every other edit. |
+| A new day has just the pilot and the loads that were left behind. Those keep all but their stops, and have none. Its first stop has the old last stop's strip limit, and its second has none. A move, a new route, an added load and a new day tick no load. | edits, moves | That no other control ticks one. |
+| Setting a new route loses no load, changes no weight or compartment, and sends no passenger or freight to another stop. Each keeps the stops that remain, and no hidden fuel figure comes to count. Each stop has the strip limit that it came with. An added stop's leg has no burn, and an added load rides every leg with no weight. | edits | Which route a drag or a removal asks for, and every other edit. |
 
 **Checked as the page runs,** whenever a sheet is changed or read: each figure is in its range, ids are distinct, one pilot flies every leg and isn't left behind, and loads name only stops and compartments that exist. That a move or a way changes only the loads that it names relies on those ids.
 
 **Only tested:** the last column, and all else that the page shows and does, such as sentences, charts, saving, undo and the sample's "fictional" mark.
 
-- model.tests has a plain model that shares no functions with the rules. On 1,300 random sheets, they have to agree on every total, margin, broken limit and result, and on the whole list of moves. 1,000 of those have an aircraft and a route of their own, with tenths, refueling and blanks, and in 300 loads may be left behind. Another test puts in the wildest figures that can be typed.
-- way_model.tests has that model fly the whole day again for every tenth of a gallon, load and pair. On 900 sheets, the search has to find the same ways in the same order, and on 450 more, the offers have to match.
-- page_model.tests opens 50 sheets in the page, and compares its results, totals, marks, moves and ways with the model's. It also sees each kind of limit fail a leg by itself.
+- model.tests has a plain model that shares no functions with the rules. On 1,600 random sheets, they have to agree on every total, margin, broken limit and result, and on the whole list of moves. 1,300 of those have an aircraft and a route of their own, with tenths, refueling and blanks. In 300 loads may be left behind, and in another 300 stops may have strip limits. Another test puts in the wildest figures that can be typed.
+- way_model.tests has that model fly the whole day again for every tenth of a gallon, load and pair. On 1,200 sheets, the search has to find the same ways in the same order, and on 600 more, the offers have to match.
+- page_model.tests opens 60 sheets in the page, and compares its results, totals, marks, moves and ways with the model's. It also sees each kind of limit fail a leg by itself.
 
 ## The code
 
 The rules are in the files above, apart from move_list and way_list, and in units and ids. shortlist.stet is the quick search for ways, whose speed was measured by hand. None has a var or a view. state.stet holds the open sheet, figure_fields.stet has the fields that every figure has to be typed in, app.stet is the page, and site/styles has its styles.
 
-A saved day is at version 2, since its reserve may be missing. Version 1 is upgraded as it's read, and sheet_v1.json is the tests' copy of one. A build that knows only version 1 turns down the newer sheets. A sheet from before **Leave behind** opens with no ticks. A build from before then ignores the ticks, and counts those loads again.
+A saved day is at version 2, since its reserve may be missing. Version 1 is upgraded as it's read, and sheet_v1.json is the tests' copy of one. A build that knows only version 1 turns down the newer sheets. A sheet from before **Leave behind** opens with no ticks. A build from before then ignores the ticks, and counts those loads again. Likewise, a sheet from before **Strip limit** opens with none. A build from before then ignores them, so it may pass a takeoff that's over one, and it drops them at its next save.
 
 A claim that calls a helper changes along with it. So give such a helper a claim of its own, and keep the spec functions and the model apart from the code that they check.
 
