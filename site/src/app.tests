@@ -66,6 +66,15 @@ test "nothing that she tabs back to is hidden under the pinned column" {
   }
 }
 
+test "the grid stays put when the report changes, with just its foot in view" {
+  tab = open_tab("/")
+  tab.type("Weight of Generator", "é😀 <b>")
+  report = tab.bounding_box(css(".report"))
+  expect report.y < 0.0 < report.y + report.height
+  tab.click("Add freight")
+  expect tab.count(css(".load")) == 9
+}
+
 test "no run of clicks and typing breaks the page" {
   set_time_limit(120s)
   simulate(only: [], () => open_tab("/").run_random_steps(40))

@@ -122,6 +122,9 @@
   .report { margin-bottom: -1rem; overflow-y: auto; scroll-padding-bottom: 1.2rem }
   .ways li { padding-block: 0.15rem }
 
+  /* Nor may the browser scroll the page to follow something that moves inside the report. */
+  .report { overflow-anchor: none }
+
   /* Many laptops hide their scrollbars. This strip sticks in the panel's padding while there's more
      to see, and otherwise rests at the report's end, where a blank one covers it. */
   .more-below {
