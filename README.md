@@ -49,28 +49,65 @@ The brief and the tickets left these open:
 
 ## What's proved, and what's only tested
 
-These are proved for every aircraft and day, so long as the call returns, and so does any code that its claim calls. It isn't proved that nothing panics.
+The rules below are proved for every aircraft and day. Each heading names the files in site/src that have its claims. They all share two gaps:
 
-| Proved | In site/src | Where it stops, and tests take over |
-|-|-|-|
-| The aircraft has just the figures that she entered, in every compartment and every row of the envelope. Papers are turned down exactly when a figure is missing or the rows contradict themselves. Blank papers keep no figure of the sample's. | aircraft, envelope, papers | That each field saves what's typed in it, or is blanked if that's turned down. |
-| Starting her own aircraft leaves blank papers, two blank stops, no burn or reserve, and only the pilot, in the same compartment and with no weight. | sheet | That **Enter my own aircraft** does that, as one step to undo. |
-| A load that's left behind is aboard on no leg. Every other is aboard on just the legs from its pickup to its drop-off. | day | The ticks and bars in the grid, the lists at each stop, and the "Left behind" line. |
-| A leg takes off with the fuel that she entered, at the first stop or where she refuels, and otherwise with what the leg before left. It lands with that less its burn, or with none. A burn of 0 is missing. What to add or drain at a stop is worked out whenever it can be. | fuel | How "Add" and "Drain" are shown. |
-| A leg is weighed exactly when it has its fuel, a reserve and a pilot, every load that isn't left behind has a route, and each one aboard has a weight and a compartment. It carries the strip limit of the stop that it takes off from. Its totals add up the empty aircraft, the fuel and just the loads aboard, each at its full weight and its compartment's arm. | weighing | Which blanks she's asked to fill in. |
-| A point is called inside, forward, aft or too heavy for the envelope exactly when it is. It's never inside when it's heavier, further forward or further aft than every row. Its margin is its distance from the nearer limit, rounded down to a hundredth of an inch. | envelope | How that's worded and drawn. |
-| A leg's result is a pass exactly when it has been weighed and keeps all the limits above, and never with a takeoff that's over its stop's strip limit or the aircraft's limit, with an unweighed load aboard, with no reserve entered, with no fuel burned, or on fuel that's left from more than the tanks hold. A row's freight counts as one seat, so it never passes where people fill the row. It's incomplete exactly when something is missing. The limits listed as broken are just those that are, and no other file can alter that list. | verdict, checking | That the page checks the open sheet, and draws each result under the right leg. That a card's field saves its own stop's strip limit, and how the finding, the margin and the charts show it. |
-| A suggested move makes its leg pass, and every leg that passed still does. No leg breaks a limit that it kept before, gains moment toward a side that it's out on, or needs more pounds or seats of a compartment that's short of them. Freight goes only where there's a weight limit. Every such move is listed, unless a rule above holds it back, and then it isn't. | moves, suggestions | That the page draws the chosen leg's list, and keeps it up to date. |
-| A suggestion previews its leg as it would be, and says rightly whether each other failing leg is mended. They're in order of the legs left failing, and then of margin. | suggestions | That its margin is the smaller of its takeoff's and its landing's. |
-| Making a move changes one load's compartment, and nothing else. The list of moves can change the sheet only through `state.make_move`, if Stet's experimental model of pages is right. | moves, sheet, move_list | That a button passes on its own row's move, and that `state.make_move` applies and saves it. Dragging a load isn't a suggestion, and may break a leg. |
-| Each way offered makes its leg pass, and every leg that passed still does. No leg breaks a limit that it kept before, or goes further past one, with balance in hundredths of an inch. A way lowers the figure that the leg's fuel comes from, with every leg on that fuel keeping its reserve, or it leaves one or two loads that are aboard, and never the pilot. None of that counts on an incomplete leg. These hold because each way that the search proposes is checked in full, on every call, and dropped if it fails. | ways, offers | The search: that it misses no way, finds the most fuel, pairs no load that works alone, and puts the right five in order. So "neither less fuel nor leaving one or two loads would do" is only tested. So is offering ways just when no move works. |
-| A way previews its leg as it would be, and says rightly whether each other failing leg is mended. Taking it sets that one figure or ticks those loads, and changes nothing else. The list of ways can change the sheet only through `state.take_way`, if that model of pages is right. | offers, ways, sheet, way_list | That a button passes on its own row's way, and that `state.take_way` applies and saves it as one step to undo. |
-| A new day has just the pilot and the loads that were left behind. Those keep all but their stops, and have none. Its first stop has the old last stop's strip limit, and its second has none. A move, a new route, an added load and a new day tick no load. | edits, moves | That no other control ticks one. |
-| Setting a new route loses no load, changes no weight or compartment, and sends no passenger or freight to another stop. Each keeps the stops that remain, and no hidden fuel figure comes to count. Each stop has the strip limit that it came with. An added stop's leg has no burn, and an added load rides every leg with no weight. | edits | Which route a drag or a removal asks for, and every other edit. |
+- **The proofs are about the sheet, and not the screen.** It's only tested that what she types gets into the sheet, that a button acts on its own row, and that the page shows the right answer under the right leg. So are the wording, the charts, the printout, saving and Undo. REVIEWS.md has cases where an entry is lost, and a leg passes without it.
+- **It isn't proved that the code always finishes.** A proof says nothing if the code panics or runs forever, or if a helper in its claim does.
 
-**Checked as the page runs,** whenever a sheet is changed or read: each figure is in its range, ids are distinct, one pilot flies every leg and isn't left behind, and loads name only stops and compartments that exist. That a move or a way changes only the loads that it names relies on those ids.
+**The aircraft** (aircraft, envelope, papers, sheet)
 
-**Only tested:** the last column, and all else that the page shows and does, such as sentences, charts, saving, undo and the sample's "fictional" mark.
+- The aircraft has just the figures that she entered. Its papers are turned down exactly when a figure that's needed is missing, or the balance limits contradict themselves.
+- Starting her own aircraft keeps no figure of the sample's. It leaves blank papers, two blank stops, no burn or reserve, and only the pilot, in the same compartment and with no weight.
+
+**Weighing a leg** (day, fuel, weighing)
+
+- A load that's left behind is aboard on no leg. Every other is aboard on just the legs from its pickup to its drop-off.
+- A leg takes off with the fuel that she entered, at the first stop or where she refuels, and otherwise with what the leg before left. It lands with that less its burn, or with none. The fuel to add or drain at a stop is the difference between landing there and taking off.
+- A leg is incomplete exactly when something that it needs is missing. It needs papers that aren't turned down, a pilot, its fuel, a burn above 0, a reserve, and a weight and a compartment for each load aboard. It also needs a pickup and a later drop-off for every load that isn't left behind. Which blanks she's asked to fill in is only tested.
+- A leg's totals add up the empty aircraft, the fuel and just the loads aboard, each at its full weight and its compartment's arm.
+
+**Passing** (envelope, verdict, checking)
+
+- A leg passes exactly when it's complete and within every limit: the takeoff and landing weights, the envelope at both, each compartment's weight and seats, the tanks and the reserve. The limits listed as broken are just those that are.
+- A takeoff that's over its stop's strip limit, or over the aircraft's limit, never passes. Landings ignore the strip limit.
+- No leg passes with an unweighed load aboard, with freight in a row that people fill, or on fuel that's left from more than the tanks hold.
+- A point is called inside, forward, aft or too heavy for the envelope exactly when it is. Its margin is its distance from the nearer limit, rounded down to a hundredth of an inch.
+
+**Moves** (moves, suggestions, sheet)
+
+- A suggested move makes its leg pass, and every leg that passed still does.
+- A leg that already fails breaks no new limit, and goes no further past one.
+- No move shifts the pilot, sends freight where there's no weight limit, or shifts a load that rides an incomplete leg.
+- Every move that meets those three rules is listed.
+- The moves that leave the fewest legs failing come first, and then those with the most inches to spare. That the inches are right is only tested.
+- Making a move changes one load's compartment, and nothing else.
+
+**Ways to lighten a leg** (ways, offers, sheet)
+
+- Each way offered makes its leg pass, and every leg that passed still does.
+- A leg that already fails breaks no new limit, and goes no further past one. Here balance is compared in hundredths of an inch.
+- A way either lowers the leg's fuel, with every leg on that fuel keeping its reserve, or leaves one or two loads that are aboard. It never leaves the pilot, or changes fuel or a load that counts on an incomplete leg.
+- Taking a way sets that one fuel figure or ticks those loads, and changes nothing else.
+
+The first three hold because each way is checked in full, on every call, and dropped if it fails. **Finding the ways is only tested:** that none is missed, that the fuel is the most that works, that no pair has a load that works alone, and that the right five come in order. So "Neither less fuel nor leaving one or two loads would do" isn't proved. Nor is it proved that ways are offered just when no move works.
+
+**Both moves and ways** (suggestions, offers, move_list, way_list)
+
+- Each previews its leg as it would be, and says rightly which other failing legs it mends.
+- Their lists can change the sheet only by making a move or taking a way, if Stet's experimental model of pages is right. Dragging a load isn't a suggestion, and may break a leg.
+- **Neither protects the balance of a takeoff or landing that's heavier than the top of the envelope,** since the papers give no balance limit there. A suggestion for another leg may shift it any distance forward or aft. Its leg fails for as long as it's that heavy.
+
+**Changing the day** (edits)
+
+- A new day has just the pilot and the loads that were left behind. Those loads lose their stops, and keep all else. Its first stop has the old last stop's strip limit, and its second has none. It isn't proved that it clears the fuel and the burns, or keeps the reserve.
+- A new route loses no load, changes no weight or compartment, and sends no passenger or freight to another stop. Each stop keeps its strip limit. That a drag or a removal asks for the right route is only tested.
+- A stop that becomes the first has no fuel figure, unless **Refuel** was ticked there. A stop that becomes the last keeps its **Refuel** and its figure out of sight, and they count again once there's a leg from it.
+- An added stop's leg has no burn, and an added load rides every leg with no weight.
+- A move, a new route, an added load and a new day leave no further load behind. That no other edit does is only tested.
+
+**Checked as the page runs,** whenever a sheet is changed or read: each figure is in its range, one pilot flies every leg, and loads name only stops and compartments that exist. So is that each load has an id of its own, which keeps a move or a way to the loads that it names.
+
+**Everything else is only tested,** such as the sample's "fictional" mark. The widest tests are these:
 
 - model.tests has a plain model that shares no functions with the rules. On 1,600 random sheets, they have to agree on every total, margin, broken limit and result, and on the whole list of moves. 1,300 of those have an aircraft and a route of their own, with tenths, refueling and blanks. In 300 loads may be left behind, and in another 300 stops may have strip limits. Another test puts in the wildest figures that can be typed.
 - way_model.tests has that model fly the whole day again for every tenth of a gallon, load and pair. On 1,200 sheets, the search has to find the same ways in the same order, and on 600 more, the offers have to match.
