@@ -42,3 +42,33 @@ These are gaps in a claim, or ones that README.md names. Each may be deliberate,
 8. **Are the limits that the page has no field for acceptable?** An aircraft with a zero-fuel weight, one limit for two baggage areas, or tanks at two arms can't be entered in full. README.md says so, but the page says "Every figure is in". I read this from the form, since there's nothing to type.
 
 README.md also says that a killed browser may lose the last minute's changes. An earlier review asked about that, and I didn't try it.
+
+## 2027-01-08, a second look, at ec6997c
+
+The code is as it was, so the two bugs above still stand. I tried the built page in Chromium, where the first review hadn't looked.
+
+- On 240 random aircraft, a model of my own agreed with the result, weights and balance points of all 583 legs, and each column's point was on the right side of its envelope. They weighed from 900 to over 55,000 lb empty, and had negative arms, notched envelopes and fuel of 5 to 8 lb a gallon.
+- About 5,800 random steps on both screens, at three widths, made no panic, and no field differed from the saved sheet. They had slips, drags by mouse and by key, Undo and Redo, and left out Ctrl+Z in a field.
+- I found nothing wrong with storage that's blocked or full, switching tabs in the middle of an entry, five locales, odd names, or nine odd files. Nor with PDF printouts of 3 to 20 legs, or one from dark mode.
+- The slowest edits that I could make were on days where every load has four moves that work. They took 0.4 s for 12 legs and 60 loads, and 7 s for 20 legs and 200 loads. I don't count that as a bug, since no small plane has such a day.
+
+### Bugs
+
+**3. The grid jumps when she ticks Leave behind, so a click to take that back leaves another load behind.**
+
+- Input: open the sample in a window of 1,366 by 768 px, and scroll down 360 px, so that the loads and the foot of the chart both show. Click Generator's **Leave behind**. A second later, click again without moving the mouse.
+- Right answer: Generator is back aboard, nothing is left behind, and leg 3 fails again. README.md says that the page never leaves a load behind unless she asks. left_behind.tests says that "the grid stays put as the line appears, so a second click can't tick another load".
+- What it did: the first click moves the grid up by 23 px, and the second ticks **Dry fish**. Both loads stay behind, 255 lb in all, and all four legs **pass**. Both rows do say "Left behind", but the line that names them is scrolled out of sight.
+- Unticking jumps the other way. With only Generator ticked, two clicks on its tick leave **Outboard** behind in its place, and all four legs pass.
+- In that window it happens when the page is scrolled by 200 to 500 px. It also happens at 1,280 px wide, and by touch at 820 and 1,180 px, where the jump is up to 32 px. It didn't at 1,440 or 1,920 px, or with a quick double click.
+
+Bug 2 has one more case. Change the sample's empty weight, press **Enter my own aircraft**, and then Ctrl+Z. Nothing comes back, though README.md says that one Undo brings it all back.
+
+### For the owner to decide
+
+README.md names or implies each of these, and each could hurt her. They start from the sample, and go on from the eight above.
+
+9. **Should the sheet outlast a browser that's killed?** I changed the pilot's weight, gave Akiachak a strip limit of 3,300 lb seven seconds later, and killed the browser 30 seconds after that. The page came back with the new weight but no limit, so leg 2 passed at 3,334 lb, with no warning. Killed after 75 seconds, it kept both.
+10. **Should a way say that it means draining fuel?** Put Teacher in Front seats. At Akiachak, refuel to 62 gal and set a strip limit of 3,300 lb. Leg 2 first offers "Take off from Akiachak with 53.3 gal", as "8.7 gal less". But she lands there with 59. The way, its notice, the leg's report and the leg's printed line don't mention draining, and only the grid and the stop's card do, once she has taken it. If she just buys no fuel, she's 34 lb over.
+11. **Should a strip limit above the aircraft's get a notice?** Type 33000 for 3300 at Akiachak. It's accepted without a word, and leg 2 passes at 3,334 lb.
+12. **Should renaming a stop ask for its burns again?** Rename Kalskag to Aniak. Leg 4 still passes on Kalskag's burn of 16 gal. That's right for a spelling, but typing over a name is also the quickest way to change the route.
