@@ -61,3 +61,37 @@ test "text that isn't a figure is left off a printout, and its correction counts
   tab.set_printing(false)
   expect tab.is_focused("Weight of Mail sacks")
 }
+
+test "a figure that she enters again after Ctrl+Z counts" {
+  set_time_limit(120s)
+  (field, figure, undone, outcome) = each(
+    ("Strip limit at stop 2", "3300", "", "Passes | Fails | Fails | Passes"),
+    ("Weight of Groceries", "400", "240.0", "Fails | Passes | Fails | Passes"),
+    ("Fuel burned on leg 4", "30", "16.0", "Passes | Passes | Fails | Fails"),
+  )
+  tab = open_tab("/")
+  enter(tab, field, figure)
+  tab.press("ctrl+z")
+  expect tab.value(field) == undone and results(tab) == "Passes | Passes | Fails | Passes"
+  enter(tab, field, figure)
+  expect results(tab) == outcome
+  tab.press("tab")
+  expect tab.value(field) == figure and results(tab) == outcome
+  tab.reload()
+  expect results(tab) == outcome
+}
+
+test "so does one that she enters again after printing in the middle of an entry" {
+  (field, figure, outcome) = each(
+    ("Weight of Groceries", "400", "Fails | Passes | Fails | Passes"),
+    ("Strip limit at stop 2", "3300", "Passes | Fails | Fails | Passes"),
+  )
+  tab = open_tab("/")
+  enter(tab, field, figure)
+  tab.type(field, "")
+  tab.set_printing(true)
+  tab.set_printing(false)
+  expect results(tab) != outcome
+  enter(tab, field, figure)
+  expect results(tab) == outcome
+}
