@@ -1,5 +1,9 @@
-import test_tabs { open_tab }
-import ./page_helpers { enter, read_all, results }
+import random
+import test_tabs { BrowserTab, css, open_tab }
+import ./page_helpers { enter, read_all, results, saved_sheet }
+import ./sample
+import ./sheet { Sheet }
+import ./units { Gallons, Inches, Pounds }
 
 with test_tabs
 
@@ -94,4 +98,67 @@ test "so does one that she enters again after printing in the middle of an entry
   expect results(tab) != outcome
   enter(tab, field, figure)
   expect results(tab) == outcome
+}
+
+table Field | screen: Str | label: Str {
+  strip     | "The day"   | "Strip limit at stop 2"
+  weight    | "The day"   | "Weight of Groceries"
+  burn      | "The day"   | "Fuel burned on leg 4"
+  name      | "The day"   | "Name of stop 2"
+  arm       | "Aircraft"  | "Empty arm, in"
+}
+
+fn sample_with(field: Field, figure: u8) -> Sheet {
+  var sheet = sample.first_sheet()
+  match field {
+    :strip => sheet.day.stops[1].strip_limit = Pounds(figure)
+    :weight => sheet.day.loads[3].weight = Pounds(figure)
+    :burn => sheet.day.burns[(sample.kalskag, sample.home)] = Gallons(figure)
+    :name => sheet.day.stops[1].name = "{figure}"
+    :arm => sheet.papers.empty_arm = Inches(figure)
+  }
+
+  sheet
+}
+
+// There are only two figures, so that most entries repeat an earlier one.
+test "every entry counts, whatever came before it" {
+  set_time_limit(120s)
+  field = each(Field.strip, Field.weight, Field.burn, Field.name, Field.arm)
+  var rng = random.new(Int(field))
+  tab = open_tab("/")
+  tab.click(field.screen)
+  tab.focus(field.label)
+  for _ in 0..12 {
+    for _ in 0..rng.between(1, 3) {
+      if rng.chance(0.5) { tab.type(field.label, ["3", "4", "", "x"][rng.below(4)]) }
+      match rng.below(5) {
+        0 => tab.press("enter")
+        1 => tab.press("ctrl+z")
+        2 => tab.press("ctrl+shift+z")
+        3 => {
+          tab.set_printing(true)
+          tab.set_printing(false)
+        }
+        else => {
+          tab.hide()
+          tab.show()
+        }
+      }
+
+      // Print styles hide a blank strip limit, which takes its focus.
+      if not tab.is_focused(field.label) { tab.focus(field.label) }
+    }
+
+    figure = u8(rng.between(3, 4))
+    tab.type(field.label, "{figure}")
+    match rng.below(4) {
+      0 => tab.press("tab")
+      1 => tab.click(css("h1"))
+      else => tab.press("enter")
+    }
+
+    expect saved_sheet(tab) == sample_with(field, figure)
+    expect tab.value(field.label).to_float() == F64(figure)
+  }
 }
