@@ -28,6 +28,7 @@ The sheet is kept in the browser, and can be printed or downloaded. A browser th
 - **A takeoff that's heavier than its stop's strip limit never passes.** The finding, the margin, the charts' takeoff line and the ways to lighten the leg all go by that figure. Landings don't, so the last stop's affects no leg. Where it's blank, the aircraft's takeoff limit applies, and a sheet with no strip limits is judged by the aircraft's alone.
 - **A strip limit belongs to its stop's card,** and not to the village's name. It goes with the card when that's dragged, and is printed there. **New day** keeps the last stop's for the stop where she now starts.
 - **A missing weight prevents a pass.** So does a missing compartment, fuel figure, reserve or aircraft figure. A weight or a burn can't be zero, and a saved burn of 0 counts as missing. The reserve may be 0. Only a row of seats may have no weight limit. A load with no drop-off after its pickup holds up every leg.
+- **Every entry counts, whatever came before it.** Once she has entered a figure, the one in its field is the one that counts.
 - **An entry that's turned down leaves its figure missing.** A notice names the field and says what it takes, and one Undo brings the old figure back. The exceptions are a strip limit and the weight limit of a row of seats, which a blank would lift, so each keeps what it had. So does the limit of a compartment whose seats are still blank.
 - **No figure of the sample's counts for her own aircraft.** **Enter my own aircraft** blanks the papers, and starts a day of two unnamed stops, with no fuel, burn or reserve. Only the pilot stays, in the same compartment and with no weight. One Undo brings it all back.
 - **A row's freight takes one seat,** however many pieces there are. In a compartment with no seats, it takes none.
@@ -51,7 +52,7 @@ The brief and the tickets left these open:
 
 The rules below are proved for every aircraft and day. Each heading names the files in site/src that have its claims. They all share two gaps:
 
-- **The proofs are about the sheet, and not the screen.** It's only tested that what she types gets into the sheet, that a button acts on its own row, and that the page shows the right answer under the right leg. So are the wording, the charts, the printout, saving and Undo. REVIEWS.md has cases where an entry is lost, and a leg passes without it.
+- **The proofs are about the sheet, and not the screen.** It's only tested that what she types gets into the sheet, that a button acts on its own row, and that the page shows the right answer under the right leg. So are the wording, the charts, the printout, saving and Undo.
 - **It isn't proved that the code always finishes.** A proof says nothing if the code panics or runs forever, or if a helper in its claim does.
 
 **The aircraft** (aircraft, envelope, papers, sheet)

@@ -1,5 +1,5 @@
-// A field's entry counts once she presses Enter or leaves it. These are the other times when it has
-// to, or it would be lost, or be read beside results that were worked out without it.
+// A field's entry counts once she presses Enter, leaves the field or the page, or prints. Otherwise
+// it would be lost, or be read beside results that were worked out without it.
 import browser
 
 var unfinished: HTMLInputElement? = none
@@ -12,6 +12,12 @@ pub fn watch_entries() {
   })
 
   document.on_change(_ => @unfinished = none)
+
+  // By now the browser has sent a change, unless the text is the same as when it last sent one. The
+  // sheet may have moved on since then.
+  document.on_keyup(event => if event.key == "Enter" { finish_entry() })
+  window.on_blur(_ => finish_entry(), capture: true)
+
   document.on_visibilitychange(_ => finish_entry())
   window.on_pagehide(_ => finish_entry())
   window.on_beforeprint(_ => finish_entry())
