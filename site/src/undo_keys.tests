@@ -1,6 +1,8 @@
+import random { Rng }
 import test_tabs { BrowserTab, css, open_tab }
 import ./page_helpers { enter, results, saved_sheet }
 import ./sample
+import ./sheet { Sheet }
 
 with test_tabs
 
@@ -87,4 +89,81 @@ test "the browser's own Redo changes no field that she isn't in" {
   tab.press("ctrl+y")
   expect saved_sheet(tab) == sample.first_sheet() and figure(tab, groceries) == 240.0
   expect tab.is_focused("Weight of Outboard")
+}
+
+fn sheet_of(tab: BrowserTab) -> Sheet { saved_sheet(tab) else sample.first_sheet() }
+
+// It leaves the focus wherever that change does.
+fn change_something(tab: BrowserTab, edit rng: Rng) {
+  field = ["Weight of Pilot", "Name of stop 1", "Strip limit at stop 1", "Reserve"][rng.below(4)]
+  match rng.below(8) {
+    0 => tab.click(["Add stop", "Add freight", "Add passenger"][rng.below(3)])
+    1 => {
+      tab.click("New day")
+      tab.click("Clear the day")
+    }
+    2 => tab.type("Compartment of Pilot", ["Middle row", "Rear row"][rng.below(2)])
+    else => {
+      tab.type(field, ["30", "40", "", "9o"][rng.below(4)])
+      tab.press(["enter", "tab"][rng.below(2)])
+    }
+  }
+}
+
+test "the keys go back and forth through her changes, one at a time, wherever the focus is" {
+  set_time_limit(120s)
+  var rng = random.new(each(0..4))
+  tab = open_tab("/")
+  var sheets: List<Sheet> = [sample.first_sheet()], at = 0
+  for _ in 0..40 {
+    match rng.below(5) {
+      0 | 1 => {
+        tab.press("ctrl+z")
+        at = max(at - 1, 0)
+      }
+      2 => {
+        tab.press("ctrl+shift+z")
+        at = min(at + 1, sheets.size - 1)
+      }
+      else => {
+        change_something(tab, edit rng)
+        if sheet_of(tab) == sheets[at] { continue }
+        at += 1
+        sheets.truncate(at)
+        sheets.push(sheet_of(tab))
+      }
+    }
+
+    expect sheet_of(tab) == sheets[at]
+    expect figure(tab, "Weight of Pilot") == sheets[at].day.loads[0].weight.map(it => F64(it))
+    expect tab.value("Name of stop 1") == sheets[at].day.stops[0].name
+  }
+}
+
+// It finds the fields by tabbing, so it also tries any that are added later.
+test "in every field, the keys leave the sheet alone while there's typing that she hasn't entered" {
+  set_time_limit(120s)
+  (screen, fields) = each(("The day", 8 * 2 + 6 + 5 * 2), ("Aircraft", 8 + 5 * 4 + 9))
+  tab = open_tab("/")
+  for pounds in ["160", "170"] { enter(tab, "Weight of Pilot", pounds) }
+  tab.click("Undo")
+  before = saved_sheet(tab)
+  tab.click(screen)
+
+  var tried = 0
+  while not tab.is_focused("Bring back the sample") {
+    tab.press("tab")
+    field = css("input:focus:not([type])")
+    if tab.count(field) == 0 { continue }
+    shown = tab.value(field)
+    tried += 1
+
+    tab.press("7")
+    tab.press("ctrl+shift+z")
+    expect tab.value(field) == "7"
+    tab.press("ctrl+z")
+    expect tab.value(field) == shown and saved_sheet(tab) == before
+  }
+
+  expect tried == fields and saved_sheet(tab) == before and tab.is_enabled("Redo")
 }
