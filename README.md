@@ -29,6 +29,7 @@ The sheet is kept in the browser, and can be printed or downloaded. A browser th
 - **A strip limit belongs to its stop's card,** and not to the village's name. It goes with the card when that's dragged, and is printed there. **New day** keeps the last stop's for the stop where she now starts.
 - **A missing weight prevents a pass.** So does a missing compartment, fuel figure, reserve or aircraft figure. A weight or a burn can't be zero, and a saved burn of 0 counts as missing. The reserve may be 0. Only a row of seats may have no weight limit. A load with no drop-off after its pickup holds up every leg.
 - **Every entry counts, whatever came before it.** Once she has entered a figure, the one in its field is the one that counts.
+- **Undo, by key or button, takes back her last change and no other.** Ctrl+Z does just what **Undo** does, and Ctrl+Shift+Z what **Redo** does, in a field too. The one exception is a field with typing that she hasn't entered. There Ctrl+Z only puts back what the sheet has, and Ctrl+Shift+Z does nothing. The browser's own Undo and Redo never change a field that she isn't in.
 - **An entry that's turned down leaves its figure missing.** A notice names the field and says what it takes, and one Undo brings the old figure back. The exceptions are a strip limit and the weight limit of a row of seats, which a blank would lift, so each keeps what it had. So does the limit of a compartment whose seats are still blank.
 - **No figure of the sample's counts for her own aircraft.** **Enter my own aircraft** blanks the papers, and starts a day of two unnamed stops, with no fuel, burn or reserve. Only the pilot stays, in the same compartment and with no weight. One Undo brings it all back.
 - **A row's freight takes one seat,** however many pieces there are. In a compartment with no seats, it takes none.
@@ -39,6 +40,7 @@ The sheet is kept in the browser, and can be printed or downloaded. A browser th
 The brief and the tickets left these open:
 
 - A strip limit never raises the aircraft's takeoff limit. If it's the higher of the two, it's kept and printed, but the leg is judged, worded and charted by the aircraft's. A takeoff that's over both gets one finding for them, about the lower.
+- The browser's own Undo, from its menu, only takes back typing that she hasn't entered. Its Redo does nothing, and nor does Ctrl+Y.
 - Fuel carries over from leg to leg, unless **Refuel** is ticked. More than the tanks hold fails every leg that it carries over to. A burn belongs to a pair of stops, so a new route asks for new burns. A stop that becomes the first asks for its fuel, unless **Refuel** was ticked there.
 - Freight that joins other freight takes no further seat, so that may be suggested even if the row is short of seats on another leg. The move says that the leg still fails.
 - Loads that share a name get their weight and stops beside it, in the moves, the ways, the "Left behind" line and each stop's list.

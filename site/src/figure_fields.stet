@@ -1,8 +1,6 @@
 // The fields for figures. Each may be left blank, and is marked while it's needed.
 import browser
-import widgets/shortcuts
 import widgets/toasts
-import ./state
 import ./units { Burn, Gallons, Inches, Pounds, PoundsPerGallon, Seats }
 
 // A weight that isn't needed is a limit, which a blank would lift. So a slip leaves it as it was.
@@ -16,6 +14,7 @@ pub view WeightField(weight: Pounds?, on.enter: Pounds?, is_needed: Bool = true,
       class.missing={is_needed and weight is none}
       inputmode="decimal"
       value={weight}
+      data-entered={weight}
       on.change={on.enter(value)}
       ...
     />
@@ -28,7 +27,13 @@ pub view ArmField(arm: Inches?, on.enter: Inches?, ...input) {
     takes="a number from -999.99 to 999.99, with at most two decimals"
     on.refuse={on.enter(none)}
   >
-    <input class.missing={arm is none} value={arm} on.change={on.enter(value)} .../>
+    <input
+      class.missing={arm is none}
+      value={arm}
+      data-entered={arm}
+      on.change={on.enter(value)}
+      ...
+    />
   </Refusing>
 }
 
@@ -38,6 +43,7 @@ pub view GallonsField(gallons: Gallons?, on.enter: Gallons?, ...input) {
       class.missing={gallons is none}
       inputmode="decimal"
       value={gallons}
+      data-entered={gallons}
       on.change={on.enter(value)}
       ...
     />
@@ -53,6 +59,7 @@ pub view BurnField(burn: Burn?, on.enter: Burn?, ...input) {
       class.missing={burn is none}
       inputmode="decimal"
       value={burn}
+      data-entered={burn}
       on.change={on.enter(value)}
       ...
     />
@@ -65,6 +72,7 @@ pub view DensityField(density: PoundsPerGallon?, on.enter: PoundsPerGallon?, ...
       class.missing={density is none}
       inputmode="decimal"
       value={density}
+      data-entered={density}
       on.change={on.enter(value)}
       ...
     />
@@ -77,6 +85,7 @@ pub view SeatsField(seats: Seats?, on.enter: Seats?, ...input) {
       class.missing={seats is none}
       inputmode="numeric"
       value={seats}
+      data-entered={seats}
       on.change={on.enter(value)}
       ...
     />
@@ -86,8 +95,6 @@ pub view SeatsField(seats: Seats?, on.enter: Seats?, ...input) {
 // Stet reads what's typed in the field inside this. If that isn't a figure, it runs no handler
 // there, and the old figure would go on counting. So this hears the change as it bubbles up.
 view Refusing(takes: Str, on.refuse, children: view(), shown_after: Str = "") {
-  var has_just_blanked = false
-
   fn check_entry(change: TextEvent) {
     field = browser.event_of(change.handle)?.target?.as<HTMLInputElement>() else return
     if field.validity.valid { return }
@@ -98,29 +105,10 @@ view Refusing(takes: Str, on.refuse, children: view(), shown_after: Str = "") {
     )
     field.value = shown_after
     field.set_custom_validity("")
-
-    before = copy state.current
     on.refuse()
-    @has_just_blanked = state.current != before
   }
 
-  // In a field, this key is the browser's, which can't undo what the page did there.
-  fn hear_undo(key: KeyEvent) {
-    if not @has_just_blanked or shortcuts.keys_of(key) != "mod+z" { return }
-    key.prevent_default()
-    @has_just_blanked = false
-    state.undo_change()
-  }
-
-  <span
-    style.display="contents"
-    on.change={check_entry(event)}
-    on.keydown={hear_undo(event)}
-    on.input={@has_just_blanked = false}
-    on.focusout={@has_just_blanked = false}
-  >
-    children()
-  </span>
+  <span style.display="contents" on.change={check_entry(event)}>children()</span>
 }
 
 fn name_of(field: HTMLInputElement) -> Text {

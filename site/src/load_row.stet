@@ -18,6 +18,7 @@ pub view LoadRow(load: Load) {
           placeholder="Name"
           autocomplete="off"
           value={load.name}
+          data-entered={load.name}
           on.change={state.change_load(load.id, it => it.name = copy value)}
         />
         if load.kind != :pilot {

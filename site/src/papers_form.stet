@@ -54,6 +54,7 @@ view Figures() {
           id="aircraft-name"
           autocomplete="off"
           value={typed.name}
+          data-entered={typed.name}
           on.change={state.change_papers(it => it.name = copy value)}
         />
       </label>

@@ -53,6 +53,7 @@ view CompartmentRow(at: Size, compartment: Compartment) {
         aria-label="Name of {name}"
         placeholder="Name"
         value={compartment.name}
+        data-entered={compartment.name}
         on.change={state.change_papers(it => it.compartments[at].name = copy value)}
       />
     </td>

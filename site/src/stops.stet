@@ -63,6 +63,7 @@ view StopCard(stop: Stop) {
         placeholder="Village"
         autocomplete="off"
         value={stop.name}
+        data-entered={stop.name}
         on.change={state.change_day(day => day.stops[at].name = copy value)}
       />
       <RemoveButton

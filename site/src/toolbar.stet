@@ -9,6 +9,7 @@ import widgets/toasts
 import ./edits
 import ./sheet { Sheet }
 import ./state
+import ./typing
 
 type Step = undo | redo
 
@@ -20,7 +21,10 @@ const commands = [
 var listener = shortcuts.Listener()
 
 pub fn hear_key(key: KeyEvent) {
-  match @listener.press(key, commands) else return {
+  // The listener would leave these keys to a field.
+  match @listener.press(KeyEvent { ..key, in_text_field: false }, commands) else return {
+    :undo if typing.is_unfinished() => typing.take_back()
+    :redo if typing.is_unfinished() => {}
     :undo => state.undo_change()
     :redo => state.redo_change()
   }

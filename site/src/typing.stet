@@ -6,11 +6,7 @@ var unfinished: HTMLInputElement? = none
 var ids_given = 0
 
 pub fn watch_entries() {
-  document.on_input(event => {
-    @unfinished = event.target?.as<HTMLInputElement>()
-    if event.as<InputEvent>()?.input_type is some("historyUndo" | "historyRedo") { finish_entry() }
-  })
-
+  document.on_input(event => @unfinished = event.target?.as<HTMLInputElement>())
   document.on_change(_ => @unfinished = none)
 
   // By now the browser has sent a change, unless the text is the same as when it last sent one. The
@@ -21,6 +17,21 @@ pub fn watch_entries() {
   document.on_visibilitychange(_ => finish_entry())
   window.on_pagehide(_ => finish_entry())
   window.on_beforeprint(_ => finish_entry())
+
+  // The browser's own history has every field's typing, and none of the sheet's other changes.
+  document.on_beforeinput(event => {
+    if event.input_type is "historyUndo" | "historyRedo" { event.prevent_default() }
+    if event.input_type == "historyUndo" { take_back() }
+  })
+}
+
+// A field may have gone with its row, as when another tab removes that.
+pub fn is_unfinished() -> Bool { @unfinished?.is_connected == true }
+
+// Puts back what the sheet has, which each field keeps in `data-entered` unless it's blank.
+pub fn take_back() {
+  field = @unfinished.take() else return
+  field.value = field.get_attribute("data-entered") else ""
 }
 
 // Blurring the field instead would drop an entry that follows one that was turned down.

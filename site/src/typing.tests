@@ -46,7 +46,7 @@ test "the results follow a figure that she undoes or redoes in its field" {
   expect tab.value("Weight of Mail sacks") == "190.0"
   expect read_all(tab, ".load:nth-child(3) .bar") == "190"
   tab.press("ctrl+shift+z")
-  expect tab.value("Weight of Mail sacks") == "400"
+  expect tab.value("Weight of Mail sacks") == "400.0"
   expect results(tab) == "Fails | Passes | Fails | Passes"
 }
 
