@@ -1,3 +1,4 @@
+import random
 import test_tabs { BrowserTab, css, open_tab, wait }
 import ./page_helpers { read_all, results }
 
@@ -31,4 +32,41 @@ test "a second click on the same spot takes back a tick, and leaves no other loa
   } else {
     expect tab.count(css(".stays")) == 0 and results(tab) == "Passes | Passes | Fails | Passes"
   }
+}
+
+fn expect_to_stay_put(tab: BrowserTab, tick: Str) {
+  tab.hover(tick)
+  (before, was_ticked) = (tab.bounding_box(tick), tab.is_checked(tick))
+  press_pointer(tab)
+  now = tab.bounding_box(tick)
+  expect (now.x - before.x).abs() < 1.0 and (now.y - before.y).abs() < 1.0
+  expect tab.is_checked(tick) != was_ticked
+}
+
+// In the last two windows, the page often can't be scrolled any further.
+test "the tick that she clicks stays under the pointer, wherever it is in any window" {
+  set_time_limit(120s)
+  (width, height) =
+    each((390, 844), (820, 1180), (1280, 720), (1366, 768), (700, 1800), (800, 2400))
+  ticks = [
+    "Health aide", "Mail sacks", "Groceries", "Outboard", "Generator", "Dry fish", "Teacher",
+  ].map(name => "Leave behind {name}") + ["Refuel before leg 2"]
+  var rng = random.new(width)
+  tab = open_tab("/")
+  tab.resize(width, height)
+  for _ in 0..6 {
+    tick = ticks[rng.below(ticks.size)]
+    tab.hover(tick)
+    tab.scroll_by(tick, 0.0, tab.bounding_box(tick).y - F64(rng.between(20, height - 40)))
+    wait(1s)
+    for _ in 0..rng.between(2, 3) { expect_to_stay_put(tab, tick) }
+  }
+}
+
+test "so it does when her press also enters a figure, which changes the report" {
+  set_time_limit(120s)
+  tab = open_tab("/")
+  tab.resize(700, 1800)
+  tab.type("Weight of Outboard", "900")
+  expect_to_stay_put(tab, generator)
 }
