@@ -24,6 +24,7 @@ The sheet is kept in the browser, and can be printed or downloaded. A browser th
 - **A load that's left behind counts on no leg.** It takes no seat, isn't in the cabin or any suggestion, and its blanks hold up no leg. A line by the legs' tabs and on the printout names every such load, and its pickup stop lists it under "Leave". **New day** keeps it, still ticked and with no stops. The pilot can't be left.
 - **Every other load counts on exactly the legs between its pickup and its drop-off.** It has one compartment for that whole ride.
 - **The page never leaves a load behind unless she asks,** by its tick or by a way's button.
+- **The tick that she clicks stays under the pointer,** ticking or unticking, at any window size and however far she has scrolled. That goes for **Refuel** too. Where the page can't scroll far enough for it, there's blank space above the grid or at the page's foot until her next tick.
 - **A leg passes only if both its takeoff and its landing are within limits.** Those are the weight limits and the balance envelope, and also each compartment's weight limit and seats, the tanks' capacity and the fuel reserve. A point exactly on a limit is within it. The arithmetic is exact, except that fuel's weight is rounded up to a tenth of a pound.
 - **A takeoff that's heavier than its stop's strip limit never passes.** The finding, the margin, the charts' takeoff line and the ways to lighten the leg all go by that figure. Landings don't, so the last stop's affects no leg. Where it's blank, the aircraft's takeoff limit applies, and a sheet with no strip limits is judged by the aircraft's alone.
 - **A strip limit belongs to its stop's card,** and not to the village's name. It goes with the card when that's dragged, and is printed there. **New day** keeps the last stop's for the stop where she now starts.

@@ -7,6 +7,7 @@ import ./grid { Grid }
 import ./papers_form { PapersForm }
 import ./sample
 import ./state
+import ./steady { Steady }
 import ./stops { Stops }
 import ./toolbar { Toolbar }
 import ./typing
@@ -38,7 +39,7 @@ view Page() {
           :day => {
             <Briefing on.finish_aircraft={@screen = :aircraft}/>
             <PrintedBriefing/>
-            <Grid/>
+            <Steady><Grid/></Steady>
             <Stops/>
           }
           :aircraft => <PapersForm/>

@@ -17,12 +17,8 @@ test "a second click on the same spot takes back a tick, and leaves no other loa
   starts_ticked = each(false, true)
   tab = open_tab("/")
   tab.resize(1366, 768)
-  if starts_ticked {
-    tab.click(generator)
-    tab.reload()
-  }
-
-  tab.scroll_by(css("h1"), 0.0, 360.0)
+  if starts_ticked { tab.click(generator) }
+  tab.scroll_by(css(".leg-tabs"), 0.0, 360.0 + tab.bounding_box(css(".masthead")).y)
   wait(1s)
   expect tab.bounding_box(css(".masthead")).y == -360.0
   tab.hover(generator)

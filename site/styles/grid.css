@@ -1,3 +1,18 @@
+/* These keep a tick under her pointer. A scrollbar that came or went would move it sideways. */
+@media screen {
+  html { overflow-y: scroll }
+  .steady { padding-top: var(--room-above) }
+
+  .steady::after {
+    content: "";
+    position: absolute;
+    top: 0;
+    left: 0;
+    width: 1px;
+    height: var(--least-page-height);
+  }
+}
+
 .load-grid {
   margin: 0;
   padding: 0;
