@@ -124,8 +124,8 @@ fn fly_leg(
   Flight { takeoff, landing, broken }
 }
 
-// `flight` is none if something is missing.
-pub data Leg { cabin: List<Load>, flight: Flight? = none }
+// `flight` is none if something is missing. `drained` is the fuel that she lets out before it.
+pub data Leg { cabin: List<Load>, drained: Int? = none, flight: Flight? = none }
 
 pub fn Leg.verdict(self) -> Verdict {
   flight = @flight else return :incomplete
@@ -144,8 +144,10 @@ pub fn fly(sheet: Sheet) -> List<Leg> {
     boarded += boarding.size
     legs.push(Leg { cabin })
 
+    landed_with = tanks
     if at == 0 or stop.refuels { (tanks, has_spilled) = (stop.fuel?.units, false) }
     gallons = tanks.take() else continue
+    if landed_with is some(more) and more > gallons { legs[at].drained = more - gallons }
     if sheet.papers.fuel_capacity is some(most) and gallons > most.units { has_spilled = true }
     burn = sheet.day.burns.get((stop.id, stops[at + 1].id)) else continue
     if burn == 0 { continue }
@@ -158,7 +160,7 @@ pub fn fly(sheet: Sheet) -> List<Leg> {
   }
 
   // A load that never got on holds up the whole day.
-  if boarded < loads.size { legs.map(leg => Leg { cabin: leg.cabin }) } else { legs }
+  if boarded < loads.size { legs.map(leg => Leg { ..leg, flight: none }) } else { legs }
 }
 
 pub data Mend {

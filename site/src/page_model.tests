@@ -3,7 +3,7 @@
 import json
 import test_tabs { BrowserTab, css, open_tab }
 import ./model { Leg, Mend, fly, mends }
-import ./page_helpers { choose_leg, saved_sheet }
+import ./page_helpers { choose_leg, read_all, saved_sheet }
 import ./papers { CompartmentId }
 import ./random_sheets { random_mail_run, random_sheet, sheet_with_strips, sheet_with_ticks }
 import ./sheet { Sheet }
@@ -79,12 +79,28 @@ fn expect_moves(tab: BrowserTab, wanted: [Mend]) {
   tab.click("Undo")
 }
 
+// What she'd have to drain at the stop whose fuel the way lowers.
+fn drained_by(relief: Relief) -> Text? {
+  :less_fuel(stop, _) = relief.way else return none
+  words.gallons(try fly(relief.sheet)[stop].drained)
+}
+
+// If there's a sentence on draining, the text has it, and otherwise no word of that.
+fn expect_draining(text: Str, sentence: Text?) {
+  expect text.lower_ascii().contains("drain") == (sentence is not none)
+  if sentence is some(wanted) { expect text.contains(wanted) }
+}
+
 // Ends by taking the last way, and undoing it.
 fn expect_ways(tab: BrowserTab, wanted: [Relief]) {
   expect tab.texts(css(".ways strong")) == wanted.map(it => match it.way {
     :less_fuel(stop, gallons) => "Take off from Stop {stop + 1} with {words.gallons(gallons.units)}"
     :leave(loads) => "Leave {loads.map(load => load.name).join(" and ")}"
   })
+
+  for at, note in tab.texts(css(".ways small")) {
+    expect_draining(note, drained_by(wanted[at]).map(it => " less · drain {it}"))
+  }
 
   last = wanted.last() else return
   tab.click(css(".ways li:last-child button"))
@@ -107,6 +123,36 @@ test "and when some stops have strip limits" {
   expect_page(sheet_with_strips(each(0..10)))
 }
 
+test "and when a way, or her own figure, means draining fuel" {
+  set_time_limit(120s)
+  has_it = each("way", "passing", "failing", "incomplete")
+  sheet = sheet_that_drains(has_it, first_seed: each(0, 1000))
+  expect_page(sheet)
+
+  tab = open_sheet(sheet)
+  tab.set_printing(true)
+  lines = tab.texts(css("ul.print-only li"))
+  for at, leg in fly(sheet) { expect_draining(lines[at], order_to_drain(leg, at)) }
+}
+
+fn order_to_drain(leg: Leg, at: Size) -> Text? {
+  "Drain {words.gallons(try leg.drained)} at Stop {at + 1} before takeoff."
+}
+
+// `has_it` is "way", or the result of a leg that she drains fuel for.
+fn sheet_that_drains(has_it: Str, first_seed: Int = 0) -> Sheet {
+  for seed in first_seed..first_seed + 1000 {
+    sheet = sheet_with_strips(seed)
+    for at, leg in fly(sheet) {
+      if leg.drained is not none and leg.verdict().name == has_it { return sheet }
+      if has_it != "way" or not mends(sheet, at).is_empty() { continue }
+      if reliefs(sheet, at).any(it => drained_by(it) is not none) { return sheet }
+    }
+  }
+
+  panic("the random sheets aren't varied enough")
+}
+
 fn expect_page(sheet: Sheet) {
   (tab, legs) = (open_sheet(sheet), fly(sheet))
   expect_results(tab, legs)
@@ -115,6 +161,7 @@ fn expect_page(sheet: Sheet) {
   for at, leg in legs {
     choose_leg(tab, at + 1)
     expect tab.texts(css(".findings h2")) == ["Leg {at + 1} {heading(leg.verdict())}"]
+    expect_draining(read_all(tab, ".findings"), order_to_drain(leg, at))
     moves = mends(sheet, at)
     expect_moves(tab, moves)
     expect_ways(tab, if moves.is_empty() { reliefs(sheet, at) } else { [] })
