@@ -37,6 +37,7 @@ The sheet is kept in the browser, and can be printed or downloaded. A browser th
 - **Suggested moves never break another leg.** Nor does one break a further limit on a leg that already fails, or take that leg further past a limit that's already broken. The pilot is never moved, no freight goes into a row that has no weight limit, and a load stays put while it rides a leg that's incomplete. She may still make those moves herself.
 - **Each way to lighten a leg makes it pass, and harms no other.** No leg may break a limit that isn't listed as broken now, or go further past one that is. Balance is judged by the distance past the limit, in the hundredths of an inch that the page shows. A load or a fuel figure that counts on an incomplete leg isn't tried.
 - **Ways are offered when a leg fails and no single move works.** Less fuel comes first. It lowers the figure that the leg's fuel comes from to the most that works, and every leg on that fuel has to land with its reserve. Then come the first five ways to leave one load, or two that don't work alone. They're in order of fewest passengers, fewest legs left failing, least weight, and then the grid.
+- **She's told when she has to drain fuel.** When a way's fuel is less than she lands at that stop with, its note and its notice say how much. So do the report and the printed line of any leg that takes off with less than the last one left, and so do the grid and the stop's card. That fails no leg. Where either amount is unknown, nothing is said.
 
 The brief and the tickets left these open:
 
@@ -45,7 +46,6 @@ The brief and the tickets left these open:
 - Fuel carries over from leg to leg, unless **Refuel** is ticked. More than the tanks hold fails every leg that it carries over to. A burn belongs to a pair of stops, so a new route asks for new burns. A stop that becomes the first asks for its fuel, unless **Refuel** was ticked there.
 - Freight that joins other freight takes no further seat, so that may be suggested even if the row is short of seats on another leg. The move says that the leg still fails.
 - Loads that share a name get their weight and stops beside it, in the moves, the ways, the "Left behind" line and each stop's list.
-- Less fuel at a **Refuel** may be less than she lands there with. The grid and the stop then say how much to drain.
 - Less fuel and leaving a load are never offered together as one way.
 - When no way works, the advice leaves out less fuel if any leg on the same fuel is short of its reserve.
 - Balance limits run in straight lines between the rows entered. The lightest row holds for that weight or less, and nothing passes above the heaviest.
@@ -66,7 +66,7 @@ The rules below are proved for every aircraft and day. Each heading names the fi
 **Weighing a leg** (day, fuel, weighing)
 
 - A load that's left behind is aboard on no leg. Every other is aboard on just the legs from its pickup to its drop-off.
-- A leg takes off with the fuel that she entered, at the first stop or where she refuels, and otherwise with what the leg before left. It lands with that less its burn, or with none. The fuel to add or drain at a stop is the difference between landing there and taking off.
+- A leg takes off with the fuel that she entered, at the first stop or where she refuels, and otherwise with what the leg before left. It lands with that less its burn, or with none. The fuel to add or drain at a stop is the difference between landing there and taking off. There's some to drain exactly when both are known, and she lands with more.
 - A leg is incomplete exactly when something that it needs is missing. It needs papers that aren't turned down, a pilot, its fuel, a burn above 0, a reserve, and a weight and a compartment for each load aboard. It also needs a pickup and a later drop-off for every load that isn't left behind. Which blanks she's asked to fill in is only tested.
 - A leg's totals add up the empty aircraft, the fuel and just the loads aboard, each at its full weight and its compartment's arm.
 

@@ -58,6 +58,7 @@ view Report(leg: Size) {
           :incomplete => "Leg {leg + 1} can't be checked yet"
         }
       </h2>
+      if findings.draining(state.today, leg) is some(order) { <p class="draining">{order}</p> }
       for at, finding in findings.of_leg(state.current, leg) key at { <p>{finding}</p> }
       if outcome == :passing { <p>"Both its takeoff and its landing pass."</p> }
     </div>
@@ -107,6 +108,7 @@ pub view PrintedBriefing() {
           }
         }
         for at, finding in findings.of_leg(state.current, leg) key at { " {finding}" }
+        if findings.draining(state.today, leg) is some(order) { <strong>" {order}"</strong> }
       </li>
     }
   </ul>

@@ -1,4 +1,4 @@
-// Says in sentences why a leg doesn't pass.
+// Says in sentences why a leg doesn't pass, and what it takes for granted.
 import ./aircraft { Aircraft, Station }
 import ./day { Day, Load }
 import ./envelope { Place }
@@ -19,6 +19,11 @@ pub fn of_leg(sheet: Sheet, leg: Size) -> List<Text> {
       checked.breaches.map(breach => of_breach(breach, sheet, leg, plane, checked.weighed))
     none => gaps(plane, sheet.day, leg).map(gap => of_gap(gap, sheet.day, leg))
   }
+}
+
+// A leg is weighed as if she had done this, so it fails none.
+pub fn draining(day: Day, leg: Size) -> Text? {
+  "Drain {gallons(try fuel.drained_before(day, leg))} at {stop_name(day, leg)} before takeoff."
 }
 
 fn of_gap(gap: Gap, day: Day, leg: Size) -> Text {

@@ -73,6 +73,21 @@ pub fn added_before(day: Day, leg: Size) -> Int? {
   (try at_takeoff(day, leg)).units - (try on_leg(day, leg - 1)).landing().units
 }
 
+// The tenths of a gallon to drain before a leg. Returns none if there are none, or it isn't known.
+pub fn drained_before(day: Day, leg: Size) -> Int? {
+  claim if tenths_aboard(day, leg) is some(wanted)
+      and tenths_aboard(day, leg - 1) is some(before)
+      and tenths_burned(day, leg - 1) is some(burned)
+      and wanted < before - burned {
+    result == before - burned - wanted
+  } else {
+    result is none
+  }
+
+  added = try added_before(day, leg)
+  if added < 0 { -added } else { none }
+}
+
 // In tenths of a pound, rounded up.
 pub fn weight(gallons: Gallons, density: PoundsPerGallon) -> Int {
   claim 0 <= result * 100 - gallons.units * density.units < 100

@@ -41,8 +41,10 @@ fn what_to_do(way: Way) -> Text {
 
 fn what_was_done(way: Way) -> Text {
   match way {
-    :less_fuel(stop, gallons) =>
-      "Set the fuel at {words.stop_name(state.today, stop)} to {words.gallons(gallons.units)}."
+    :less_fuel(stop, gallons) => {
+      drain = to_drain(way, stop).map(it => " Drain {it} there.") else ""
+      "Set the fuel at {words.stop_name(state.today, stop)} to {words.gallons(gallons.units)}.{drain}"
+    }
     :leave(loads) => "Left {words.load_labels(state.today, loads)} behind."
   }
 }
@@ -51,10 +53,15 @@ fn saving(offer: Offer) -> Text {
   match offer.way {
     :less_fuel(stop, gallons) => {
       entered = state.today.stops[stop].fuel else panic("only a figure can be lowered")
-      "{words.gallons(entered.units - gallons.units)} less"
+      drain = to_drain(offer.way, stop).map(it => " · drain {it}") else ""
+      "{words.gallons(entered.units - gallons.units)} less{drain}"
     }
     :leave(loads) => words.pounds(loads.sum(known_weight))
   }
+}
+
+fn to_drain(way: Way, stop: Size) -> Text? {
+  words.gallons(try fuel.drained_before(ways.after(state.today, way), stop))
 }
 
 pub view WayList() {

@@ -79,6 +79,7 @@
 
 .findings h2 { color: var(--verdict) }
 .findings p { margin: 0.2rem 0 0; font-size: 0.9rem }
+.findings .draining { color: var(--incomplete); font-weight: 700 }
 
 .report h3 { margin: 0.3rem 0 0; font-size: 0.95rem }
 .report h3 small { color: var(--muted-foreground); font-weight: 400 }
