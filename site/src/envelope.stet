@@ -93,6 +93,36 @@ pub fn Envelope.margin(self, mass: Mass) -> Int? {
   room
 }
 
+// The papers give no balance limits above this row, so suggestions go by its own there.
+pub fn Envelope.heaviest_row(self) -> Row {
+  claim @rows.has(result) and every row in @rows { row.weight <= result.weight }
+
+  @rows[@rows.size - 1]
+}
+
+// How far the balance point is ahead of the forward limit, in hundredths of an inch, rounded up.
+pub fn Row.distance_ahead(self, mass: Mass) -> Int {
+  claim result >= 0 and mass.moment >= (@forward.units - result) * mass.weight
+  claim result == 0 or mass.moment < (@forward.units - result + 1) * mass.weight
+
+  max(@forward.units - mass.moment.floor_div(mass.weight), 0)
+}
+
+// Likewise, how far it's behind the aft limit.
+pub fn Row.distance_behind(self, mass: Mass) -> Int {
+  claim result >= 0 and mass.moment <= (@aft.units + result) * mass.weight
+  claim result == 0 or mass.moment > (@aft.units + result - 1) * mass.weight
+
+  max(mass.moment.ceil_div(mass.weight) - @aft.units, 0)
+}
+
+// The point is past no balance limit, however heavy it is.
+pub spec fn Envelope.is_balanced(self, mass: Mass) -> Bool {
+  top = @heaviest_row()
+  if mass.weight <= top.weight.units { return @holds(mass) }
+  top.forward.units * mass.weight <= mass.moment <= top.aft.units * mass.weight
+}
+
 // What it means to be inside the envelope.
 pub spec fn Envelope.holds(self, mass: Mass) -> Bool { @leaves_room(mass, 0) }
 

@@ -6,15 +6,18 @@ import ./day { Load, LoadId, Stop }
 import ./findings
 import ./moves
 import ./papers { Compartment, CompartmentId, LimitRow, Papers }
-import ./random_sheets { random_mail_run, random_sheet, sheet_with_strips, sheet_with_ticks }
+import ./random_sheets {
+  random_mail_run, random_sheet, sheet_with_a_heavy_leg, sheet_with_strips, sheet_with_ticks,
+}
 import ./sheet { Sheet }
 import ./suggestions
 import ./units { Gallons, Inches, Mass, Pounds }
 import ./verdict { Breach, Verdict }
 import ./weighing { Phase }
 
-// `margin` is the room to the nearer balance limit, if there's one at this weight.
-pub data Point { mass: Mass, gallons: Int, margin: Int?, broken: List<Breach> }
+// `margin` is the room to the nearer balance limit, if there's one at this weight. If there isn't,
+// `excess` is the moment by which it's behind the heaviest row's limits, or negative if it's ahead.
+pub data Point { mass: Mass, gallons: Int, margin: Int?, excess: Int, broken: List<Breach> }
 pub data Flight { takeoff: Point, landing: Point, broken: List<Breach> }
 
 pub fn entered<T>(take figure: T?) -> T { figure else panic("blanks are looked for first") }
@@ -77,7 +80,10 @@ fn point_at(phase: Phase, typed: Papers, from: Stop, cabin: [Load], gallons: Int
   if room is none { broken.push(:balance(phase, :above)) }
   if room is some((behind, _)) and behind < 0 { broken.push(:balance(phase, :forward)) }
   if room is some((_, ahead)) and ahead < 0 { broken.push(:balance(phase, :aft)) }
-  Point { mass, gallons, margin: room.map(it => min(it.0, it.1)), broken }
+  top = entered(typed.limit_rows.max_by(row => entered(row.weight).units))
+  (least, most) = (entered(top.forward).units * mass.weight, entered(top.aft).units * mass.weight)
+  excess = if room is none { mass.moment - mass.moment.clamp(least, most) } else { 0 }
+  Point { mass, gallons, margin: room.map(it => min(it.0, it.1)), excess, broken }
 }
 
 pub fn weight_in(bay: Compartment, cabin: [Load]) -> Int {
@@ -221,9 +227,15 @@ fn is_held_back(load: Load, bay: Compartment, before: [Leg], now: [Leg]) -> Bool
 fn adds_to_a_fault(load: Load, bay: Compartment, before: Flight, now: Flight) -> Bool {
   for (earlier, later) in [(before.takeoff, now.takeoff), (before.landing, now.landing)] {
     if later.margin is some(room) and room < 0 and room < entered(earlier.margin) { return true }
+    if has_strayed(earlier.excess, later.excess) { return true }
   }
 
   before.broken.has(:compartment(bay.id))
+}
+
+// It's out on a side where it wasn't, or further out.
+pub fn has_strayed(earlier: Int, later: Int) -> Bool {
+  later != 0 and ((later > 0) != (earlier > 0) or later.abs() > earlier.abs())
 }
 
 fn many_sheets() -> List<Sheet> {
@@ -231,6 +243,7 @@ fn many_sheets() -> List<Sheet> {
     + List.filled_by(700, seed => random_sheet(seed))
     + List.filled_by(300, seed => sheet_with_ticks(seed))
     + List.filled_by(300, seed => sheet_with_strips(seed))
+    + List.filled_by(300, seed => sheet_with_a_heavy_leg(seed))
 }
 
 fn expect_same_legs(sheet: Sheet) {

@@ -4,7 +4,7 @@ import ./aircraft { Aircraft, Station }
 import ./day { Day, Load }
 import ./units { Mass }
 import ./verdict {
-  Breach, Checked, check_leg, is_broken, passes, seats_needed, seats_taken, tenths_stowed,
+  Breach, Checked, check_leg, is_broken, passes, seats_needed, seats_taken, stays_balanced, tenths_stowed,
   verdict_of, weight_in,
 }
 import ./weighing { Phase, Weighed, is_filled_in, weigh }
@@ -83,6 +83,11 @@ pub fn works(aircraft: Aircraft, day: Day, leg: Size, move: Move) -> Bool {
   claim if result { passes(aircraft, after(day, move), leg) }
   claim every other in 0..day.leg_count() {
     if result { breaks_nothing(aircraft, day, after(day, move), other) }
+  }
+
+  // No leg is put out of balance, even one that's too heavy to fly as it is.
+  claim every other in 0..day.leg_count() {
+    if result { stays_balanced(aircraft, day, after(day, move), other) }
   }
 
   // These are the only reasons to hold a move back.
@@ -189,6 +194,12 @@ spec fn balances_as_well(aircraft: Aircraft, before: Mass, now: Mass) -> Bool {
   match aircraft.envelope.place(now) {
     :aft => now.moment <= before.moment
     :forward => now.moment >= before.moment
-    :inside | :above => true
+    :above => {
+      top = aircraft.envelope.heaviest_row()
+      min(top.forward.units * now.weight, before.moment)
+        <= now.moment
+        <= max(top.aft.units * now.weight, before.moment)
+    }
+    :inside => true
   }
 }

@@ -72,6 +72,27 @@ pub fn sheet_with_strips(seed: Int) -> Sheet {
   sheet
 }
 
+// A mail run on which one leg is far above the envelope, with its balance near a limit as often as
+// not. Strip limits fail some of the others.
+pub fn sheet_with_a_heavy_leg(seed: Int) -> Sheet {
+  var rng = random.new(-seed), sheet = random_mail_run(seed)
+  leg = rng.below(4)
+  sheet.day.loads.push(Load {
+    id: LoadId(99),
+    kind: :freight,
+    weight: pounds(edit rng, 900, 1300),
+    compartment: [sample.front, sample.pod, sample.middle][rng.below(3)],
+    pickup: sheet.day.stops[leg].id,
+    drop_off: sheet.day.stops[leg + 1].id,
+  })
+
+  for edit stop in sheet.day.stops {
+    if rng.below(3) == 0 { stop.strip_limit = pounds(edit rng, 2600, 3200) }
+  }
+
+  sheet
+}
+
 fn pounds(edit rng: Rng, low: Int, high: Int) -> Pounds {
   Pounds.units(rng.between(low * 10, high * 10))
 }

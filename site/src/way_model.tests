@@ -2,9 +2,11 @@
 // gallon, each load and each pair, and shares only types with the rules.
 import ./aircraft { Aircraft }
 import ./day { Load }
-import ./model { Flight, Leg, entered, fly, free_seats, weight_in }
+import ./model { Flight, Leg, Point, entered, fly, free_seats, has_strayed, weight_in }
 import ./offers
-import ./random_sheets { random_mail_run, random_sheet, sheet_with_strips, sheet_with_ticks }
+import ./random_sheets {
+  random_mail_run, random_sheet, sheet_with_a_heavy_leg, sheet_with_strips, sheet_with_ticks,
+}
 import ./sheet { Sheet }
 import ./shortlist
 import ./units { Gallons, Inches, Pounds }
@@ -30,6 +32,12 @@ fn reading(limit: Breach, sheet: Sheet, leg: Leg) -> Int {
   }
 }
 
+// Its excess as a distance, in hundredths of an inch, rounded away from 0.
+fn overhang(point: Point) -> Int {
+  distance = (point.excess.abs() + point.mass.weight - 1) / point.mass.weight
+  if point.excess < 0 { -distance } else { distance }
+}
+
 // Returns none if the way doesn't work.
 fn try_out(way: Way, changed: Sheet, before: [Leg], leg: Size) -> Relief? {
   now = fly(changed)
@@ -38,7 +46,10 @@ fn try_out(way: Way, changed: Sheet, before: [Leg], leg: Size) -> Relief? {
   for at, earlier in before {
     if earlier.flight is none and earlier.cabin != now[at].cabin { return none }
     flight = earlier.flight else continue
-    for limit in entered(now[at].flight).broken {
+    later = entered(now[at].flight)
+    if has_strayed(overhang(flight.takeoff), overhang(later.takeoff)) { return none }
+    if has_strayed(overhang(flight.landing), overhang(later.landing)) { return none }
+    for limit in later.broken {
       if not flight.broken.has(limit) { return none }
       if reading(limit, changed, now[at]) > reading(limit, changed, earlier) { return none }
     }
@@ -122,7 +133,13 @@ fn mail_run_with_ties(seed: Int) -> Sheet {
 }
 
 fn sheets_of_each_kind(seed: Int) -> List<Sheet> {
-  [random_sheet(seed), sheet_with_ticks(seed), sheet_with_strips(seed), mail_run_with_ties(seed)]
+  [
+    random_sheet(seed),
+    sheet_with_ticks(seed),
+    sheet_with_strips(seed),
+    sheet_with_a_heavy_leg(seed),
+    mail_run_with_ties(seed),
+  ]
 }
 
 test "the search finds every way that works, in order, and no other" {

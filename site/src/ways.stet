@@ -5,7 +5,7 @@ import ./day { Day, Load, Stop }
 import ./fuel
 import ./units { Gallons, Mass }
 import ./verdict {
-  Breach, Checked, check_leg, is_broken, passes, seats_needed, seats_taken, tenths_stowed,
+  Breach, Checked, check_leg, is_broken, passes, seats_needed, seats_taken, stays_balanced, tenths_stowed,
   weight_in,
 }
 import ./weighing { Weighed, is_filled_in, weigh }
@@ -55,6 +55,11 @@ pub fn works(aircraft: Aircraft, day: Day, leg: Size, way: Way) -> Bool {
   // No leg that passes now is broken.
   claim every other in 0..day.leg_count() {
     if result and passes(aircraft, day, other) { passes(aircraft, after(day, way), other) }
+  }
+
+  // No leg is put out of balance, even one that's too heavy to fly as it is.
+  claim every other in 0..day.leg_count() {
+    if result { stays_balanced(aircraft, day, after(day, way), other) }
   }
 
   if not is_open_to(day, leg, way) or not passes(aircraft, after(day, way), leg) { return false }
@@ -206,7 +211,13 @@ spec fn is_no_further_past(
   opaque
 
   match limit {
-    :weight(phase) | :balance(phase, :above) => now.mass(phase).weight <= before.mass(phase).weight
+    :weight(phase) => now.mass(phase).weight <= before.mass(phase).weight
+    :balance(phase, :above) => {
+      (top, earlier, later) = (aircraft.envelope.heaviest_row(), before.mass(phase), now.mass(phase))
+      later.weight <= earlier.weight
+        and top.distance_ahead(later) <= top.distance_ahead(earlier)
+        and top.distance_behind(later) <= top.distance_behind(earlier)
+    }
     :balance(phase, _) => aircraft.envelope.margin(now.mass(phase)) is some(later)
       and aircraft.envelope.margin(before.mass(phase)) is some(earlier)
       and later >= earlier
