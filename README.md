@@ -36,6 +36,7 @@ The sheet is kept in the browser, and can be printed or downloaded. A browser th
 - **A row's freight takes one seat,** however many pieces there are. In a compartment with no seats, it takes none.
 - **Suggested moves never break another leg.** Nor does one break a further limit on a leg that already fails, or take that leg further past a limit that's already broken. The pilot is never moved, no freight goes into a row that has no weight limit, and a load stays put while it rides a leg that's incomplete. She may still make those moves herself.
 - **Each way to lighten a leg makes it pass, and harms no other.** No leg may break a limit that isn't listed as broken now, or go further past one that is. Balance is judged by the distance past the limit, in the hundredths of an inch that the page shows. A load or a fuel figure that counts on an incomplete leg isn't tried.
+- **No suggestion takes another leg past a balance limit, or further past one, however heavy that leg is.** A takeoff or landing that stays heavier than the top of the envelope is held to the heaviest row's forward and aft limits. It must end within them, or no further past the same one than it is now. Ways compare that distance rounded up to a hundredth of an inch, and moves compare it exactly. No result or finding goes by it.
 - **Ways are offered when a leg fails and no single move works.** Less fuel comes first. It lowers the figure that the leg's fuel comes from to the most that works, and every leg on that fuel has to land with its reserve. Then come the first five ways to leave one load, or two that don't work alone. They're in order of fewest passengers, fewest legs left failing, least weight, and then the grid.
 - **She's told when she has to drain fuel.** When a way's fuel is less than she lands at that stop with, its note and its notice say how much. So do the report and the printed line of any leg that takes off with less than the last one left, and so do the grid and the stop's card. That fails no leg. Where either amount is unknown, nothing is said.
 
@@ -95,11 +96,11 @@ The rules below are proved for every aircraft and day. Each heading names the fi
 
 The first three hold because each way is checked in full, on every call, and dropped if it fails. **Finding the ways is only tested:** that none is missed, that the fuel is the most that works, that no pair has a load that works alone, and that the right five come in order. So "Neither less fuel nor leaving one or two loads would do" isn't proved. Nor is it proved that ways are offered just when no move works.
 
-**Both moves and ways** (suggestions, offers, move_list, way_list)
+**Both moves and ways** (envelope, moves, ways, suggestions, offers, move_list, way_list)
 
 - Each previews its leg as it would be, and says rightly which other failing legs it mends.
 - Their lists can change the sheet only by making a move or taking a way, if Stet's experimental model of pages is right. Dragging a load isn't a suggestion, and may break a leg.
-- **Neither protects the balance of a takeoff or landing that's heavier than the top of the envelope,** since the papers give no balance limit there. A suggestion for another leg may shift it any distance forward or aft. Its leg fails for as long as it's that heavy.
+- A takeoff or landing that's in balance stays so, on every leg that can be weighed. One that's heavier than the top of the envelope ends within the heaviest row's limits, or no further past the same one. For ways, that's in hundredths of an inch, rounded up.
 
 **Changing the day** (edits)
 
@@ -113,8 +114,8 @@ The first three hold because each way is checked in full, on every call, and dro
 
 **Everything else is only tested,** such as the sample's "fictional" mark. The widest tests are these:
 
-- model.tests has a plain model that shares no functions with the rules. On 1,600 random sheets, they have to agree on every total, margin, broken limit and result, and on the whole list of moves. 1,300 of those have an aircraft and a route of their own, with tenths, refueling and blanks. In 300 loads may be left behind, and in another 300 stops may have strip limits. Another test puts in the wildest figures that can be typed.
-- way_model.tests has that model fly the whole day again for every tenth of a gallon, load and pair. On 1,200 sheets, the search has to find the same ways in the same order, and on 600 more, the offers have to match.
+- model.tests has a plain model that shares no functions with the rules. On 1,900 random sheets, they have to agree on every total, margin, broken limit and result, and on the whole list of moves. 1,300 of those have an aircraft and a route of their own, with tenths, refueling and blanks. In 300 loads may be left behind, and in another 300 stops may have strip limits. 300 of the rest have one very heavy leg. Another test puts in the wildest figures that can be typed.
+- way_model.tests has that model fly the whole day again for every tenth of a gallon, load and pair. On 1,500 sheets, the search has to find the same ways in the same order, and on 750 more, the offers have to match.
 - page_model.tests opens 60 sheets in the page, and compares its results, totals, marks, moves and ways with the model's. It also sees each kind of limit fail a leg by itself.
 
 ## The code

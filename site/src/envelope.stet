@@ -118,9 +118,14 @@ pub fn Row.distance_behind(self, mass: Mass) -> Int {
 
 // The point is past no balance limit, however heavy it is.
 pub spec fn Envelope.is_balanced(self, mass: Mass) -> Bool {
+  opaque
+
   top = @heaviest_row()
-  if mass.weight <= top.weight.units { return @holds(mass) }
-  top.forward.units * mass.weight <= mass.moment <= top.aft.units * mass.weight
+  match @place(mass) {
+    :inside => true
+    :forward | :aft => false
+    :above => top.forward.units * mass.weight <= mass.moment <= top.aft.units * mass.weight
+  }
 }
 
 // What it means to be inside the envelope.

@@ -108,6 +108,14 @@ spec fn is_carried_over(day: Day, from: Int, to: Int) -> Bool {
   every at in from + 1..=to { day.stops.get(at)?.refuels == false }
 }
 
+pub proof fn ignores_the_loads(day: Day, other: Day, leg: Size) {
+  require identical(other, Day { ..day, loads: other.loads })
+  claim tenths_aboard(other, leg) == tenths_aboard(day, leg)
+    and tenths_burned(other, leg) == tenths_burned(day, leg)
+
+  if leg > 0 { ignores_the_loads(day, other, leg - 1) }
+}
+
 proof fn never_rises(day: Day, from: Size, to: Size) {
   require from <= to and is_carried_over(day, from, to)
   claim if tenths_aboard(day, to) is not none {

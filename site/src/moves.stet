@@ -2,12 +2,14 @@
 // compartment for its whole ride, so a move also changes the other legs that it rides.
 import ./aircraft { Aircraft, Station }
 import ./day { Day, Load }
+import ./envelope { Place }
+import ./fuel
 import ./units { Mass }
 import ./verdict {
-  Breach, Checked, check_leg, is_broken, passes, seats_needed, seats_taken, stays_balanced, tenths_stowed,
+  Breach, Checked, check_leg, is_broken, passes, seats_needed, seats_taken, tenths_stowed,
   verdict_of, weight_in,
 }
-import ./weighing { Phase, Weighed, is_filled_in, weigh }
+import ./weighing { Phase, Weighed, is_filled_in, known_weight, weigh }
 
 pub data Move { load: Load, to: Station }
 
@@ -85,11 +87,6 @@ pub fn works(aircraft: Aircraft, day: Day, leg: Size, move: Move) -> Bool {
     if result { breaks_nothing(aircraft, day, after(day, move), other) }
   }
 
-  // No leg is put out of balance, even one that's too heavy to fly as it is.
-  claim every other in 0..day.leg_count() {
-    if result { stays_balanced(aircraft, day, after(day, move), other) }
-  }
-
   // These are the only reasons to hold a move back.
   claim result
     == (move.load.kind != :pilot
@@ -139,11 +136,8 @@ fn deepens_a_breach(aircraft: Aircraft, day: Day, moved: Day, leg: Size) -> Bool
   before = weigh(aircraft, day, leg) else return false
   checked = check_leg(aircraft, moved, leg) else return true
   (now, broken) = (checked.weighed, checked.breaches)
-  for phase in Phase.all {
-    shift = now.mass(phase).moment - before.mass(phase).moment
-    if broken.has(:balance(phase, :aft)) and shift > 0 { return true }
-    if broken.has(:balance(phase, :forward)) and shift < 0 { return true }
-  }
+  if tilts_further(aircraft, before.takeoff, now.takeoff) { return true }
+  if tilts_further(aircraft, before.landing, now.landing) { return true }
 
   for at, station in aircraft.stations {
     invariant every done in aircraft.stations[..at] {
@@ -161,6 +155,19 @@ fn deepens_a_breach(aircraft: Aircraft, day: Day, moved: Day, leg: Size) -> Bool
   }
 
   false
+}
+
+fn tilts_further(aircraft: Aircraft, before: Mass, now: Mass) -> Bool {
+  claim result == not balances_as_well(aircraft, before, now)
+
+  (top, shift) = (aircraft.envelope.heaviest_row(), now.moment - before.moment)
+  match aircraft.envelope.place(now) {
+    :inside => false
+    :aft => shift > 0
+    :forward => shift < 0
+    :above =>
+      (shift > 0 and top.distance_behind(now) > 0) or (shift < 0 and top.distance_ahead(now) > 0)
+  }
 }
 
 // If the leg could be weighed it still can, and any limit that it breaks was broken before.
@@ -202,4 +209,65 @@ spec fn balances_as_well(aircraft: Aircraft, before: Mass, now: Mass) -> Bool {
     }
     :inside => true
   }
+}
+
+// A move that works puts no leg out of balance, even one that's too heavy to fly as it is.
+pub proof fn unbalances_no_leg(
+  aircraft: Aircraft,
+  day: Day,
+  leg: Size,
+  move: Move,
+  other: Size,
+  phase: Phase,
+) {
+  require other < day.leg_count() and works(aircraft, day, leg, move)
+  claim if weigh(aircraft, day, other) is some(before)
+      and weigh(aircraft, after(day, move), other) is some(now)
+      and aircraft.envelope.is_balanced(before.mass(phase)) {
+    aircraft.envelope.is_balanced(now.mass(phase))
+  }
+
+  moved = after(day, move)
+  prove keeps_its_limits(aircraft, day, moved, other) and is_no_worse(aircraft, day, moved, other)
+  weighs_the_same(aircraft, day, move, other)
+  if weigh(aircraft, day, other) is some(before)
+      and weigh(aircraft, after(day, move), other) is some(now) {
+    keeps_balance(aircraft, before, now, phase)
+  }
+}
+
+proof fn keeps_balance(aircraft: Aircraft, before: Weighed, now: Weighed, phase: Phase) {
+  require every limit: Breach {
+    if is_broken(limit, aircraft, now) { is_broken(limit, aircraft, before) }
+  }
+
+  require now.mass(phase).weight == before.mass(phase).weight
+  require balances_as_well(aircraft, before.mass(phase), now.mass(phase))
+
+  claim if aircraft.envelope.is_balanced(before.mass(phase)) {
+    aircraft.envelope.is_balanced(now.mass(phase))
+  }
+
+  prove every side: Place {
+    if side != :inside and aircraft.envelope.place(now.mass(phase)) == side {
+      is_broken(:balance(phase, side), aircraft, now)
+        and is_broken(:balance(phase, side), aircraft, before)
+    }
+  }
+}
+
+proof fn weighs_the_same(aircraft: Aircraft, day: Day, move: Move, leg: Size) {
+  require leg < day.leg_count()
+  claim if weigh(aircraft, day, leg) is some(before)
+      and weigh(aircraft, after(day, move), leg) is some(now) {
+    now.takeoff.weight == before.takeoff.weight and now.landing.weight == before.landing.weight
+  }
+
+  moved = after(day, move)
+  fuel.ignores_the_loads(day, moved, leg)
+  filter_sum(day.loads, load => day.counts_on(load, leg), known_weight)
+  filter_sum(moved.loads, load => moved.counts_on(load, leg), known_weight)
+  prove day.loads.map(load => if day.counts_on(load, leg) { known_weight(load) } else { 0 })
+    == moved.loads.map(load => if moved.counts_on(load, leg) { known_weight(load) } else { 0 })
+  prove day.aboard(leg).sum(known_weight) == moved.aboard(leg).sum(known_weight)
 }

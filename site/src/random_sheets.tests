@@ -72,8 +72,8 @@ pub fn sheet_with_strips(seed: Int) -> Sheet {
   sheet
 }
 
-// A mail run on which one leg is far above the envelope, with its balance near a limit as often as
-// not. Strip limits fail some of the others.
+// A mail run with one very heavy leg, which is often above the envelope and out of balance too.
+// Strip limits fail some of the others.
 pub fn sheet_with_a_heavy_leg(seed: Int) -> Sheet {
   var rng = random.new(-seed), sheet = random_mail_run(seed)
   leg = rng.below(4)

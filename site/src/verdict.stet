@@ -226,18 +226,6 @@ pub spec fn is_broken(breach: Breach, aircraft: Aircraft, weighed: Weighed) -> B
   }
 }
 
-// A takeoff or landing of this leg that's in balance on `day` is still in balance on `changed`.
-pub spec fn stays_balanced(aircraft: Aircraft, day: Day, changed: Day, leg: Size) -> Bool {
-  opaque
-
-  before = weigh(aircraft, day, leg) else return true
-  weigh(aircraft, changed, leg) is some(now) and every phase: Phase {
-    if aircraft.envelope.is_balanced(before.mass(phase)) {
-      aircraft.envelope.is_balanced(now.mass(phase))
-    }
-  }
-}
-
 // People count toward a compartment's weight limit, as freight does.
 pub spec fn tenths_stowed(compartment: CompartmentId, aboard: [Load]) -> Int {
   aboard.sum(load => if load.compartment == compartment and load.weight is some(weight) {

@@ -134,8 +134,8 @@ test "she's told that what counts on an incomplete leg wasn't tried" {
 test "when no way works, the page says so" {
   tab = open_tab("/")
   enter(tab, "Weight of Pilot", "900")
-  expect titles(tab) == "Leave Outboard and Dry fish | Leave Generator and Dry fish"
-  expect notes(tab) == ["230 lb · legs 1 and 2 still fail", "255 lb · legs 1 and 2 still fail"]
+  expect titles(tab) == "Leave Generator and Dry fish"
+  expect notes(tab) == ["255 lb · legs 1 and 2 still fail"]
   expect read_all(tab, ".advice") == "Moving things can't make the aircraft lighter."
   choose_leg(tab, 1)
   expect tab.count(css(".ways")) == 0

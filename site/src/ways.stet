@@ -2,13 +2,14 @@
 // fuel or its loads too, and taking weight off can put those out of balance.
 import ./aircraft { Aircraft }
 import ./day { Day, Load, Stop }
+import ./envelope { Place }
 import ./fuel
 import ./units { Gallons, Mass }
 import ./verdict {
-  Breach, Checked, check_leg, is_broken, passes, seats_needed, seats_taken, stays_balanced, tenths_stowed,
+  Breach, Checked, check_leg, is_broken, passes, seats_needed, seats_taken, tenths_stowed,
   weight_in,
 }
-import ./weighing { Weighed, is_filled_in, weigh }
+import ./weighing { Phase, Weighed, is_filled_in, weigh }
 
 // `stop` is the position of the stop whose fuel figure is lowered.
 pub type Way = less_fuel(stop: Size, gallons: Gallons) | leave(List<Load>)
@@ -55,11 +56,6 @@ pub fn works(aircraft: Aircraft, day: Day, leg: Size, way: Way) -> Bool {
   // No leg that passes now is broken.
   claim every other in 0..day.leg_count() {
     if result and passes(aircraft, day, other) { passes(aircraft, after(day, way), other) }
-  }
-
-  // No leg is put out of balance, even one that's too heavy to fly as it is.
-  claim every other in 0..day.leg_count() {
-    if result { stays_balanced(aircraft, day, after(day, way), other) }
   }
 
   if not is_open_to(day, leg, way) or not passes(aircraft, after(day, way), leg) { return false }
@@ -154,7 +150,14 @@ fn goes_further(limit: Breach, aircraft: Aircraft, before: Weighed, now: Weighed
   claim result == not is_no_further_past(limit, aircraft, before, now)
 
   match limit {
-    :weight(phase) | :balance(phase, :above) => now.mass(phase).weight > before.mass(phase).weight
+    :weight(phase) => now.mass(phase).weight > before.mass(phase).weight
+    :balance(phase, :above) => {
+      (top, earlier, later) =
+        (aircraft.envelope.heaviest_row(), before.mass(phase), now.mass(phase))
+      later.weight > earlier.weight
+        or top.distance_ahead(later) > top.distance_ahead(earlier)
+        or top.distance_behind(later) > top.distance_behind(earlier)
+    }
     :balance(phase, _) => margin(aircraft, now.mass(phase)) < margin(aircraft, before.mass(phase))
     :compartment(id) => weight_in(id, now.aboard) > weight_in(id, before.aboard)
     :seats(id) => aircraft.stations.any(
@@ -213,7 +216,8 @@ spec fn is_no_further_past(
   match limit {
     :weight(phase) => now.mass(phase).weight <= before.mass(phase).weight
     :balance(phase, :above) => {
-      (top, earlier, later) = (aircraft.envelope.heaviest_row(), before.mass(phase), now.mass(phase))
+      (top, earlier, later) =
+        (aircraft.envelope.heaviest_row(), before.mass(phase), now.mass(phase))
       later.weight <= earlier.weight
         and top.distance_ahead(later) <= top.distance_ahead(earlier)
         and top.distance_behind(later) <= top.distance_behind(earlier)
@@ -230,5 +234,49 @@ spec fn is_no_further_past(
     :tanks => now.fuel.filled <= before.fuel.filled
     :reserve => now.fuel.takeoff.units + before.fuel.burn.units
       >= before.fuel.takeoff.units + now.fuel.burn.units
+  }
+}
+
+// A way that works puts no leg out of balance, even one that's too heavy to fly as it is.
+pub proof fn unbalances_no_leg(
+  aircraft: Aircraft,
+  day: Day,
+  leg: Size,
+  way: Way,
+  other: Size,
+  phase: Phase,
+) {
+  require other < day.leg_count() and works(aircraft, day, leg, way)
+  claim if weigh(aircraft, day, other) is some(before)
+      and weigh(aircraft, after(day, way), other) is some(now)
+      and aircraft.envelope.is_balanced(before.mass(phase)) {
+    aircraft.envelope.is_balanced(now.mass(phase))
+  }
+
+  prove is_safe_for(aircraft, day, way, other)
+  prove is_no_worse_off(aircraft, day, after(day, way), other)
+
+  if weigh(aircraft, day, other) is some(before)
+      and weigh(aircraft, after(day, way), other) is some(now) {
+    keeps_balance(aircraft, before, now, phase)
+  }
+}
+
+proof fn keeps_balance(aircraft: Aircraft, before: Weighed, now: Weighed, phase: Phase) {
+  require every limit: Breach {
+    if is_broken(limit, aircraft, now) {
+      is_broken(limit, aircraft, before) and is_no_further_past(limit, aircraft, before, now)
+    }
+  }
+
+  claim if aircraft.envelope.is_balanced(before.mass(phase)) {
+    aircraft.envelope.is_balanced(now.mass(phase))
+  }
+
+  prove every side: Place {
+    if side != :inside and aircraft.envelope.place(now.mass(phase)) == side {
+      is_broken(:balance(phase, side), aircraft, now)
+        and is_broken(:balance(phase, side), aircraft, before)
+    }
   }
 }

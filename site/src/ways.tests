@@ -67,3 +67,21 @@ test "what counts on an incomplete leg is left as it is" {
   expect not works(jackalope(), run, 0, leaving(run, "Outboard"))
   expect not works(jackalope(), run, 0, :less_fuel(0, 63.6))
 }
+
+test "above the envelope, it's the heaviest row's limits, by hundredths that are rounded up" {
+  // That row runs from 42 to 49 in. These are in thousandths.
+  (before, now, is_worse) = each(
+    (45_000, 49_000, false),
+    (45_000, 49_001, true),
+    (45_000, 41_999, true),
+    (49_501, 49_510, false),
+    (49_510, 49_511, true),
+    (41_509, 41_500, false),
+    (41_500, 41_499, true),
+    (60_000, 41_999, true),
+  )
+  weighed = weigh(jackalope(), mail_run(), 0) else panic("the sample is complete")
+  heavy = Weighed { ..weighed, landing: Mass { weight: 38_000, moment: 3_800 * before } }
+  lighter = Weighed { ..weighed, landing: Mass { weight: 37_000, moment: 3_700 * now } }
+  expect goes_further(:balance(:landing, :above), jackalope(), heavy, lighter) == is_worse
+}
