@@ -227,8 +227,6 @@ pub proof fn unbalances_no_leg(
     aircraft.envelope.is_balanced(now.mass(phase))
   }
 
-  moved = after(day, move)
-  prove keeps_its_limits(aircraft, day, moved, other) and is_no_worse(aircraft, day, moved, other)
   weighs_the_same(aircraft, day, move, other)
   if weigh(aircraft, day, other) is some(before)
       and weigh(aircraft, after(day, move), other) is some(now) {
