@@ -17,7 +17,7 @@ It opens on a mail run whose third leg lands tail-heavy. Point at a move to see 
 4. If a leg fails, choose it to see why, and which moves would mend it. You can also drag loads between compartments.
 5. If no move would, choose one of the ways to lighten it, or tick **Leave behind** on a load yourself. A bar under the list says when there's more to scroll to.
 
-The sheet is kept in the browser, and can be printed or downloaded. A browser that's killed may lose the last minute's changes. Undo goes back as far as the last reload, or the last change from another tab. A tab that has missed such a change catches up when you come back to it. Failing that, it turns down your next edit, says so, and shows the newer sheet.
+The sheet is kept in the browser, and can be printed or downloaded. Undo goes back as far as the last reload, or the last change from another tab. A tab that has missed such a change catches up when you come back to it. Failing that, it turns down your next edit, says so, and shows the newer sheet.
 
 ## The rules
 
@@ -27,6 +27,7 @@ The sheet is kept in the browser, and can be printed or downloaded. A browser th
 - **The tick that she clicks stays under the pointer,** ticking or unticking, at any window size and however far she has scrolled. That goes for **Refuel** too. Where the page can't scroll far enough for it, there's blank space above the grid or at the page's foot until her next tick.
 - **A leg passes only if both its takeoff and its landing are within limits.** Those are the weight limits and the balance envelope, and also each compartment's weight limit and seats, the tanks' capacity and the fuel reserve. A point exactly on a limit is within it. The arithmetic is exact, except that fuel's weight is rounded up to a tenth of a pound.
 - **A takeoff that's heavier than its stop's strip limit never passes.** The finding, the margin, the charts' takeoff line and the ways to lighten the leg all go by that figure. Landings don't, so the last stop's affects no leg. Where it's blank, the aircraft's takeoff limit applies, and a sheet with no strip limits is judged by the aircraft's alone.
+- **A strip limit never raises the aircraft's takeoff limit.** If it's the higher of the two, it's kept and printed, but the leg is judged, worded and charted by the aircraft's. A takeoff that's over both gets one finding for them, about the lower.
 - **A strip limit belongs to its stop's card,** and not to the village's name. It goes with the card when that's dragged, and is printed there. **New day** keeps the last stop's for the stop where she now starts.
 - **A missing weight prevents a pass.** So does a missing compartment, fuel figure, reserve or aircraft figure. A weight or a burn can't be zero, and a saved burn of 0 counts as missing. The reserve may be 0. Only a row of seats may have no weight limit. A load with no drop-off after its pickup holds up every leg.
 - **Every entry counts, whatever came before it.** Once she has entered a figure, the one in its field is the one that counts.
@@ -42,7 +43,6 @@ The sheet is kept in the browser, and can be printed or downloaded. A browser th
 
 The brief and the tickets left these open:
 
-- A strip limit never raises the aircraft's takeoff limit. If it's the higher of the two, it's kept and printed, but the leg is judged, worded and charted by the aircraft's. A takeoff that's over both gets one finding for them, about the lower.
 - The browser's own Undo, from its menu, only takes back typing that she hasn't entered. Its Redo does nothing, and nor does Ctrl+Y.
 - Fuel carries over from leg to leg, unless **Refuel** is ticked. More than the tanks hold fails every leg that it carries over to. A burn belongs to a pair of stops, so a new route asks for new burns. A stop that becomes the first asks for its fuel, unless **Refuel** was ticked there.
 - Freight that joins other freight takes no further seat, so that may be suggested even if the row is short of seats on another leg. The move says that the leg still fails.
@@ -50,13 +50,28 @@ The brief and the tickets left these open:
 - Less fuel and leaving a load are never offered together as one way.
 - When no way works, the advice leaves out less fuel if any leg on the same fuel is short of its reserve.
 - Balance limits run in straight lines between the rows entered. The lightest row holds for that weight or less, and nothing passes above the heaviest.
-- Units are pounds, inches and gallons. Fuel has one arm, and there's no zero-fuel weight, no limit shared by several compartments, and no check of bulk.
+- Units are pounds, inches and gallons.
+
+## Limits
+
+The owner has chosen to leave these as they are. REVIEWS.md has a case of each, under the number given.
+
+- **The last stop keeps a Refuel that she can't see** (2). Its tick and its figure count again once there's a leg from that stop, even if she has renamed it.
+- **Freight that she puts in a row with no weight limit passes,** with no warning (3). Only the seats, the total weight and the balance hold it back.
+- **A leg can pass with the pilot in any row of seats** (4). The page doesn't know which has the controls.
+- **"Under the takeoff limit by" ignores the top of the envelope** (5). Where that's lower, the leg has less room than it says. A takeoff above it still fails.
+- **Going back to an older build isn't safe** (6). One from before **Strip limit** opens the sheet without a warning, and may pass a takeoff that's over one.
+- **She can't get at a saved sheet that can't be read** (7). The page says so and shows the sample, but that warning goes at her first edit. The old text stays in the browser's storage, and the page never offers it.
+- **Some aircraft can't be entered in full,** though the page says "Every figure is in" (8). Fuel has one arm, and there's no zero-fuel weight, no limit shared by several compartments, and no check of bulk.
+- **A browser that's killed may lose the last minute's changes,** with no warning (9). If one was a strip limit, its leg may pass without it.
+- **A strip limit that's above the aircraft's gets no notice** (11). So 33000 typed for 3300 is accepted, and limits nothing.
+- **Renaming a stop keeps its burns** (12). If she types another village over it, she has to enter them again herself.
 
 ## What's proved, and what's only tested
 
 The rules below are proved for every aircraft and day. Each heading names the files in site/src that have its claims. They all share two gaps:
 
-- **The proofs are about the sheet, and not the screen.** It's only tested that what she types gets into the sheet, that a button acts on its own row, and that the page shows the right answer under the right leg. So are the wording, the charts, the printout, saving and Undo.
+- **The proofs are about the sheet, and not the screen.** It's only tested that what she types gets into the sheet, that a button acts on its own row, and that the page shows the right answer under the right leg. So are the wording, the charts, the printout, saving, Undo and its keys, and that a tick stays put.
 - **It isn't proved that the code always finishes.** A proof says nothing if the code panics or runs forever, or if a helper in its claim does.
 
 **The aircraft** (aircraft, envelope, papers, sheet)
@@ -116,11 +131,12 @@ The first three hold because each way is checked in full, on every call, and dro
 
 - model.tests has a plain model that shares no functions with the rules. On 1,900 random sheets, they have to agree on every total, margin, broken limit and result, and on the whole list of moves. 1,300 of those have an aircraft and a route of their own, with tenths, refueling and blanks. In 300 loads may be left behind, and in another 300 stops may have strip limits. 300 of the rest have one very heavy leg. Another test puts in the wildest figures that can be typed.
 - way_model.tests has that model fly the whole day again for every tenth of a gallon, load and pair. On 1,500 sheets, the search has to find the same ways in the same order, and on 750 more, the offers have to match.
-- page_model.tests opens 60 sheets in the page, and compares its results, totals, marks, moves and ways with the model's. It also sees each kind of limit fail a leg by itself.
+- page_model.tests opens 60 sheets in the page, and compares its results, totals, marks, moves and ways with the model's. It also sees each kind of limit fail a leg by itself, and compares all that's said of draining.
+- typing.tests and undo_keys.tests draw runs of entries, slips, printouts and Undo keys, and steady.tests draws ticks and scroll positions at six window sizes. No test can reach the browser's Edit menu, so its Undo was tried by hand.
 
 ## The code
 
-The rules are in the files above, apart from move_list and way_list, and in units and ids. shortlist.stet is the quick search for ways, whose speed was measured by hand. None has a var or a view. state.stet holds the open sheet, figure_fields.stet has the fields that every figure has to be typed in, app.stet is the page, and site/styles has its styles.
+The rules are in the files above, apart from move_list and way_list, and in units and ids. shortlist.stet is the quick search for ways, whose speed was measured by hand. None has a var or a view. state.stet holds the open sheet, figure_fields.stet has the fields that every figure has to be typed in, typing.stet finishes or takes back what's typed in any field, steady.stet keeps a tick in place, app.stet is the page, and site/styles has its styles.
 
 A saved day is at version 2, since its reserve may be missing. Version 1 is upgraded as it's read, and sheet_v1.json is the tests' copy of one. A build that knows only version 1 turns down the newer sheets. A sheet from before **Leave behind** opens with no ticks. A build from before then ignores the ticks, and counts those loads again. Likewise, a sheet from before **Strip limit** opens with none. A build from before then ignores them, so it may pass a takeoff that's over one, and it drops them at its next save.
 

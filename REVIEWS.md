@@ -1,5 +1,7 @@
 # Reviews
 
+Since these were written, bugs 1 to 3 have been mended, and so have questions 1 and 10. The other questions stay as they are, and README.md lists them under Limits.
+
 ## 2027-01-08, at 5eccaa6
 
 I tried the built page in Chromium, with real key, mouse and touch events.
