@@ -6,7 +6,13 @@ var unfinished: HTMLInputElement? = none
 var ids_given = 0
 
 pub fn watch_entries() {
-  document.on_input(event => @unfinished = event.target?.as<HTMLInputElement>())
+  document.on_input(event => {
+    @unfinished = event.target?.as<HTMLInputElement>()
+
+    // The browser doesn't always ask before it undoes something, as when an extension tells it to.
+    if event.as<InputEvent>()?.input_type is some("historyUndo" | "historyRedo") { take_back() }
+  })
+
   document.on_change(_ => @unfinished = none)
 
   // By now the browser has sent a change, unless the text is the same as when it last sent one. The
