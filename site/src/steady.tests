@@ -1,6 +1,6 @@
 import random
 import test_tabs { BrowserTab, css, open_tab, wait }
-import ./page_helpers { read_all, results }
+import ./page_helpers { enter, read_all, results }
 
 with test_tabs
 
@@ -65,4 +65,14 @@ test "so it does when her press also enters a figure, which changes the report" 
   tab.resize(700, 1800)
   tab.type("Weight of Outboard", "900")
   expect_to_stay_put(tab, generator)
+}
+
+test "and when the words beside it change" {
+  set_time_limit(120s)
+  tab = open_tab("/")
+  tab.resize(1366, 768)
+  tab.click("Refuel before leg 2")
+  enter(tab, "Fuel at takeoff on leg 2", "45.5")
+  for _ in 0..2 { expect_to_stay_put(tab, "Refuel before leg 2") }
+  expect tab.has_text(css(".refueling"), "Drain 13.5 gal")
 }

@@ -96,6 +96,9 @@
   vertical-align: middle;
 }
 
+/* Its words change with its tick, which would move if they were centered. */
+.load-grid .refueling label { min-width: 8rem }
+
 .load-grid :is(.refueling, .total-weight) > * { border-top: 2px solid var(--input) }
 
 .load-name { display: flex; align-items: center; gap: 0.3rem; color: var(--muted-foreground) }
