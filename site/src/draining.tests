@@ -1,5 +1,5 @@
 import test_tabs { BrowserTab, css, open_tab }
-import ./page_helpers { choose_leg, enter, read_all, results }
+import ./page_helpers { choose_leg, enter, ground_work, read_all, results }
 
 with test_tabs
 
@@ -59,4 +59,26 @@ test "draining comes before any word on other legs, and names the stop where it'
   tab.click("Set fuel: Take off from Akiachak with 51.5 gal")
   expect tab.is_visible("Set the fuel at Akiachak to 51.5 gal. Drain 7.5 gal there.")
   expect read_all(tab, ".findings p") == "Both its takeoff and its landing pass."
+}
+
+test "the grid and the cards say what to drain or add, and a leg's report only what to drain" {
+  set_time_limit(120s)
+  tab = open_tab("/")
+  for (leg, gallons) in [(3, "45.5"), (4, "40")] {
+    tab.click("Refuel before leg {leg}")
+    enter(tab, "Fuel at takeoff on leg {leg}", gallons)
+  }
+
+  expect read_all(tab, ".refueling label") == "Refuel | Drain 4.5 gal | Add 8.5 gal"
+  expect read_all(tab, ".refueling .warning") == "Drain 4.5 gal"
+  expect ground_work(tab, 3).ends_with("Fuel | Drain 4.5 gal")
+  expect ground_work(tab, 4).ends_with("Fuel | Add 8.5 gal")
+  choose_leg(tab, 3)
+  expect read_all(tab, ".findings p")
+    == "Drain 4.5 gal at Tuluksak before takeoff. | Landing balances 0.33 in behind the aft limit."
+  choose_leg(tab, 4)
+  expect read_all(tab, ".findings p") == "Both its takeoff and its landing pass."
+  enter(tab, "Fuel at takeoff on leg 4", "31.5")
+  expect read_all(tab, ".refueling label") == "Refuel | Drain 4.5 gal | Refuel"
+  expect ground_work(tab, 4) == "Off | Outboard Tail locker | Generator Rear row"
 }

@@ -126,3 +126,29 @@ test "a slip doesn't lift a row's limit while its seats are blank" {
   enter(tab, "Seats in Middle row", "2")
   expect saved_sheet(tab)?.papers.compartments[2].max_weight == 400
 }
+
+test "each kind of figure says what it takes, and takes the figure at the end of its range" {
+  set_time_limit(120s)
+  (field, slip, takes, extreme) = each(
+    (
+      "Empty arm, in",
+      "1000",
+      "a number from -999.99 to 999.99, with at most two decimals",
+      "-999.99",
+    ),
+    ("Fuel weight, lb a gallon", "4.99", "a number from 5 to 8, with at most two decimals", "8"),
+    ("Usable fuel, gal", "80.55", "a number from 0 to 9,999.9, with at most one decimal", "0"),
+    ("Seats in Rear row", "1.5", "a whole number from 0 to 99", "99"),
+  )
+  tab = open_tab("/")
+  tab.click("Aircraft")
+  enter(tab, field, extreme)
+  expect tab.value(field) == extreme and tab.count(css("[data-kind]")) == 0
+  expect saved_sheet(tab) is some(saved) and saved != sample.first_sheet()
+  tab.click("Undo")
+  enter(tab, field, slip)
+  expect read_all(tab, "[data-kind]") == "“{field}” takes {takes}, and not “{slip}”. ×"
+  expect tab.value(field) == ""
+  tab.click("The day")
+  expect results(tab) == "Incomplete | Incomplete | Incomplete | Incomplete"
+}

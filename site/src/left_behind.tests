@@ -1,15 +1,11 @@
 import test_tabs { BrowserTab, css, open_tab }
 import ./day { Load, StopId }
-import ./page_helpers { enter, read_all, results, saved_sheet }
+import ./page_helpers { enter, ground_work, read_all, results, saved_sheet }
 import ./sample
 
 with test_tabs
 
 fn line(tab: BrowserTab) -> Text { read_all(tab, ".briefing .left-behind") }
-
-fn ground_work(tab: BrowserTab, stop: Int) -> Text {
-  read_all(tab, ".stops > li:nth-child({stop}) dl > *")
-}
 
 test "a ticked load counts on no leg, and is named by the tabs and at its pickup" {
   tab = open_tab("/")

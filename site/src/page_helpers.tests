@@ -13,6 +13,11 @@ pub fn read_all(tab: BrowserTab, selector: Str) -> Text { tab.texts(css(selector
 
 pub fn results(tab: BrowserTab) -> Text { read_all(tab, ".results .verdict") }
 
+// All that a stop's card lists.
+pub fn ground_work(tab: BrowserTab, stop: Int) -> Text {
+  read_all(tab, ".stops > li:nth-child({stop}) dl > *")
+}
+
 pub fn saved_sheet(tab: BrowserTab) -> Sheet? {
   json.try_decode<Sheet>(try tab.stored(:local, "load-sheet"))
 }

@@ -76,6 +76,18 @@ test "a limit that's above the aircraft's, or at the last stop, changes nothing 
   expect read_all(tab, ".total-weight .note") == "lb, at most 3,600 at takeoff and 3,500 at landing"
 }
 
+test "a strip limit that equals the aircraft's is the one that's named, and a higher one isn't" {
+  tab = with_limit(1, "3,600")
+  enter(tab, "Weight of Groceries", "400")
+  choose_leg(tab, 1)
+  expect tab.texts(css(".findings p")).first()
+    == "Takeoff is 16 lb over Bethel's limit of 3,600 lb."
+  expect takeoff_line(tab).starts_with("strip limit at")
+  enter(tab, field(1), "3,600.1")
+  expect tab.texts(css(".findings p")).first() == "Takeoff is 16 lb over the limit of 3,600 lb."
+  expect takeoff_line(tab).starts_with("max takeoff at")
+}
+
 test "the charts make room for a strip limit, however low, even on an incomplete leg" {
   tab = with_limit(3, "330")
   enter(tab, "Weight of Teacher", each("180", ""))

@@ -39,6 +39,15 @@ test "what's typed in any kind of field is kept, however she leaves the page" {
   expect later.value(field) == "40.5"
 }
 
+test "a compartment's name is kept if she reloads without entering it" {
+  tab = open_tab("/")
+  tab.click("Aircraft")
+  tab.type("Name of Rear row", "Aft bench")
+  tab.reload()
+  expect read_all(tab, ".moves li:first-child div > *")
+    == "Teacher to Front seats | From Aft bench · 3.66 in to spare"
+}
+
 test "the results follow a figure that she undoes or redoes in its field" {
   tab = open_tab("/")
   enter(tab, "Weight of Mail sacks", "400")

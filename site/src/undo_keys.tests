@@ -70,6 +70,16 @@ test "over typing that she hasn't entered, it only puts back what the sheet has"
   expect figure(tab, groceries) == 240.0 and saved_sheet(tab) == sample.first_sheet()
 }
 
+test "Ctrl+Z blanks a new stop's unentered name, and only then removes the stop" {
+  tab = open_tab("/")
+  tab.click("Add stop")
+  tab.type("Name of stop 6", "Eek")
+  tab.press("ctrl+z")
+  expect tab.value("Name of stop 6") == "" and tab.count(css(".stop")) == 6
+  tab.press("ctrl+z")
+  expect tab.count(css(".stop")) == 5
+}
+
 test "what it puts back is what the sheet has now, if another tab has changed that" {
   (first, second) = (open_tab("/"), open_tab("/"))
   first.type(groceries, "999")
