@@ -6,10 +6,9 @@ import ./charts { LegChart }
 import ./findings
 import ./left_behind { LeftBehind }
 import ./marks { VerdictMark }
-import ./move_list { MoveList }
 import ./state
+import ./suggestion_list { SuggestionList }
 import ./verdict { max_weight }
-import ./way_list { WayList }
 import ./weighing { Phase, Weighed }
 import ./words
 
@@ -35,11 +34,7 @@ pub view Briefing(on.finish_aircraft) {
       if state.plane is none {
         <button class="primary" on.click={on.finish_aircraft()}>"Finish the aircraft"</button>
       } else {
-        <LegChart
-          leg={state.chosen_leg}
-          preview={move_list.preview else way_list.preview}
-          preview_label={if move_list.is_empty { "once lightened" } else { "after the move" }}
-        />
+        <LegChart leg={state.chosen_leg} preview={suggestion_list.preview}/>
         <Cabin leg={state.chosen_leg}/>
       }
     </tabs.Panel>
@@ -62,10 +57,7 @@ view Report(leg: Size) {
       for at, finding in findings.of_leg(state.current, leg) key at { <p>{finding}</p> }
       if outcome == :passing { <p>"Both its takeoff and its landing pass."</p> }
     </div>
-    if outcome == :failing {
-      <MoveList/>
-      <WayList/>
-    }
+    if outcome == :failing { <SuggestionList/> }
     if outcome == :passing and state.checks.of_leg(leg) is some(checked) {
       <Margins weighed={checked.weighed}/>
     }

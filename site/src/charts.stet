@@ -34,8 +34,11 @@ pub view ColumnPlot(leg: Size, phase: Phase) {
   </svg>
 }
 
+// A leg as a suggestion would leave it.
+pub data Preview { weighed: Weighed, label: Text }
+
 // The large chart of one leg, with the day's other legs faintly behind it.
-pub view LegChart(leg: Size, preview: Weighed?, preview_label: Str) {
+pub view LegChart(leg: Size, preview: Preview?) {
   plane = state.plane else return
   plot = plot_for(plane, chart_width, chart_height)
 
@@ -51,11 +54,11 @@ pub view LegChart(leg: Size, preview: Weighed?, preview_label: Str) {
           <Marker plot={plot} checked={checked} phase={phase} size={1.0}/>
         }
       }
-      if preview is some(weighed) {
+      if preview is some(Preview { weighed, label }) {
         <g class="preview">
           <Track plot={plot} weighed={weighed}/>
           <text x={plot.x(weighed.landing)} y={plot.y(weighed.landing) + 16.0} text-anchor="middle">
-            {preview_label}
+            {label}
           </text>
         </g>
       }

@@ -314,12 +314,13 @@ test "no move breaks a leg" {
 fn expect_same_moves(sheet: Sheet) {
   plane = Aircraft.from_papers(sheet.papers) else return
   for leg in sheet.day.legs() {
-    listed = suggestions.for_leg(plane, sheet.day, leg).map(it => {
+    listed = suggestions.moves_for(plane, sheet.day, leg).map(it => {
+      :move(move) = it.remedy else panic("only moves were asked for")
       var moved = copy sheet
-      moved.make_move(it.move)
+      moved.make_move(move)
       Mend {
-        load: it.move.load.id,
-        to: it.move.to.id,
+        load: move.load.id,
+        to: move.to.id,
         margin: it.margin,
         also_mends: it.also_mends,
         leaves_failing: it.leaves_failing,

@@ -3,12 +3,12 @@
 import ./aircraft { Aircraft }
 import ./day { Load }
 import ./model { Flight, Leg, Point, entered, fly, free_seats, has_strayed, weight_in }
-import ./offers
 import ./random_sheets {
   random_mail_run, random_sheet, sheet_with_a_heavy_leg, sheet_with_strips, sheet_with_ticks,
 }
 import ./sheet { Sheet }
 import ./shortlist
+import ./suggestions
 import ./units { Gallons, Inches, Pounds }
 import ./verdict { Breach }
 import ./ways { Way }
@@ -160,18 +160,14 @@ test "the search finds every way that works, in order, and no other" {
   expect fuels > 50 and singles > 200 and pairs > 200
 }
 
-fn expect_same_offers(sheet: Sheet) {
+fn expect_same_ways(sheet: Sheet) {
   plane = Aircraft.from_papers(sheet.papers) else return
   for leg in sheet.day.legs() {
-    listed = offers.for_leg(plane, sheet.day, leg).map(it => {
+    listed = suggestions.ways_for(plane, sheet.day, leg).map(it => {
+      :way(way) = it.remedy else panic("only ways were asked for")
       var taken = copy sheet
-      taken.take_way(it.way)
-      Relief {
-        way: it.way,
-        also_mends: it.also_mends,
-        leaves_failing: it.leaves_failing,
-        sheet: taken,
-      }
+      taken.take_way(way)
+      Relief { way, also_mends: it.also_mends, leaves_failing: it.leaves_failing, sheet: taken }
     })
 
     expect listed == reliefs(sheet, leg)
@@ -181,7 +177,7 @@ fn expect_same_offers(sheet: Sheet) {
 test "less fuel is offered first, and then five more at most, each with what it does" {
   set_time_limit(120s)
   for seed in 300..450 {
-    for sheet in sheets_of_each_kind(seed) { expect_same_offers(sheet) }
+    for sheet in sheets_of_each_kind(seed) { expect_same_ways(sheet) }
   }
 }
 
@@ -196,5 +192,5 @@ test "so it is with the wildest loads and fuel arm" (
     if weights.get(row) is some(weight) { load.weight = weight }
   }
 
-  expect_same_offers(sheet)
+  expect_same_ways(sheet)
 }
