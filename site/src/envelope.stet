@@ -132,9 +132,13 @@ pub spec fn Envelope.is_balanced(self, mass: Mass) -> Bool {
 pub spec fn Envelope.holds(self, mass: Mass) -> Bool { @leaves_room(mass, 0) }
 
 // The point would be inside if both limits were drawn in by `room` hundredths of an inch.
-spec fn Envelope.leaves_room(self, mass: Mass, room: Int) -> Bool {
+pub spec fn Envelope.leaves_room(self, mass: Mass, room: Int) -> Bool {
   is_under(@rows[0], mass, room)
     or any at in 1..@rows.size { is_between(@rows[at - 1], @rows[at], mass, room) }
+}
+
+pub proof fn Envelope.leaves_any_less_room(self, mass: Mass, less: Int, more: Int) {
+  claim if less <= more and @leaves_room(mass, more) { @leaves_room(mass, less) }
 }
 
 // What it means to be ahead of the forward limit.

@@ -1,6 +1,7 @@
 import ./helpers { jackalope }
 import ./papers { CompartmentId }
 import ./sample { front, mail_run, middle, pod }
+import ./verdict { check_leg }
 
 fn found(run: Day, leg: Size, plane: Aircraft = jackalope()) -> List<(Text, CompartmentId)> {
   mending(plane, run, leg).map(move => (move.load.name, move.to.id))
@@ -69,21 +70,4 @@ test "the pilot isn't asked to fly from the back" {
   nose_heavy = Aircraft { ..jackalope(), empty_arm: 34 }
   expect passes(nose_heavy, after(run, Move { load: run.loads[0], to: nose_heavy.stations[3] }), 0)
   expect found(run, 0, plane: nose_heavy) == []
-}
-
-test "above the envelope, a point ends within the heaviest row, or no further past the same limit" {
-  // The heaviest row runs from 42 to 49 in. These are in thousandths.
-  (before, now, is_worse) = each(
-    (45_000, 49_000, false),
-    (45_000, 49_001, true),
-    (45_000, 42_000, false),
-    (45_000, 41_999, true),
-    (49_502, 49_502, false),
-    (49_502, 49_503, true),
-    (41_000, 41_001, false),
-    (41_000, 49_001, true),
-    (60_000, 41_999, true),
-  )
-  masses = [before, now].map(arm => Mass { weight: 37_000, moment: 3_700 * arm })
-  expect tilts_further(jackalope(), masses[0], masses[1]) == is_worse
 }

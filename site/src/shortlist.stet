@@ -4,10 +4,11 @@
 import ./aircraft { Aircraft }
 import ./day { Day, Load, Ride }
 import ./fuel { Fuel }
+import ./harm { spares_limits }
 import ./papers { CompartmentId }
 import ./units { Gallons, Mass }
 import ./verdict { Checked, check_leg, check_weighed }
-import ./ways { Way, is_unharmed }
+import ./ways { Way }
 import ./weighing { Weighed, known_moment, known_weight }
 
 // The most fuel that works, if any does.
@@ -28,7 +29,7 @@ pub fn less_fuel(aircraft: Aircraft, day: Day, leg: Size) -> Way? {
   for tenths in 1..=spare {
     if not with_less_fuel(aircraft, this_leg.weighed, tenths).breaches.is_empty() { continue }
     if on_that_fuel.all(
-      it => is_unharmed(aircraft, it, with_less_fuel(aircraft, it.weighed, tenths))
+      it => spares_limits(aircraft, it, with_less_fuel(aircraft, it.weighed, tenths), :hundredths)
     ) {
       return :less_fuel(stop, last.fuel.filled - Gallons.units(tenths))
     }
@@ -109,7 +110,7 @@ fn try_leaving(aircraft: Aircraft, legs: [Checked?], leg: Size, pieces: [Piece])
     if checked is none and gone.is_empty() { continue }
     before = try checked
     now = without(aircraft, before.weighed, gone)
-    if not is_unharmed(aircraft, before, now) { return none }
+    if not spares_limits(aircraft, before, now, :hundredths) { return none }
     if not now.breaches.is_empty() { legs_failing += 1 }
   }
 

@@ -2,10 +2,11 @@
 // either a move or a way to lighten the leg.
 import ./aircraft { Aircraft }
 import ./day { Day }
+import ./harm { spares_leg_spec }
 import ./moves { Move }
 import ./shortlist
 import ./verdict { check_leg, is_within_limits, passes, verdict_of }
-import ./ways { Way, is_safe_for }
+import ./ways { Way }
 import ./weighing { Weighed, weigh }
 
 const most_ways_to_leave = 5
@@ -65,8 +66,9 @@ pub fn ways_for(aircraft: Aircraft, day: Day, leg: Size) -> List<Suggestion> {
 
   // Nor does one that fails break another limit, or go further past one.
   claim every it in result {
-    it.remedy is :way(way)
-      and every other in 0..day.leg_count() { is_safe_for(aircraft, day, way, other) }
+    every other in 0..day.leg_count() {
+      spares_leg_spec(aircraft, day, after(day, it.remedy), other, :hundredths)
+    }
   }
 
   claim every it in result {
@@ -80,7 +82,12 @@ pub fn ways_for(aircraft: Aircraft, day: Day, leg: Size) -> List<Suggestion> {
   proposed.truncate(most_ways_to_leave)
   if shortlist.less_fuel(aircraft, day, leg) is some(way) { proposed.insert(0, way) }
   working = proposed.filter(way => ways.works(aircraft, day, leg, way)).map(way => Remedy.way(way))
-  describe_each(aircraft, day, leg, working)
+  offered = describe_each(aircraft, day, leg, working)
+  prove every it in offered {
+    it.remedy is :way(way) and ways.works(aircraft, day, leg, way)
+  }
+
+  offered
 }
 
 fn after(day: Day, remedy: Remedy) -> Day {

@@ -49,7 +49,8 @@ test "a leg that drops under the top of the envelope, and is aft there, has brok
   way = leaving(run, "Generator")
   expect check_leg(plane, run, 2)?.breaches.has(:balance(:takeoff, :above)) == true
   expect check_leg(plane, after(run, way), 2)?.breaches.has(:balance(:takeoff, :aft)) == true
-  expect passes(plane, after(run, way), 0) and not spares(plane, run, way, 2)
+  expect passes(plane, after(run, way), 0)
+  expect not spares_leg(plane, run, after(run, way), 2, :hundredths)
 }
 
 test "every leg on the fuel has to land with its reserve, but not one after a refueling" {
@@ -66,22 +67,4 @@ test "what counts on an incomplete leg is left as it is" {
   expect works(jackalope(), run, 0, leaving(run, "Mail sacks"))
   expect not works(jackalope(), run, 0, leaving(run, "Outboard"))
   expect not works(jackalope(), run, 0, :less_fuel(0, 63.6))
-}
-
-test "above the envelope, it's the heaviest row's limits, by hundredths that are rounded up" {
-  // That row runs from 42 to 49 in. These are in thousandths.
-  (before, now, is_worse) = each(
-    (45_000, 49_000, false),
-    (45_000, 49_001, true),
-    (45_000, 41_999, true),
-    (49_501, 49_510, false),
-    (49_510, 49_511, true),
-    (41_509, 41_500, false),
-    (41_500, 41_499, true),
-    (60_000, 41_999, true),
-  )
-  weighed = weigh(jackalope(), mail_run(), 0) else panic("the sample is complete")
-  heavy = Weighed { ..weighed, landing: Mass { weight: 38_000, moment: 3_800 * before } }
-  lighter = Weighed { ..weighed, landing: Mass { weight: 37_000, moment: 3_700 * now } }
-  expect goes_further(:balance(:landing, :above), jackalope(), heavy, lighter) == is_worse
 }
