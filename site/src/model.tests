@@ -317,7 +317,7 @@ fn expect_same_moves(sheet: Sheet) {
     listed = suggestions.moves_for(plane, sheet.day, leg).map(it => {
       :move(move) = it.remedy else panic("only moves were asked for")
       var moved = copy sheet
-      moved.make_move(move)
+      moved.apply(it.remedy)
       Mend {
         load: move.load.id,
         to: move.to.id,

@@ -2,9 +2,10 @@
 import json { Json }
 import ./day { Day, Load, Stop, StopId }
 import ./ids { are_distinct }
-import ./moves { Move }
 import ./papers { CompartmentId, Papers }
-import ./ways { Way }
+import ./suggestions { Remedy }
+import ./moves
+import ./ways
 
 // The `where` also turns away a saved sheet that the page couldn't show or mend.
 pub data Sheet { papers: Papers, day: Day }
@@ -30,26 +31,24 @@ fn is_in_known_places(load: Load, papers: Papers, day: Day) -> Bool {
     and (load.compartment is none or papers.compartments.any(it => load.compartment == it.id))
 }
 
-// This is the Move button. It leaves just the day that the search tried.
-pub fn Sheet.make_move(edit self, move: Move) {
-  claim identical(@day, moves.after(old @day, move)) and identical(@papers, old @papers)
+// This is a suggestion's button. It leaves just the day that the suggestion was checked on.
+pub fn Sheet.apply(edit self, remedy: Remedy) {
+  claim identical(@papers, old @papers) and match remedy {
+    :move(move) => identical(@day, moves.after(old @day, move))
+    :way(way) => identical(@day, ways.after(old @day, way))
+  }
 
-  // No second load is taken along.
-  claim every later in 0..@day.loads.size {
-    every earlier in 0..later {
-      (old @day).loads.get(earlier) == @day.loads[earlier]
-        or (old @day).loads.get(later) == @day.loads[later]
+  // A move takes no second load along.
+  claim if remedy is :move(_) {
+    every later in 0..@day.loads.size {
+      every earlier in 0..later {
+        (old @day).loads.get(earlier) == @day.loads[earlier]
+          or (old @day).loads.get(later) == @day.loads[later]
+      }
     }
   }
 
-  @day = moves.after(@day, move)
-}
-
-// This is a way's button. It leaves just the day that the way was checked on.
-pub fn Sheet.take_way(edit self, way: Way) {
-  claim identical(@day, ways.after(old @day, way)) and identical(@papers, old @papers)
-
-  @day = ways.after(@day, way)
+  @day = suggestions.after(@day, remedy)
 }
 
 pub fn Sheet.remove_compartment(edit self, id: CompartmentId) {

@@ -4,12 +4,11 @@ import extra/undo
 import widgets/toasts
 import ./checking { Checks }
 import ./day { Day, Load, LoadId }
-import ./moves { Move }
 import ./papers { Papers }
 import ./sample
 import ./sheet { Sheet }
+import ./suggestions { Remedy }
 import ./verdict { limit_of_strip }
-import ./ways { Way }
 
 var history = undo.History<Sheet>.new()
 live store = storage.slot("load-sheet", sample.first_sheet(), on.outside_change: @history.clear())
@@ -92,8 +91,6 @@ pub fn change_load(id: LoadId, make_change: fn(edit Load)) {
   })
 }
 
-pub fn make_move(move: Move) -> Bool { change(it => it.make_move(move)) }
-
-pub fn take_way(way: Way) -> Bool { change(it => it.take_way(way)) }
+pub fn apply(remedy: Remedy) -> Bool { change(it => it.apply(remedy)) }
 
 pub fn remove_load(id: LoadId) { change_day(day => day.loads.retain(load => load.id != id)) }

@@ -23,17 +23,9 @@ pub live preview = @offered
   .map(it => Preview { weighed: it.weighed, label: preview_label(it.remedy) })
 
 fn apply(remedy: Remedy) {
-  claim match remedy {
-    :move(move) => state.make_move(move: move) called and state.take_way never called
-    :way(way) => state.take_way(way: way) called and state.make_move never called
-  }
+  claim state.apply(remedy: remedy) called
 
-  is_done = match remedy {
-    :move(move) => state.make_move(move)
-    :way(way) => state.take_way(way)
-  }
-
-  if not is_done { return }
+  if not state.apply(remedy) { return }
   @pointed_at = none
   toasts.show(notice(state.current, remedy), kind: :success)
   Window.focus("report")
@@ -41,8 +33,8 @@ fn apply(remedy: Remedy) {
 
 pub view SuggestionList() {
   // The list has no other means of changing the sheet.
-  claim never uses state.change except [state.make_move, state.take_way]
-  claim never uses Storage.set except [state.make_move, state.take_way]
+  claim never uses state.change except [state.apply]
+  claim never uses Storage.set except [state.apply]
 
   count = @offered.size
 

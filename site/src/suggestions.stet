@@ -90,7 +90,7 @@ pub fn ways_for(aircraft: Aircraft, day: Day, leg: Size) -> List<Suggestion> {
   offered
 }
 
-fn after(day: Day, remedy: Remedy) -> Day {
+pub fn after(day: Day, remedy: Remedy) -> Day {
   claim match remedy {
     :move(move) => identical(result, moves.after(day, move))
     :way(way) => identical(result, ways.after(day, way))

@@ -166,7 +166,7 @@ fn expect_same_ways(sheet: Sheet) {
     listed = suggestions.ways_for(plane, sheet.day, leg).map(it => {
       :way(way) = it.remedy else panic("only ways were asked for")
       var taken = copy sheet
-      taken.take_way(way)
+      taken.apply(it.remedy)
       Relief { way, also_mends: it.also_mends, leaves_failing: it.leaves_failing, sheet: taken }
     })
 
