@@ -1,6 +1,6 @@
 // The grid's rows for each leg's fuel.
 import ./edits
-import ./figure_fields { BurnField, GallonsField }
+import ./entry_fields { BurnField, GallonsField }
 import ./fuel
 import ./state
 import ./totals { RowHead }

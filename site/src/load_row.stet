@@ -1,6 +1,6 @@
 // One load's row in the grid: its fields, and a bar across the legs that it rides.
 import ./day { Load, StopId }
-import ./figure_fields { WeightField }
+import ./entry_fields { NameField, WeightField }
 import ./marks { KindIcon, RemoveButton, hue_of }
 import ./state
 import ./words
@@ -12,14 +12,13 @@ pub view LoadRow(load: Load) {
     <td>
       <div class="load-name">
         <KindIcon kind={load.kind}/>
-        <input
+        <NameField
           id="load-{Int(load.id)}"
           aria-label="Name of {name}"
           placeholder="Name"
           autocomplete="off"
-          value={load.name}
-          data-entered={load.name}
-          on.change={state.change_load(load.id, it => it.name = copy value)}
+          name={load.name}
+          on.enter={state.change_load(load.id, it => it.name = copy value)}
         />
         if load.kind != :pilot {
           <RemoveButton what={name} on.click={state.remove_load(load.id)}/>

@@ -1,7 +1,7 @@
 // Where the pilot copies in the figures from her aircraft's papers.
 import ./aircraft
 import ./charts { Chart, chart_height, chart_width }
-import ./figure_fields { ArmField, DensityField, GallonsField, WeightField }
+import ./entry_fields { ArmField, DensityField, GallonsField, NameField, WeightField }
 import ./papers_tables { Compartments, LimitRows }
 import ./plot { Plot }
 import ./state
@@ -50,12 +50,11 @@ view Figures() {
     <div class="figures">
       <label>
         "Type and tail number"
-        <input
+        <NameField
           id="aircraft-name"
           autocomplete="off"
-          value={typed.name}
-          data-entered={typed.name}
-          on.change={state.change_papers(it => it.name = copy value)}
+          name={typed.name}
+          on.enter={state.change_papers(it => it.name = copy value)}
         />
       </label>
       <label>

@@ -1,7 +1,7 @@
 // The parts of the aircraft's papers that have a row for each of several things.
 import icons { Icon }
 import extra/data_table
-import ./figure_fields { ArmField, SeatsField, WeightField }
+import ./entry_fields { ArmField, NameField, SeatsField, WeightField }
 import ./marks { RemoveButton, hue_of }
 import ./papers { Compartment, LimitRow }
 import ./state
@@ -45,16 +45,16 @@ pub view Compartments() {
 
 view CompartmentRow(at: Size, compartment: Compartment) {
   name = words.compartment_name(state.typed, compartment.id)
+  is_hold = compartment.seats == 0
 
   <tr data-hue={hue_of(compartment.id)}>
     <td>
-      <input
+      <NameField
         class="stowage"
         aria-label="Name of {name}"
         placeholder="Name"
-        value={compartment.name}
-        data-entered={compartment.name}
-        on.change={state.change_papers(it => it.compartments[at].name = copy value)}
+        name={compartment.name}
+        on.enter={state.change_papers(it => it.compartments[at].name = copy value)}
       />
     </td>
     <td>
@@ -78,8 +78,9 @@ view CompartmentRow(at: Size, compartment: Compartment) {
         class="figure"
         aria-label="Limit of {name}"
         weight={compartment.max_weight}
-        placeholder={if compartment.seats != 0 { "none" }}
-        is_needed={compartment.seats == 0}
+        placeholder={if not is_hold { "none" }}
+        is_needed={is_hold}
+        after_slip={if is_hold { :blank } else { :keep }}
         on.enter={state.change_papers(it => it.compartments[at].max_weight = value)}
       />
     </td>

@@ -3,7 +3,7 @@ import icons { Icon }
 import extra/sortable { Sortable }
 import ./day { Load, Stop, StopId }
 import ./edits
-import ./figure_fields { WeightField }
+import ./entry_fields { NameField, WeightField }
 import ./fuel
 import ./marks { RemoveButton, hue_of }
 import ./state
@@ -57,14 +57,13 @@ view StopCard(stop: Stop) {
   <div class="stop">
     <header>
       <span class="stop-number">{at + 1}</span>
-      <input
+      <NameField
         id="stop-{Int(stop.id)}"
         aria-label="Name of stop {at + 1}"
         placeholder="Village"
         autocomplete="off"
-        value={stop.name}
-        data-entered={stop.name}
-        on.change={state.change_day(day => day.stops[at].name = copy value)}
+        name={stop.name}
+        on.enter={state.change_day(day => day.stops[at].name = copy value)}
       />
       <RemoveButton
         what="stop {at + 1}"
@@ -80,6 +79,7 @@ view StopCard(stop: Stop) {
         placeholder="none"
         weight={stop.strip_limit}
         is_needed={false}
+        after_slip={:keep}
         on.enter={state.change_day(day => day.stops[at].strip_limit = value)}
       />
       "lb"

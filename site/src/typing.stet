@@ -34,7 +34,10 @@ pub fn watch_entries() {
 // A field may have gone with its row, as when another tab removes that.
 pub fn is_unfinished() -> Bool { @unfinished?.is_connected == true }
 
-// Puts back what the sheet has, which each field keeps in `data-entered` unless it's blank.
+// Every field is one of these, so that `take_back` can find what the sheet has for it.
+pub view Entry(entered: Str, ...input) {<input data-entered={entered} .../>}
+
+// Puts back what the sheet has.
 pub fn take_back() {
   field = @unfinished.take() else return
   field.value = field.get_attribute("data-entered") else ""
