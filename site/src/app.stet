@@ -11,6 +11,7 @@ import ./steady { Steady }
 import ./stops { Stops }
 import ./toolbar { Toolbar }
 import ./typing
+import ./undo_keys
 import ./words
 
 table Screen | label: Str {
@@ -25,8 +26,13 @@ fn show_new_day() {
   stops.focus_stop(1)
 }
 
+fn watch_fields() {
+  typing.watch_entries()
+  undo_keys.hold_off_browser_undo()
+}
+
 view Page() {
-  <div class="app" on.mount={typing.watch_entries()} on.keydown={toolbar.hear_key(event)}>
+  <div class="app" on.mount={watch_fields()} on.keydown={undo_keys.hear_key(event)}>
     <Masthead/>
     <main>
       <tabs.Panel id="screens" class="screen">

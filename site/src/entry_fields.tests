@@ -68,30 +68,6 @@ test "a slip blanks its figure however she leaves it" {
   expect results(open_tab("/")) == "Incomplete | Incomplete | Fails | Passes"
 }
 
-test "the Undo key brings the figure back while she's still in its field, each time" {
-  set_time_limit(120s)
-  tab = open_tab("/")
-  for _ in 0..2 {
-    enter(tab, "Weight of Groceries", "400 lb")
-    expect results(tab) == "Incomplete | Incomplete | Fails | Passes"
-    tab.press("ctrl+z")
-    expect tab.value("Weight of Groceries") == "240.0"
-    expect results(tab) == "Passes | Passes | Fails | Passes"
-  }
-}
-
-test "pressing it too often after a slip lifts no limit, and makes up no figure" {
-  set_time_limit(120s)
-  tab = open_tab("/")
-  tab.click("Aircraft")
-  enter(tab, each("Limit of Middle row", "Seats in Middle row"), "abc")
-  for _ in 0..3 {
-    tab.press("ctrl+z")
-    expect (saved_sheet(tab) else sample.first_sheet()).papers.compartments[2]
-      == sample.jackalope.compartments[2]
-  }
-}
-
 test "a reserve that's turned down holds up every leg, but 0 is allowed" {
   tab = open_tab("/")
   enter(tab, "Reserve", "25 gal")

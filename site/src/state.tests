@@ -22,16 +22,6 @@ test "a sheet that the browser kept in the first format still opens" {
   expect results(tab) == "Passes | Passes | Fails | Fails"
 }
 
-test "a move can be undone and redone, by button or by key" {
-  tab = open_tab("/")
-  expect tab.is_disabled("Undo")
-  tab.click("Move Teacher to Front seats")
-  tab.press("ctrl+z")
-  expect results(tab) == "Passes | Passes | Fails | Passes"
-  tab.click("Redo")
-  expect results(tab) == "Passes | Passes | Passes | Passes"
-}
-
 test "undo brings back a stop, with its loads and its burns" {
   tab = open_tab("/")
   tab.click("Remove stop 3")

@@ -4,31 +4,10 @@ import icons { Icon }
 import json
 import uploads
 import widgets/dialog
-import widgets/shortcuts { Command }
 import widgets/toasts
 import ./edits
 import ./sheet { Sheet }
 import ./state
-import ./typing
-
-type Step = undo | redo
-
-const commands = [
-  Command { id: Step.undo, label: "Undo", keys: "mod+z" },
-  Command { id: Step.redo, label: "Redo", keys: "mod+shift+z" },
-]
-
-var listener = shortcuts.Listener()
-
-pub fn hear_key(key: KeyEvent) {
-  // The listener would leave these keys to a field.
-  match @listener.press(KeyEvent { ..key, in_text_field: false }, commands) else return {
-    :undo if typing.is_unfinished() => typing.take_back()
-    :redo if typing.is_unfinished() => {}
-    :undo => state.undo_change()
-    :redo => state.redo_change()
-  }
-}
 
 pub action offer_sheet(other: Sheet, name: Text) {
   skip if running

@@ -5,14 +5,11 @@ import browser
 var unfinished: HTMLInputElement? = none
 var ids_given = 0
 
+// Every field is one of these, so that `take_back` can find what the sheet has for it.
+pub view Entry(entered: Str, ...input) {<input data-entered={entered} .../>}
+
 pub fn watch_entries() {
-  document.on_input(event => {
-    @unfinished = event.target?.as<HTMLInputElement>()
-
-    // The browser doesn't always ask before it undoes something, as when an extension tells it to.
-    if event.as<InputEvent>()?.input_type is some("historyUndo" | "historyRedo") { take_back() }
-  })
-
+  document.on_input(event => @unfinished = event.target?.as<HTMLInputElement>())
   document.on_change(_ => @unfinished = none)
 
   // By now the browser has sent a change, unless the text is the same as when it last sent one. The
@@ -23,19 +20,10 @@ pub fn watch_entries() {
   document.on_visibilitychange(_ => finish_entry())
   window.on_pagehide(_ => finish_entry())
   window.on_beforeprint(_ => finish_entry())
-
-  // The browser's own history has every field's typing, and none of the sheet's other changes.
-  document.on_beforeinput(event => {
-    if event.input_type is "historyUndo" | "historyRedo" { event.prevent_default() }
-    if event.input_type == "historyUndo" { take_back() }
-  })
 }
 
 // A field may have gone with its row, as when another tab removes that.
 pub fn is_unfinished() -> Bool { @unfinished?.is_connected == true }
-
-// Every field is one of these, so that `take_back` can find what the sheet has for it.
-pub view Entry(entered: Str, ...input) {<input data-entered={entered} .../>}
 
 // Puts back what the sheet has.
 pub fn take_back() {

@@ -48,17 +48,6 @@ test "a compartment's name is kept if she reloads without entering it" {
     == "Teacher to Front seats | From Aft bench · 3.66 in to spare"
 }
 
-test "the results follow a figure that she undoes or redoes in its field" {
-  tab = open_tab("/")
-  enter(tab, "Weight of Mail sacks", "400")
-  tab.press("ctrl+z")
-  expect tab.value("Weight of Mail sacks") == "190.0"
-  expect read_all(tab, ".load:nth-child(3) .bar") == "190"
-  tab.press("ctrl+shift+z")
-  expect tab.value("Weight of Mail sacks") == "400.0"
-  expect results(tab) == "Fails | Passes | Fails | Passes"
-}
-
 test "text that isn't a figure is left off a printout, and its correction counts" {
   tab = open_tab("/")
   enter(tab, "Weight of Mail sacks", "400 lb")
@@ -75,26 +64,7 @@ test "text that isn't a figure is left off a printout, and its correction counts
   expect tab.is_focused("Weight of Mail sacks")
 }
 
-test "a figure that she enters again after Ctrl+Z counts" {
-  set_time_limit(120s)
-  (field, figure, undone, outcome) = each(
-    ("Strip limit at stop 2", "3300", "", "Passes | Fails | Fails | Passes"),
-    ("Weight of Groceries", "400", "240.0", "Fails | Passes | Fails | Passes"),
-    ("Fuel burned on leg 4", "30", "16.0", "Passes | Passes | Fails | Fails"),
-  )
-  tab = open_tab("/")
-  enter(tab, field, figure)
-  tab.press("ctrl+z")
-  expect tab.value(field) == undone and results(tab) == "Passes | Passes | Fails | Passes"
-  enter(tab, field, figure)
-  expect results(tab) == outcome
-  tab.press("tab")
-  expect tab.value(field) == figure and results(tab) == outcome
-  tab.reload()
-  expect results(tab) == outcome
-}
-
-test "so does one that she enters again after printing in the middle of an entry" {
+test "a figure counts when she enters it again after printing in the middle of an entry" {
   (field, figure, outcome) = each(
     ("Weight of Groceries", "400", "Fails | Passes | Fails | Passes"),
     ("Strip limit at stop 2", "3300", "Passes | Fails | Fails | Passes"),

@@ -1,6 +1,6 @@
 import random { Rng }
 import test_tabs { BrowserTab, css, open_tab }
-import ./page_helpers { enter, results, saved_sheet }
+import ./page_helpers { enter, read_all, results, saved_sheet }
 import ./sample
 import ./sheet { Sheet }
 
@@ -10,6 +10,46 @@ const strip = "Strip limit at stop 2"
 const groceries = "Weight of Groceries"
 
 fn figure(tab: BrowserTab, field: Str) -> F64? { tab.value(field).to_float() }
+
+test "a move can be undone and redone, by button or by key" {
+  tab = open_tab("/")
+  expect tab.is_disabled("Undo")
+  tab.click("Move Teacher to Front seats")
+  tab.press("ctrl+z")
+  expect results(tab) == "Passes | Passes | Fails | Passes"
+  tab.click("Redo")
+  expect results(tab) == "Passes | Passes | Passes | Passes"
+}
+
+test "the results follow a figure that she undoes or redoes in its field" {
+  tab = open_tab("/")
+  enter(tab, "Weight of Mail sacks", "400")
+  tab.press("ctrl+z")
+  expect tab.value("Weight of Mail sacks") == "190.0"
+  expect read_all(tab, ".load:nth-child(3) .bar") == "190"
+  tab.press("ctrl+shift+z")
+  expect tab.value("Weight of Mail sacks") == "400.0"
+  expect results(tab) == "Fails | Passes | Fails | Passes"
+}
+
+test "a figure that she enters again after Ctrl+Z counts" {
+  set_time_limit(120s)
+  (field, figure, undone, outcome) = each(
+    ("Strip limit at stop 2", "3300", "", "Passes | Fails | Fails | Passes"),
+    ("Weight of Groceries", "400", "240.0", "Fails | Passes | Fails | Passes"),
+    ("Fuel burned on leg 4", "30", "16.0", "Passes | Passes | Fails | Fails"),
+  )
+  tab = open_tab("/")
+  enter(tab, field, figure)
+  tab.press("ctrl+z")
+  expect tab.value(field) == undone and results(tab) == "Passes | Passes | Fails | Passes"
+  enter(tab, field, figure)
+  expect results(tab) == outcome
+  tab.press("tab")
+  expect tab.value(field) == figure and results(tab) == outcome
+  tab.reload()
+  expect results(tab) == outcome
+}
 
 test "Ctrl+Z after Add stop removes the stop, and Ctrl+Shift+Z brings it back" {
   tab = open_tab("/")
@@ -22,7 +62,7 @@ test "Ctrl+Z after Add stop removes the stop, and Ctrl+Shift+Z brings it back" {
   expect tab.count(css(".stop")) == 6 and figure(tab, strip) == 3300.0
 }
 
-test "after Add freight, it removes the row" {
+test "Ctrl+Z after Add freight removes the row" {
   tab = open_tab("/")
   enter(tab, groceries, "400")
   tab.click("Add freight")
@@ -30,7 +70,7 @@ test "after Add freight, it removes the row" {
   expect tab.count(css(".load")) == 8 and figure(tab, groceries) == 400.0
 }
 
-test "after New day, it brings back the day" {
+test "Ctrl+Z after New day brings back the day" {
   tab = open_tab("/")
   enter(tab, "Weight of Pilot", "190")
   tab.click("New day")
@@ -39,7 +79,7 @@ test "after New day, it brings back the day" {
   expect tab.count(css(".load")) == 8 and figure(tab, "Weight of Pilot") == 190.0
 }
 
-test "after Enter my own aircraft, it brings back the Jackalope and its day" {
+test "Ctrl+Z after Enter my own aircraft brings back the Jackalope and its day" {
   tab = open_tab("/")
   tab.click("Aircraft")
   enter(tab, "Empty weight, lb", "2100")
@@ -49,7 +89,7 @@ test "after Enter my own aircraft, it brings back the Jackalope and its day" {
   expect figure(tab, "Empty weight, lb") == 2100.0 and saved_sheet(tab)?.day == sample.mail_run()
 }
 
-test "after a slip, it brings back that figure, and then the one before" {
+test "Ctrl+Z after a slip brings back that figure, and then the one before" {
   tab = open_tab("/")
   enter(tab, groceries, "400")
   tab.type("Fuel burned on leg 2", "9o")
@@ -60,7 +100,31 @@ test "after a slip, it brings back that figure, and then the one before" {
   expect figure(tab, groceries) == 240.0
 }
 
-test "over typing that she hasn't entered, it only puts back what the sheet has" {
+test "Ctrl+Z brings a figure back after each slip, while she's still in its field" {
+  set_time_limit(120s)
+  tab = open_tab("/")
+  for _ in 0..2 {
+    enter(tab, "Weight of Groceries", "400 lb")
+    expect results(tab) == "Incomplete | Incomplete | Fails | Passes"
+    tab.press("ctrl+z")
+    expect tab.value("Weight of Groceries") == "240.0"
+    expect results(tab) == "Passes | Passes | Fails | Passes"
+  }
+}
+
+test "pressing Ctrl+Z too often after a slip lifts no limit, and makes up no figure" {
+  set_time_limit(120s)
+  tab = open_tab("/")
+  tab.click("Aircraft")
+  enter(tab, each("Limit of Middle row", "Seats in Middle row"), "abc")
+  for _ in 0..3 {
+    tab.press("ctrl+z")
+    expect (saved_sheet(tab) else sample.first_sheet()).papers.compartments[2]
+      == sample.jackalope.compartments[2]
+  }
+}
+
+test "Ctrl+Z over typing that she hasn't entered only puts back what the sheet has" {
   tab = open_tab("/")
   enter(tab, groceries, "400")
   tab.type("Weight of Outboard", "999")
@@ -80,7 +144,7 @@ test "Ctrl+Z blanks a new stop's unentered name, and only then removes the stop"
   expect tab.count(css(".stop")) == 5
 }
 
-test "what it puts back is what the sheet has now, if another tab has changed that" {
+test "what Ctrl+Z puts back in a field is what the sheet has now, if another tab has changed that" {
   (first, second) = (open_tab("/"), open_tab("/"))
   first.type(groceries, "999")
   enter(second, groceries, "400")
@@ -120,7 +184,7 @@ fn change_something(tab: BrowserTab, edit rng: Rng) {
   }
 }
 
-test "the keys go back and forth through her changes, one at a time, wherever the focus is" {
+test "the Undo keys go through her changes one at a time, both ways, wherever the focus is" {
   set_time_limit(120s)
   var rng = random.new(each(0..4))
   tab = open_tab("/")
@@ -151,7 +215,7 @@ test "the keys go back and forth through her changes, one at a time, wherever th
 }
 
 // It finds the fields by tabbing, so it also tries any that are added later.
-test "in every field, the keys leave the sheet alone while there's typing that she hasn't entered" {
+test "in every field, the Undo keys leave the sheet alone while her typing isn't entered" {
   set_time_limit(120s)
   (screen, fields) = each(("The day", 8 * 2 + 6 + 5 * 2), ("Aircraft", 8 + 5 * 4 + 9))
   tab = open_tab("/")
