@@ -64,6 +64,15 @@ test "text that isn't a figure is left off a printout, and its correction counts
   expect tab.is_focused("Weight of Mail sacks")
 }
 
+test "a slip that she hasn't entered is cleared before printing, so paper has what counted" {
+  (field, printed) = each(("Weight of Groceries", ""), ("Strip limit at stop 2", "3300.0"))
+  tab = open_tab("/")
+  enter(tab, "Strip limit at stop 2", "3300")
+  tab.type(field, "400 lb")
+  tab.set_printing(true)
+  expect tab.value(field) == printed and tab.count(css("input:invalid")) == 0
+}
+
 test "a figure counts when she enters it again after printing in the middle of an entry" {
   (field, figure, outcome) = each(
     ("Weight of Groceries", "400", "Fails | Passes | Fails | Passes"),

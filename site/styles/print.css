@@ -18,9 +18,6 @@
   .screen-only, .briefing, .screens, .toolbar { display: none }
   .app :is(button.icon, .panel > header button, .stops > li > button) { display: none }
 
-  /* Text that was turned down isn't what the results were worked out from. */
-  .app input:invalid { visibility: hidden }
-
   .app .panel :is(input:not([type="checkbox"]), select) {
     min-width: 0;
     padding-right: 0;
