@@ -8,8 +8,7 @@ import ./left_behind { LeftBehind }
 import ./marks { VerdictMark }
 import ./state
 import ./suggestion_list { SuggestionList }
-import ./verdict { max_weight }
-import ./weighing { Phase, Weighed }
+import ./weighing { Phase }
 import ./words
 
 pub view Briefing(on.finish_aircraft) {
@@ -58,24 +57,23 @@ view Report(leg: Size) {
       if outcome == :passing { <p>"Both its takeoff and its landing pass."</p> }
     </div>
     if outcome == :failing { <SuggestionList/> }
-    if outcome == :passing and state.checks.of_leg(leg) is some(checked) {
-      <Margins weighed={checked.weighed}/>
-    }
+    if outcome == :passing { <Margins leg={leg}/> }
     <p class="more-below" aria-hidden="true">
       "Scroll for more" <Icon name={icons.chevrons_down}/>
     </p>
   </div>
 }
 
-view Margins(weighed: Weighed) {
+view Margins(leg: Size) {
   plane = state.plane else return
-  takeoff_limit = max_weight(plane, weighed.strip_limit, :takeoff)
+  weighed = state.checks.of_leg(leg)?.weighed else return
 
   <dl class="margins">
-    <dt>"Under the takeoff limit by"</dt>
-    <dd>{words.pounds(takeoff_limit - weighed.takeoff.weight)}</dd>
-    <dt>"Under the landing limit by"</dt>
-    <dd>{words.pounds(plane.max_landing.units - weighed.landing.weight)}</dd>
+    for phase in Phase.all {
+      limit = state.checks.weight_limit(leg, phase) else continue
+      <dt>"Under the {phase.name} limit by"</dt>
+      <dd>{words.pounds(limit.most.units - weighed.mass(phase).weight)}</dd>
+    }
     if weighed.balance_margin(plane) is some(margin) {
       <dt>"Inside the balance limits by"</dt>
       <dd>{words.inches(margin)}</dd>

@@ -16,6 +16,8 @@ test "the page opens at the leg that fails, and says why" {
 test "a leg that passes shows what it has to spare" {
   tab = open_tab("/")
   choose_leg(tab, 1)
+  expect read_all(tab, ".margins dt")
+    == "Under the takeoff limit by | Under the landing limit by | Inside the balance limits by | Fuel at landing"
   expect read_all(tab, ".margins dd") == "144 lb | 86 lb | 2.17 in | 59 gal"
   enter(tab, "Weight of Mail sacks", "400")
   expect tab.is_visible("Leg 1 is out of limits") and tab.count(css(".margins")) == 0

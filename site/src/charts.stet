@@ -2,7 +2,7 @@
 import ./aircraft { Aircraft }
 import ./plot { Plot }
 import ./state
-import ./verdict { Checked, Verdict, max_weight }
+import ./verdict { Checked, Verdict, WeightLimit }
 import ./weighing { Phase, Weighed }
 import ./words
 
@@ -12,7 +12,7 @@ pub const chart_height = 240.0
 // All the day's masses and strip limits set the scale, so that every column's plot has the same
 // one.
 fn plot_for(plane: Aircraft, width: F64, height: F64) -> Plot {
-  levels = state.strip_limits.filter_map(limit => F64(try limit))
+  levels = state.strip_limits.map(limit => F64(limit))
   Plot(plane.envelope, F64(plane.empty_weight), state.masses, width, height, levels: levels)
 }
 
@@ -23,11 +23,12 @@ fn verdict_at(checked: Checked, phase: Phase) -> Verdict {
 // The small plot in one of the grid's columns.
 pub view ColumnPlot(leg: Size, phase: Phase) {
   plane = state.plane else return
+  limit = state.checks.weight_limit(leg, phase) else return
   plot = plot_for(plane, 64.0, 64.0)
 
   <svg class="column-plot" viewBox="0 0 64 64" aria-hidden="true">
     <polygon class="envelope" points={plot.outline()}/>
-    <WeightLimit plot={plot} pounds={limit_on(plane, leg, phase)}/>
+    <LimitLine plot={plot} limit={limit}/>
     if state.checks.of_leg(leg) is some(checked) {
       <Marker plot={plot} checked={checked} phase={phase} size={0.7}/>
     }
@@ -44,7 +45,7 @@ pub view LegChart(leg: Size, preview: Preview?) {
 
   <figure class="leg-chart">
     <Chart plot={plot} label="Weight and balance on leg {leg + 1}">
-      <WeightLimits plot={plot} plane={plane} leg={leg}/>
+      <LimitLines plot={plot} leg={leg}/>
       for other in state.today.legs() {
         checked = state.checks.of_leg(other) else continue
         <g class.other-leg={other != leg}><Track plot={plot} weighed={checked.weighed}/></g>
@@ -112,23 +113,21 @@ view Track(plot: Plot, weighed: Weighed) {
 }
 
 // The higher line's label goes above it and the other's below, since the two are often close.
-view WeightLimits(plot: Plot, plane: Aircraft, leg: Size) {
-  (takeoff, landing) = (limit_on(plane, leg, :takeoff), limit_on(plane, leg, :landing))
-  (by_takeoff, by_landing) = if takeoff >= landing { (-4.0, 12.0) } else { (12.0, -4.0) }
+view LimitLines(plot: Plot, leg: Size) {
+  takeoff = state.checks.weight_limit(leg, :takeoff) else return
+  landing = state.checks.weight_limit(leg, :landing) else return
+  (by_takeoff, by_landing) = if takeoff.most >= landing.most { (-4.0, 12.0) } else { (12.0, -4.0) }
 
-  <WeightLimit plot={plot} pounds={takeoff}/>
-  <WeightLimit plot={plot} pounds={landing}/>
-  <text x="2" y={plot.up.pixel(takeoff) + by_takeoff}>
-    if state.strip_limits[leg] is none { "max takeoff" } else { "strip limit" }
+  <LimitLine plot={plot} limit={takeoff}/>
+  <LimitLine plot={plot} limit={landing}/>
+  <text x="2" y={plot.up.pixel(F64(takeoff.most)) + by_takeoff}>
+    if takeoff.is_strip_limit { "strip limit" } else { "max takeoff" }
   </text>
-  <text x="2" y={plot.up.pixel(landing) + by_landing}>"max landing"</text>
+  <text x="2" y={plot.up.pixel(F64(landing.most)) + by_landing}>"max landing"</text>
 }
 
-fn limit_on(plane: Aircraft, leg: Size, phase: Phase) -> F64 {
-  F64(max_weight(plane, state.strip_limits[leg], phase)) / 10.0
-}
-
-view WeightLimit(plot: Plot, pounds: F64) {
+view LimitLine(plot: Plot, limit: WeightLimit) {
+  pounds = F64(limit.most)
   y = plot.up.pixel(pounds)
 
   if plot.up.low <= pounds <= plot.up.high {

@@ -3,9 +3,11 @@
 import ./aircraft { Aircraft }
 import ./day { Day }
 import ./sheet { Sheet }
-import ./units { Mass }
-import ./verdict { Checked, Verdict, check_leg, is_within_limits, verdict_of }
-import ./weighing { is_filled_in, weigh }
+import ./units { Mass, Pounds }
+import ./verdict {
+  Checked, Verdict, WeightLimit, check_leg, is_within_limits, verdict_of, weight_limit,
+}
+import ./weighing { Phase, is_filled_in, weigh }
 
 pub type Checks { pub readonly plane: Aircraft?, pub readonly day: Day, by_leg: List<Checked?> }
   claim @by_leg.size == @day.leg_count()
@@ -60,6 +62,17 @@ pub fn Checks.verdict(self, leg: Size) -> Verdict {
   }
 
   verdict_of(@of_leg(leg))
+}
+
+// It's known even for a leg that can't be weighed yet, so long as the aircraft is complete.
+pub fn Checks.weight_limit(self, leg: Size, phase: Phase) -> WeightLimit? {
+  weight_limit(try @plane, (try @day.stops.get(leg)).strip_limit, phase)
+}
+
+// The strip limits that some takeoff is judged by.
+pub fn Checks.strip_limits(self) -> List<Pounds> {
+  limits = @day.legs().filter_map(leg => @weight_limit(leg, :takeoff))
+  limits.filter(it => it.is_strip_limit).map(it => it.most)
 }
 
 pub fn Checks.masses(self) -> List<Mass> {

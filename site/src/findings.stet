@@ -6,9 +6,7 @@ import ./fuel { Fuel }
 import ./papers { CompartmentId }
 import ./sheet { Sheet }
 import ./units { Gallons, Mass }
-import ./verdict {
-  Breach, check_leg, limit_of_strip, max_weight, people_in, seats_taken, weight_in,
-}
+import ./verdict { Breach, check_leg, people_in, seats_taken, weight_in, weight_limit }
 import ./weighing { Gap, Weighed, gaps }
 import ./words { compartment_name, gallons, inches, load_name, pounds, stop_name }
 
@@ -41,10 +39,10 @@ fn of_gap(gap: Gap, day: Day, leg: Size) -> Text {
 
 fn of_breach(breach: Breach, sheet: Sheet, leg: Size, plane: Aircraft, weighed: Weighed) -> Text {
   match breach {
-    :weight(:takeoff) if limit_of_strip(plane, weighed.strip_limit) is some(limit) => "Takeoff is {over(weighed.takeoff.weight, limit.units, whose: "{stop_name(sheet.day, leg)}'s")}."
     :weight(phase) => {
-      limit = max_weight(plane, weighed.strip_limit, phase)
-      "{phase.label} is {over(weighed.mass(phase).weight, limit)}."
+      limit = weight_limit(plane, weighed.strip_limit, phase)
+      whose = if limit.is_strip_limit { "{stop_name(sheet.day, leg)}'s" } else { "the" }
+      "{phase.label} is {over(weighed.mass(phase).weight, limit.most.units, whose: whose)}."
     }
     :balance(phase, place) => "{phase.label} {imbalance(plane, weighed.mass(phase), place)}."
     :compartment(id) => {

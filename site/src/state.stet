@@ -8,7 +8,6 @@ import ./papers { Papers }
 import ./sample
 import ./sheet { Sheet }
 import ./suggestions { Remedy }
-import ./verdict { limit_of_strip }
 
 var history = undo.History<Sheet>.new()
 live store = storage.slot("load-sheet", sample.first_sheet(), on.outside_change: @history.clear())
@@ -23,11 +22,7 @@ pub live today = @current.day
 pub live checks = Checks(@current)
 pub live plane = @checks.plane
 pub live masses = @checks.masses()
-
-// For each leg, the strip limit that its takeoff is judged by, if there's one.
-pub live strip_limits =
-  @today.legs().map(leg => limit_of_strip(try @plane, @today.stops[leg].strip_limit))
-
+pub live strip_limits = @checks.strip_limits()
 pub live has_incomplete_leg = @today.legs().any(leg => @checks.of_leg(leg) is none)
 
 live first_to_mend = @today.legs().find_where(leg => @checks.verdict(leg) != :passing) else 0

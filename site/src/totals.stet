@@ -19,7 +19,7 @@ pub view Totals() {
       if state.plane is some(plane) {
         ", at most {words.tenths(plane.max_takeoff.units)} at takeoff"
         " and {words.tenths(plane.max_landing.units)} at landing"
-        if state.strip_limits.any(it => it is not none) { ", and within each strip limit" }
+        if not state.strip_limits.is_empty() { ", and within each strip limit" }
       }
     </RowHead>
     <PhaseCells>

@@ -109,7 +109,8 @@ fn breaches_at(aircraft: Aircraft, weighed: Weighed, phase: Phase) -> List<Breac
   claim every breach: Breach {
     result.has(breach) == match breach {
       :weight(when) => when == phase
-        and weighed.mass(phase).weight > max_weight(aircraft, weighed.strip_limit, phase)
+        and weighed.mass(phase).weight
+          > weight_limit(aircraft, weighed.strip_limit, phase).most.units
       :balance(when, side) =>
         when == phase and side != :inside and aircraft.envelope.place(weighed.mass(phase)) == side
       else => false
@@ -118,7 +119,8 @@ fn breaches_at(aircraft: Aircraft, weighed: Weighed, phase: Phase) -> List<Breac
 
   var found = List<Breach>()
   mass = weighed.mass(phase)
-  if mass.weight > max_weight(aircraft, weighed.strip_limit, phase) { found.push(:weight(phase)) }
+  limit = weight_limit(aircraft, weighed.strip_limit, phase)
+  if mass.weight > limit.most.units { found.push(:weight(phase)) }
   place = aircraft.envelope.place(mass)
   if place != :inside { found.push(:balance(phase, place)) }
   found
@@ -151,22 +153,26 @@ fn breaches_in(station: Station, aboard: [Load]) -> List<Breach> {
   found
 }
 
-// The strip's limit, if that's the one that a takeoff is judged by. It can't raise the aircraft's.
-pub fn limit_of_strip(aircraft: Aircraft, strip_limit: Pounds?) -> Pounds? {
-  limit = try strip_limit
-  if limit <= aircraft.max_takeoff { limit } else { none }
-}
+pub data WeightLimit { most: Pounds, is_strip_limit: Bool }
 
-pub fn max_weight(aircraft: Aircraft, strip_limit: Pounds?, phase: Phase) -> Int {
+// The limit that a takeoff or a landing is judged by. A strip limit can't raise the aircraft's, and
+// is the one that's named if the two are equal.
+pub fn weight_limit(aircraft: Aircraft, strip_limit: Pounds?, phase: Phase) -> WeightLimit {
   claim if phase == :takeoff and strip_limit is some(limit) {
-    result == min(limit.units, aircraft.max_takeoff.units)
+    result.most.units == min(limit.units, aircraft.max_takeoff.units)
   } else {
-    result == (if phase == :takeoff { aircraft.max_takeoff } else { aircraft.max_landing }).units
+    result.most == if phase == :takeoff { aircraft.max_takeoff } else { aircraft.max_landing }
   }
 
+  claim result.is_strip_limit == (phase == :takeoff and strip_limit == result.most)
+
   match phase {
-    :takeoff => (limit_of_strip(aircraft, strip_limit) else aircraft.max_takeoff).units
-    :landing => aircraft.max_landing.units
+    :takeoff if strip_limit is some(most) and most <= aircraft.max_takeoff => WeightLimit {
+      most,
+      is_strip_limit: true,
+    }
+    :takeoff => WeightLimit { most: aircraft.max_takeoff, is_strip_limit: false }
+    :landing => WeightLimit { most: aircraft.max_landing, is_strip_limit: false }
   }
 }
 
