@@ -21,7 +21,8 @@ pub fn of_leg(sheet: Sheet, leg: Size) -> List<Text> {
 
 // A leg is weighed as if she had done this, so it fails none.
 pub fn draining(day: Day, leg: Size) -> Text? {
-  "Drain {gallons(try fuel.drained_before(day, leg))} at {stop_name(day, leg)} before takeoff."
+  :drain(amount) = try fuel.change_before(day, leg) else return none
+  "Drain {gallons(amount.units)} at {stop_name(day, leg)} before takeoff."
 }
 
 fn of_gap(gap: Gap, day: Day, leg: Size) -> Text {
@@ -30,7 +31,7 @@ fn of_gap(gap: Gap, day: Day, leg: Size) -> Text {
     :weight(load) => "{load_name(load)}: enter a weight."
     :compartment(load) => "{load_name(load)}: choose a compartment."
     :pilot => "No pilot is aboard."
-    :takeoff_fuel if leg == 0 or day.stops[leg].refuels => "Enter the fuel aboard at takeoff."
+    :takeoff_fuel if fuel.is_entered_for(day, leg) => "Enter the fuel aboard at takeoff."
     :takeoff_fuel => "Fill in the fuel for the earlier legs, since it carries over."
     :burn => "Enter the fuel burned on this leg."
     :reserve => "Enter your fuel reserve."

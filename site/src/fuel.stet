@@ -43,10 +43,13 @@ pub fn last_fill(day: Day, leg: Size) -> Size {
   day.stops[..=leg].find_last_where(stop => stop.refuels) else 0
 }
 
+// Whether a leg takes off with a figure that she enters, and not with what's carried over.
+pub fn is_entered_for(day: Day, leg: Size) -> Bool { leg == 0 or day.stops[leg].refuels }
+
 pub fn at_takeoff(day: Day, leg: Size) -> Gallons? {
   claim result?.units == tenths_aboard(day, leg)
 
-  if leg == 0 or day.stops[leg].refuels { return day.stops[leg].fuel }
+  if is_entered_for(day, leg) { return day.stops[leg].fuel }
   (try on_leg(day, leg - 1)).landing()
 }
 
@@ -57,35 +60,28 @@ pub fn burn(day: Day, leg: Size) -> Burn? {
   Burn.of(try day.burns.get((day.stops[leg].id, day.stops[leg + 1].id)))
 }
 
-// The tenths of a gallon to add before a leg. It's negative if some would have to be drained.
-pub fn added_before(day: Day, leg: Size) -> Int? {
-  claim (result is none)
-    == (tenths_aboard(day, leg) is none
-      or tenths_aboard(day, leg - 1) is none
-      or tenths_burned(day, leg - 1) is none)
-  claim if result is some(added) {
-    tenths_aboard(day, leg - 1) is some(before)
-      and tenths_burned(day, leg - 1) is some(burned)
-      and tenths_aboard(day, leg) == max(before - burned, 0) + added
-  }
+pub type FuelChange = add(Gallons) | drain(Gallons)
 
-  if leg == 0 { return none }
-  (try at_takeoff(day, leg)).units - (try on_leg(day, leg - 1)).landing().units
-}
-
-// The tenths of a gallon to drain before a leg. Returns none if there are none, or it isn't known.
-pub fn drained_before(day: Day, leg: Size) -> Int? {
+// What she has to do to the tanks before a leg. Returns none if that's nothing, or it isn't known.
+pub fn change_before(day: Day, leg: Size) -> FuelChange? {
   claim if tenths_aboard(day, leg) is some(wanted)
       and tenths_aboard(day, leg - 1) is some(before)
-      and tenths_burned(day, leg - 1) is some(burned)
-      and wanted < before - burned {
-    result == before - burned - wanted
+      and tenths_burned(day, leg - 1) is some(burned) {
+    left = max(before - burned, 0)
+    match result {
+      some(:add(gallons)) => wanted > left and gallons.units == wanted - left
+      some(:drain(gallons)) => wanted < left and gallons.units == left - wanted
+      none => wanted == left
+    }
   } else {
     result is none
   }
 
-  added = try added_before(day, leg)
-  if added < 0 { -added } else { none }
+  if leg == 0 { return none }
+  (wanted, left) = (try at_takeoff(day, leg), (try on_leg(day, leg - 1)).landing())
+  if wanted > left { return :add(wanted - left) }
+  if wanted < left { return :drain(left - wanted) }
+  none
 }
 
 // In tenths of a pound, rounded up.

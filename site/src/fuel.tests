@@ -11,9 +11,11 @@ test "a stop's own figure counts only if she refuels there" {
   expect at_takeoff(run, 2) == 50
   run.stops[2].refuels = true
   expect at_takeoff(run, 3) == 56
-  expect added_before(run, 2) == 200
+  expect change_before(run, 2) == :add(20)
   run.stops[2].fuel = 45
-  expect added_before(run, 2) == -50
+  expect change_before(run, 2) == :drain(5)
+  run.stops[2].fuel = 50
+  expect change_before(run, 2) is none
 }
 
 test "a missing burn leaves the fuel unknown until she next refuels" {

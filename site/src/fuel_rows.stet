@@ -55,8 +55,8 @@ view Refueling(leg: Size) {
       checked={state.today.stops[leg].refuels}
       on.change={state.change_day(day => day.stops[leg].refuels = checked)}
     />
-    if fuel.added_before(state.today, leg) is some(added) and added != 0 {
-      <strong class.warning={added < 0}>{words.fuel_change(added)}</strong>
+    if fuel.change_before(state.today, leg) is some(change) {
+      <strong class.warning={change is :drain(_)}>{words.fuel_change(change)}</strong>
     } else {
       <span class="muted">"Refuel"</span>
     }
@@ -77,7 +77,7 @@ view TankCells(leg: Size) {
   at_takeoff = fuel.at_takeoff(state.today, leg)
 
   <td class="phase takeoff" class.out={state.checks.of_leg(leg)?.breaches.has(:tanks) else false}>
-    if leg == 0 or state.today.stops[leg].refuels {
+    if fuel.is_entered_for(state.today, leg) {
       <GallonsField
         class="figure"
         aria-label="Fuel at takeoff on leg {leg + 1}"

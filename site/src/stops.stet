@@ -88,11 +88,9 @@ view StopCard(stop: Stop) {
       <GroundWork title="Off" loads={routed.filter(load => load.drop_off == stop.id)}/>
       <GroundWork title="On" loads={routed.filter(load => load.pickup == stop.id)}/>
       <GroundWork title="Leave" loads={left.filter(load => load.pickup == stop.id)}/>
-      if at < state.today.leg_count()
-          and fuel.added_before(state.today, at) is some(added)
-          and added != 0 {
+      if at < state.today.leg_count() and fuel.change_before(state.today, at) is some(change) {
         <dt>"Fuel"</dt>
-        <dd>{words.fuel_change(added)}</dd>
+        <dd>{words.fuel_change(change)}</dd>
       }
     </dl>
   </div>

@@ -58,4 +58,7 @@ pub fn notice(changed: Sheet, remedy: Remedy) -> Text {
   }
 }
 
-fn to_drain(day: Day, stop: Size) -> Text? { gallons(try fuel.drained_before(day, stop)) }
+fn to_drain(day: Day, stop: Size) -> Text? {
+  :drain(amount) = try fuel.change_before(day, stop) else return none
+  gallons(amount.units)
+}

@@ -1,5 +1,6 @@
 // How figures and names are written on the page.
 import ./day { Day, Load }
+import ./fuel { FuelChange }
 import ./papers { CompartmentId, Papers }
 import ./units { Mass }
 
@@ -26,8 +27,11 @@ pub fn weight_and_balance(mass: Mass) -> Text {
   "{pounds(mass.weight)} at {inches(mass.balance())}"
 }
 
-pub fn fuel_change(added: Int) -> Text {
-  if added < 0 { "Drain {gallons(-added)}" } else { "Add {gallons(added)}" }
+pub fn fuel_change(change: FuelChange) -> Text {
+  match change {
+    :add(amount) => "Add {gallons(amount.units)}"
+    :drain(amount) => "Drain {gallons(amount.units)}"
+  }
 }
 
 expect pounds(34_560) == "3,456 lb"
