@@ -24,9 +24,10 @@ pub view Cabin(leg: Size) {
     <div class="compartments">
       for at, station in @stations key station.id {
         name = words.compartment_name(state.typed, station.id)
+        is_overfull = state.checks.of_leg(leg)?.is_overfull(station.id) else false
         <div class="compartment" data-hue={hue_of(station.id)}>
           <h3>{name}</h3>
-          <p class.out={is_overfull(leg, station)}>{fullness(station, @stowed.get(at) else [])}</p>
+          <p class.out={is_overfull}>{fullness(station, @stowed.get(at) else [])}</p>
           <sortable.Column board={@board} index={at} label={name}>
             view row(load) {
               <span>{words.load_name(load)}</span>
@@ -40,11 +41,6 @@ pub view Cabin(leg: Size) {
     </div>
     <p class="hint">"Drag a load to move it. It moves for its whole ride."</p>
   </div>
-}
-
-fn is_overfull(leg: Size, station: Station) -> Bool {
-  checked = state.checks.of_leg(leg) else return false
-  checked.breaches.has(:compartment(station.id)) or checked.breaches.has(:seats(station.id))
 }
 
 fn fullness(station: Station, loads: [Load]) -> Text {

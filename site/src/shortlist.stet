@@ -5,7 +5,6 @@ import ./aircraft { Aircraft }
 import ./day { Day, Load, Ride }
 import ./fuel { Fuel }
 import ./harm { spares_limits }
-import ./papers { CompartmentId }
 import ./units { Gallons, Mass }
 import ./verdict { Checked, check_leg, check_weighed }
 import ./ways { Way }
@@ -72,7 +71,7 @@ pub fn loads_to_leave(aircraft: Aircraft, day: Day, leg: Size) -> List<Way> {
 
   // Only the compartments that are overfull on some leg need checking again.
   stations = aircraft.stations.filter(
-    station => legs.any(it => it is some(checked) and is_overfull(checked, station.id))
+    station => legs.any(it => it is some(checked) and checked.is_overfull(station.id))
   )
   plane = Aircraft { ..aircraft, stations }
 
@@ -133,10 +132,6 @@ fn without(aircraft: Aircraft, weighed: Weighed, gone: [Piece]) -> Checked {
 fn starting_point(aircraft: Aircraft, day: Day, leg: Size) -> Checked? {
   checked = try check_leg(aircraft, day, leg)
   aboard =
-    checked.weighed.aboard.filter(load => load.compartment is some(id) and is_overfull(checked, id))
+    checked.weighed.aboard.filter(load => load.compartment is some(id) and checked.is_overfull(id))
   check_weighed(aircraft, Weighed { ..checked.weighed, aboard })
-}
-
-fn is_overfull(checked: Checked, id: CompartmentId) -> Bool {
-  checked.breaches.has(:compartment(id)) or checked.breaches.has(:seats(id))
 }

@@ -33,6 +33,11 @@ pub fn Checked.is_out_of_balance(self, phase: Phase) -> Bool {
   @breaches.has(:balance(phase, :forward)) or @breaches.has(:balance(phase, :aft))
 }
 
+// It holds more weight than its limit, or needs more seats than it has.
+pub fn Checked.is_overfull(self, compartment: CompartmentId) -> Bool {
+  @breaches.has(:compartment(compartment)) or @breaches.has(:seats(compartment))
+}
+
 // Returns none if the leg can't be weighed yet.
 pub fn check_leg(aircraft: Aircraft, day: Day, leg: Size) -> Checked? {
   claim result?.weighed == weigh(aircraft, day, leg)
