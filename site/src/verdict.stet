@@ -95,13 +95,24 @@ fn breaches(aircraft: Aircraft, weighed: Weighed) -> List<Breach> {
 
   var found = breaches_at(aircraft, weighed, :takeoff) + breaches_at(aircraft, weighed, :landing)
 
-  // Without this step, the proof takes most of a minute to find.
+  // Without the steps here, the proof takes minutes to find.
   prove every breach: Breach {
     found.has(breach)
       == (breach is :weight(_) | :balance(_, _) and is_broken(breach, aircraft, weighed))
   }
 
-  found += aircraft.stations.flat_map(station => breaches_in(station, weighed.aboard))
+  overfull = aircraft.stations.flat_map(station => breaches_in(station, weighed.aboard))
+
+  prove every breach in overfull { breach is :compartment(_) | :seats(_) }
+  prove every id: CompartmentId {
+    overfull.has(:compartment(id)) == is_broken(:compartment(id), aircraft, weighed)
+  }
+
+  prove every id: CompartmentId {
+    overfull.has(:seats(id)) == is_broken(:seats(id), aircraft, weighed)
+  }
+
+  found += overfull
   if weighed.fuel.filled > aircraft.fuel_capacity { found.push(:tanks) }
   if weighed.fuel.landing() == 0 or weighed.fuel.landing() < weighed.reserve {
     found.push(:reserve)
