@@ -1,8 +1,7 @@
-import json
 import test_tabs { css, open_tab }
 import ./day { Load, LoadId }
 import ./edits
-import ./page_helpers { enter }
+import ./page_helpers { enter, open_sheet }
 import ./sheet { Sheet }
 
 with test_tabs
@@ -45,8 +44,7 @@ fn long_day() -> Sheet {
 }
 
 test "a long day shows all of its loads and legs" {
-  tab = open_tab("/")
-  tab.store(:local, "load-sheet", json.encode(long_day()))
+  tab = open_sheet(long_day())
   expect tab.count(css(".load")) == 48
   expect tab.count(css(".results [data-verdict=passing]")) == 11
   enter(tab, "Weight of Parcel 59", "99,999.9")
@@ -55,9 +53,8 @@ test "a long day shows all of its loads and legs" {
 
 test "nothing that she tabs back to is hidden under the pinned column" {
   set_time_limit(120s)
-  tab = open_tab("/")
+  tab = open_sheet(long_day())
   tab.resize(each(390, 1100), 800)
-  tab.store(:local, "load-sheet", json.encode(long_day()))
   tab.focus("Leg 12: Passes")
   pinned = tab.bounding_box(css(".results th"))
   while not tab.is_focused("Weight of Parcel 59") {

@@ -1,11 +1,11 @@
 import test_tabs { css, open_tab }
-import ./page_helpers { choose_leg, enter, read_all }
+import ./page_helpers { as_the_sample, choose_leg, enter, read_all }
 
 with test_tabs
 
 test "the page opens at the leg that fails, and says why" {
   tab = open_tab("/")
-  expect read_all(tab, ".leg-tabs .verdict") == "Passes | Passes | Fails | Passes"
+  expect read_all(tab, ".leg-tabs .verdict") == as_the_sample
   expect read_all(tab, ".findings > *")
     == "Leg 3 is out of limits | Landing balances 0.15 in behind the aft limit."
   expect read_all(tab, ".legend dd") == "3,055 lb at 48.62 in | 2,971 lb at 49.15 in"

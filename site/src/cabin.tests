@@ -1,7 +1,6 @@
-import json
 import test_tabs { BrowserTab, css, open_tab }
 import ./edits
-import ./page_helpers { choose_leg, enter, read_all, results, saved_sheet }
+import ./page_helpers { choose_leg, enter, open_sheet, read_all, results, saved_sheet }
 import ./sample
 
 with test_tabs
@@ -62,8 +61,7 @@ test "so can any names of 20 characters, in each layout, and they push no leg of
   var sheet = sample.first_sheet()
   for at, edit compartment in sheet.papers.compartments { compartment.name = "{stem}{at}" }
   edits.add_stop(edit sheet.day)
-  tab = open_tab("/")
-  tab.store(:local, "load-sheet", json.encode(sheet))
+  tab = open_sheet(sheet)
   for width in [1366, 1160, 800, 390] {
     tab.resize(width, 850)
     expect_whole_names(tab)

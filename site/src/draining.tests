@@ -1,9 +1,7 @@
 import test_tabs { BrowserTab, css, open_tab }
-import ./page_helpers { choose_leg, enter, ground_work, read_all, results }
+import ./page_helpers { all_pass, choose_leg, enter, ground_work, read_all, results }
 
 with test_tabs
-
-const all_pass = "Passes | Passes | Passes | Passes"
 
 // She lands at Akiachak with 59 gal.
 fn refueling_at_a_short_strip(limit: Str) -> BrowserTab {

@@ -1,5 +1,5 @@
 import test_tabs { css, open_tab }
-import ./page_helpers { enter, read_all, results, saved_sheet }
+import ./page_helpers { all_incomplete, as_the_sample, enter, read_all, results, saved_sheet }
 import ./sample
 
 with test_tabs
@@ -71,17 +71,17 @@ test "a slip blanks its figure however she leaves it" {
 test "a reserve that's turned down holds up every leg, but 0 is allowed" {
   tab = open_tab("/")
   enter(tab, "Reserve", "25 gal")
-  expect results(tab) == "Incomplete | Incomplete | Incomplete | Incomplete"
+  expect results(tab) == all_incomplete
   enter(tab, "Reserve", "0")
-  expect results(tab) == "Passes | Passes | Fails | Passes"
+  expect results(tab) == as_the_sample
 }
 
 test "a row of seats keeps its limit through a slip, and a cargo hold doesn't" {
   set_time_limit(120s)
   (field, shown, outcome) = each(
-    ("Limit of Middle row", "400.0", "Passes | Passes | Fails | Passes"),
-    ("Limit of Front seats", "", "Passes | Passes | Fails | Passes"),
-    ("Limit of Belly pod", "", "Incomplete | Incomplete | Incomplete | Incomplete"),
+    ("Limit of Middle row", "400.0", as_the_sample),
+    ("Limit of Front seats", "", as_the_sample),
+    ("Limit of Belly pod", "", all_incomplete),
   )
   tab = open_tab("/")
   tab.click("Aircraft")
@@ -126,5 +126,5 @@ test "each kind of figure says what it takes, and takes the figure at the end of
   expect read_all(tab, "[data-kind]") == "“{field}” takes {takes}, and not “{slip}”. ×"
   expect tab.value(field) == ""
   tab.click("The day")
-  expect results(tab) == "Incomplete | Incomplete | Incomplete | Incomplete"
+  expect results(tab) == all_incomplete
 }

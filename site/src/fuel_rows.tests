@@ -1,5 +1,5 @@
 import test_tabs { css, open_tab }
-import ./page_helpers { enter, read_all, results }
+import ./page_helpers { all_incomplete, all_pass, enter, read_all, results }
 
 with test_tabs
 
@@ -16,7 +16,7 @@ test "refueling asks for a figure, and says how much to add or drain" {
   enter(tab, "Fuel at takeoff on leg 3", "70")
   expect tab.is_visible("Add 20 gal")
   expect read_all(tab, ".total-weight .landing") == "3,414 | 3,280 | 3,091 | 2,730"
-  expect results(tab) == "Passes | Passes | Passes | Passes"
+  expect results(tab) == all_pass
   enter(tab, "Fuel at takeoff on leg 3", "45.5")
   expect tab.is_visible("Drain 4.5 gal")
   tab.click("Refuel before leg 3")
@@ -62,7 +62,7 @@ test "a blank reserve is marked, and holds up every leg, even after a reload" {
   tab = open_tab("/")
   enter(tab, "Reserve", "")
   tab.reload()
-  expect results(tab) == "Incomplete | Incomplete | Incomplete | Incomplete"
+  expect results(tab) == all_incomplete
   expect tab.name_of(css(".missing")) == "Reserve"
   expect read_all(tab, ".findings p") == "Enter your fuel reserve."
 }

@@ -1,4 +1,5 @@
 import test_tabs { css, open_tab }
+import ./page_helpers { as_the_sample, results }
 
 with test_tabs
 
@@ -18,7 +19,7 @@ test "every takeoff and landing has its place, its weight and its balance point"
   expect tab.texts(css(".balance-point .phase")).join(" ")
     == "46.62 46.83 46.65 46.93 48.62 49.15 42.84 43.31"
   expect tab.texts(css(".phase span.out")) == ["49.15"]
-  expect tab.texts(css(".results .verdict")) == ["Passes", "Passes", "Fails", "Passes"]
+  expect results(tab) == as_the_sample
 }
 
 test "the aircraft's own weight and its limits are beside the totals" {

@@ -1,6 +1,6 @@
 import test_tabs { BrowserTab, css, open_tab }
 import ./day { Load, StopId }
-import ./page_helpers { enter, ground_work, read_all, results, saved_sheet }
+import ./page_helpers { all_pass, enter, ground_work, read_all, results, saved_sheet }
 import ./sample
 
 with test_tabs
@@ -10,7 +10,7 @@ fn line(tab: BrowserTab) -> Text { read_all(tab, ".briefing .left-behind") }
 test "a ticked load counts on no leg, and is named by the tabs and at its pickup" {
   tab = open_tab("/")
   tab.click("Leave behind Outboard")
-  expect results(tab) == "Passes | Passes | Passes | Passes"
+  expect results(tab) == all_pass
   expect read_all(tab, ".total-weight .takeoff") == "3,336 | 3,214 | 2,935 | 2,706"
   expect read_all(tab, ".load:nth-child(5) .leg") == "Left behind"
   expect read_all(tab, ".compartment span") == "Pilot | Dry fish | Generator | Teacher"
@@ -26,7 +26,7 @@ test "its blanks hold up no leg until it's unticked" {
   tab = open_tab("/")
   tab.click("Leave behind Outboard")
   enter(tab, "Weight of Outboard", "")
-  expect results(tab) == "Passes | Passes | Passes | Passes"
+  expect results(tab) == all_pass
   expect line(tab) == "Left behind: Outboard"
   tab.click("Leave behind Outboard")
   expect results(tab) == "Incomplete | Incomplete | Incomplete | Passes"
@@ -37,7 +37,7 @@ test "its pickup lists it even if it has nowhere to go" {
   tab = open_tab("/")
   tab.click("Leave behind Teacher")
   tab.type("Drop-off of Teacher", "1 Bethel")
-  expect results(tab) == "Passes | Passes | Passes | Passes"
+  expect results(tab) == all_pass
   expect ground_work(tab, 3).ends_with("Groceries Middle row | Leave | Teacher Rear row")
 }
 
@@ -45,7 +45,7 @@ test "it takes no seat" {
   tab = open_tab("/")
   tab.type("Compartment of Outboard", "Front seats")
   tab.click("Leave behind Health aide")
-  expect results(tab) == "Passes | Passes | Passes | Passes"
+  expect results(tab) == all_pass
 }
 
 test "a tick changes nothing else, and the pilot has none" {
@@ -113,15 +113,6 @@ test "the printout has the line too" {
   tab.set_printing(true)
   expect not tab.is_visible(css(".briefing"))
   expect tab.is_visible(css(".print-only span", text: "Left behind: Outboard, 120 lb"))
-}
-
-test "the grid stays put as the line appears, so a second click can't tick another load" {
-  set_time_limit(120s)
-  tab = open_tab("/")
-  tab.resize(each(1366, 1100), 1400)
-  before = tab.bounding_box("Leave behind Outboard")
-  tab.click("Leave behind Outboard")
-  expect (tab.bounding_box("Leave behind Outboard").y - before.y).abs() < 1.0
 }
 
 test "four legs still fit a laptop beside the ticks" {

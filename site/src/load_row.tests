@@ -1,5 +1,5 @@
 import test_tabs { css, open_tab, wait }
-import ./page_helpers { enter, read_all, results }
+import ./page_helpers { all_incomplete, as_the_sample, enter, listed_moves, read_all, results }
 
 with test_tabs
 
@@ -7,7 +7,7 @@ test "a new load holds up its legs until it's weighed and stowed, and then count
   tab = open_tab("/")
   tab.click("Add freight")
   expect tab.is_focused("Name of Unnamed freight")
-  expect results(tab) == "Incomplete | Incomplete | Incomplete | Incomplete"
+  expect results(tab) == all_incomplete
   enter(tab, "Name of Unnamed freight", "Dog food")
   tab.type("Pickup of Dog food", "2 Akiachak")
   tab.type("Drop-off of Dog food", "3 Tuluksak")
@@ -15,7 +15,7 @@ test "a new load holds up its legs until it's weighed and stowed, and then count
   enter(tab, "Weight of Dog food", "40.5")
   expect results(tab) == "Passes | Incomplete | Fails | Passes"
   tab.type("Compartment of Dog food", "Belly pod")
-  expect results(tab) == "Passes | Passes | Fails | Passes"
+  expect results(tab) == as_the_sample
   expect read_all(tab, ".total-weight .phase")
     == "3,456 | 3,414 | 3,374.5 | 3,320.5 | 3,055 | 2,971 | 2,706 | 2,610"
 }
@@ -50,14 +50,14 @@ test "no leg passes on a weight that she has typed over, unless she undoes that"
   tab = open_tab("/")
   enter(tab, "Weight of Groceries", each("400 lb", "0", "12,5"))
   expect results(tab) == "Incomplete | Incomplete | Fails | Passes"
-  expect read_all(tab, ".moves strong") == "Teacher to Front seats | Teacher to Middle row"
+  expect listed_moves(tab) == "Teacher to Front seats | Teacher to Middle row"
   if each("reload", "undo") == "reload" {
     tab.reload()
     expect results(tab) == "Incomplete | Incomplete | Fails | Passes"
   } else {
     tab.click("Undo")
     expect tab.value("Weight of Groceries") == "240.0"
-    expect results(tab) == "Passes | Passes | Fails | Passes"
+    expect results(tab) == as_the_sample
   }
 }
 
@@ -65,7 +65,7 @@ test "a drop-off before the pickup is pointed out, and nothing passes meanwhile"
   tab = open_tab("/")
   tab.type("Drop-off of Teacher", "1 Bethel")
   expect tab.is_visible("Choose a pickup, and a drop-off that comes after it.")
-  expect results(tab) == "Incomplete | Incomplete | Incomplete | Incomplete"
+  expect results(tab) == all_incomplete
 }
 
 test "a load can be removed, but the pilot stays aboard" {

@@ -1,5 +1,7 @@
 import test_tabs { css, open_tab }
-import ./page_helpers { choose_leg, enter, read_all, results, saved_sheet }
+import ./page_helpers {
+  all_pass, as_the_sample, choose_leg, enter, listed_moves, read_all, results, saved_sheet,
+}
 import ./sample
 
 with test_tabs
@@ -29,7 +31,7 @@ test "each of them makes the whole day pass" {
   )
   tab = open_tab("/")
   tab.click("Move {name} to {compartment}")
-  expect results(tab) == "Passes | Passes | Passes | Passes"
+  expect results(tab) == all_pass
   expect tab.is_visible("Leg 3 is within limits") and tab.count(css(".moves")) == 0
 }
 
@@ -48,22 +50,22 @@ test "a move is withdrawn once a figure that she's still typing would make it br
   tab.point_at("Move Outboard to Middle row", 9.0, 9.0)
   tab.pointer_down()
   tab.pointer_up()
-  expect results(tab) == "Passes | Passes | Fails | Passes"
-  expect read_all(tab, ".moves strong") == "Teacher to Front seats | Teacher to Middle row"
+  expect results(tab) == as_the_sample
+  expect listed_moves(tab) == "Teacher to Front seats | Teacher to Middle row"
 }
 
 test "or once a change in another tab would" {
   (tab, other) = (open_tab("/"), open_tab("/"))
   tab.hover("Move Outboard to Middle row")
   enter(other, "Weight of Groceries", "281")
-  expect read_all(tab, ".moves strong") == "Teacher to Front seats | Teacher to Middle row"
+  expect listed_moves(tab) == "Teacher to Front seats | Teacher to Middle row"
 }
 
 test "pointing at a move shows it on the chart, and changes nothing" {
   tab = open_tab("/")
   tab.hover("Move Teacher to Front seats")
   expect tab.attribute(css(".preview line"), "x2") == "207.6"
-  expect results(tab) == "Passes | Passes | Fails | Passes"
+  expect results(tab) == as_the_sample
   tab.hover("Add freight")
   expect tab.count(css(".preview")) == 0
 }
@@ -73,7 +75,7 @@ test "a move says what it does for the other legs that fail" {
   enter(tab, "Weight of Outboard", "181")
   enter(tab, "Weight of Groceries", "200")
   enter(tab, "Reserve", "25")
-  expect read_all(tab, ".moves strong") == "Outboard to Middle row"
+  expect listed_moves(tab) == "Outboard to Middle row"
   expect tab.has_text(css(".moves small"), "also mends legs 1 and 2 · leg 4 still fails")
 }
 
@@ -100,7 +102,7 @@ test "a leg that's too heavy is told why no move works" {
 test "the list says when loads weren't tried" {
   tab = open_tab("/")
   enter(tab, "Weight of Mail sacks", "")
-  expect read_all(tab, ".moves strong") == "Teacher to Front seats | Teacher to Middle row"
+  expect listed_moves(tab) == "Teacher to Front seats | Teacher to Middle row"
   expect tab.is_visible("Loads that also ride an incomplete leg weren't tried.")
 }
 
@@ -116,7 +118,7 @@ test "a move isn't offered if it would take a failing leg further past its limit
   tab = open_tab("/")
   enter(tab, "Weight of Mail sacks", "251")
   expect results(tab) == "Fails | Passes | Fails | Passes"
-  expect read_all(tab, ".moves strong")
+  expect listed_moves(tab)
     == "Teacher to Front seats | Outboard to Middle row | Teacher to Middle row | Generator to Middle row"
 }
 
@@ -148,7 +150,7 @@ test "freight in a full row fails its legs, until it or a passenger moves" {
       == "Front seats: 2 people and freight need 3 seats, and the row has 2."
   }
 
-  expect read_all(tab, ".moves strong") == "Outboard to Middle row | Health aide to Rear row"
+  expect listed_moves(tab) == "Outboard to Middle row | Health aide to Rear row"
   expect tab.texts(css(".moves small")) == [
     "From Front seats · 4.04 in to spare · also mends leg 2",
     "From Front seats · 2.39 in to spare · also mends leg 2",
@@ -159,12 +161,11 @@ test "freight is offered the seat beside the pilot only once that row has a weig
   tab = open_tab("/")
   tab.click("Remove Health aide")
   to_middle = "Outboard to Middle row | Teacher to Middle row | Generator to Middle row"
-  expect read_all(tab, ".moves strong") == "Teacher to Front seats | {to_middle}"
+  expect listed_moves(tab) == "Teacher to Front seats | {to_middle}"
   tab.click("Aircraft")
   enter(tab, "Limit of Front seats", "270")
   tab.click("The day")
-  expect read_all(tab, ".moves strong")
-    == "Outboard to Front seats | {to_middle} | Dry fish to Front seats"
+  expect listed_moves(tab) == "Outboard to Front seats | {to_middle} | Dry fish to Front seats"
   notes = tab.texts(css(".moves small"))
   expect notes.first() == "From Tail locker · 3.60 in to spare"
   expect notes.last() == "From Belly pod · 0.48 in to spare"
@@ -179,7 +180,7 @@ test "freight may join freight beside a passenger, and keeps its seat on a later
   enter(tab, "Weight of Unnamed freight", "10")
   tab.type("Compartment of Unnamed freight", "Front seats")
   tab.type("Pickup of Unnamed freight", "4 Kalskag")
-  expect read_all(tab, ".moves strong")
+  expect listed_moves(tab)
     == "Outboard to Middle row | Teacher to Middle row | Generator to Middle row | Outboard to Rear row"
   expect tab.texts(css(".moves small")).last() == "From Tail locker · 1.06 in to spare"
 }

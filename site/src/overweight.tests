@@ -1,10 +1,8 @@
 // Suggestions for one leg, while another is heavier than the top of the envelope.
 import test_tabs { BrowserTab, css, open_tab }
-import ./page_helpers { choose_leg, enter, read_all, results }
+import ./page_helpers { choose_leg, enter, listed_ways, read_all, results }
 
 with test_tabs
-
-fn ways(tab: BrowserTab) -> Text { read_all(tab, ".ways strong") }
 
 fn first_takeoff(tab: BrowserTab) -> Text {
   choose_leg(tab, 1)
@@ -28,7 +26,7 @@ test "no move takes it behind the heaviest row's aft limit" {
   ]
   choose_leg(tab, 2)
   expect tab.is_visible("No single move works")
-  expect ways(tab) == "Leave Generator | Leave Health aide"
+  expect listed_ways(tab) == "Leave Generator | Leave Health aide"
   expect read_all(tab, ".ways small") == "145 lb · leg 1 still fails | 165 lb · leg 1 still fails"
 }
 
@@ -44,7 +42,7 @@ test "no way takes it ahead of that row's forward limit" {
   enter(tab, "Weight of Mail sacks", "440")
   tab.type("Compartment of Groceries", "Front seats")
   choose_leg(tab, 3)
-  expect ways(tab)
+  expect listed_ways(tab)
     == "Take off from Bethel with 73.5 gal | Leave Dry fish | Leave Generator | Leave Teacher"
   tab.click("Leave behind Outboard")
   expect first_takeoff(tab) == "3,670 lb at 41.73 in"
@@ -56,7 +54,7 @@ test "nor further behind its aft one" {
   tab.type("Compartment of Mail sacks", "Tail locker")
   expect first_takeoff(tab) == "3,755 lb at 49.54 in"
   choose_leg(tab, 3)
-  expect ways(tab) == "Leave Dry fish | Leave Outboard | Leave Generator | Leave Teacher"
+  expect listed_ways(tab) == "Leave Dry fish | Leave Outboard | Leave Generator | Leave Teacher"
   enter(tab, "Fuel at takeoff on leg 1", "73.5")
   expect first_takeoff(tab) == "3,716 lb at 49.75 in"
 }

@@ -1,23 +1,18 @@
 // No claim says what a view draws, so these open random sheets, and compare the page with the
 // model.
-import json
-import test_tabs { BrowserTab, css, open_tab }
+import test_tabs { BrowserTab, css }
 import ./model { Leg, Mend, fly, mends }
-import ./page_helpers { choose_leg, read_all, saved_sheet }
+import ./page_helpers { choose_leg, open_sheet, read_all, saved_sheet }
 import ./papers { CompartmentId }
-import ./random_sheets { random_mail_run, random_sheet, sheet_with_strips, sheet_with_ticks }
+import ./random_sheets {
+  first_found, random_mail_run, random_sheet, sheet_with_strips, sheet_with_ticks,
+}
 import ./sheet { Sheet }
 import ./verdict { Breach, Verdict }
 import ./way_model { Relief, reliefs }
 import ./words
 
 with test_tabs
-
-fn open_sheet(sheet: Sheet) -> BrowserTab {
-  tab = open_tab("/")
-  tab.store(:local, "load-sheet", json.encode(sheet))
-  tab
-}
 
 table heading(outcome: Verdict) -> Str {
   :passing    => "is within limits"
@@ -126,7 +121,7 @@ test "and when some stops have strip limits" {
 test "and when a way, or her own figure, means draining fuel" {
   set_time_limit(120s)
   has_it = each("way", "passing", "failing", "incomplete")
-  sheet = sheet_that_drains(has_it, first_seed: each(0, 1000))
+  sheet = first_found(each(0, 1000), seed => if_it_drains(sheet_with_strips(seed), has_it))
   expect_page(sheet)
 
   tab = open_sheet(sheet)
@@ -140,17 +135,14 @@ fn order_to_drain(leg: Leg, at: Size) -> Text? {
 }
 
 // `has_it` is "way", or the result of a leg that she drains fuel for.
-fn sheet_that_drains(has_it: Str, first_seed: Int = 0) -> Sheet {
-  for seed in first_seed..first_seed + 1000 {
-    sheet = sheet_with_strips(seed)
-    for at, leg in fly(sheet) {
-      if leg.drained is not none and leg.verdict().name == has_it { return sheet }
-      if has_it != "way" or not mends(sheet, at).is_empty() { continue }
-      if reliefs(sheet, at).any(it => drained_by(it) is not none) { return sheet }
-    }
+fn if_it_drains(sheet: Sheet, has_it: Str) -> Sheet? {
+  for at, leg in fly(sheet) {
+    if leg.drained is not none and leg.verdict().name == has_it { return sheet }
+    if has_it != "way" or not mends(sheet, at).is_empty() { continue }
+    if reliefs(sheet, at).any(it => drained_by(it) is not none) { return sheet }
   }
 
-  panic("the random sheets aren't varied enough")
+  none
 }
 
 fn expect_page(sheet: Sheet) {
@@ -195,30 +187,27 @@ test "a page that lists no move says what it didn't try, if that would have mend
     (Untried.pilot, "The pilot wasn't tried"),
     (Untried.unlimited_row, "freight in a row with no weight limit"),
   )
-  (sheet, leg) = leg_mended_only_by(untried, first_seed: each(0, 500))
+  (sheet, leg) = first_found(each(0, 500), seed => leg_mended_only_by(untried, random_sheet(seed)))
   tab = open_sheet(sheet)
   choose_leg(tab, leg + 1)
   expect tab.has_text(css(".advice"), reason)
 }
 
-fn leg_mended_only_by(untried: Untried, first_seed: Int = 0) -> (Sheet, Size) {
-  for seed in first_seed..first_seed + 2000 {
-    sheet = random_sheet(seed)
-    for at, leg in fly(sheet) {
-      if leg.verdict() != :failing or not mends(sheet, at).is_empty() { continue }
-      for row, load in sheet.day.loads {
-        for bay in sheet.papers.compartments {
-          is_unlimited = load.kind == :freight and bay.max_weight is none
-          if not (if untried == :pilot { load.kind == :pilot } else { is_unlimited }) { continue }
-          var moved = copy sheet
-          moved.day.loads[row].compartment = bay.id
-          if fly(moved)[at].verdict() == :passing { return (sheet, at) }
-        }
+fn leg_mended_only_by(untried: Untried, sheet: Sheet) -> (Sheet, Size)? {
+  for at, leg in fly(sheet) {
+    if leg.verdict() != :failing or not mends(sheet, at).is_empty() { continue }
+    for row, load in sheet.day.loads {
+      for bay in sheet.papers.compartments {
+        is_unlimited = load.kind == :freight and bay.max_weight is none
+        if not (if untried == :pilot { load.kind == :pilot } else { is_unlimited }) { continue }
+        var moved = copy sheet
+        moved.day.loads[row].compartment = bay.id
+        if fly(moved)[at].verdict() == :passing { return (sheet, at) }
       }
     }
   }
 
-  panic("the random sheets aren't varied enough")
+  none
 }
 
 test "each limit fails a leg on the page, even when it's the only one that's broken" {
@@ -236,17 +225,12 @@ test "each limit fails a leg on the page, even when it's the only one that's bro
     Breach.tanks,
     Breach.reserve,
   )
-  sheet = sheet_that_breaks_only(limit)
+  sheet = first_found(0, seed => if_a_leg_breaks_only(limit, random_sheet(seed)))
   (tab, legs) = (open_sheet(sheet), fly(sheet))
   expect_results(tab, legs)
   expect_marks(tab, legs)
 }
 
-fn sheet_that_breaks_only(limit: Breach) -> Sheet {
-  for seed in 0..1000 {
-    sheet = random_sheet(seed)
-    if fly(sheet).any(leg => leg.flight?.broken == [limit]) { return sheet }
-  }
-
-  panic("the random sheets aren't varied enough")
+fn if_a_leg_breaks_only(limit: Breach, sheet: Sheet) -> Sheet? {
+  if fly(sheet).any(leg => leg.flight?.broken == [limit]) { sheet } else { none }
 }

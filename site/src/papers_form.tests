@@ -1,5 +1,5 @@
 import test_tabs { BrowserTab, css, open_tab }
-import ./page_helpers { enter, read_all, remove_each, results, saved_sheet }
+import ./page_helpers { all_incomplete, enter, read_all, remove_each, results, saved_sheet }
 import ./papers { LimitRow }
 import ./sample
 
@@ -74,7 +74,7 @@ test "her own figures are the ones that count" {
     tab.type("Drop-off of Unnamed {kind}", "3 Stop 3")
   }
 
-  expect results(tab) == "Incomplete | Incomplete | Incomplete | Incomplete"
+  expect results(tab) == all_incomplete
   enter(tab, "Weight of Pilot", "150")
   expect results(tab) == "Fails | Passes | Passes | Passes"
   expect read_all(tab, ".total-weight .takeoff") == "2,797.2 | 2,750.3 | 2,285 | 2,191.2"
@@ -122,7 +122,7 @@ test "each field saves its own figure, to the last digit, and shows it again" {
 test "a new row or compartment holds everything up until it's filled in" {
   tab = open_papers()
   tab.click(each("Add row", "Add compartment"))
-  expect results_now(tab) == "Incomplete | Incomplete | Incomplete | Incomplete"
+  expect results_now(tab) == all_incomplete
   tab.click("Finish the aircraft")
   expect tab.is_visible("Weights and fuel")
 }

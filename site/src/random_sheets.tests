@@ -93,6 +93,15 @@ pub fn sheet_with_a_heavy_leg(seed: Int) -> Sheet {
   sheet
 }
 
+// Tries one seed after another, until `look` finds something.
+pub fn first_found<T>(first_seed: Int, look: fn(Int) -> T?) -> T {
+  for seed in first_seed..first_seed + 1000 {
+    if look(seed) is some(found) { return found }
+  }
+
+  panic("the random sheets aren't varied enough")
+}
+
 fn pounds(edit rng: Rng, low: Int, high: Int) -> Pounds {
   Pounds.units(rng.between(low * 10, high * 10))
 }

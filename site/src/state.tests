@@ -1,7 +1,8 @@
-import json
 import test_tabs { BrowserTab, css, open_tab }
 import ./helpers { first_format }
-import ./page_helpers { enter, read_all, results, saved_sheet }
+import ./page_helpers {
+  as_the_sample, enter, read_all, results, save_unheard, saved_sheet, storage_key,
+}
 import ./random_sheets { random_sheet }
 
 with test_tabs
@@ -17,7 +18,7 @@ test "the sheet is the same after a reload, blanks and all" {
 
 test "a sheet that the browser kept in the first format still opens" {
   tab = open_tab("/")
-  tab.store(:local, "load-sheet", first_format.replace(`"reserve":12.0`, `"reserve":25.0`))
+  tab.store(:local, storage_key, first_format.replace(`"reserve":12.0`, `"reserve":25.0`))
   tab.reload()
   expect results(tab) == "Passes | Passes | Fails | Fails"
 }
@@ -26,7 +27,7 @@ test "undo brings back a stop, with its loads and its burns" {
   tab = open_tab("/")
   tab.click("Remove stop 3")
   tab.click("Undo")
-  expect results(tab) == "Passes | Passes | Fails | Passes"
+  expect results(tab) == as_the_sample
 }
 
 test "two tabs that edit at once keep each other's work, and can't undo it" {
@@ -45,7 +46,7 @@ test "a tab that slept through another's change doesn't save over it" {
   tab = open_tab("/")
   var newer = sample.first_sheet()
   newer.day.loads[2].weight = 400
-  tab.store(:local, "load-sheet", json.encode(newer), is_heard: false)
+  save_unheard(tab, newer)
   enter(tab, "Weight of Outboard", "100")
   expect saved_sheet(tab)?.day.loads[2].weight == 400
   expect results(tab).starts_with("Fails")
@@ -57,7 +58,7 @@ fn tab_that_missed(newer: Sheet) -> BrowserTab {
   enter(tab, "Reserve", "10")
   enter(tab, "Reserve", "11")
   tab.click("Undo")
-  tab.store(:local, "load-sheet", json.encode(newer), is_heard: false)
+  save_unheard(tab, newer)
   tab
 }
 
@@ -112,7 +113,7 @@ test "changes that can't be saved aren't taken for another tab's, and dropped" {
 
 test "she's told if what was saved can't be read" {
   tab = open_tab("/")
-  tab.store(:local, "load-sheet", "not a sheet")
+  tab.store(:local, storage_key, "not a sheet")
   tab.reload()
   expect tab.is_visible("Your saved sheet couldn't be read, so this is the sample.")
 }

@@ -1,6 +1,6 @@
 import random
 import test_tabs { BrowserTab, css, open_tab, wait }
-import ./page_helpers { enter, read_all, results }
+import ./page_helpers { as_the_sample, enter, read_all, results }
 
 with test_tabs
 
@@ -26,8 +26,17 @@ test "a second click on the same spot takes back a tick, and leaves no other loa
   if starts_ticked {
     expect read_all(tab, ".briefing .left-behind") == "Left behind: Generator, 145 lb"
   } else {
-    expect tab.count(css(".stays")) == 0 and results(tab) == "Passes | Passes | Fails | Passes"
+    expect tab.count(css(".stays")) == 0 and results(tab) == as_the_sample
   }
+}
+
+test "the grid stays put as the line appears, so a second click can't tick another load" {
+  set_time_limit(120s)
+  tab = open_tab("/")
+  tab.resize(each(1366, 1100), 1400)
+  before = tab.bounding_box("Leave behind Outboard")
+  tab.click("Leave behind Outboard")
+  expect (tab.bounding_box("Leave behind Outboard").y - before.y).abs() < 1.0
 }
 
 fn expect_to_stay_put(tab: BrowserTab, tick: Str) {

@@ -1,6 +1,8 @@
-import json
 import test_tabs { BrowserTab, css, open_tab }
-import ./page_helpers { choose_leg, enter, read_all, remove_each, results, saved_sheet }
+import ./page_helpers {
+  as_the_sample, choose_leg, enter, ground_work, open_sheet, read_all, remove_each, results,
+  saved_sheet,
+}
 import ./sample
 
 with test_tabs
@@ -14,7 +16,7 @@ test "a stop lists what comes off and what goes on" {
   tab = open_tab("/")
   tab.click("Refuel before leg 3")
   enter(tab, "Fuel at takeoff on leg 3", "60")
-  expect read_all(tab, ".stops > li:nth-child(3) dl > *")
+  expect ground_work(tab, 3)
     == "Off | Health aide Front seats | Groceries Middle row | On | Teacher Rear row | Fuel | Add 10 gal"
 }
 
@@ -59,8 +61,7 @@ test "a new stop inherits nothing from one that was removed" {
 test "nor does it take a burn that a saved sheet had for no stop" {
   var stray = sample.first_sheet()
   stray.day.burns[(sample.home, StopId(6))] = 1
-  tab = open_tab("/")
-  tab.store(:local, "load-sheet", json.encode(stray))
+  tab = open_sheet(stray)
   tab.click("Add stop")
   expect results(tab) == "Passes | Passes | Fails | Passes | Incomplete"
 }
@@ -78,7 +79,7 @@ test "a drag that's given up changes nothing" {
   tab = open_tab("/")
   lift_second_stop_past_third(tab)
   tab.press("escape")
-  expect results(tab) == "Passes | Passes | Fails | Passes"
+  expect results(tab) == as_the_sample
 }
 
 test "the last two stops can't be removed" {

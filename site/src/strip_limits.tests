@@ -1,9 +1,8 @@
 import test_tabs { BrowserTab, css, open_tab }
-import ./page_helpers { choose_leg, enter, read_all, results }
+import ./page_helpers { all_pass, as_the_sample, choose_leg, enter, listed_ways, read_all, results }
 
 with test_tabs
 
-const as_the_sample = "Passes | Passes | Fails | Passes"
 const leg_2_fails = "Passes | Fails | Fails | Passes"
 const over_akiachak = "Takeoff is 34 lb over Akiachak's limit of 3,300 lb."
 
@@ -28,7 +27,7 @@ test "a takeoff over its strip's limit fails, and is offered ways to get down to
     expect read_all(tab, ".findings p") == over_akiachak
     expect read_all(tab, ".total-weight .out") == "3,334"
     expect tab.texts(css(".total-weight .landing")).first() == "3,414"
-    expect read_all(tab, ".ways strong")
+    expect listed_ways(tab)
       == "Leave Dry fish | Leave Outboard | Leave Generator | Leave Groceries | Leave Health aide"
     expect tab.texts(css(".ways small")).first() == "110 lb · also mends leg 3"
     tab.reload()
@@ -116,7 +115,7 @@ test "less fuel gets a takeoff down to its strip's limit" {
   choose_leg(tab, 2)
   expect tab.texts(css(".ways strong")).first() == "Take off from Bethel with 60.3 gal"
   tab.click("Set fuel: Take off from Bethel with 60.3 gal")
-  expect results(tab) == "Passes | Passes | Passes | Passes"
+  expect results(tab) == all_pass
   expect tab.texts(css(".total-weight .takeoff"))[1] == "3,299.8"
 }
 
@@ -129,8 +128,7 @@ test "no move mends a takeoff that's over its strip's limit, until that's undone
     "Landing balances 0.15 in behind the aft limit.",
   ]
   expect moves.size == 4 and tab.count(css(".moves")) == 0
-  expect read_all(tab, ".ways strong")
-    == "Leave Dry fish | Leave Outboard | Leave Generator | Leave Teacher"
+  expect listed_ways(tab) == "Leave Dry fish | Leave Outboard | Leave Generator | Leave Teacher"
   tab.click("Undo")
   expect tab.value(field(3)) == "" and tab.texts(css(".moves strong")) == moves
 }
@@ -182,7 +180,7 @@ test "a new day keeps the last stop's limit, for the stop where she now starts" 
   enter(tab, "Fuel at takeoff on leg 1", "40")
   enter(tab, "Fuel burned on leg 1", "10")
   expect read_all(tab, ".findings p") == "Takeoff is 40 lb over Bethel's limit of 2,400 lb."
-  expect read_all(tab, ".ways strong") == "Take off from Bethel with 33.3 gal"
+  expect listed_ways(tab) == "Take off from Bethel with 33.3 gal"
 }
 
 test "and no other stop's, though it has the same name" {

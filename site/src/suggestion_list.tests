@@ -1,6 +1,6 @@
 // What the moves and the ways have in common on the page, and what's said when there are neither.
 import test_tabs { css, open_tab }
-import ./page_helpers { choose_leg, enter, read_all, results, saved_sheet }
+import ./page_helpers { all_pass, as_the_sample, choose_leg, enter, read_all, results, saved_sheet }
 
 with test_tabs
 
@@ -8,10 +8,10 @@ test "a move is previewed while its button has the focus, and Enter makes it" {
   tab = open_tab("/")
   tab.focus("Move Teacher to Front seats")
   expect read_all(tab, ".preview text") == "after the move"
-  expect results(tab) == "Passes | Passes | Fails | Passes"
+  expect results(tab) == as_the_sample
   tab.press("enter")
   expect tab.is_visible("Moved Teacher to Front seats.") and tab.count(css(".preview")) == 0
-  expect tab.is_focused(css(".report")) and results(tab) == "Passes | Passes | Passes | Passes"
+  expect tab.is_focused(css(".report")) and results(tab) == all_pass
 }
 
 test "a way is previewed while its button has the focus, and Enter takes it" {
@@ -22,7 +22,7 @@ test "a way is previewed while its button has the focus, and Enter takes it" {
   expect read_all(tab, ".preview text") == "once lightened"
   tab.press("enter")
   expect tab.is_visible("Left Outboard behind.") and tab.count(css(".preview")) == 0
-  expect tab.is_focused(css(".report")) and results(tab) == "Passes | Passes | Passes | Passes"
+  expect tab.is_focused(css(".report")) and results(tab) == all_pass
 }
 
 test "one press on a move both enters its load's new weight and makes the move" {

@@ -1,6 +1,6 @@
 import test_tabs { BrowserTab, css, open_tab }
 import ./helpers { first_format }
-import ./page_helpers { enter, read_all, results }
+import ./page_helpers { all_pass, as_the_sample, enter, read_all, results }
 import ./sample
 
 with test_tabs
@@ -39,7 +39,7 @@ test "a downloaded sheet opens on another device" {
   phone = open_tab("/", browser: "phone")
   choose_file(phone, desk.downloads()[0].body)
   phone.click("Replace")
-  expect results(phone) == "Passes | Passes | Passes | Passes"
+  expect results(phone) == all_pass
   expect phone.is_visible("Fictional aircraft · not for flight")
 }
 
@@ -83,7 +83,7 @@ test "a file that isn't a sheet changes nothing" {
   tab = open_tab("/")
   choose_file(tab, "[1, 2]")
   expect tab.is_visible("That file isn't a load sheet, so nothing has changed.")
-  expect results(tab) == "Passes | Passes | Fails | Passes"
+  expect results(tab) == as_the_sample
 }
 
 test "a load can be added to a file whose ids are as large as they can be" {

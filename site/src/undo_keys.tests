@@ -1,6 +1,6 @@
 import random { Rng }
 import test_tabs { BrowserTab, css, open_tab }
-import ./page_helpers { enter, read_all, results, saved_sheet }
+import ./page_helpers { all_pass, as_the_sample, enter, read_all, results, saved_sheet }
 import ./sample
 import ./sheet { Sheet }
 
@@ -16,9 +16,9 @@ test "a move can be undone and redone, by button or by key" {
   expect tab.is_disabled("Undo")
   tab.click("Move Teacher to Front seats")
   tab.press("ctrl+z")
-  expect results(tab) == "Passes | Passes | Fails | Passes"
+  expect results(tab) == as_the_sample
   tab.click("Redo")
-  expect results(tab) == "Passes | Passes | Passes | Passes"
+  expect results(tab) == all_pass
 }
 
 test "the results follow a figure that she undoes or redoes in its field" {
@@ -42,7 +42,7 @@ test "a figure that she enters again after Ctrl+Z counts" {
   tab = open_tab("/")
   enter(tab, field, figure)
   tab.press("ctrl+z")
-  expect tab.value(field) == undone and results(tab) == "Passes | Passes | Fails | Passes"
+  expect tab.value(field) == undone and results(tab) == as_the_sample
   enter(tab, field, figure)
   expect results(tab) == outcome
   tab.press("tab")
@@ -108,7 +108,7 @@ test "Ctrl+Z brings a figure back after each slip, while she's still in its fiel
     expect results(tab) == "Incomplete | Incomplete | Fails | Passes"
     tab.press("ctrl+z")
     expect tab.value("Weight of Groceries") == "240.0"
-    expect results(tab) == "Passes | Passes | Fails | Passes"
+    expect results(tab) == as_the_sample
   }
 }
 

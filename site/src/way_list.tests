@@ -1,14 +1,15 @@
-import json
 import test_tabs { BrowserTab, css, open_blank_tab, open_tab, wait }
 import ./day { Load, LoadId }
 import ./edits
-import ./page_helpers { choose_leg, enter, read_all, results, saved_sheet }
+import ./page_helpers {
+  all_pass, choose_leg, enter, listed_moves, listed_ways, open_sheet, read_all, results,
+  save_unheard, saved_sheet,
+}
 import ./sample
 import ./sheet { Sheet }
 
 with test_tabs
 
-const all_pass = "Passes | Passes | Passes | Passes"
 const none_works = "Neither less fuel nor leaving one or two loads would do."
 const less_fuel = "Take off from Bethel with 63.6 gal"
 
@@ -22,13 +23,12 @@ fn with_groceries(pounds: Str) -> BrowserTab {
   tab
 }
 
-fn titles(tab: BrowserTab) -> Text { read_all(tab, ".ways strong") }
 fn notes(tab: BrowserTab) -> List<Text> { tab.texts(css(".ways small")) }
 
 test "a heavy leg offers loads to leave, and a leg that a move would mend doesn't" {
   tab = with_groceries("340")
   expect read_all(tab, ".findings p") == "Landing is 14 lb over the limit of 3,500 lb."
-  expect titles(tab) == five_loads
+  expect listed_ways(tab) == five_loads
   expect notes(tab) == [
     "120 lb · also mends leg 3",
     "145 lb · also mends leg 3",
@@ -37,14 +37,14 @@ test "a heavy leg offers loads to leave, and a leg that a move would mend doesn'
     "165 lb · leg 3 still fails",
   ]
   choose_leg(tab, 3)
-  expect read_all(tab, ".moves strong") == "Teacher to Front seats | Teacher to Middle row"
+  expect listed_moves(tab) == "Teacher to Front seats | Teacher to Middle row"
   expect tab.count(css(".ways")) == 0
 }
 
 test "less fuel comes first, so long as every leg on that fuel keeps its reserve" {
   tab = with_groceries("340")
   tab.type("Compartment of Teacher", "Front seats")
-  expect titles(tab) == "{less_fuel} | {five_loads}" and notes(tab).first() == "2.4 gal less"
+  expect listed_ways(tab) == "{less_fuel} | {five_loads}" and notes(tab).first() == "2.4 gal less"
   var wanted = saved_sheet(tab) else panic("it has been edited")
   wanted.day.stops[0].fuel = 63.6
   tab.click("Set fuel: {less_fuel}")
@@ -52,10 +52,10 @@ test "less fuel comes first, so long as every leg on that fuel keeps its reserve
   expect tab.texts(css(".total-weight .landing")).first() == "3,499.6"
   tab.click("Undo")
   enter(tab, "Reserve", "18")
-  expect titles(tab) == five_loads
+  expect listed_ways(tab) == five_loads
   tab.click("Refuel before leg 4")
   enter(tab, "Fuel at takeoff on leg 4", "40")
-  expect titles(tab) == "{less_fuel} | {five_loads}"
+  expect listed_ways(tab) == "{less_fuel} | {five_loads}"
 }
 
 test "after a refueling, it's that figure that's lowered" {
@@ -88,7 +88,7 @@ test "pairs take their place among single loads, and one Undo unticks both" {
     "310 lb · also mends leg 2",
   ]
   choose_leg(tab, 2)
-  expect titles(tab)
+  expect listed_ways(tab)
     == "Take off from Bethel with 76 gal | Leave Groceries | Leave Dry fish | Leave Outboard | Leave Generator | Leave Health aide"
   expect notes(tab).first() == "4 gal less · leg 1 still fails"
 
@@ -106,7 +106,7 @@ test "a load isn't offered if another leg needs it for balance" {
   tab = with_groceries("390")
   tab.type("Drop-off of Health aide", "4 Kalskag")
   expect results(tab) == "Fails | Passes | Passes | Passes"
-  expect titles(tab) == "Leave Outboard | Leave Generator | Leave Mail sacks | Leave Groceries"
+  expect listed_ways(tab) == "Leave Outboard | Leave Generator | Leave Mail sacks | Leave Groceries"
   tab.click("Leave behind Health aide")
   choose_leg(tab, 3)
   expect read_all(tab, ".findings p") == "Landing balances 0.15 in behind the aft limit."
@@ -117,7 +117,7 @@ test "more fuel than the tanks hold is mended by less, and by nothing else" {
   enter(tab, "Fuel at takeoff on leg 1", "85")
   for at, others in ["2, 3 and 4", "1, 3 and 4", "1, 2 and 4", "1, 2 and 3"] {
     choose_leg(tab, at + 1)
-    expect titles(tab) == "Take off from Bethel with 80 gal"
+    expect listed_ways(tab) == "Take off from Bethel with 80 gal"
     expect notes(tab) == ["5 gal less · also mends legs {others}"]
   }
 }
@@ -127,14 +127,14 @@ test "she's told that what counts on an incomplete leg wasn't tried" {
   tab = with_groceries("390")
   expect not tab.is_visible(note)
   enter(tab, "Weight of Teacher", "")
-  expect titles(tab) == "Leave Mail sacks | Leave Groceries | Leave Health aide"
+  expect listed_ways(tab) == "Leave Mail sacks | Leave Groceries | Leave Health aide"
   expect tab.is_visible(note)
 }
 
 test "when no way works, the page says so" {
   tab = open_tab("/")
   enter(tab, "Weight of Pilot", "900")
-  expect titles(tab) == "Leave Generator and Dry fish"
+  expect listed_ways(tab) == "Leave Generator and Dry fish"
   expect notes(tab) == ["255 lb · legs 1 and 2 still fail"]
   expect read_all(tab, ".advice") == "Moving things can't make the aircraft lighter."
   choose_leg(tab, 1)
@@ -190,12 +190,12 @@ test "a way is withdrawn once a figure that she's still typing would make it fal
   tab.point_at("Leave Outboard", 9.0, 9.0)
   tab.pointer_down()
   tab.pointer_up()
-  expect titles(tab) == "Leave Mail sacks" and tab.count(css(".left-behind")) == 0
+  expect listed_ways(tab) == "Leave Mail sacks" and tab.count(css(".left-behind")) == 0
 }
 
 test "a way isn't taken on a sheet that another tab has changed" {
   tab = with_groceries("340")
-  tab.store(:local, "load-sheet", json.encode(sample.first_sheet()), is_heard: false)
+  save_unheard(tab, sample.first_sheet())
   tab.click("Leave Outboard")
   expect saved_sheet(tab) == sample.first_sheet()
 }
@@ -256,8 +256,7 @@ fn full_day() -> Sheet {
 
 test "a day of 12 legs and 60 loads gets the first five of its 1,711 pairs" {
   set_time_limit(120s)
-  tab = open_tab("/")
-  tab.store(:local, "load-sheet", json.encode(full_day()))
+  tab = open_sheet(full_day())
   choose_leg(tab, 1)
   expect tab.texts(css(".ways strong"))
     == [3, 4, 5, 6, 7].map(it => "Leave Parcel 2 and Parcel {it}")
@@ -269,8 +268,7 @@ test "so it does when it's a strip limit at every stop that makes it heavy" {
   var short = full_day()
   short.papers.max_landing = 3600
   for edit stop in short.day.stops { stop.strip_limit = 3516 }
-  tab = open_tab("/")
-  tab.store(:local, "load-sheet", json.encode(short))
+  tab = open_sheet(short)
   choose_leg(tab, 1)
   expect read_all(tab, ".findings p") == "Takeoff is 24 lb over Bethel's limit of 3,516 lb."
   expect tab.texts(css(".ways strong"))
@@ -316,5 +314,5 @@ test "on a phone, a way can be taken and its ticks taken off" {
   tab.tap("Leave Outboard")
   expect results(tab) == all_pass and not tab.overflows_horizontally(css("html"))
   tab.tap("Leave behind Outboard")
-  expect titles(tab) == five_loads
+  expect listed_ways(tab) == five_loads
 }
