@@ -45,7 +45,7 @@ test "a nose-heavy leg fails wherever its result is shown" {
   expect tab.count(css(".nose-heavy")) == 1
 }
 
-test "so does a leg with more people in a row than it has seats" {
+test "a leg with more people in a row than it has seats fails wherever its result is shown" {
   tab = open_tab("/")
   tab.type("Compartment of Teacher", "Front seats")
   tab.type("Pickup of Teacher", "2 Akiachak")

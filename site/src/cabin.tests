@@ -55,7 +55,7 @@ test "two baggage areas can be told apart, in the grid and in the cabin" {
   expect_whole_names(tab)
 }
 
-test "so can any names of 20 characters, in each layout, and they push no leg off a printout" {
+test "compartment names of 20 characters fit each layout, and push no leg off a printout" {
   set_time_limit(120s)
   stem = each("Aft baggage shelf #", "FORWARD_CARGO_HOLD_", "WWWWWWWWWWWWWWWWWWW")
   var sheet = sample.first_sheet()

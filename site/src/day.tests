@@ -22,7 +22,7 @@ test "a load with no way from its pickup to its drop-off rides no leg" {
   expect legs_ridden(bethel, StopId(77)) == []
 }
 
-test "nor does one that's left behind" {
+test "a load that's left behind rides no leg" {
   var run = mail_run()
   run.loads[4].is_left_behind = true
   expect not run.legs().any(leg => run.carries(run.loads[4], leg))

@@ -42,7 +42,7 @@ test "every figure that's turned down is as if emptied, with a notice, until one
   expect tried == figures
 }
 
-test "she gets one notice, which names the field and says what it takes" {
+test "a slip gets one notice, which names the field and says what it takes" {
   tab = open_tab("/")
   enter(tab, "Weight of Groceries", each("240", ""))
   tab.type("Weight of Groceries", "400 lb")

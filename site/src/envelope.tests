@@ -31,7 +31,7 @@ test "a point that only rounds to the limit is outside" {
   expect example().margin(mass) == -1
 }
 
-test "the margin is to the nearer limit" {
+test "a point's margin is to the nearer balance limit" {
   expect example().margin(at(2500, 33.25)) == 125
   expect example().margin(at(2500, 48)) == 200
   expect example().margin(at(4000, 45)) is none

@@ -21,7 +21,7 @@ test "a takeoff can be out of balance when its landing isn't" {
   expect of_leg(nose_heavy, 3) == ["Takeoff balances 0.13 in ahead of the forward limit."]
 }
 
-test "fuel and seats are explained" {
+test "a leg's findings explain what's wrong with its fuel and its seats" {
   var odd = first_sheet()
   odd.day.stops[0].fuel = 90
   odd.day.loads[1].compartment = sample.pod
@@ -36,7 +36,7 @@ test "fuel and seats are explained" {
   expect of_leg(odd, 3) == ["The tanks run dry, with 10 gal aboard and 16 gal to burn."]
 }
 
-test "what's missing is asked for" {
+test "an incomplete leg's findings ask for what's missing" {
   var unfinished = first_sheet()
   unfinished.day.stops[0].fuel = none
   unfinished.day.loads[2].weight = none

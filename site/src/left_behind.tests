@@ -22,7 +22,7 @@ test "a ticked load counts on no leg, and is named by the tabs and at its pickup
   expect ground_work(tab, 4) == "Off | Generator Rear row"
 }
 
-test "its blanks hold up no leg until it's unticked" {
+test "the blanks of a load that's left behind hold up no leg until it's unticked" {
   tab = open_tab("/")
   tab.click("Leave behind Outboard")
   enter(tab, "Weight of Outboard", "")
@@ -33,7 +33,7 @@ test "its blanks hold up no leg until it's unticked" {
   expect tab.count(css(".left-behind")) == 0
 }
 
-test "its pickup lists it even if it has nowhere to go" {
+test "a load that's left behind is listed at its pickup, even if it has nowhere to go" {
   tab = open_tab("/")
   tab.click("Leave behind Teacher")
   tab.type("Drop-off of Teacher", "1 Bethel")
@@ -41,14 +41,14 @@ test "its pickup lists it even if it has nowhere to go" {
   expect ground_work(tab, 3).ends_with("Groceries Middle row | Leave | Teacher Rear row")
 }
 
-test "it takes no seat" {
+test "a load that's left behind takes no seat" {
   tab = open_tab("/")
   tab.type("Compartment of Outboard", "Front seats")
   tab.click("Leave behind Health aide")
   expect results(tab) == all_pass
 }
 
-test "a tick changes nothing else, and the pilot has none" {
+test "a Leave behind tick changes nothing else, and the pilot has none" {
   tab = open_tab("/")
   tab.click("Leave behind Groceries")
   var wanted = sample.first_sheet()
@@ -57,7 +57,7 @@ test "a tick changes nothing else, and the pilot has none" {
   expect tab.count(css(".load [type=checkbox]")) == 7 and not tab.is_visible("Leave behind Pilot")
 }
 
-test "the line is in the grid's order, and has a total only if every weight is known" {
+test "the Left behind line is in the grid's order, and has a total only if every weight is known" {
   tab = open_tab("/")
   for name in ["Generator", "Outboard"] { tab.click("Leave behind {name}") }
   expect line(tab) == "Left behind: Outboard and Generator, 265 lb"
@@ -107,7 +107,7 @@ test "her own aircraft starts with nothing left behind" {
   expect tab.count(css(".load")) == 1 and tab.count(css(".left-behind")) == 0
 }
 
-test "the printout has the line too" {
+test "the printout has the Left behind line" {
   tab = open_tab("/")
   tab.click("Leave behind Outboard")
   tab.set_printing(true)
@@ -115,7 +115,7 @@ test "the printout has the line too" {
   expect tab.is_visible(css(".print-only span", text: "Left behind: Outboard, 120 lb"))
 }
 
-test "four legs still fit a laptop beside the ticks" {
+test "four legs fit a laptop beside the Leave behind ticks" {
   tab = open_tab("/")
   tab.resize(1366, 850)
   expect not tab.overflows_horizontally(css(".load-grid"))

@@ -268,7 +268,7 @@ test "the rules and the model agree on each leg's totals, broken limits and resu
   for sheet in many_sheets() { expect_same_legs(sheet) }
 }
 
-test "the sheets are varied enough for that to mean something" {
+test "the random sheets have every result, and each limit is somewhere the only one broken" {
   legs = many_sheets().flat_map(fly)
   for outcome in Verdict.all { expect legs.count(leg => leg.verdict() == outcome) > 200 }
 
@@ -351,7 +351,10 @@ type Slip =
   | arm(row: u8, Inches)
   | limits(row: u8, Pounds, Inches, Inches)
 
-test "they also agree on the wildest figures that she can type" (seed: u32, slips: List<Slip>) {
+test "the rules and the model agree on the wildest figures that she can type" (
+  seed: u32,
+  slips: List<Slip>,
+) {
   var sheet = random_sheet(seed)
   for slip in slips {
     var typed = copy sheet.papers, run = copy sheet.day

@@ -22,7 +22,7 @@ test "the moves that work are listed, with the widest margin first" {
   ]
 }
 
-test "each of them makes the whole day pass" {
+test "each of the sample's moves makes the whole day pass" {
   (name, compartment) = each(
     ("Teacher", "Front seats"),
     ("Outboard", "Middle row"),
@@ -54,7 +54,7 @@ test "a move is withdrawn once a figure that she's still typing would make it br
   expect listed_moves(tab) == "Teacher to Front seats | Teacher to Middle row"
 }
 
-test "or once a change in another tab would" {
+test "a move is withdrawn once a change in another tab would make it break a leg" {
   (tab, other) = (open_tab("/"), open_tab("/"))
   tab.hover("Move Outboard to Middle row")
   enter(other, "Weight of Groceries", "281")
@@ -99,7 +99,7 @@ test "a leg that's too heavy is told why no move works" {
   expect tab.has_text(css(".advice"), "can't make the aircraft lighter")
 }
 
-test "the list says when loads weren't tried" {
+test "the list of moves says when loads weren't tried" {
   tab = open_tab("/")
   enter(tab, "Weight of Mail sacks", "")
   expect listed_moves(tab) == "Teacher to Front seats | Teacher to Middle row"

@@ -9,7 +9,7 @@ fn first_takeoff(tab: BrowserTab) -> Text {
   tab.texts(css(".legend dd"))[0]
 }
 
-test "no move takes it behind the heaviest row's aft limit" {
+test "no move takes a leg that's above the envelope behind the heaviest row's aft limit" {
   tab = open_tab("/")
   tab.type("Compartment of Generator", "Front seats")
   tab.type("Compartment of Mail sacks", "Middle row")
@@ -37,7 +37,7 @@ fn full_tanks_and_a_short_strip() -> BrowserTab {
   tab
 }
 
-test "no way takes it ahead of that row's forward limit" {
+test "no way takes a leg that's above the envelope ahead of the heaviest row's forward limit" {
   tab = full_tanks_and_a_short_strip()
   enter(tab, "Weight of Mail sacks", "440")
   tab.type("Compartment of Groceries", "Front seats")
@@ -48,7 +48,7 @@ test "no way takes it ahead of that row's forward limit" {
   expect first_takeoff(tab) == "3,670 lb at 41.73 in"
 }
 
-test "nor further behind its aft one" {
+test "no way takes a leg that's above the envelope further behind the heaviest row's aft limit" {
   tab = full_tanks_and_a_short_strip()
   enter(tab, "Weight of Health aide", "380")
   tab.type("Compartment of Mail sacks", "Tail locker")

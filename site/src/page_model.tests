@@ -108,17 +108,17 @@ test "the page shows what the model works out, and offers its moves and its ways
   expect_page(random_sheet(each(0..40)))
 }
 
-test "so it does when some loads are left behind" {
+test "the page agrees with the model when some loads are left behind" {
   set_time_limit(120s)
   expect_page(sheet_with_ticks(each(0..10)))
 }
 
-test "and when some stops have strip limits" {
+test "the page agrees with the model when some stops have strip limits" {
   set_time_limit(120s)
   expect_page(sheet_with_strips(each(0..10)))
 }
 
-test "and when a way, or her own figure, means draining fuel" {
+test "the page agrees with the model when a way, or her own figure, means draining fuel" {
   set_time_limit(120s)
   has_it = each("way", "passing", "failing", "incomplete")
   sheet = first_found(each(0, 1000), seed => if_it_drains(sheet_with_strips(seed), has_it))

@@ -34,7 +34,7 @@ test "her own aircraft starts with none of the sample's figures" {
   expect results_now(tab) == "Incomplete"
 }
 
-test "it starts a blank day too, as she's warned, and one Undo brings both back" {
+test "her own aircraft starts a blank day, as she's warned, and one Undo brings the sample back" {
   tab = open_papers()
   expect tab.has_text(css(".standing"), "clears the day")
   tab.click("Enter my own aircraft")

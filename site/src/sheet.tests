@@ -7,12 +7,12 @@ test "a sheet reads back as it was written" {
   expect json.try_decode<Sheet>(saved()) == sample.first_sheet()
 }
 
-test "so does one in the first format, which always had a reserve" {
+test "a sheet in the first format is read, and always has a reserve" {
   expect json.try_decode<Sheet>(first_format) == sample.first_sheet()
   expect json.try_decode<Sheet>(first_format.replace(":12.0", ":0.0"))?.day.reserve == 0
 }
 
-test "and one from before a load could be left behind, with none left" {
+test "a sheet from before a load could be left behind is read with none left" {
   expect saved().contains(`,"is_left_behind":false`)
   expect json.try_decode<Sheet>(saved().replace(`,"is_left_behind":false`, ""))
     == sample.first_sheet()

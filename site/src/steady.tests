@@ -30,7 +30,7 @@ test "a second click on the same spot takes back a tick, and leaves no other loa
   }
 }
 
-test "the grid stays put as the line appears, so a second click can't tick another load" {
+test "a tick stays put as the Left behind line appears, so a second click can't tick another load" {
   set_time_limit(120s)
   tab = open_tab("/")
   tab.resize(each(1366, 1100), 1400)
@@ -68,7 +68,7 @@ test "the tick that she clicks stays under the pointer, wherever it is in any wi
   }
 }
 
-test "so it does when her press also enters a figure, which changes the report" {
+test "a tick stays put when her press also enters a figure, which changes the report" {
   set_time_limit(120s)
   tab = open_tab("/")
   tab.resize(700, 1800)
@@ -76,7 +76,7 @@ test "so it does when her press also enters a figure, which changes the report" 
   expect_to_stay_put(tab, generator)
 }
 
-test "and when the words beside it change" {
+test "a Refuel tick stays put when the words beside it change" {
   set_time_limit(120s)
   tab = open_tab("/")
   tab.resize(1366, 768)

@@ -58,7 +58,7 @@ test "a new stop inherits nothing from one that was removed" {
   expect tab.value("Fuel burned on leg 4") == "" and tab.count(css(".unrouted")) == 2
 }
 
-test "nor does it take a burn that a saved sheet had for no stop" {
+test "a new stop doesn't take a burn that a saved sheet had for no stop" {
   var stray = sample.first_sheet()
   stray.day.burns[(sample.home, StopId(6))] = 1
   tab = open_sheet(stray)
@@ -75,7 +75,7 @@ test "when stops change places, loads follow their stops and the changed legs ne
   expect [1, 2, 3, 4].map(leg => tab.value("Fuel burned on leg {leg}")) == ["", "", "", "16.0"]
 }
 
-test "a drag that's given up changes nothing" {
+test "a stop's drag that's given up changes nothing" {
   tab = open_tab("/")
   lift_second_stop_past_third(tab)
   tab.press("escape")

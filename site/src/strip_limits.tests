@@ -66,7 +66,7 @@ test "a leg's margin and charts go by its own strip's limit" {
   expect takeoff_line(tab) == "max takeoff at 20"
 }
 
-test "a limit that's above the aircraft's, or at the last stop, changes nothing that's shown" {
+test "a strip limit above the aircraft's, or at the last stop, changes nothing that's shown" {
   (stop, pounds) = each((1, "3600.1"), (1, "99999.9"), (5, "0.1"))
   tab = with_limit(stop, pounds)
   choose_leg(tab, 1)
@@ -94,14 +94,14 @@ test "the charts make room for a strip limit, however low, even on an incomplete
   expect tab.attribute(css(".plots td:nth-child(7) .weight-limit"), "y1") == "58.7"
 }
 
-test "its label keeps clear of the landing limit's" {
+test "a strip limit's label on the chart keeps clear of the landing limit's" {
   tab = with_limit(3, each("3300", "3400", "3500", "3550"))
   strip = tab.bounding_box(css(".chart text", text: "strip limit"))
   landing = tab.bounding_box(css(".chart text", text: "max landing"))
   expect (strip.y - landing.y).abs() >= strip.height
 }
 
-test "the printout has the finding, and the limit at just its stop" {
+test "the printout has a strip limit's finding, and the limit at just its stop" {
   tab = with_limit(2, "3300")
   tab.set_printing(true)
   expect tab.has_text(css("ul.print-only li:nth-child(2)"), over_akiachak)
@@ -144,7 +144,7 @@ test "a slip gets a notice, and lifts no strip limit" {
   }
 }
 
-test "nor does one hold up a leg, where there was no limit" {
+test "a slip in a blank strip limit holds up no leg" {
   tab = with_limit(2, "abc")
   expect tab.value(field(2)) == "" and results(tab) == as_the_sample
   expect tab.count(css(".missing")) == 0
@@ -161,7 +161,7 @@ test "a strip limit stays with its card when that's dragged, or another is remov
   expect tab.value("Name of stop 2") == "Akiachak" and limits(tab, stops: 4) == ["", "3200", "", ""]
 }
 
-test "the last stop's limit counts only once there's a leg from it" {
+test "the last stop's strip limit counts only once there's a leg from it" {
   tab = with_limit(5, "2300")
   expect results(tab) == as_the_sample
   tab.click("Add stop")
@@ -171,7 +171,7 @@ test "the last stop's limit counts only once there's a leg from it" {
   expect tab.value(field(6)) == ""
 }
 
-test "a new day keeps the last stop's limit, for the stop where she now starts" {
+test "a new day keeps the last stop's strip limit, for the stop where she now starts" {
   tab = with_limit(5, "2400")
   expect results(tab) == as_the_sample
   tab.click("New day")
@@ -183,7 +183,7 @@ test "a new day keeps the last stop's limit, for the stop where she now starts" 
   expect listed_ways(tab) == "Take off from Bethel with 33.3 gal"
 }
 
-test "and no other stop's, though it has the same name" {
+test "a new day keeps no earlier stop's strip limit, though it has the last stop's name" {
   tab = with_limit(1, "3500")
   enter(tab, field(2), "3300")
   tab.click("New day")

@@ -25,7 +25,7 @@ test "a new day keeps the aircraft and the pilot, and can be planned from nothin
   expect results(tab) == "Passes"
 }
 
-test "nothing is cleared unless she agrees" {
+test "New day clears nothing unless she agrees" {
   tab = open_tab("/")
   tab.click("New day")
   tab.press("escape")
@@ -43,7 +43,7 @@ test "a downloaded sheet opens on another device" {
   expect phone.is_visible("Fictional aircraft · not for flight")
 }
 
-test "a downloaded sheet has its ticks" {
+test "a downloaded sheet has its Leave behind ticks" {
   desk = open_tab("/")
   desk.click("Leave behind Outboard")
   desk.click("Download this sheet")
@@ -56,7 +56,7 @@ test "a downloaded sheet has its ticks" {
   expect not phone.is_checked("Leave behind Outboard")
 }
 
-test "and its strip limits" {
+test "a downloaded sheet has its strip limits" {
   desk = open_tab("/")
   enter(desk, "Strip limit at stop 2", "3300")
   desk.click("Download this sheet")

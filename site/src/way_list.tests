@@ -58,7 +58,7 @@ test "less fuel comes first, so long as every leg on that fuel keeps its reserve
   expect listed_ways(tab) == "{less_fuel} | {five_loads}"
 }
 
-test "after a refueling, it's that figure that's lowered" {
+test "after a refueling, less fuel lowers the figure that she refueled to" {
   tab = with_groceries("370")
   tab.type("Pickup of Groceries", "2 Akiachak")
   tab.click("Refuel before leg 2")
@@ -153,7 +153,7 @@ test "a leg that's short of its reserve isn't advised to carry less fuel, even i
     == "Moving things can't mend the fuel. {none_works} Change what you carry, or refuel on the way."
 }
 
-test "nor is one whose fuel would leave a later leg shorter still" {
+test "a heavy leg isn't advised to carry less fuel if a later leg on it is short of its reserve" {
   tab = with_groceries("900")
   enter(tab, "Weight of Pilot", "900")
   enter(tab, "Reserve", "25")
@@ -208,7 +208,7 @@ test "less fuel is withdrawn along with its figure" {
   expect tab.is_visible("Leg 3 can't be checked yet") and tab.count(css(".ways, .preview")) == 0
 }
 
-test "nothing else that she does to a heavy day leaves a load behind" {
+test "on a heavy day, moves, less fuel and her other edits leave no load behind" {
   tab = with_groceries("340")
   for button in [
     "Leg 3: Fails",
@@ -263,7 +263,7 @@ test "a day of 12 legs and 60 loads gets the first five of its 1,711 pairs" {
   expect notes(tab).first() == "32 lb · also mends legs 2, 3 and 4 · legs 11 and 12 still fail"
 }
 
-test "so it does when it's a strip limit at every stop that makes it heavy" {
+test "a day of 60 loads gets its first five pairs when strip limits make it heavy" {
   set_time_limit(120s)
   var short = full_day()
   short.papers.max_landing = 3600
@@ -295,7 +295,7 @@ test "on a laptop, a sign says that there are more ways below, until the last is
   expect not shows_more_below(tab)
 }
 
-test "there's no such sign when the list fits, or on a phone" {
+test "there's no sign to scroll for more when the list fits, or on a phone" {
   tab = open_tab("/")
   tab.resize(1366, 768)
   expect not shows_more_below(tab)

@@ -181,7 +181,7 @@ test "less fuel is offered first, and then five more at most, each with what it 
   }
 }
 
-test "so it is with the wildest loads and fuel arm" (
+test "the ways offered are the model's, even with the wildest loads and fuel arm" (
   seed: u32,
   weights: List<Pounds>,
   arm: Inches,

@@ -25,7 +25,7 @@ test "a way that mends this leg but puts another out of balance doesn't work" {
   expect passes(jackalope(), after(run, way), 0) and not works(jackalope(), run, 0, way)
 }
 
-test "nor does one that takes another leg further out" {
+test "a way that takes another leg further out of balance doesn't work" {
   var run = with_groceries(340)
   way = Way.less_fuel(0, 63.6)
   expect passes(jackalope(), after(run, way), 0) and not works(jackalope(), run, 0, way)
@@ -33,7 +33,7 @@ test "nor does one that takes another leg further out" {
   expect works(jackalope(), run, 0, way)
 }
 
-test "further means by a hundredth of an inch, as the page shows it" {
+test "a way takes a leg further out only if that shows in hundredths of an inch" {
   // Leg 3 lands 0.131 in aft, which shows as 0.14. These make that 0.139 and 0.143.
   var run = with_groceries(326.5)
   run.loads[7].weight = 179
@@ -53,7 +53,7 @@ test "a leg that drops under the top of the envelope, and is aft there, has brok
   expect not spares_leg(plane, run, after(run, way), 2, :hundredths)
 }
 
-test "every leg on the fuel has to land with its reserve, but not one after a refueling" {
+test "with less fuel, each leg on it has to land with its reserve, but not one after a refueling" {
   var run = with_groceries(340)
   (run.loads[7].compartment, run.reserve) = (sample.front, 18)
   expect not works(jackalope(), run, 0, :less_fuel(0, 63.6))
@@ -61,7 +61,7 @@ test "every leg on the fuel has to land with its reserve, but not one after a re
   expect not passes(jackalope(), run, 3) and works(jackalope(), run, 0, :less_fuel(0, 63.6))
 }
 
-test "what counts on an incomplete leg is left as it is" {
+test "no way changes a load or a fuel figure that counts on an incomplete leg" {
   var run = with_groceries(340)
   run.loads[7].weight = none
   expect works(jackalope(), run, 0, leaving(run, "Mail sacks"))

@@ -27,7 +27,7 @@ test "a missing weight holds up just the legs that its load rides" {
   expect gaps(jackalope(), run, 1) == [:weight(run.loads[3])]
 }
 
-test "so does a compartment that the aircraft doesn't have" {
+test "a compartment that the aircraft doesn't have holds up just the legs that its load rides" {
   var plane = jackalope()
   plane.stations.retain(station => station.id != sample.tail)
   expect gaps(plane, mail_run(), 2) == [:compartment(mail_run().loads[4])]
