@@ -1,13 +1,35 @@
 import test_tabs { css, open_tab }
 import ./day { Load, LoadId }
 import ./edits
-import ./page_helpers { enter, open_sheet }
+import ./page_helpers { all_pass, as_the_sample, choose_leg, enter, open_sheet, read_all, results }
 import ./sheet { Sheet }
 
 with test_tabs
 
 test "the sample aircraft is marked as fictional" {
   expect open_tab("/").is_visible("Fictional aircraft · not for flight")
+}
+
+test "the example in README.md runs as it's shown" {
+  tab = open_tab("/")
+  expect results(tab) == as_the_sample
+  expect read_all(tab, ".findings p") == "Landing balances 0.15 in behind the aft limit."
+  expect tab.texts(css(".legend dd")).last() == "2,971 lb at 49.15 in"
+
+  expect tab.count(css(".moves li")) == 4
+  expect read_all(tab, ".moves li:first-child div > *")
+    == "Teacher to Front seats | From Rear row · 3.66 in to spare"
+  tab.click(css(".moves li:first-child button"))
+  expect results(tab) == all_pass
+
+  enter(tab, "Weight of Groceries", "340")
+  choose_leg(tab, 1)
+  expect read_all(tab, ".findings p") == "Landing is 14 lb over the limit of 3,500 lb."
+
+  expect tab.count(css(".ways li")) == 6
+  expect tab.texts(css(".ways strong")).first() == "Take off from Bethel with 63.6 gal"
+  tab.click(css(".ways li:first-child button", text: "Set fuel"))
+  expect tab.texts(css(".total-weight .landing")).first() == "3,499.6" and results(tab) == all_pass
 }
 
 test "both screens fit a phone, where every leg's result is in view" {
