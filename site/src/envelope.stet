@@ -137,10 +137,6 @@ pub spec fn Envelope.leaves_room(self, mass: Mass, room: Int) -> Bool {
     or any at in 1..@rows.size { is_between(@rows[at - 1], @rows[at], mass, room) }
 }
 
-pub proof fn Envelope.leaves_any_less_room(self, mass: Mass, less: Int, more: Int) {
-  claim if less <= more and @leaves_room(mass, more) { @leaves_room(mass, less) }
-}
-
 // What it means to be ahead of the forward limit.
 spec fn Envelope.is_nose_heavy(self, mass: Mass) -> Bool {
   (mass.weight <= @rows[0].weight.units and mass.moment < @rows[0].forward.units * mass.weight)

@@ -108,13 +108,7 @@ fn margin(envelope: Envelope, mass: Mass) -> Int {
   claim envelope.leaves_room(mass, result)
   claim every room: Int { envelope.leaves_room(mass, room) == (room <= result) }
 
-  most = envelope.margin(mass) else panic("a point that's forward or aft is under the top")
-  prove every room: Int { envelope.leaves_room(mass, room) == (room <= most) } by {
-    envelope.leaves_any_less_room(mass, room, most)
-    envelope.leaves_any_less_room(mass, most + 1, room)
-  }
-
-  most
+  envelope.margin(mass) else panic("a point that's forward or aft is under the top")
 }
 
 // If the leg could be weighed it still can, and it breaks no new limit, and no old one by more.

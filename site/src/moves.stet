@@ -126,7 +126,6 @@ pub proof fn unbalances_no_leg(
   }
 
   weighs_the_same(aircraft, day, move, other)
-  prove spares_leg_spec(aircraft, day, after(day, move), other, :moments)
   if weigh(aircraft, day, other) is some(before)
       and weigh(aircraft, after(day, move), other) is some(now) {
     harm.keeps_balance(aircraft, before, now, :moments, phase)
