@@ -19,7 +19,7 @@ The page runs in the browser with no server, and has been tried only in Chromium
 
 ## Check your own day
 
-1. Under **Aircraft**, press **Enter my own aircraft**, and copy in the figures from its papers. The units are pounds, inches and gallons.
+1. Under **Aircraft**, press **Enter my own aircraft**, and copy in the figures from its papers. That clears the sample's day too. The units are pounds, inches and gallons.
 2. Under **The day**, name your stops, and enter your weight and your fuel reserve. If a strip is short or soft, give its stop a **Strip limit**.
 3. Add each passenger and piece of freight. If a passenger keeps a bag with her, add it to her weight, since as freight it would take a seat.
 4. Enter the fuel at your first takeoff, and each leg's burn. Tick **Refuel** wherever you'll add or drain fuel.
@@ -51,7 +51,7 @@ The sheet is kept in your browser, and you can print it or download it. Next tim
 A suggestion is either a *move*, which puts one load in another compartment, or a *way* to lighten the leg.
 
 - Every suggestion makes its leg pass, and harms no other. No leg may break a limit that isn't listed as broken now, or go further past one that is. A takeoff or landing that stays above the envelope must end within the heaviest row's balance limits, or no further past the same one, though no result or finding goes by that. Moves compare balance exactly, and ways compare the distance past the limit, rounded up to a hundredth of an inch.
-- No suggestion changes a load or a fuel figure that counts on an incomplete leg. No move shifts the pilot, or puts freight in a row that has no weight limit. You may still make those changes yourself.
+- No suggestion changes a load or a fuel figure that counts on an incomplete leg. No move shifts the pilot, or puts freight in a row that has no weight limit. You may still make those changes yourself, and dragging a load isn't a suggestion, so it may break a leg.
 - Freight may be moved in with other freight even if that row is short of seats on another leg, since it takes no further seat. The move says that the leg still fails.
 - Ways are offered when a leg fails and no single move works. Less fuel comes first. It lowers the figure that the leg's fuel comes from to the most that works, and every leg on that fuel has to land with its reserve.
 - Then come the first five ways to leave one load, or two that don't work alone. They're in order of fewest passengers, fewest legs left failing, least weight, and then the grid. No way both lowers fuel and leaves a load.
