@@ -1,5 +1,6 @@
 // No suggestion may harm another leg: it may break no new limit there, and go no further past one
-// that's already broken. Moves and ways differ only in the gauge that they compare balance by.
+// that's already broken. Here moves and ways differ only in the gauge that they compare balance by.
+// Their other conditions are in `moves.works` and `ways.works`.
 //
 // A spec function has the name of the code that it checks, with "_spec" after it.
 import ./aircraft { Aircraft }
